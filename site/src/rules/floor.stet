@@ -1,0 +1,106 @@
+// Places on the floor, as seen from above, with x to the right and y toward the viewer.
+//
+// They're whole numbers of micrometers, so two pieces that touch share exactly the same line, and
+// no test for overlap needs a tolerance.
+
+pub const units_per_cm = 10_000
+
+// How far a centimeter along a diagonal goes in x and in y.
+const diagonal = 7_071
+
+// A direction, in eighths of a turn clockwise from the x axis.
+pub type Heading = Int where 0 <= it < 8
+
+pub fn turned(heading: Heading, eighths: i8) -> Heading { (heading + eighths).floor_mod(8) }
+
+pub data Point { x: Int, y: Int }
+
+table one_cm(heading: Heading) -> Point {
+  0 => Point { x: units_per_cm, y: 0 }
+  1 => Point { x: diagonal, y: diagonal }
+  2 => Point { x: 0, y: units_per_cm }
+  3 => Point { x: -diagonal, y: diagonal }
+  4 => Point { x: -units_per_cm, y: 0 }
+  5 => Point { x: -diagonal, y: -diagonal }
+  6 => Point { x: 0, y: -units_per_cm }
+  7 => Point { x: diagonal, y: -diagonal }
+}
+
+// Where one side of a piece stands. `back` is its back corner, and `heading` is the way that the
+// chain runs as it crosses that side from left to right.
+pub data Edge { back: Point, heading: Heading }
+
+pub fn Edge.at_origin(heading: Heading) -> Edge { Edge { back: Point { x: 0, y: 0 }, heading } }
+
+// The point that's this many centimeters along the chain, and this many toward the front.
+pub fn Edge.point(self, along: i16, forward: i16) -> Point {
+  step = one_cm(@heading)
+  Point {
+    x: @back.x + along * step.x - forward * step.y,
+    y: @back.y + along * step.y + forward * step.x,
+  }
+}
+
+// Reflects the edge in the line where 2 * x == `axis`.
+pub fn Edge.reflected(self, axis: Int) -> Edge {
+  Edge { back: Point { x: axis - @back.x, y: @back.y }, heading: (8 - @heading) % 8 }
+}
+
+pub data Span { low: Int, high: Int }
+
+fn Span.joined(self, other: Span) -> Span {
+  Span { low: min(@low, other.low), high: max(@high, other.high) }
+}
+
+fn Span.is_clear_of(self, other: Span) -> Bool { @high <= other.low or other.high <= @low }
+
+// It's rounded up, so that a sofa never needs more room than the page says.
+pub fn Span.whole_cm(self) -> Int { (@high - @low).ceil_div(units_per_cm) }
+
+// A patch of floor with up to eight sides, each of which runs along a heading. It's all the points
+// whose x, y, x + y and x - y are within these spans.
+pub data Patch { x: Span, y: Span, sum: Span, difference: Span }
+
+pub fn Patch.at(point: Point) -> Patch {
+  (sum, difference) = (point.x + point.y, point.x - point.y)
+  Patch {
+    x: Span { low: point.x, high: point.x },
+    y: Span { low: point.y, high: point.y },
+    sum: Span { low: sum, high: sum },
+    difference: Span { low: difference, high: difference },
+  }
+}
+
+// The smallest patch that holds both.
+pub fn Patch.joined(self, other: Patch) -> Patch {
+  claim every point: Point {
+    if @surrounds(point) or other.surrounds(point) { result.surrounds(point) }
+  }
+
+  Patch {
+    x: @x.joined(other.x),
+    y: @y.joined(other.y),
+    sum: @sum.joined(other.sum),
+    difference: @difference.joined(other.difference),
+  }
+}
+
+// Whether the point is inside the patch, and not just on its border.
+pub spec fn Patch.surrounds(self, point: Point) -> Bool {
+  @x.low < point.x < @x.high
+    and @y.low < point.y < @y.high
+    and @sum.low < point.x + point.y < @sum.high
+    and @difference.low < point.x - point.y < @difference.high
+}
+
+// Patches that only touch are clear of each other.
+pub fn Patch.is_clear_of(self, other: Patch) -> Bool {
+  claim if result {
+    every point: Point { not (@surrounds(point) and other.surrounds(point)) }
+  }
+
+  @x.is_clear_of(other.x)
+    or @y.is_clear_of(other.y)
+    or @sum.is_clear_of(other.sum)
+    or @difference.is_clear_of(other.difference)
+}
