@@ -1,6 +1,6 @@
 // The shape of each piece, and the floor that it needs once it has a place.
 import ./catalog { Kind, Module }
-import ./floor { Edge, Patch, turned }
+import ./floor { Edge, Patch, Point, turned }
 
 // Every joint is this deep, from the back of the sofa to the front.
 pub const depth = 96
@@ -33,54 +33,75 @@ pub table shape_of(kind: Kind) -> Shape {
   :left_panel or :right_panel => Shape { half_width: 3 }
 }
 
-// `edge` is where the piece's left side stands.
-pub data Piece { module: Module, edge: Edge }
+pub type Posture = upright | reclined
 
-pub fn Piece.right_edge(self) -> Edge {
-  shape = shape_of(@module.kind)
-  across(@edge, shape.half_width, shape.pivot, shape.turn)
+// A module in its place. `footprint` is the floor that it stands on, and `reach` also takes in all
+// that it passes over as it reclines.
+pub type Piece {
+  pub readonly module: Module,
+  pub readonly left: Edge,
+  pub readonly right: Edge,
+  pub readonly footprint: Patch,
+  pub readonly reach: Patch,
+}
+  claim @right == other_side(@left, shape_of(@module.kind), 1)
+  claim @footprint == footprint_of(shape_of(@module.kind), @left, @right)
+  claim @reach == reach_of(@module.kind, @left, @right, @footprint)
+  claim every point: Point {
+    if @footprint.surrounds(point) { @reach.surrounds(point) }
+  }
+
+pub fn Piece.new(module: Module, left: Edge) -> Piece {
+  claim result.module == module and result.left == left
+
+  shape = shape_of(module.kind)
+  right = other_side(left, shape, 1)
+  footprint = footprint_of(shape, left, right)
+  Piece { module, left, right, footprint, reach: reach_of(module.kind, left, right, footprint) }
 }
 
 // Places a module by its right side.
-pub fn Piece.ending_at(module: Module, right_edge: Edge) -> Piece {
-  shape = shape_of(module.kind)
-  Piece { module, edge: across(right_edge, -i16(shape.half_width), shape.pivot, -shape.turn) }
+pub fn Piece.ending_at(module: Module, right: Edge) -> Piece {
+  Piece(module, other_side(right, shape_of(module.kind), -1))
 }
+
+// It's 1 for left to right along the chain, and -1 for right to left.
+type Direction = i8 where it == 1 or it == -1
 
 // Goes from one side of a piece to its pivot, turns there, and comes back out at the other side.
-fn across(edge: Edge, along: i16, pivot: i16, turn: i8) -> Edge {
-  middle = Edge { back: edge.point(along, pivot), heading: turned(edge.heading, turn) }
-  Edge { ..middle, back: middle.point(along, -pivot) }
+fn other_side(edge: Edge, shape: Shape, direction: Direction) -> Edge {
+  along = i16(shape.half_width) * direction
+  heading = turned(edge.heading, shape.turn * direction)
+  pivot = Edge { back: edge.point(along, shape.pivot), heading }
+  Edge { back: pivot.point(along, -shape.pivot), heading }
 }
 
-pub type Posture = upright | reclined
+fn footprint_of(shape: Shape, left: Edge, right: Edge) -> Patch {
+  on_both_sides(left, right, 0, 0)
+    .joined(on_both_sides(left, right, 0, shape.length))
+    .joined(on_both_sides(left, right, shape.shoulder.0, shape.shoulder.1))
+}
 
-// The floor that the piece stands on or reaches over.
+fn reach_of(kind: Kind, left: Edge, right: Edge, footprint: Patch) -> Patch {
+  if kind != :recliner { return footprint }
+  footprint
+    .joined(on_both_sides(left, right, 0, -lean))
+    .joined(on_both_sides(left, right, 0, depth + footrest))
+}
+
+// The patch between a point that's measured from the left side and its twin on the right.
+fn on_both_sides(left: Edge, right: Edge, inward: u8, forward: i16) -> Patch {
+  Patch.at(left.point(inward, forward)).joined(Patch.at(right.point(-i16(inward), forward)))
+}
+
 pub fn Piece.patch(self, posture: Posture) -> Patch {
-  shape = shape_of(@module.kind)
-  is_open = @module.kind == :recliner and posture == :reclined
-  back: i16 = if is_open { -lean } else { 0 }
-  front: i16 = if is_open { depth + footrest } else { shape.length }
-  (along, forward) = shape.shoulder
-  side_patch(@edge, back, front, along, forward)
-    .joined(side_patch(@right_edge(), back, front, -i16(along), forward))
+  match posture {
+    :upright => @footprint
+    :reclined => @reach
+  }
 }
 
-fn side_patch(
-  edge: Edge,
-  back: i16,
-  front: i16,
-  shoulder_along: i16,
-  shoulder_forward: i16,
-) -> Patch {
-  Patch.at(edge.point(0, back))
-    .joined(Patch.at(edge.point(0, front)))
-    .joined(Patch.at(edge.point(shoulder_along, shoulder_forward)))
-}
-
-pub fn Piece.is_clear_of(self, other: Piece) -> Bool {
-  @patch(:reclined).is_clear_of(other.patch(:reclined))
-}
+pub fn Piece.is_clear_of(self, other: Piece) -> Bool { @reach.is_clear_of(other.reach) }
 
 // The floor that a group of pieces spans.
 pub fn extent(pieces: [Piece], posture: Posture) -> Patch {

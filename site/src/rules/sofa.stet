@@ -1,0 +1,100 @@
+// A sofa, and the rules that every sofa keeps. Other files propose a list of pieces, and `Sofa.of`
+// decides whether that's a sofa.
+import ./catalog { Module, connects }
+import ./floor { Edge, Point }
+import ./piece { Piece, Posture }
+
+// The longest chain that the page draws clearly. It also bounds the work that a link can ask for.
+pub const max_seats = 20
+
+// `pieces` runs from the left end to the right end.
+pub type Sofa { pub readonly pieces: List<Piece> }
+  claim 1 <= count_seats(@pieces) <= max_seats
+  claim joints_match(@pieces)
+  claim joints_are_closed(@pieces)
+  claim nothing_overlaps(@pieces)
+
+spec fn joints_match(pieces: [Piece]) -> Bool {
+  every at in 1..pieces.size {
+    pieces[at - 1].module.kind.right == :hook and pieces[at].module.kind.left == :pin
+  }
+}
+
+spec fn joints_are_closed(pieces: [Piece]) -> Bool {
+  every at in 1..pieces.size { pieces[at - 1].right == pieces[at].left }
+}
+
+spec fn nothing_overlaps(pieces: [Piece]) -> Bool {
+  every later in 0..pieces.size {
+    every earlier in 0..later { pieces[earlier].is_clear_of(pieces[later]) }
+  }
+}
+
+// Why some pieces aren't a sofa. The numbers are positions in their list.
+pub type Flaw = no_seats | too_many_seats | bad_joint(Int) | overlap(Int, Int)
+
+pub fn Sofa.of(take pieces: List<Piece>) -> Sofa fails Flaw {
+  claim succeeds
+    == (1 <= count_seats(pieces) <= max_seats
+      and joints_match(pieces)
+      and joints_are_closed(pieces)
+      and nothing_overlaps(pieces))
+  claim if succeeds { result.pieces == pieces }
+
+  seats = count_seats(pieces)
+  if seats == 0 { fail Flaw.no_seats }
+  if seats > max_seats { fail Flaw.too_many_seats }
+  for at in 1..pieces.size {
+    if not is_joined(pieces[at - 1], pieces[at]) { fail Flaw.bad_joint(at) }
+  }
+
+  for later in 0..pieces.size {
+    for earlier in 0..later {
+      if not pieces[earlier].is_clear_of(pieces[later]) { fail Flaw.overlap(earlier, later) }
+    }
+  }
+
+  Sofa { pieces }
+}
+
+fn is_joined(first: Piece, second: Piece) -> Bool {
+  connects(first.module.kind.right, second.module.kind.left) and first.right == second.left
+}
+
+pub fn count_seats(pieces: [Piece]) -> Int { pieces.count(piece => piece.module.kind.is_seating()) }
+
+// Follows the joints from `start`, and gives each module its place.
+pub fn lay_out(start: Edge, modules: [Module]) -> List<Piece> {
+  var pieces = List<Piece>(), edge = start
+  for module in modules {
+    piece = Piece(module, edge)
+    edge = piece.right
+    pieces.push(piece)
+  }
+
+  pieces
+}
+
+pub type End = left | right
+
+pub fn Sofa.seats(self) -> Int { count_seats(@pieces) }
+
+pub fn Sofa.modules(self) -> List<Module> { @pieces.map(piece => piece.module) }
+
+pub fn Sofa.piece_at(self, end: End) -> Piece {
+  match end {
+    :left => @pieces[0]
+    :right => @pieces[@pieces.size - 1]
+  }
+}
+
+// The harm that the rule about overlaps is there to prevent.
+pub proof fn no_spot_is_under_two_pieces(sofa: Sofa, first: Int, second: Int, spot: Point) {
+  require 0 <= first < second < sofa.pieces.size
+  claim every first_posture: Posture {
+    every second_posture: Posture {
+      not (sofa.pieces[first].patch(first_posture).surrounds(spot)
+        and sofa.pieces[second].patch(second_posture).surrounds(spot))
+    }
+  }
+}
