@@ -34,6 +34,8 @@ pub fn Edge.at_origin(heading: Heading) -> Edge { Edge { back: Point { x: 0, y: 
 
 // The point that's this many centimeters along the chain, and this many toward the front.
 pub fn Edge.point(self, along: i16, forward: i16) -> Point {
+  claim result.x == @x_at(along, forward) and result.y == @y_at(along, forward)
+
   step = one_cm(@heading)
   Point {
     x: @back.x + along * step.x - forward * step.y,
@@ -41,9 +43,29 @@ pub fn Edge.point(self, along: i16, forward: i16) -> Point {
   }
 }
 
+pub spec fn Edge.x_at(self, along: Int, forward: Int) -> Int {
+  @back.x + along * one_cm(@heading).x - forward * one_cm(@heading).y
+}
+
+pub spec fn Edge.y_at(self, along: Int, forward: Int) -> Int {
+  @back.y + along * one_cm(@heading).y + forward * one_cm(@heading).x
+}
+
 // Reflects the edge in the line where 2 * x == `axis`.
 pub fn Edge.reflected(self, axis: Int) -> Edge {
+  claim result.is_reflection_of(self, axis)
+
   Edge { back: Point { x: axis - @back.x, y: @back.y }, heading: (8 - @heading) % 8 }
+}
+
+pub spec fn Edge.is_reflection_of(self, other: Edge, axis: Int) -> Bool {
+  @back.x == axis - other.back.x and @back.y == other.back.y and @heading == (8 - other.heading) % 8
+}
+
+pub proof fn points_reflect(edge: Edge, image: Edge, axis: Int, along: Int, forward: Int) {
+  require image.is_reflection_of(edge, axis)
+  claim image.x_at(-along, forward) == axis - edge.x_at(along, forward)
+  claim image.y_at(-along, forward) == edge.y_at(along, forward)
 }
 
 pub data Span { low: Int, high: Int }
@@ -53,6 +75,10 @@ fn Span.joined(self, other: Span) -> Span {
 }
 
 fn Span.is_clear_of(self, other: Span) -> Bool { @high <= other.low or other.high <= @low }
+
+spec fn Span.is_reflection_of(self, other: Span, axis: Int) -> Bool {
+  @low == axis - other.high and @high == axis - other.low
+}
 
 // It's rounded up, so that a sofa never needs more room than the page says.
 pub fn Span.whole_cm(self) -> Int { (@high - @low).ceil_div(units_per_cm) }
@@ -83,6 +109,13 @@ pub fn Patch.joined(self, other: Patch) -> Patch {
     sum: @sum.joined(other.sum),
     difference: @difference.joined(other.difference),
   }
+}
+
+pub spec fn Patch.is_reflection_of(self, other: Patch, axis: Int) -> Bool {
+  @y == other.y
+    and @x.is_reflection_of(other.x, axis)
+    and @sum.is_reflection_of(other.difference, axis)
+    and @difference.is_reflection_of(other.sum, axis)
 }
 
 // Whether the point is inside the patch, and not just on its border.

@@ -2,6 +2,8 @@
 import ./catalog { Kind, Module }
 import ./floor { Edge, Patch, Point, turned }
 
+part proofs/reflection
+
 // Every joint is this deep, from the back of the sofa to the front.
 pub const depth = 96
 
@@ -44,12 +46,20 @@ pub type Piece {
   pub readonly footprint: Patch,
   pub readonly reach: Patch,
 }
-  claim @right == other_side(@left, shape_of(@module.kind), 1)
+  claim are_sides_of(shape_of(@module.kind), @left, @right)
+  claim footprint_of(shape_of(@module.kind), @left, @right) returns _
   claim @footprint == footprint_of(shape_of(@module.kind), @left, @right)
+  claim reach_of(@module.kind, @left, @right, @footprint) returns _
   claim @reach == reach_of(@module.kind, @left, @right, @footprint)
   claim every point: Point {
     if @footprint.surrounds(point) { @reach.surrounds(point) }
   }
+
+spec fn are_sides_of(shape: Shape, left: Edge, right: Edge) -> Bool {
+  right.heading == (left.heading + shape.turn).floor_mod(8)
+    and left.x_at(shape.half_width, shape.pivot) == right.x_at(-shape.half_width, shape.pivot)
+    and left.y_at(shape.half_width, shape.pivot) == right.y_at(-shape.half_width, shape.pivot)
+}
 
 pub fn Piece.new(module: Module, left: Edge) -> Piece {
   claim result.module == module and result.left == left
@@ -70,6 +80,8 @@ type Direction = i8 where it == 1 or it == -1
 
 // Goes from one side of a piece to its pivot, turns there, and comes back out at the other side.
 fn other_side(edge: Edge, shape: Shape, direction: Direction) -> Edge {
+  claim if direction == 1 { are_sides_of(shape, edge, result) }
+
   along = i16(shape.half_width) * direction
   heading = turned(edge.heading, shape.turn * direction)
   pivot = Edge { back: edge.point(along, shape.pivot), heading }
@@ -92,6 +104,25 @@ fn reach_of(kind: Kind, left: Edge, right: Edge, footprint: Patch) -> Patch {
 // The patch between a point that's measured from the left side and its twin on the right.
 fn on_both_sides(left: Edge, right: Edge, inward: u8, forward: i16) -> Patch {
   Patch.at(left.point(inward, forward)).joined(Patch.at(right.point(-i16(inward), forward)))
+}
+
+// Reflects the piece in the line where 2 * x == `axis`, which swaps its sides.
+pub fn Piece.mirrored(self, axis: Int) -> Piece {
+  claim result.is_mirror_image_of(self, axis)
+
+  image = Piece(@module.mirrored(), @right.reflected(axis))
+  prove shape_of(image.module.kind) == shape_of(@module.kind)
+  proof sides_reflect(shape_of(@module.kind), @left, @right, image.left, image.right, axis)
+  proof patches_reflect(self, image, axis)
+  image
+}
+
+pub spec fn Piece.is_mirror_image_of(self, other: Piece, axis: Int) -> Bool {
+  @module == other.module.mirrored()
+    and @left.is_reflection_of(other.right, axis)
+    and @right.is_reflection_of(other.left, axis)
+    and @footprint.is_reflection_of(other.footprint, axis)
+    and @reach.is_reflection_of(other.reach, axis)
 }
 
 pub fn Piece.patch(self, posture: Posture) -> Patch {

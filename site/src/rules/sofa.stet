@@ -88,6 +88,35 @@ pub fn Sofa.piece_at(self, end: End) -> Piece {
   }
 }
 
+// The mirror stands midway between the two ends, so the sofa stays where it was. A mirror image is
+// proved to keep every rule, so this needs no check and can't be refused.
+pub fn Sofa.mirrored(self) -> Sofa {
+  claim result.is_mirror_image_of(self) and result.seats() == @seats()
+
+  axis = @piece_at(:left).left.back.x + @piece_at(:right).right.back.x
+  var images = List<Piece>()
+  for at, piece in @pieces {
+    invariant images.size == at and count_seats(images) == count_seats(@pieces[..at])
+    invariant every i in 0..at { images[i].is_mirror_image_of(@pieces[i], axis) }
+
+    images.push(piece.mirrored(axis))
+  }
+
+  Sofa { pieces: images.reversed() }
+}
+
+pub spec fn Sofa.is_mirror_image_of(self, other: Sofa) -> Bool {
+  last = other.pieces.size - 1
+  axis = other.pieces[0].left.back.x + other.pieces[last].right.back.x
+  @pieces.size == other.pieces.size and every at in 0..=last {
+    @pieces[at].is_mirror_image_of(other.pieces[last - at], axis)
+  }
+}
+
+pub proof fn mirroring_twice_gives_the_same_sofa(sofa: Sofa) {
+  claim sofa.mirrored().mirrored() == sofa
+}
+
 // The harm that the rule about overlaps is there to prevent.
 pub proof fn no_spot_is_under_two_pieces(sofa: Sofa, first: Int, second: Int, spot: Point) {
   require 0 <= first < second < sofa.pieces.size

@@ -1,5 +1,5 @@
 import ./catalog { Kind }
-import ./helpers { sofa_of }
+import ./helpers { kinds_of, sofa_of }
 
 test "an arm is refused at the wrong end, and in the middle" {
   expect sofa_of([:left_arm, :seat, :right_arm]).seats() == 1
@@ -40,4 +40,11 @@ test "a chain can't curl round into its own start" {
   expect sofa_of(List.filled(8, Kind.wedge)).seats() == 8
   expect sofa_of(List.filled(9, Kind.wedge)) fails Flaw.overlap(0, 8)
   expect sofa_of([:corner, :corner, :corner, :corner, :right_panel]) fails Flaw.overlap(0, 4)
+}
+
+test "a mirror reverses the chain and swaps the hands of its ends" {
+  sofa = sofa_of([:left_arm, :recliner, :wedge, :seat, :seat, :lounger, :right_panel], each(0..8))
+  expect kinds_of(sofa.mirrored())
+    == [:left_panel, :lounger, :seat, :seat, :wedge, :recliner, :right_arm]
+  expect sofa.mirrored().mirrored() == sofa
 }

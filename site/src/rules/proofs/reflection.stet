@@ -1,0 +1,54 @@
+// A piece that's placed at the reflection of another's right side is that piece's mirror image.
+part of piece
+
+proof fn sides_reflect(
+  shape: Shape,
+  left: Edge,
+  right: Edge,
+  image_left: Edge,
+  image_right: Edge,
+  axis: Int,
+) {
+  require are_sides_of(shape, left, right) and are_sides_of(shape, image_left, image_right)
+  require image_left.is_reflection_of(right, axis)
+  claim image_right.is_reflection_of(left, axis)
+
+  floor.points_reflect(right, image_left, axis, -shape.half_width, shape.pivot)
+  prove image_right.heading == (8 - left.heading) % 8
+  prove one_cm_reflects(left, image_right)
+}
+
+spec fn one_cm_reflects(edge: Edge, image: Edge) -> Bool {
+  image.x_at(1, 0) - image.back.x == edge.x_at(1, 0) - edge.back.x
+    and image.y_at(1, 0) - image.back.y == edge.back.y - edge.y_at(1, 0)
+}
+
+proof fn patches_reflect(piece: Piece, image: Piece, axis: Int) {
+  require image.module == piece.module.mirrored()
+  require image.left.is_reflection_of(piece.right, axis)
+    and image.right.is_reflection_of(piece.left, axis)
+  claim image.footprint.is_reflection_of(piece.footprint, axis)
+  claim image.reach.is_reflection_of(piece.reach, axis)
+
+  shape = shape_of(piece.module.kind)
+  prove shape_of(image.module.kind) == shape
+  corners_reflect(piece, image, axis, 0, 0)
+  corners_reflect(piece, image, axis, 0, shape.length)
+  corners_reflect(piece, image, axis, shape.shoulder.0, shape.shoulder.1)
+  prove image.footprint.is_reflection_of(piece.footprint, axis)
+  corners_reflect(piece, image, axis, 0, -lean)
+  corners_reflect(piece, image, axis, 0, depth + footrest)
+}
+
+proof fn corners_reflect(piece: Piece, image: Piece, axis: Int, inward: u8, forward: i16) {
+  require image.left.is_reflection_of(piece.right, axis)
+    and image.right.is_reflection_of(piece.left, axis)
+  claim if on_both_sides(piece.left, piece.right, inward, forward) returns patch {
+    if on_both_sides(image.left, image.right, inward, forward) returns reflection {
+      reflection.is_reflection_of(patch, axis)
+    }
+  }
+
+  floor.points_reflect(piece.left, image.right, axis, inward, forward)
+  floor.points_reflect(piece.right, image.left, axis, -inward, forward)
+}
