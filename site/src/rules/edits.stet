@@ -1,0 +1,89 @@
+// The ways to change a sofa. These only propose pieces, which `Sofa.of` may refuse. The page draws
+// a refused proposal too, to show what's in the way.
+import ./catalog { Fabric, Kind, Module }
+import ./floor { Edge, turned }
+import ./piece { Piece }
+import ./sofa { End, Sofa, lay_out }
+
+pub table Ending | label: Str {
+  arm            | "Arm"
+  panel          | "Panel"
+  open           | "Open"
+}
+
+pub table cap_for(end: End, ending: Ending) -> Kind? {
+  :left  | :arm   => :left_arm
+  :right | :arm   => :right_arm
+  :left  | :panel => :left_panel
+  :right | :panel => :right_panel
+  _      | :open  => none
+}
+
+pub fn ending_at(sofa: Sofa, end: End) -> Ending {
+  kind = sofa.piece_at(end).module.kind
+  Ending.all.first_where(ending => cap_for(end, ending) == kind) else :open
+}
+
+// The fabric that most of the sofa is in, which is the one that new pieces get.
+pub fn main_fabric(sofa: Sofa) -> Fabric {
+  Fabric.all.max_by(fabric => sofa.pieces.count(piece => piece.module.fabric == fabric))
+    else panic("the catalog has fabrics")
+}
+
+// `at` is a piece's position in the chain.
+pub type Edit =
+  | add(End, Kind)
+  | finish(End, Ending)
+  | swap(at: Int, kind: Kind)
+  | remove(at: Int)
+  | cover(at: Int, fabric: Fabric)
+  | cover_all(Fabric)
+  | turn(eighths: i8)
+
+pub fn propose(sofa: Sofa, change: Edit) -> List<Piece> {
+  var modules = sofa.modules(), start = sofa.piece_at(:left).left
+  match change {
+    :add(end, kind) => return with_end(sofa, end, [kind], ending_at(sofa, end))
+    :finish(end, ending) => return with_end(sofa, end, [], ending)
+    :swap(at, kind) => return with_replaced(sofa, at, [Module { ..modules[at], kind }])
+    :remove(at) => return with_replaced(sofa, at, [])
+    :cover(at, fabric) => modules[at].fabric = fabric
+    :cover_all(fabric) => for edit module in modules { module.fabric = fabric }
+    :turn(eighths) => start.heading = turned(start.heading, eighths)
+  }
+
+  lay_out(start, modules)
+}
+
+// Takes off the arm or the panel at one end, adds seating there, and then ends it as asked.
+fn with_end(sofa: Sofa, end: End, seating: [Kind], ending: Ending) -> List<Piece> {
+  var outward = seating.list()
+  if cap_for(end, ending) is some(cap) { outward.push(cap) }
+  fabric = main_fabric(sofa)
+  added = outward.map(kind => Module { kind, fabric })
+  caps = if ending_at(sofa, end) == :open { 0 } else { 1 }
+  match end {
+    :left => grown_left(sofa.pieces[caps..], added.reversed())
+    :right => grown_right(sofa.pieces[..sofa.pieces.size - caps], added)
+  }
+}
+
+// The longer part of the sofa stays where it is, and the shorter part moves to meet it.
+fn with_replaced(sofa: Sofa, at: Int, take others: List<Module>) -> List<Piece> {
+  modules = sofa.modules()
+  if at < modules.size - 1 - at {
+    grown_left(sofa.pieces[at + 1..], modules[..at].list() + others)
+  } else {
+    sofa.pieces[..at].list() + lay_out(sofa.pieces[at].left, others + modules[at + 1..].list())
+  }
+}
+
+pub fn grown_left(kept: [Piece], modules: [Module]) -> List<Piece> {
+  var pieces = kept.list()
+  for module in reverse modules { pieces.insert(0, Piece.ending_at(module, pieces[0].left)) }
+  pieces
+}
+
+pub fn grown_right(kept: [Piece], modules: [Module]) -> List<Piece> {
+  kept.list() + lay_out(kept[kept.size - 1].right, modules)
+}

@@ -1,0 +1,39 @@
+import ./helpers { Choices, grown, kinds_of, sofa_of }
+import ./sofa { Flaw }
+
+fn edited(sofa: Sofa, change: Edit) -> Sofa { Sofa.of(propose(sofa, change)) }
+
+test "a new piece goes inside the arm, and the rest of the sofa stays put" {
+  sofa = sofa_of([:left_arm, :seat, :right_panel])
+  longer = edited(sofa, :add(:left, :corner))
+  expect kinds_of(longer) == [:left_arm, :corner, :seat, :right_panel]
+  expect longer.pieces[2..] == sofa.pieces[1..]
+  expect kinds_of(edited(sofa, :add(:right, :wedge))) == [:left_arm, :seat, :wedge, :right_panel]
+}
+
+test "each end gets the arm or the panel of its own hand" {
+  sofa = edited(edited(sofa_of([:seat]), :finish(:left, :arm)), :finish(:right, :arm))
+  expect kinds_of(sofa) == [:left_arm, :seat, :right_arm]
+  expect kinds_of(edited(sofa, :finish(:left, :panel))) == [:left_panel, :seat, :right_arm]
+  expect kinds_of(edited(sofa, :finish(:right, :open))) == [:left_arm, :seat]
+  expect edited(sofa, :finish(:right, :arm)) == sofa
+}
+
+test "a change in the middle is refused if it brings two footrests together" {
+  sofa = sofa_of([:recliner, :corner, :seat, :recliner])
+  expect edited(sofa, :remove(2)) fails Flaw.overlap(0, 2)
+  expect edited(sofa, :swap(2, :lounger)) fails Flaw.overlap(0, 2)
+  expect kinds_of(edited(sofa, :remove(1))) == [:recliner, :seat, :recliner]
+  expect edited(sofa_of([:seat]), :remove(0)) fails Flaw.no_seats
+}
+
+test "a new piece is in the main fabric, and not in its neighbor's accent" {
+  sofa = edited(edited(sofa_of([:seat, :seat, :seat]), :cover_all(:ink)), :cover(2, :rust))
+  fabrics = edited(sofa, :add(:right, :seat)).modules().map(module => module.fabric)
+  expect fabrics == [:ink, :ink, :rust, :ink]
+}
+
+test "any sofa can be turned, and turned back" (choices: Choices) {
+  sofa = grown(choices)
+  expect edited(edited(sofa, :turn(1)), :turn(-1)) == sofa
+}
