@@ -78,12 +78,12 @@ fn with_replaced(sofa: Sofa, at: Int, take others: List<Module>) -> List<Piece> 
   }
 }
 
-pub fn grown_left(kept: [Piece], modules: [Module]) -> List<Piece> {
+fn grown_left(kept: [Piece], modules: [Module]) -> List<Piece> {
   var pieces = kept.list()
   for module in reverse modules { pieces.insert(0, Piece.ending_at(module, pieces[0].left)) }
   pieces
 }
 
-pub fn grown_right(kept: [Piece], modules: [Module]) -> List<Piece> {
+fn grown_right(kept: [Piece], modules: [Module]) -> List<Piece> {
   kept.list() + lay_out(kept[kept.size - 1].right, modules)
 }

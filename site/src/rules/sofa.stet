@@ -88,6 +88,26 @@ pub fn Sofa.piece_at(self, end: End) -> Piece {
   }
 }
 
+pub fn Sofa.is_finished_at(self, end: End) -> Bool {
+  kind = @piece_at(end).module.kind
+  (if end == :left { kind.left } else { kind.right }) == :upholstered
+}
+
+pub fn Sofa.is_finished(self) -> Bool {
+  claim result == @hides_every_connector()
+
+  @is_finished_at(:left) and @is_finished_at(:right)
+}
+
+// Each side of each piece is either upholstered, or stands against the next piece's connector.
+pub spec fn Sofa.hides_every_connector(self) -> Bool {
+  every at, piece in @pieces {
+    (piece.module.kind.left == :upholstered or (at > 0 and is_joined(@pieces[at - 1], piece)))
+      and (piece.module.kind.right == :upholstered
+        or (at + 1 < @pieces.size and is_joined(piece, @pieces[at + 1])))
+  }
+}
+
 // The mirror stands midway between the two ends, so the sofa stays where it was. A mirror image is
 // proved to keep every rule, so this needs no check and can't be refused.
 pub fn Sofa.mirrored(self) -> Sofa {

@@ -1,0 +1,54 @@
+// Splitting one sofa into two, for a later home.
+import ./catalog { Module }
+import ./edits { main_fabric }
+import ./floor { Edge }
+import ./piece { Piece }
+import ./sofa { Sofa, lay_out }
+
+// With any fewer it would be a chair.
+pub const least_seats = 2
+
+// Two sofas that could each be used by itself.
+pub type Split { pub readonly first: Sofa, pub readonly second: Sofa }
+  claim @first.hides_every_connector() and @second.hides_every_connector()
+  claim @first.seats() >= 2 and @second.seats() >= 2
+
+// The arms that cover the two sides of an opened joint. The first sofa gets the right arm.
+pub fn kit_for(sofa: Sofa) -> List<Module> {
+  fabric = main_fabric(sofa)
+  [Module { kind: :right_arm, fabric }, Module { kind: :left_arm, fabric }]
+}
+
+// Opens the joint that has `seats` seats to its left. It's none if that wouldn't make two sofas.
+pub fn Split.of(sofa: Sofa, seats: Int) -> Split? {
+  // Every piece is used again, in its own cover, and only the kit has to be bought.
+  claim if result is some(split) {
+    spec joint = split.first.pieces.size - 1
+    split.first.modules() == sofa.modules()[..joint] + [kit_for(sofa)[0]]
+      and split.second.modules() == [kit_for(sofa)[1]] + sofa.modules()[joint..]
+  }
+
+  joint = if sofa.is_finished_at(:left) { seats + 1 } else { seats }
+  if not (0 < joint < sofa.pieces.size) { return none }
+  (kit, edge) = (kit_for(sofa), sofa.pieces[joint].left)
+  first = try usable_sofa(sofa.pieces[..joint].list() + [Piece(kit[0], edge)])
+  second = try usable_sofa([Piece.ending_at(kit[1], edge)] + sofa.pieces[joint..].list())
+  Split { first, second }
+}
+
+fn usable_sofa(take pieces: List<Piece>) -> Sofa? {
+  sofa = Sofa.of(pieces) catch _ { return none }
+  if sofa.is_finished() and sofa.seats() >= least_seats { sofa } else { none }
+}
+
+// Both sofas' pieces, with the second moved on from the joint until it's clear of the first.
+pub fn Split.pulled_apart(self) -> List<Piece> {
+  var start = @second.piece_at(:left).left
+  loop {
+    start = Edge { ..start, back: start.point(100, 0) }
+    moved = lay_out(start, @second.modules())
+    if moved.all(piece => @first.pieces.all(other => piece.is_clear_of(other))) {
+      return @first.pieces + moved
+    }
+  }
+}

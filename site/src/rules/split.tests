@@ -1,0 +1,23 @@
+import ./helpers { Choices, grown, kinds_of, sofa_of }
+
+test "each half gets an arm of the hand that it lacks" {
+  sofa = sofa_of([:left_panel, :lounger, :seat, :corner, :seat, :recliner, :right_panel])
+  split = Split.of(sofa, 2) else panic("two and three seats make two sofas")
+  expect kinds_of(split.first) == [:left_panel, :lounger, :seat, :right_arm]
+  expect kinds_of(split.second) == [:left_arm, :corner, :seat, :recliner, :right_panel]
+}
+
+test "a finished sofa splits at every joint that leaves two seats each side" (choices: Choices) {
+  sofa = grown(choices)
+  for seats in -1..=sofa.seats() + 1 {
+    is_possible = sofa.is_finished() and 2 <= seats <= sofa.seats() - 2
+    expect (Split.of(sofa, seats) is not none) == is_possible
+  }
+}
+
+test "the two sofas are shown clear of each other" (choices: Choices) {
+  sofa = grown(choices)
+  pieces = (Split.of(sofa, sofa.seats() / 2) else return).pulled_apart()
+  expect pieces.size == sofa.pieces.size + 2
+  for at, piece in pieces { expect pieces[..at].all(other => piece.is_clear_of(other)) }
+}
