@@ -1,0 +1,46 @@
+import ./helpers { Choices, grown, sofa_of }
+
+fn finished(choices: Choices, has_kit: Bool) -> Design {
+  Design {
+    sofa: grown(Choices { ..choices, left: :arm, right: :panel }),
+    cut: 0,
+    has_kit,
+  }.with_cut(2)
+}
+
+fn order_for(design: Design) -> Order { Order.of(design) else panic("both ends are finished") }
+
+test "an order lists each piece, cover, connector and leg" {
+  sofa = sofa_of([:left_arm, :seat, :seat, :lounger, :right_panel])
+  order = order_for(Design { sofa, legs: :walnut, cut: 0 }.edited(:cover(2, :rust)))
+  expect order.lines().map(line => "{line.quantity} {line.part.label()} {line.amount()}") == [
+    "1 Left arm 150", "2 Seat 840", "1 Lounger 690", "1 Right panel 50",
+    "1 Left arm cover, Oat linen 60", "1 Seat cover, Oat linen 120",
+    "1 Seat cover, Rust velvet 180",
+    "1 Lounger cover, Oat linen 200", "1 Right panel cover, Oat linen 20",
+    "4 Hook plate 36", "4 Pin plate 20", "16 Walnut leg 176",
+  ]
+  expect order.total() == 2542
+}
+
+test "there's no order while either end is open" {
+  expect Order.of(Design { sofa: sofa_of([:left_arm, :seat]), cut: 0 }) is none
+  expect Order.of(Design { sofa: sofa_of([:seat, :right_arm]), cut: 0 }) is none
+}
+
+test "there's one hook and one pin for each joint" (choices: Choices, has_kit: Bool) {
+  design = finished(choices, has_kit)
+  joints = design.sofa.pieces.size - 1 + Int(design.has_kit)
+  quantities = order_for(design).quantities
+  expect quantities.get(:hook) == joints and quantities.get(:pin) == joints
+}
+
+test "the running price is the order's total, and a mirror doesn't change it" (
+  choices: Choices,
+  has_kit: Bool,
+) {
+  design = finished(choices, has_kit)
+  expect order_for(design).total() == price_of(modules_to_buy(design), design.legs)
+  expect order_for(design.mirrored()).total() == order_for(design).total()
+  expect order_for(design.mirrored().mirrored()).lines() == order_for(design).lines()
+}
