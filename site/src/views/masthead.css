@@ -1,0 +1,13 @@
+.masthead { display: flex; flex-wrap: wrap; align-items: center; gap: 0.5rem 1rem; }
+.commands { display: flex; align-items: center; gap: 0.125rem; }
+
+h1 {
+  display: flex;
+  align-items: center;
+  gap: 0.5rem;
+  margin: 0 auto 0 0.25rem;
+  font-size: 1.45rem;
+  font-weight: 500;
+}
+
+h1 :global(svg) { width: 1.6rem; height: 1.6rem; color: var(--primary-text); }

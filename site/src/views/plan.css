@@ -1,0 +1,28 @@
+.plan {
+  background:
+    radial-gradient(var(--border) 1px, transparent 1.2px) center / 18px 18px,
+    var(--card);
+}
+
+svg { position: absolute; inset: 0; width: 100%; height: 100%; }
+text { text-anchor: middle; dominant-baseline: central; }
+
+@media (prefers-reduced-motion: no-preference) {
+  .floor { transition: transform 0.35s ease; }
+}
+
+.clearance {
+  fill: color-mix(in oklab, var(--foreground) 6%, transparent);
+  stroke: var(--muted-foreground);
+  stroke-dasharray: 3 3;
+  vector-effect: non-scaling-stroke;
+}
+
+.joint, .seat-number, .bare { pointer-events: none; }
+.joint { fill: #f6e3a8; stroke: #4a3a22; }
+.bare { stroke: #f5b81f; stroke-width: 7; }
+.stripes { stroke: #2d2620; stroke-dasharray: 7.4; }
+.seat-number circle { fill: #fffdf8; opacity: 0.88; }
+.seat-number text { fill: #2d2620; font-size: 14px; font-weight: 600; }
+.ruler path { fill: none; stroke: var(--muted-foreground); }
+.ruler text { fill: var(--foreground); font-size: 13px; }
