@@ -39,3 +39,6 @@ body { background: light-dark(#f6f1e9, #171412); }
   text-transform: uppercase;
   pointer-events: none;
 }
+
+/* At the bottom they would cover the buttons whose refusal they explain. */
+.toasts { --toasts-inset: 4.25rem auto auto 1.75rem; }

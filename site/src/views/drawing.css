@@ -7,3 +7,4 @@ polygon {
 .leg { fill: #6b5d50; }
 .frame { fill: color-mix(in oklab, currentColor, black 8%); }
 .cushion { fill: color-mix(in oklab, currentColor, white 14%); }
+.thumbnail { display: block; width: 100%; height: 100%; }

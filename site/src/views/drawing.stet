@@ -1,4 +1,5 @@
 // A piece as it's seen from above, in centimeters.
+import ../rules/catalog { Module }
 import ../rules/floor { Edge }
 import ../rules/piece { Piece, Posture }
 import ../scene/upholstery { Vector, blocks_of, to_cm }
@@ -17,6 +18,18 @@ pub view PieceDrawing(piece: Piece, posture: Posture) {
       <polygon class={block.role.name} points={points_text(block.outline(@kind))}/>
     }
   </g>
+}
+
+// Thumbnails share one scale, so that pieces can be compared.
+pub view Thumbnail(module: Module) {
+  alone = Piece(module, Edge.at_origin(0))
+  (x, y) = (alone.reach.x, alone.reach.y)
+
+  <svg class="thumbnail" viewBox="-95 -95 190 190" aria-hidden="true">
+    <g transform="translate({to_cm(x.low + x.high) / -2.0} {to_cm(y.low + y.high) / -2.0})">
+      <PieceDrawing piece={alone} posture={:reclined}/>
+    </g>
+  </svg>
 }
 
 pub fn transform_to(edge: Edge) -> Text {

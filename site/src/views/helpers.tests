@@ -9,3 +9,13 @@ pub fn open_with(starter: Str) -> BrowserTab {
 
 // The width and then the depth, as the plan gives them.
 pub fn measurements(tab: BrowserTab) -> List<Text> { tab.texts(css(".ruler text")) }
+
+// The kinds of the pieces that the plan draws, from left to right.
+pub fn drawn(tab: BrowserTab) -> Text {
+  List
+    .filled_by(tab.count(css(".plan .piece")), at => {
+      tab.attribute(css(".plan .piece:nth-child({at + 1}) .drawing"), "data-kind")
+        else panic("a piece has a kind")
+    })
+    .join(" ")
+}

@@ -14,6 +14,32 @@ pub view Masthead() {
           <menus.MenuItem on.click={studio.start_from(starter)}>{starter.label}</menus.MenuItem>
         }
       </menus.Menu>
+      <button
+        class="ghost"
+        data-tip="Swap left and right"
+        data-tip-keys="M"
+        on.click={studio.mirror()}
+      >
+        <Icon name={icons.flip_horizontal_2}/>"Mirror"
+      </button>
+      <button
+        class="ghost icon"
+        aria-label="Undo"
+        data-tip="Undo"
+        disabled={not studio.history.can_undo()}
+        on.click={studio.go_back()}
+      >
+        <Icon name={icons.undo_2}/>
+      </button>
+      <button
+        class="ghost icon"
+        aria-label="Redo"
+        data-tip="Redo"
+        disabled={not studio.history.can_redo()}
+        on.click={studio.go_forward()}
+      >
+        <Icon name={icons.redo_2}/>
+      </button>
     </div>
   </header>
 }

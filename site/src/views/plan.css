@@ -26,3 +26,15 @@ text { text-anchor: middle; dominant-baseline: central; }
 .seat-number text { fill: #2d2620; font-size: 14px; font-weight: 600; }
 .ruler path { fill: none; stroke: var(--muted-foreground); }
 .ruler text { fill: var(--foreground); font-size: 13px; }
+.proposed { opacity: 0.5; }
+.clashing { opacity: 0.7; }
+.clashing :global(polygon) { fill: #ff8a80; stroke: #c4161c; stroke-width: 1.5; }
+
+.caption {
+  position: absolute;
+  inset: auto 0.75rem 0.6rem;
+  margin: 0;
+  font-size: 0.8rem;
+  text-align: center;
+  pointer-events: none;
+}

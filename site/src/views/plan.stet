@@ -25,7 +25,7 @@ fn Framing.around(floor: Patch) -> Framing {
 }
 
 pub view Plan() {
-  live pieces = studio.sofa.pieces
+  live pieces = studio.previewed?.pieces else studio.sofa.pieces
   live framing = Framing.around(extent(@pieces, :reclined))
 
   <section class="plan" aria-label="From above">
@@ -36,17 +36,35 @@ pub view Plan() {
         style.transform="translate({@framing.x}px, {@framing.y}px) scale({@framing.scale})"
       >
         for at, piece in @pieces key at {
-          <g class="piece">
-            if piece.module.kind == :recliner { <Clearance piece={piece}/> }
-            <PieceDrawing piece={piece} posture={studio.posture}/>
-          </g>
+          <PlacedPiece piece={piece}/>
         }
         <Connectors pieces={@pieces}/>
         <SeatNumbers pieces={@pieces}/>
         <Measurements floor={extent(@pieces, studio.posture)} scale={@framing.scale}/>
       </g>
     </svg>
+    <Caption/>
   </section>
+}
+
+view Caption() {
+  if studio.previewed?.refusal() is some(reason) {
+    <p class="caption danger">{reason}</p>
+  } else if studio.previewed is not none {
+    <p class="caption muted">"This is a preview."</p>
+  } else if not studio.sofa.is_finished() {
+    <p class="caption warning">"A striped side is unfinished, and needs an arm or a panel."</p>
+  }
+}
+
+view PlacedPiece(piece: Piece) {
+  live is_proposed = studio.previewed is not none and not studio.sofa.pieces.has(piece)
+  live is_clashing = studio.previewed is some(preview) and preview.clashing().has(piece)
+
+  <g class="piece" class.proposed={@is_proposed} class.clashing={@is_clashing}>
+    if piece.module.kind == :recliner { <Clearance piece={piece}/> }
+    <PieceDrawing piece={piece} posture={studio.posture}/>
+  </g>
 }
 
 // The floor that's kept free for a recliner to open.

@@ -1,0 +1,76 @@
+// Choosing the next piece at one end of the chain, and how that end is finished.
+import icons { Icon }
+import ../rules/catalog { Kind, Module, seating }
+import ../rules/edits { Edit, Ending, ending_at, main_fabric }
+import ../rules/order { price_of }
+import ../rules/preview { Preview }
+import ../rules/sofa { End }
+import ../studio
+import ./drawing { Thumbnail }
+
+pub view EndPicker(end: End) {
+  live chosen = ending_at(studio.sofa, end)
+
+  <section class="picker" aria-label="The {end.name} end">
+    <header>
+      <h2>
+        match end {
+          :left => {
+            <Icon name={icons.arrow_left_to_line}/> "Add at the left end"
+          }
+          :right => {
+            "Add at the right end" <Icon name={icons.arrow_right_to_line}/>
+          }
+        }
+      </h2>
+      <div class="segmented" role="group" aria-label="How the {end.name} end is finished">
+        for ending in Ending.all {
+          <EditButton
+            change={:finish(end, ending)}
+            aria-label="{ending.label} at the {end.name} end"
+            aria-pressed={ending == @chosen}
+          >
+            {ending.label}
+          </EditButton>
+        }
+      </div>
+    </header>
+    <div class="tiles">
+      for kind in seating { <Tile end={end} kind={kind}/> }
+    </div>
+  </section>
+}
+
+view Tile(end: End, kind: Kind) {
+  live module = Module { kind, fabric: main_fabric(studio.sofa) }
+  live fits = Preview.of(studio.sofa, :add(end, kind)).flaw is none
+
+  <EditButton
+    change={:add(end, kind)}
+    class="plain tile"
+    aria-label="Add {kind.label.lower_ascii()} at the {end.name} end"
+  >
+    <span class="picture" class.faded={not @fits}><Thumbnail module={@module}/></span>
+    <span>{kind.label}</span>
+    if @fits {
+      <small class="muted">"${price_of([@module], studio.current.legs).with_commas()}"</small>
+    } else {
+      <small class="danger">"Won't fit"</small>
+    }
+  </EditButton>
+}
+
+// A change that would be refused can still be pressed, since that's how to learn why.
+view EditButton(change: Edit, children: view(), ...button) {
+  <button
+    type="button"
+    on.click={studio.apply(change)}
+    on.pointerenter={studio.consider(change)}
+    on.pointerleave={studio.consider(none)}
+    on.focus={studio.consider(change)}
+    on.blur={studio.consider(none)}
+    ...
+  >
+    children()
+  </button>
+}

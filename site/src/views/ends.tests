@@ -1,0 +1,67 @@
+import test_tabs { css }
+import ./helpers { drawn, measurements, open_with }
+
+with test_tabs
+
+test "a sofa is built outward from a single seat" {
+  tab = open_with("A single seat")
+  tab.click("Add corner at the right end")
+  tab.click("Arm at the left end")
+  tab.click("Add lounger at the left end")
+  expect tab.count(css(".plan .bare")) == 1
+  tab.click("Panel at the right end")
+  expect drawn(tab) == "left_arm lounger seat corner right_panel"
+  expect measurements(tab) == ["282 cm", "164 cm"]
+  expect tab.texts(css(".picker [aria-pressed=true]")) == ["Arm", "Panel"]
+}
+
+test "a tile's price takes in the cover, the connectors and the legs" {
+  // That's $420, $150 for bouclé, $9 and $5 for the plates, and four legs at $11.
+  expect open_with("Loveseat").texts("Add seat at the left end") == ["Seat $628"]
+}
+
+test "pointing at a piece previews it, and changes nothing" {
+  tab = open_with("Loveseat")
+  tab.hover("Add wedge at the left end")
+  expect drawn(tab) == "left_arm wedge seat seat right_arm"
+  expect tab.count(css(".proposed")) == 2
+  tab.hover(css("h1"))
+  expect drawn(tab) == "left_arm seat seat right_arm"
+}
+
+test "a recliner that would hit another is refused, and the plan shows both" {
+  tab = open_with("A single seat")
+  tab.click("Add recliner at the right end")
+  tab.click("Add corner at the right end")
+  expect tab.texts(css(".tile", showing: "Won't fit"))
+    == ["Wedge Won't fit", "Recliner Won't fit", "Lounger Won't fit"]
+  tab.click("Add recliner at the right end")
+  expect tab.has_text(css(".toast"), "Two recliners would collide when reclined.")
+  expect tab.count(css(".clashing [data-kind=recliner]")) == 2
+  tab.hover(css("h1"))
+  expect drawn(tab) == "seat recliner corner"
+}
+
+test "a piece is refused if it leaves no room for the arm" {
+  tab = open_with("Loveseat")
+  for _ in 0..2 { tab.click("Add corner at the right end") }
+  tab.click("Add corner at the right end")
+  expect tab.texts(css(".plan .caption"))
+    == ["The seat and the right arm would need the same floor."]
+}
+
+test "Mirror swaps the ends, and each change is one step of Undo" {
+  tab = open_with("Loveseat")
+  tab.click("Add lounger at the left end")
+  tab.click("Panel at the left end")
+  tab.click("Panel at the left end")
+  tab.click("Mirror")
+  expect drawn(tab) == "left_arm seat seat lounger right_panel"
+  tab.click("Undo")
+  tab.press("ctrl+z")
+  expect drawn(tab) == "left_arm lounger seat seat right_arm"
+  tab.press("ctrl+shift+z")
+  expect drawn(tab) == "left_panel lounger seat seat right_arm"
+  tab.press("m")
+  expect drawn(tab) == "left_arm seat seat lounger right_panel" and tab.is_disabled("Redo")
+}
