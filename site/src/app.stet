@@ -4,11 +4,15 @@ import ./keys
 import ./views/bench { Bench }
 import ./views/masthead { Masthead }
 import ./views/plan { Plan }
+import ./views/turntable { BrowserGraphics, Graphics, Turntable }
+
+with Graphics = BrowserGraphics {}
 
 view Page() {
   <main class="studio" on.keydown={keys.press(event)}>
     <Masthead/>
     <div class="pictures">
+      <Turntable/>
       <Plan/>
     </div>
     <Bench/>

@@ -17,6 +17,10 @@ var considered: Edit? = none
 pub live sofa = @current.sofa
 pub live previewed = @considered.map(change => Preview.of(@sofa, change))
 
+pub fn set_reclined(is_reclined: Bool) {
+  @posture = if is_reclined { :reclined } else { :upright }
+}
+
 pub fn consider(change: Edit?) { @considered = change }
 
 // Makes the change, or shows what's in the way.

@@ -1,7 +1,8 @@
 // Turns a piece's blocks into triangles.
+import math { tau }
 import vectors { Axis, vec3 }
 import ../rules/catalog { Kind }
-import ./upholstery { Block, Vector, blocks_of, is_curved }
+import ./upholstery { Block, Vector, blocks_of, is_curved, spun }
 
 // A cushion's piping runs where `seam` passes through zero.
 pub data Vertex { position: Vector, normal: Vector, is_leg: Bool, seam: F64 }
@@ -16,6 +17,19 @@ pub fn Mesh.of(kind: Kind, openness: F64) -> Mesh {
     for axis in 0..3 {
       for side in [-1.0, 1.0] { mesh.add_face(block, kind, axis, side) }
     }
+  }
+
+  mesh
+}
+
+// A flat disk whose radius is 1.
+pub fn Mesh.disk() -> Mesh {
+  sides: u16 = 96
+  var mesh = Mesh {}
+  for side in 0..sides {
+    position = spun(axes[0], F64(side) * tau / F64(sides))
+    mesh.vertices.push(Vertex { position, normal: axes[2], is_leg: false, seam: 1.0 })
+    if side >= 2 { mesh.indices.extend([0, side - 1, side]) }
   }
 
   mesh

@@ -1,7 +1,8 @@
 import test_tabs { css }
-import ./helpers { drawn, measurements, open_with }
+import ./helpers { NoGraphics, drawn, measurements, open_with }
+import ./turntable { Graphics }
 
-with test_tabs
+with test_tabs, Graphics = NoGraphics {}
 
 test "a sofa is built outward from a single seat" {
   tab = open_with("A single seat")

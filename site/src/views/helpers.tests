@@ -1,4 +1,11 @@
 import test_tabs { BrowserTab, css, open_tab }
+import ./turntable { Graphics }
+
+pub data NoGraphics {}
+
+pub NoGraphics is Graphics {
+  fn has_webgl(self) -> Bool { false }
+}
 
 pub fn open_with(starter: Str) -> BrowserTab {
   tab = open_tab("/")

@@ -1,7 +1,8 @@
 import test_tabs { css }
-import ./helpers { measurements, open_with }
+import ./helpers { NoGraphics, measurements, open_with }
+import ./turntable { Graphics }
 
-with test_tabs
+with test_tabs, Graphics = NoGraphics {}
 
 test "the plan follows the joints round a corner" {
   tab = open_with("Classic L")

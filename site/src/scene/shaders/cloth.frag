@@ -1,0 +1,56 @@
+#version 300 es
+// Lights the sofa and its rug with one lamp, and with daylight from above.
+precision highp float;
+precision highp sampler2DShadow;
+
+in vec3 position;
+in vec3 normal;
+in float seam;
+in float is_leg;
+
+uniform vec3 eye, toward_lamp, cloth_color, leg_color;
+uniform float sheen, grain;
+uniform mat4 lamp, sky;
+uniform sampler2DShadow lamp_map, sky_map;
+
+out vec4 pixel;
+
+const int taps = 16;
+
+// The taps spiral out over a disk, a golden angle apart.
+vec2 tap(int number, float twist) {
+  float angle = float(number) * 2.39996 + twist;
+  return sqrt((float(number) + 0.5) / float(taps)) * vec2(cos(angle), sin(angle));
+}
+
+float is_lit(sampler2DShadow map, mat4 light, vec3 point) {
+  return texture(map, (light * vec4(point.xzy, 1)).xyz * 0.5 + 0.5);
+}
+
+float speckle(vec3 point) {
+  vec3 cell = fract(floor(point) * 0.1031);
+  cell += dot(cell, cell.zyx + 31.32);
+  return fract((cell.x + cell.y) * cell.z) - 0.5;
+}
+
+void main() {
+  vec3 facing = normalize(normal);
+  vec3 across = normalize(cross(toward_lamp, vec3(0, 0, 1))), down = cross(toward_lamp, across);
+  float twist = 6.283 * fract(52.98 * fract(dot(gl_FragCoord.xy, vec2(0.0671, 0.00584))));
+  float lamplight = 0.0, daylight = 0.0;
+  for (int number = 0; number < taps; number++) {
+    vec2 offset = tap(number, twist);
+    lamplight += is_lit(lamp_map, lamp, position + facing * 4.5 + (across * offset.x + down * offset.y) * 4.5);
+    daylight += is_lit(sky_map, sky, position + facing * 7.0 + vec3(offset, 0.3 * length(offset)) * 26.0);
+  }
+  lamplight *= max(dot(facing, toward_lamp), 0.0) / float(taps);
+  daylight *= (0.75 + 0.25 * facing.z) / float(taps);
+
+  float glancing = pow(1.0 - min(abs(dot(facing, normalize(eye - position))), 1.0), 2.5);
+  float piping = 1.0 - smoothstep(0.02, 0.09, abs(seam));
+  vec3 cloth = pow(cloth_color, vec3(2.2));
+  cloth = cloth * (1.0 + grain * speckle(position * 1.1 + 0.37) - 0.25 * piping) + sqrt(cloth) * sheen * glancing;
+  vec3 surface = mix(cloth, pow(leg_color, vec3(2.2)), is_leg);
+  vec3 light = 0.16 + vec3(0.5, 0.51, 0.53) * daylight + vec3(0.62, 0.58, 0.52) * lamplight;
+  pixel = vec4(pow(surface * light, vec3(1.0 / 2.2)), 1);
+}
