@@ -11,7 +11,7 @@ body { background: light-dark(#f6f1e9, #171412); }
 
 .studio {
   display: grid;
-  grid-template: auto minmax(21rem, 1fr) auto / minmax(0, 1fr);
+  grid-template: auto minmax(18rem, 1fr) auto auto / minmax(0, 1fr);
   gap: 0.75rem;
   max-width: 110rem;
   min-height: 100dvh;
@@ -42,3 +42,11 @@ body { background: light-dark(#f6f1e9, #171412); }
 
 /* At the bottom they would cover the buttons whose refusal they explain. */
 .toasts { --toasts-inset: 4.25rem auto auto 1.75rem; }
+
+.halves {
+  display: grid;
+  grid-template-columns: repeat(auto-fit, minmax(min(22rem, 100%), 1fr));
+  gap: 1rem 2rem;
+}
+
+.hint { margin: 0.25rem 0 0; color: var(--muted-foreground); font-size: 0.82rem; }

@@ -2,6 +2,7 @@ import widgets/toasts
 import widgets/tooltips
 import ./keys
 import ./views/bench { Bench }
+import ./views/chain { Chain }
 import ./views/masthead { Masthead }
 import ./views/plan { Plan }
 import ./views/turntable { BrowserGraphics, Graphics, Turntable }
@@ -15,6 +16,7 @@ view Page() {
       <Turntable/>
       <Plan/>
     </div>
+    <Chain/>
     <Bench/>
     <toasts.ToastList/>
     <tooltips.Tooltips/>

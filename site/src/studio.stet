@@ -1,17 +1,24 @@
 // The design that's on the page, and the ways to change it.
 import extra/undo { History }
 import widgets/toasts
+import ./rules/catalog { Finish }
 import ./rules/design { Design }
 import ./rules/edits { Edit }
 import ./rules/piece { Posture }
 import ./rules/preview { Preview }
 import ./rules/starters { Starter }
 
+pub table Topic | label: Str {
+  build         | "Build"
+  covers        | "Covers and legs"
+}
+
 pub var current: Design = Starter.family.design()
 pub var history = History<Design>.new()
 pub var posture = Posture.reclined
+pub var topic = Topic.build
 
-// The change whose button has the pointer or the focus.
+// The change whose button has the pointer or the focus, or that has just been refused.
 var considered: Edit? = none
 
 pub live sofa = @current.sofa
@@ -21,13 +28,29 @@ pub fn set_reclined(is_reclined: Bool) {
   @posture = if is_reclined { :reclined } else { :upright }
 }
 
-pub fn consider(change: Edit?) { @considered = change }
+pub fn turn_to(next: Topic) {
+  @topic = next
+  consider(none)
+}
+
+pub fn consider(change: Edit?) {
+  show_clash.stop()
+  @considered = change
+}
+
+action show_clash(change: Edit) {
+  restart if running
+
+  @considered = change
+  await sleep(4s)
+  @considered = none
+}
 
 // Makes the change, or shows what's in the way.
 pub fn apply(change: Edit) {
-  next = @current.edited(change) catch _ {
-    @considered = change
-    if @previewed?.refusal() is some(reason) { toasts.show(reason, kind: :warning) }
+  next = @current.edited(change) catch flaw {
+    if Preview.of(@sofa, change).refusal() is some(reason) { toasts.show(reason, kind: :warning) }
+    if flaw is :overlap(_, _) { show_clash(change) }
     return
   }
 
@@ -35,6 +58,8 @@ pub fn apply(change: Edit) {
 }
 
 pub fn start_from(starter: Starter) { commit(starter.design()) }
+
+pub fn choose_legs(legs: Finish) { commit(Design { ..@current, legs }) }
 
 pub fn mirror() { commit(@current.mirrored()) }
 
@@ -53,4 +78,4 @@ fn commit(next: Design) {
 }
 
 // A change that was being considered may name a piece that has now gone.
-fn settle() { @considered = none }
+fn settle() { consider(none) }

@@ -1,11 +1,32 @@
 // The controls below the two pictures.
+import widgets/tabs
+import ../studio { Topic }
+import ./covers { CoverPanel }
 import ./ends { EndPicker }
 
 pub view Bench() {
   <section class="bench" aria-label="Choices">
-    <div class="halves">
-      <EndPicker end={:left}/>
-      <EndPicker end={:right}/>
-    </div>
+    <tabs.Tabs
+      id="topics"
+      aria-label="Choices"
+      items={Topic.all}
+      selected={studio.topic}
+      on.select={studio.turn_to(value)}
+    >
+      view label(topic) { {topic.label} }
+    </tabs.Tabs>
+    <tabs.Panel id="topics" class="panel">
+      match studio.topic {
+        :build => <BuildPanel/>
+        :covers => <CoverPanel/>
+      }
+    </tabs.Panel>
   </section>
+}
+
+view BuildPanel() {
+  <div class="halves">
+    <EndPicker end={:left}/>
+    <EndPicker end={:right}/>
+  </div>
 }

@@ -11,6 +11,7 @@ pub view PieceDrawing(piece: Piece, posture: Posture) {
   <g
     class="drawing"
     data-kind={@kind.name}
+    data-fabric={piece.module.fabric.name}
     transform={transform_to(piece.left)}
     style.color={piece.module.fabric.color}
   >

@@ -1,7 +1,7 @@
 .picker { container-type: inline-size; }
 
 header { display: flex; align-items: center; justify-content: space-between; gap: 0.5rem; }
-h2 { display: flex; align-items: center; gap: 0.4rem; margin: 0; font-size: 1.05rem; font-weight: 500; }
+h2 { display: flex; align-items: center; gap: 0.4rem; }
 
 .tiles { display: grid; grid-template-columns: repeat(6, minmax(0, 1fr)); gap: 0.375rem; margin-top: 0.5rem; }
 

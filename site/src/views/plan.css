@@ -26,6 +26,8 @@ text { text-anchor: middle; dominant-baseline: central; }
 .seat-number text { fill: #2d2620; font-size: 14px; font-weight: 600; }
 .ruler path { fill: none; stroke: var(--muted-foreground); }
 .ruler text { fill: var(--foreground); font-size: 13px; }
+.piece { cursor: pointer; }
+.piece:hover { filter: brightness(1.1); }
 .proposed { opacity: 0.5; }
 .clashing { opacity: 0.7; }
 .clashing :global(polygon) { fill: #ff8a80; stroke: #c4161c; stroke-width: 1.5; }

@@ -4,6 +4,7 @@ import ../rules/floor { Edge, Patch }
 import ../rules/piece { Piece, depth, extent, footrest, lean }
 import ../scene/upholstery { bent, on_floor, to_cm, width_of }
 import ../studio
+import ./chain { open_menu_for }
 import ./drawing { PieceDrawing, transform_to }
 
 const sheet_width = 500.0
@@ -36,7 +37,10 @@ pub view Plan() {
         style.transform="translate({@framing.x}px, {@framing.y}px) scale({@framing.scale})"
       >
         for at, piece in @pieces key at {
-          <PlacedPiece piece={piece}/>
+          <PlacedPiece
+            piece={piece}
+            on.click={open_menu_for(studio.sofa.pieces.find(piece) else return)}
+          />
         }
         <Connectors pieces={@pieces}/>
         <SeatNumbers pieces={@pieces}/>
@@ -57,11 +61,16 @@ view Caption() {
   }
 }
 
-view PlacedPiece(piece: Piece) {
+view PlacedPiece(piece: Piece, on.click) {
   live is_proposed = studio.previewed is not none and not studio.sofa.pieces.has(piece)
   live is_clashing = studio.previewed is some(preview) and preview.clashing().has(piece)
 
-  <g class="piece" class.proposed={@is_proposed} class.clashing={@is_clashing}>
+  <g
+    class="piece"
+    class.proposed={@is_proposed}
+    class.clashing={@is_clashing}
+    on.click={on.click()}
+  >
     if piece.module.kind == :recliner { <Clearance piece={piece}/> }
     <PieceDrawing piece={piece} posture={studio.posture}/>
   </g>

@@ -1,0 +1,47 @@
+import test_tabs { css, wait }
+import ./helpers { NoGraphics, drawn, measurements, open_with }
+import ./turntable { Graphics }
+
+with test_tabs, Graphics = NoGraphics {}
+
+test "a piece in the middle is swapped, and then removed" {
+  tab = open_with("Classic L")
+  tab.click("3 Corner")
+  tab.click("Change to recliner")
+  expect measurements(tab) == ["504 cm", "180 cm"]
+  tab.click("1 Seat")
+  tab.click("Remove")
+  expect tab.texts(css(".chain li"))
+    == ["Left arm", "1 Seat", "2 Recliner", "3 Seat", "4 Seat", "5 Seat", "Right arm"]
+}
+
+test "the last seat can't be removed" {
+  tab = open_with("A single seat")
+  tab.click("1 Seat")
+  tab.click("Remove")
+  expect tab.has_text(css(".toast"), "A sofa needs at least one seat.")
+  expect drawn(tab) == "seat"
+}
+
+test "a refused change is shown for a while, and then the plan goes back to the sofa" {
+  tab = open_with("Home cinema")
+  tab.click("2 Seat")
+  tab.click("Remove")
+  expect tab.count(css(".clashing")) == 2 and tab.count(css(".seat-number")) == 7
+  wait(5s)
+  expect tab.count(css(".clashing")) == 0 and tab.count(css(".seat-number")) == 8
+}
+
+test "a piece that's picked in the plan gets an accent, until the whole sofa is covered again" {
+  tab = open_with("Classic L")
+  tab.click(css(".plan [data-kind=corner]"))
+  tab.click("Cover")
+  tab.click("Ochre velvet")
+  expect tab.attribute(css(".plan [data-fabric=ochre]"), "data-kind") == "corner"
+  tab.click("Covers and legs")
+  expect tab.texts(css(".swatch[aria-pressed=true]")) == ["Walnut"]
+  tab.click("Ink velvet")
+  tab.click("Brass")
+  expect tab.count(css(".plan [data-fabric=ink]")) == 8
+  expect tab.texts(css(".swatch[aria-pressed=true]")) == ["Ink velvet", "Brass"]
+}
