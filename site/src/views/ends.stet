@@ -7,6 +7,7 @@ import ../rules/preview { Preview }
 import ../rules/sofa { End }
 import ../studio
 import ./drawing { Thumbnail }
+import ./words { dollars }
 
 pub view EndPicker(end: End) {
   live chosen = ending_at(studio.sofa, end)
@@ -53,7 +54,7 @@ view Tile(end: End, kind: Kind) {
     <span class="picture" class.faded={not @fits}><Thumbnail module={@module}/></span>
     <span>{kind.label}</span>
     if @fits {
-      <small class="muted">"${price_of([@module], studio.current.legs).with_commas()}"</small>
+      <small class="muted">{dollars(price_of([@module], studio.current.legs))}</small>
     } else {
       <small class="danger">"Won't fit"</small>
     }

@@ -26,3 +26,10 @@ pub fn drawn(tab: BrowserTab) -> Text {
     })
     .join(" ")
 }
+
+pub fn ordered_parts(tab: BrowserTab) -> List<Text> {
+  tab.click("Review order")
+  rows = tab.texts(css(".order tbody tr")).filter(row => not row.is_empty())
+  tab.click("Close")
+  rows
+}

@@ -1,8 +1,11 @@
 // The bar along the top, with the commands that act on the whole design.
 import icons { Icon }
 import widgets/menus
+import ../rules/order { modules_to_buy, price_of }
 import ../rules/starters { Starter }
 import ../studio
+import ./order_sheet { OrderSheet }
+import ./words { dollars }
 
 pub view Masthead() {
   <header class="masthead">
@@ -41,5 +44,20 @@ pub view Masthead() {
         <Icon name={icons.redo_2}/>
       </button>
     </div>
+    <Checkout/>
   </header>
+}
+
+view Checkout() {
+  var is_reviewing = false
+  live price = price_of(modules_to_buy(studio.current), studio.current.legs)
+
+  <div class="checkout">
+    <p class="price" role="status">
+      <span class="muted">"{studio.sofa.seats().with_noun("seat", "seats")} "</span>
+      <strong>{dollars(@price)}</strong>
+    </p>
+    <button class="primary" on.click={@is_reviewing = true}>"Review order"</button>
+  </div>
+  if @is_reviewing { <OrderSheet on.close={@is_reviewing = false}/> }
 }

@@ -1,0 +1,85 @@
+// The order, or what's left to do before there can be one.
+import browser
+import csv
+import fields
+import icons { Icon }
+import extra/data_table
+import widgets/dialog
+import ../rules/order { Order }
+import ../studio
+import ./unfinished { Unfinished }
+import ./words { dollars, size_text }
+
+pub data Row { part: Text, category: Text, quantity: Int, each: Int, amount: Int }
+pub Row is fields.Fields
+
+const columns = [
+  data_table.column("part", "Part", cell_class: "wrap"),
+  data_table.column("category", "Category", cell_class: "wide-only"),
+  data_table.column("quantity", "Quantity"),
+  data_table.column("each", "Each", cell_class: "wide-only"),
+  data_table.column("amount", "Amount"),
+]
+
+fn rows_of(order: Order) -> List<Row> {
+  order.lines().map(line => Row {
+    part: line.part.label(),
+    category: line.part.category().label,
+    quantity: line.quantity,
+    each: line.part.price(),
+    amount: line.amount(),
+  })
+}
+
+fn download(rows: [Row]) {
+  var sheet = csv.Writer.for_people(',')
+  sheet.write_row(["Part", "Category", "Quantity", "Each (USD)", "Amount (USD)"])
+  for row in rows {
+    sheet.write_row([row.part, row.category, "{row.quantity}", "{row.each}", "{row.amount}"])
+  }
+
+  // Excel reads accents properly only after a byte-order mark.
+  Files.download(File(["\u{feff}{sheet.take_text()}"], "sofa-order.csv"))
+}
+
+pub view OrderSheet(on.close) {
+  <dialog.Sheet side={:right} class="order" aria-label="Your order" on.close={on.close()}>
+    <header>
+      <h2>"Your order"</h2>
+      <button class="ghost icon" aria-label="Close" on.click={on.close()}>
+        <Icon name={icons.x}/>
+      </button>
+    </header>
+    if Order.of(studio.current) is some(order) { <Completed order={order}/> } else { <Unfinished/> }
+  </dialog.Sheet>
+}
+
+view Completed(order: Order) {
+  live rows = rows_of(order)
+  live table = data_table.table(@rows, row => row.part, columns, is_paged: false)
+  live pieces = studio.sofa.pieces
+
+  <dl class="summary">
+    <dt>"Left to right"</dt>
+    <dd>{@pieces.map(piece => "{piece.module.kind.label}").join(", ")}</dd>
+    <dt>"Size"</dt>
+    <dd>{size_text(@pieces)}</dd>
+  </dl>
+  <p class="hint">
+    "Left and right are as you face the sofa. Each hook plate drops over the pin plate of the piece to its right."
+  </p>
+  <data_table.Table table={@table} label="Parts" class="parts" cards={false}>
+    view cell(row, field) {
+      match field {
+        "each" => "{dollars(row.each)}"
+        "amount" => "{dollars(row.amount)}"
+        else => "{@table.cell_text(row, field)}"
+      }
+    }
+  </data_table.Table>
+  <footer>
+    <button on.click={download(@rows)}><Icon name={icons.download}/>"Download"</button>
+    <button on.click={Window.print()}><Icon name={icons.printer}/>"Print"</button>
+    <p class="total">"Total " <strong>{dollars(order.total())}</strong></p>
+  </footer>
+}

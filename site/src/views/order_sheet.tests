@@ -1,0 +1,60 @@
+import test_tabs { css }
+import ./helpers { NoGraphics, open_with, ordered_parts }
+import ./turntable { Graphics }
+
+with test_tabs, Graphics = NoGraphics {}
+
+test "the order lists each piece, cover, connector and leg" {
+  tab = open_with("Loveseat")
+  tab.click("Add recliner at the right end")
+  tab.click("Panel at the right end")
+  expect tab.texts(css(".price")) == ["3 seats $2,765"]
+  expect ordered_parts(tab) == [
+    "Left arm Piece 1 $150 $150",
+    "Seat Piece 2 $420 $840",
+    "Recliner Piece 1 $890 $890",
+    "Right panel Piece 1 $50 $50",
+    "Left arm cover, Blush bouclé Cover 1 $75 $75",
+    "Seat cover, Blush bouclé Cover 2 $150 $300",
+    "Recliner cover, Blush bouclé Cover 1 $225 $225",
+    "Right panel cover, Blush bouclé Cover 1 $25 $25",
+    "Hook plate Connector 4 $9 $36",
+    "Pin plate Connector 4 $5 $20",
+    "Walnut leg Leg 14 $11 $154",
+  ]
+  tab.click("Review order")
+  expect tab.texts(css(".total")) == ["Total $2,765"]
+  expect tab.texts(css(".summary dd"))
+    == ["Left arm, Seat, Seat, Recliner, Right panel", "260 × 96 cm, or 260 × 180 cm reclined"]
+  tab.click("Download")
+  lines = tab.downloads()[0].text().lines().map(line => "{line}")
+  expect lines.size == 12 and lines[6] == `"Seat cover, Blush bouclé",Cover,2,150,300`
+}
+
+test "one mirror swaps the hands in the order, and a second gives the first order back" {
+  tab = open_with("Serpentine")
+  original = ordered_parts(tab)
+  expect original[0] == "Left panel Piece 1 $50 $50"
+  tab.click("Mirror")
+  expect ordered_parts(tab)[0] == "Left arm Piece 1 $150 $150"
+  tab.click("Mirror")
+  expect ordered_parts(tab) == original
+}
+
+test "there's nothing to download until both ends are finished" {
+  tab = open_with("A single seat")
+  tab.click("Review order")
+  tab.click("Add a right panel")
+  expect tab.is_visible("The left end is unfinished.") and not tab.is_visible("Download")
+  tab.click("Add a left arm")
+  expect tab.is_visible("Download") and tab.texts(css(".total")) == ["Total $914"]
+}
+
+test "a closed ring can't be ordered, and the page says what to do" {
+  tab = open_with("A single seat")
+  tab.click("1 Seat")
+  tab.click("Change to corner")
+  for _ in 0..3 { tab.click("Add corner at the left end") }
+  tab.click("Review order")
+  expect tab.count(css(".bare-end", showing: "remove a piece first")) == 2
+}
