@@ -11,6 +11,7 @@ import ./rules/starters { Starter }
 pub table Topic | label: Str {
   build         | "Build"
   covers        | "Covers and legs"
+  split         | "Split"
 }
 
 pub var current: Design = Starter.family.design()
@@ -22,6 +23,8 @@ pub var topic = Topic.build
 var considered: Edit? = none
 
 pub live sofa = @current.sofa
+pub live halves = if @topic == :split { @current.split() } else { none }
+pub live shown = @halves?.pulled_apart() else @sofa.pieces
 pub live previewed = @considered.map(change => Preview.of(@sofa, change))
 
 pub fn set_reclined(is_reclined: Bool) {
@@ -60,6 +63,10 @@ pub fn apply(change: Edit) {
 pub fn start_from(starter: Starter) { commit(starter.design()) }
 
 pub fn choose_legs(legs: Finish) { commit(Design { ..@current, legs }) }
+
+pub fn choose_cut(cut: Int) { commit(@current.with_cut(cut)) }
+
+pub fn order_kit(has_kit: Bool) { commit(Design { ..@current, has_kit }) }
 
 pub fn mirror() { commit(@current.mirrored()) }
 

@@ -2,7 +2,7 @@
 import ./catalog { Module }
 import ./edits { main_fabric }
 import ./floor { Edge }
-import ./piece { Piece }
+import ./piece { Piece, extent }
 import ./sofa { Sofa, lay_out }
 
 // With any fewer it would be a chair.
@@ -51,4 +51,13 @@ pub fn Split.pulled_apart(self) -> List<Piece> {
       return @first.pieces + moved
     }
   }
+}
+
+// The sofa's pieces, turned to take the least floor, as they would be in a room of their own.
+pub fn squared_up(sofa: Sofa) -> List<Piece> {
+  layouts = List.filled_by(4, heading => lay_out(Edge.at_origin(heading), sofa.modules()))
+  layouts.min_by(pieces => {
+    floor = extent(pieces, :upright)
+    (floor.x.whole_cm() * floor.y.whole_cm(), floor.y.whole_cm())
+  }) else panic("there are four layouts")
 }

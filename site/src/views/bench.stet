@@ -3,6 +3,7 @@ import widgets/tabs
 import ../studio { Topic }
 import ./covers { CoverPanel }
 import ./ends { EndPicker }
+import ./splitting { SplitPanel }
 
 pub view Bench() {
   <section class="bench" aria-label="Choices">
@@ -19,6 +20,7 @@ pub view Bench() {
       match studio.topic {
         :build => <BuildPanel/>
         :covers => <CoverPanel/>
+        :split => <SplitPanel/>
       }
     </tabs.Panel>
   </section>

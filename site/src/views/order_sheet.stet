@@ -8,7 +8,7 @@ import widgets/dialog
 import ../rules/order { Order }
 import ../studio
 import ./unfinished { Unfinished }
-import ./words { dollars, size_text }
+import ./words { dollars, names_text, size_text }
 
 pub data Row { part: Text, category: Text, quantity: Int, each: Int, amount: Int }
 pub Row is fields.Fields
@@ -61,9 +61,13 @@ view Completed(order: Order) {
 
   <dl class="summary">
     <dt>"Left to right"</dt>
-    <dd>{@pieces.map(piece => "{piece.module.kind.label}").join(", ")}</dd>
+    <dd>{names_text(@pieces)}</dd>
     <dt>"Size"</dt>
     <dd>{size_text(@pieces)}</dd>
+    if studio.current.has_kit {
+      <dt>"For later"</dt>
+      <dd>"One more left arm and one more right arm, to split it into two sofas"</dd>
+    }
   </dl>
   <p class="hint">
     "Left and right are as you face the sofa. Each hook plate drops over the pin plate of the piece to its right."

@@ -18,7 +18,7 @@ text { text-anchor: middle; dominant-baseline: central; }
   vector-effect: non-scaling-stroke;
 }
 
-.joint, .seat-number, .bare { pointer-events: none; }
+.joint, .seat-number, .bare, .apart .piece { pointer-events: none; }
 .joint { fill: #f6e3a8; stroke: #4a3a22; }
 .bare { stroke: #f5b81f; stroke-width: 7; }
 .stripes { stroke: #2d2620; stroke-dasharray: 7.4; }

@@ -26,10 +26,10 @@ fn Framing.around(floor: Patch) -> Framing {
 }
 
 pub view Plan() {
-  live pieces = studio.previewed?.pieces else studio.sofa.pieces
+  live pieces = studio.previewed?.pieces else studio.shown
   live framing = Framing.around(extent(@pieces, :reclined))
 
-  <section class="plan" aria-label="From above">
+  <section class="plan" class.apart={studio.halves is not none} aria-label="From above">
     <h2>"From above"</h2>
     <svg viewBox="0 0 {sheet_width} {sheet_height}" role="img" aria-label="The sofa from above">
       <g
@@ -44,7 +44,9 @@ pub view Plan() {
         }
         <Connectors pieces={@pieces}/>
         <SeatNumbers pieces={@pieces}/>
-        <Measurements floor={extent(@pieces, studio.posture)} scale={@framing.scale}/>
+        if studio.halves is none {
+          <Measurements floor={extent(@pieces, studio.posture)} scale={@framing.scale}/>
+        }
       </g>
     </svg>
     <Caption/>

@@ -26,7 +26,7 @@ var can_draw = true
 // The pointer that's dragging the view, if one is.
 var dragged_by: Int? = none
 
-live goal = Stage.at_rest(studio.sofa.pieces, studio.posture)
+live goal = Stage.at_rest(studio.shown, studio.posture)
 
 pub view Turntable() {
   <section class="turntable" aria-label="Turning view">

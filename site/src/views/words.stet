@@ -1,8 +1,12 @@
-// How prices and sizes are written.
+// How prices, sizes and lists of pieces are written.
 import ../rules/floor { Patch }
 import ../rules/piece { Piece, extent }
 
 pub fn dollars(amount: Int) -> Text { "${amount.with_commas()}" }
+
+pub fn names_text(pieces: [Piece]) -> Text {
+  pieces.map(piece => "{piece.module.kind.label}").join(", ")
+}
 
 pub fn size_text(pieces: [Piece]) -> Text {
   upright = width_by_depth(extent(pieces, :upright))

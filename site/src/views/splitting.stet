@@ -1,0 +1,65 @@
+// Planning how the sofa would become two in a later home.
+import ../rules/order { price_of }
+import ../rules/sofa { Sofa }
+import ../rules/split { Split, kit_for, least_seats, squared_up }
+import ../studio
+import ./unfinished { Unfinished }
+import ./words { dollars, names_text, size_text }
+
+pub view SplitPanel() {
+  if studio.halves is some(split) {
+    <div class="halves">
+      <Choices split={split}/>
+      <div class="pair">
+        <Half title="First sofa" sofa={split.first}/>
+        <Half title="Second sofa" sofa={split.second}/>
+      </div>
+    </div>
+  } else {
+    <h2>"Two sofas for a later home"</h2>
+    if studio.sofa.seats() < 2 * least_seats {
+      <p class="muted">
+        "Each sofa needs {least_seats} seats, so build one with {2 * least_seats} or more."
+      </p>
+    } else {
+      <Unfinished/>
+    }
+  }
+}
+
+view Choices(split: Split) {
+  live seats = studio.sofa.seats()
+  live kit_price = price_of(kit_for(studio.sofa), studio.current.legs)
+
+  <div class="choices">
+    <div>
+      <h2>"Two sofas for a later home"</h2>
+      <p class="hint">
+        "Choose how to share the seats. One joint is unhooked, and a new arm covers each side of it."
+      </p>
+    </div>
+    <div class="segmented" role="group" aria-label="Seats in each sofa">
+      for cut in least_seats..=@seats - least_seats {
+        <button aria-pressed={cut == split.first.seats()} on.click={studio.choose_cut(cut)}>
+          "{cut} + {@seats - cut}"
+        </button>
+      }
+    </div>
+    <label>
+      <input
+        type="checkbox"
+        checked={studio.current.has_kit}
+        on.change={studio.order_kit(checked)}
+      />
+      "Order the two arms now, for {dollars(@kit_price)}"
+    </label>
+  </div>
+}
+
+view Half(title: Str, sofa: Sofa) {
+  <article class="half">
+    <h3>"{title}, {sofa.seats()} seats"</h3>
+    <p>{size_text(squared_up(sofa))}</p>
+    <p class="hint">{names_text(sofa.pieces)}</p>
+  </article>
+}

@@ -1,0 +1,45 @@
+import test_tabs { css }
+import ./helpers { NoGraphics, drawn, open_with, ordered_parts }
+import ./turntable { Graphics }
+
+with test_tabs, Graphics = NoGraphics {}
+
+test "the split shows two finished sofas, and leaves the design in one piece" {
+  tab = open_with("Classic L")
+  tab.click("Split")
+  tab.click("2 + 4")
+  expect drawn(tab) == "left_arm seat seat right_arm left_arm corner seat seat seat right_arm"
+  expect tab.texts(css(".half")) == [
+    "First sofa, 2 seats 196 × 96 cm Left arm, Seat, Seat, Right arm",
+    "Second sofa, 4 seats 346 × 118 cm Left arm, Corner, Seat, Seat, Seat, Right arm",
+  ]
+  tab.click("Mirror")
+  expect drawn(tab) == "left_arm seat seat seat corner right_arm left_arm seat seat right_arm"
+  tab.click("Build")
+  expect drawn(tab) == "left_arm seat seat seat corner seat seat right_arm"
+}
+
+test "the two arms join the order, with their covers, connectors and legs" {
+  tab = open_with("Classic L")
+  expect tab.texts(css(".price strong")) == ["$4,226"]
+  tab.click("Split")
+
+  // Each is $150, with a $60 cover and two $11 legs. One has a $9 hook, and the other a $5 pin.
+  tab.click("Order the two arms now, for $478")
+  expect tab.texts(css(".price strong")) == ["$4,704"]
+  parts = ordered_parts(tab)
+  expect parts.has("Left arm Piece 2 $150 $300") and parts.has("Right arm Piece 2 $150 $300")
+  expect parts.has("Hook plate Connector 8 $9 $72") and parts.has("Walnut leg Leg 32 $11 $352")
+}
+
+test "the page says why a short or an unfinished sofa can't be split" {
+  tab = open_with("Loveseat")
+  tab.click("Split")
+  expect tab.is_visible("Each sofa needs 2 seats, so build one with 4 or more.")
+  tab.click("Build")
+  for _ in 0..2 { tab.click("Add seat at the left end") }
+  tab.click("Open at the left end")
+  tab.click("Split")
+  tab.click("Add a left panel")
+  expect drawn(tab) == "left_panel seat seat right_arm left_arm seat seat right_arm"
+}
