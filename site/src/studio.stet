@@ -11,6 +11,7 @@ import ./rules/starters { Starter }
 pub table Topic | label: Str {
   build         | "Build"
   covers        | "Covers and legs"
+  room          | "Room"
   split         | "Split"
 }
 

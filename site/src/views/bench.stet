@@ -3,6 +3,7 @@ import widgets/tabs
 import ../studio { Topic }
 import ./covers { CoverPanel }
 import ./ends { EndPicker }
+import ./fitting { RoomPanel }
 import ./splitting { SplitPanel }
 
 pub view Bench() {
@@ -20,6 +21,7 @@ pub view Bench() {
       match studio.topic {
         :build => <BuildPanel/>
         :covers => <CoverPanel/>
+        :room => <RoomPanel/>
         :split => <SplitPanel/>
       }
     </tabs.Panel>

@@ -40,3 +40,12 @@ text { text-anchor: middle; dominant-baseline: central; }
   text-align: center;
   pointer-events: none;
 }
+
+.walls {
+  fill: color-mix(in oklab, #c9a66b 14%, transparent);
+  stroke: var(--muted-foreground);
+  stroke-width: 3;
+  vector-effect: non-scaling-stroke;
+}
+
+.walls.tight { stroke: var(--destructive); }

@@ -6,6 +6,7 @@ import ../scene/upholstery { bent, on_floor, to_cm, width_of }
 import ../studio
 import ./chain { open_menu_for }
 import ./drawing { PieceDrawing, transform_to }
+import ./fitting
 
 const sheet_width = 500.0
 const sheet_height = 360.0
@@ -27,7 +28,9 @@ fn Framing.around(floor: Patch) -> Framing {
 
 pub view Plan() {
   live pieces = studio.previewed?.pieces else studio.shown
-  live framing = Framing.around(extent(@pieces, :reclined))
+  live reach = extent(@pieces, :reclined)
+  live walls = if studio.topic == :room { fitting.chosen_room.around(@pieces) } else { none }
+  live framing = Framing.around(@reach.joined(@walls else @reach))
 
   <section class="plan" class.apart={studio.halves is not none} aria-label="From above">
     <h2>"From above"</h2>
@@ -36,6 +39,9 @@ pub view Plan() {
         class="floor"
         style.transform="translate({@framing.x}px, {@framing.y}px) scale({@framing.scale})"
       >
+        if @walls is some(walls) {
+          <Walls floor={walls} spare={fitting.chosen_room.spare(@pieces)}/>
+        }
         for at, piece in @pieces key at {
           <PlacedPiece
             piece={piece}
@@ -61,6 +67,17 @@ view Caption() {
   } else if not studio.sofa.is_finished() {
     <p class="caption warning">"A striped side is unfinished, and needs an arm or a panel."</p>
   }
+}
+
+view Walls(floor: Patch, spare: (Int, Int)) {
+  <rect
+    class="walls"
+    class.tight={min(spare.0, spare.1) < 0}
+    x={to_cm(floor.x.low)}
+    y={to_cm(floor.y.low)}
+    width={floor.x.whole_cm()}
+    height={floor.y.whole_cm()}
+  />
 }
 
 view PlacedPiece(piece: Piece, on.click) {
