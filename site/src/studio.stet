@@ -1,7 +1,10 @@
 // The design that's on the page, and the ways to change it.
+import router
+import storage
 import extra/undo { History }
 import widgets/toasts
 import ./rules/catalog { Finish }
+import ./rules/code
 import ./rules/design { Design }
 import ./rules/edits { Edit }
 import ./rules/piece { Posture }
@@ -15,7 +18,15 @@ pub table Topic | label: Str {
   split         | "Split"
 }
 
-pub var current: Design = Starter.family.design()
+live saved = storage.slot(
+  "design",
+  "",
+  from_text: checked_code,
+  to_text: plain_code,
+  on.outside_change: follow_other_tab(),
+)
+
+pub var current: Design = saved_design()
 pub var history = History<Design>.new()
 pub var posture = Posture.reclined
 pub var topic = Topic.build
@@ -85,5 +96,42 @@ fn commit(next: Design) {
   settle()
 }
 
-// A change that was being considered may name a piece that has now gone.
-fn settle() { consider(none) }
+fn settle() {
+  leave_old_design()
+  @saved.set(code.write(@current))
+}
+
+// A change that was being considered may name a piece that has now gone, and a link in the address
+// would bring the old design back at a reload.
+fn leave_old_design() {
+  consider(none)
+  if router.query("sofa") is not none { router.replace("/") }
+}
+
+fn saved_design() -> Design { code.parse(@saved.value) else Starter.family.design() }
+
+fn checked_code(text: Str) -> Text? { code.write(try code.parse(text)) }
+
+fn plain_code(text: Text) -> Text { text }
+
+// Undo is cleared, or it would erase the other tab's work.
+fn follow_other_tab() {
+  @history.clear()
+  @current = saved_design()
+  leave_old_design()
+}
+
+// A design from a link isn't saved until it's changed, so looking at one loses nothing.
+task open_link {
+  if @saved.is_unreadable {
+    toasts.show("Your saved sofa couldn't be read.", kind: :warning)
+  }
+
+  text = router.query("sofa") else return
+  if code.parse(text) is some(linked) {
+    @history.record(@current)
+    @current = linked
+  } else {
+    toasts.show("That link doesn't describe a sofa.", kind: :warning)
+  }
+}

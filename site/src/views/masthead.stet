@@ -1,6 +1,10 @@
 // The bar along the top, with the commands that act on the whole design.
+import browser
 import icons { Icon }
+import router
 import widgets/menus
+import widgets/toasts
+import ../rules/code
 import ../rules/order { modules_to_buy, price_of }
 import ../rules/starters { Starter }
 import ../studio
@@ -25,6 +29,9 @@ pub view Masthead() {
       >
         <Icon name={icons.flip_horizontal_2}/>"Mirror"
       </button>
+      <button class="ghost" aria-label="Copy link" on.click={copy_link()}>
+        <Icon name={icons.link}/><span class="wide-only">"Copy link"</span>
+      </button>
       <button
         class="ghost icon"
         aria-label="Undo"
@@ -46,6 +53,18 @@ pub view Masthead() {
     </div>
     <Checkout/>
   </header>
+}
+
+action copy_link() {
+  skip if running
+
+  text = code.write(studio.current)
+  if await Clipboard.write("{window.location.origin}{window.location.pathname}?sofa={text}") {
+    toasts.show("A link to this sofa is ready to paste.", kind: :success)
+  } else {
+    router.replace("/?sofa={text}")
+    toasts.show("This browser wouldn't copy the link, so it's in the address bar.")
+  }
 }
 
 view Checkout() {

@@ -1,0 +1,45 @@
+// A design as a line of text, for a link or for the browser's storage.
+//
+// In "0-oak-2-kit-rust-left_arm-seat-ink-seat", the words are the heading, the legs, the cut, "kit"
+// or "nokit", and then the pieces from left to right. A fabric applies until the next one.
+import ./catalog { Fabric, Finish, Kind, Module }
+import ./design { Design }
+import ./floor { Edge, Heading }
+import ./sofa { Sofa, lay_out }
+
+pub fn write(design: Design) -> Text {
+  heading = design.sofa.piece_at(:left).left.heading
+  kit = if design.has_kit { "kit" } else { "nokit" }
+  var text = "{heading}-{design.legs.name}-{design.cut}-{kit}", fabric: Fabric? = none
+  for module in design.sofa.modules() {
+    if fabric != module.fabric { text.add("-{module.fabric.name}") }
+    fabric = module.fabric
+    text.add("-{module.kind.name}")
+  }
+
+  text
+}
+
+// It's none if the text is damaged, or describes something that isn't a sofa.
+pub fn parse(text: Str) -> Design? {
+  words = text.split('-').list()
+  [heading, legs, cut, kit, ..] = words else return none
+  if kit is not "kit" | "nokit" { return none }
+  start = Edge.at_origin(try Heading.of(try heading.to_int()))
+  sofa = Sofa.of(lay_out(start, try parse_modules(words[4..]))) catch _ { return none }
+  design = Design { sofa, legs: try Finish.from_name(legs), cut: 0, has_kit: kit == "kit" }
+  design.with_cut(try cut.to_int())
+}
+
+fn parse_modules(words: [Str]) -> List<Module>? {
+  var modules = List<Module>(), fabric: Fabric? = none
+  for word in words {
+    if Fabric.from_name(word) is some(next) {
+      fabric = next
+    } else {
+      modules.push(Module { kind: try Kind.from_name(word), fabric: try fabric })
+    }
+  }
+
+  modules
+}
