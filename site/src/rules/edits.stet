@@ -57,10 +57,12 @@ pub fn propose(sofa: Sofa, change: Edit) -> List<Piece> {
 
 // Takes off the arm or the panel at one end, adds seating there, and then ends it as asked.
 fn with_end(sofa: Sofa, end: End, seating: [Kind], ending: Ending) -> List<Piece> {
-  var outward = seating.list()
-  if cap_for(end, ending) is some(cap) { outward.push(cap) }
-  fabric = main_fabric(sofa)
-  added = outward.map(kind => Module { kind, fabric })
+  (fabric, outermost) = (main_fabric(sofa), sofa.piece_at(end).module)
+  var added = seating.map(kind => Module { kind, fabric })
+  if cap_for(end, ending) is some(kind) {
+    added.push(if kind == outermost.kind { outermost } else { Module { kind, fabric } })
+  }
+
   caps = if ending_at(sofa, end) == :open { 0 } else { 1 }
   match end {
     :left => grown_left(sofa.pieces[caps..], added.reversed())

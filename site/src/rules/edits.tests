@@ -37,3 +37,10 @@ test "any sofa can be turned, and turned back" (choices: Choices) {
   sofa = grown(choices)
   expect edited(edited(sofa, :turn(1)), :turn(-1)) == sofa
 }
+
+test "an arm keeps its own cover when it moves out to make room" {
+  sofa = edited(sofa_of([:left_arm, :seat, :seat]), :cover(0, :ink))
+  expect edited(sofa, :add(:left, :seat)).modules().map(module => module.fabric)
+    == [:ink, :oat, :oat, :oat]
+  expect edited(sofa, :finish(:left, :arm)) == sofa
+}
