@@ -7,7 +7,9 @@
   --font-heading: "Iowan Old Style", "Palatino Linotype", Georgia, "Liberation Serif", serif;
 }
 
-body { background: light-dark(#f6f1e9, #171412); }
+@media screen {
+  body { background: light-dark(#f6f1e9, #171412); }
+}
 
 .studio {
   display: grid;
@@ -41,7 +43,7 @@ body { background: light-dark(#f6f1e9, #171412); }
 }
 
 /* At the bottom they would cover the buttons whose refusal they explain. */
-.toasts { --toasts-inset: 4.25rem auto auto 1.75rem; }
+.toasts { --toasts-inset: 5.25rem auto auto 1.75rem; }
 
 .halves {
   display: grid;
@@ -50,3 +52,17 @@ body { background: light-dark(#f6f1e9, #171412); }
 }
 
 .hint { margin: 0.25rem 0 0; color: var(--muted-foreground); font-size: 0.82rem; }
+
+/* On a phone the plan stays in sight, above whichever controls are being used. */
+@media (width < 44rem) {
+  html { scroll-padding-top: 16rem; }
+  .studio { display: flex; flex-direction: column; gap: 0.6rem; padding-inline: 0.6rem; }
+  .pictures { display: contents; }
+  .pictures > section { height: 15rem; }
+  .pictures > section:last-child { position: sticky; z-index: 2; top: 0; }
+}
+
+@media (width < 44rem) and (height < 32rem) {
+  html { scroll-padding-top: 0; }
+  .pictures > section:last-child { position: relative; }
+}

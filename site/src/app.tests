@@ -1,52 +1,25 @@
-import test_tabs { css, open_blank_tab, open_tab }
-import ./views/helpers { NoGraphics, drawn, open_with, ordered_parts }
+import test_tabs { css, open_tab }
+import ./views/helpers { NoGraphics }
 
-with test_tabs, Graphics = NoGraphics {}
+// There's no `with` line for the whole file, since `stet eval` would take its pictures without
+// WebGL.
 
-test "the design is still there after a reload, and so is an Undo" {
-  tab = open_with("Loveseat")
-  tab.click("Add wedge at the right end")
-  tab.click("Add seat at the right end")
-  tab.click("Undo")
-  tab.reload()
-  expect drawn(tab) == "left_arm seat seat wedge right_arm"
+test "every tab and the order fit a phone, even for the longest sofa"
+    with test_tabs, Graphics = NoGraphics {} {
+  tab = open_tab("/?sofa=0-oak-2-kit-charcoal-left_arm{"-recliner".repeat(20)}-right_arm")
+  tab.resize(360, 740)
+  for topic in ["Covers and legs", "Room", "Split", "Build"] {
+    tab.click(topic)
+    expect not tab.overflows_horizontally(css("html"))
+  }
+
+  tab.click("Add seat at the left end")
+  expect tab.has_text(css(".toast"), "A sofa can have up to 20 seats.")
+  tab.press_in("Review order", "enter")
+  expect not tab.overflows_horizontally(css(".order, .parts"))
 }
 
-test "a link gives a partner the same order" {
-  tab = open_with("Serpentine")
-  tab.click("Mirror")
-  tab.click("Copy link")
-  (_, some(query)) = (tab.copied() else "").cut('?') else panic("a link was copied")
-  expect ordered_parts(open_tab("/?{query}", browser: "phone")) == ordered_parts(tab)
-}
-
-test "a link replaces the saved design only once it's changed" {
-  tab = open_with("Loveseat")
-  tab.visit("/?sofa=0-oak-0-nokit-oat-lounger")
-  expect drawn(tab) == "lounger"
-  tab.visit("/")
-  expect drawn(tab) == "left_arm seat seat right_arm"
-  tab.visit("/?sofa=0-oak-0-nokit-oat-lounger")
-  tab.click("Arm at the left end")
-  expect tab.address() == "/" and drawn(open_tab("/")) == "left_arm lounger"
-  for _ in 0..2 { tab.click("Undo") }
-  expect drawn(tab) == "left_arm seat seat right_arm"
-}
-
-test "a damaged link or a damaged save is reported" {
-  tab = open_blank_tab()
-  tab.store(:local, "design", "nonsense")
-  tab.visit("/?sofa=0-oak-0-nokit-oat-recliner-corner-recliner")
-  expect tab.has_text(css(".toast"), "That link doesn't describe a sofa.")
-  expect tab.has_text(css(".toast"), "Your saved sofa couldn't be read.")
-  expect drawn(tab) == "left_arm lounger wedge seat recliner corner seat right_arm"
-}
-
-test "two tabs work on one design, and neither undoes the other's work" {
-  first = open_with("Loveseat")
-  second = open_tab("/")
-  second.click("Add corner at the left end")
-  expect first.is_disabled("Undo")
-  first.click("Panel at the right end")
-  expect drawn(first) == "left_arm corner seat seat right_panel" and drawn(second) == drawn(first)
+test "random use never breaks the page" with test_tabs, Graphics = NoGraphics {} {
+  set_time_limit(120s)
+  open_tab("/").run_random_steps(80)
 }

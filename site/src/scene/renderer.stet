@@ -85,7 +85,7 @@ fn Renderer.draw_piece(self, program: Program, arrival: Arrival) {
 }
 
 fn Renderer.draw_rug(self, rug: Rug) {
-  @use_cloth(:linen, "#d9d0c2")
+  @use_cloth(:linen, "#c9bfaf")
   @place(@cloth, rug.center, 0.0, rug.radius)
   @disk.draw()
 }

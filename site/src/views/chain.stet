@@ -42,7 +42,10 @@ view Connector(side: Side, is_bare: Bool) {
   }
 }
 
-pub fn open_menu_for(at: Int) { menus.open_menu("piece-{at}") }
+pub fn open_menu_for(at: Int) {
+  Window.scroll_into_view("piece-{at}")
+  menus.open_menu("piece-{at}")
+}
 
 // It opens upward, or it would leave the pointer over a tile, whose preview would hide the change.
 view PieceMenu(at: Int, module: Module, number: Int) {

@@ -1,6 +1,6 @@
 .materials { display: flex; flex-wrap: wrap; gap: 1rem 2rem; }
 .fabrics { flex: 1 1 24rem; }
-.swatches { display: flex; flex-wrap: wrap; gap: 0.5rem; margin-top: 0.75rem; }
+.swatches { display: flex; flex-wrap: wrap; gap: 0.5rem 0; margin-top: 0.75rem; }
 
 .swatch {
   display: flex;
@@ -8,7 +8,7 @@
   align-items: center;
   justify-content: start;
   gap: 0.45rem;
-  width: 4.6rem;
+  width: 5.7rem;
   padding: 0.3rem 0;
   background: none;
   font-size: 0.76rem;

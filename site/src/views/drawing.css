@@ -8,3 +8,4 @@ polygon {
 .frame { fill: color-mix(in oklab, currentColor, black 8%); }
 .cushion { fill: color-mix(in oklab, currentColor, white 14%); }
 .thumbnail { display: block; width: 100%; height: 100%; }
+.sketch { display: block; flex: none; }

@@ -1,7 +1,7 @@
 // A piece as it's seen from above, in centimeters.
 import ../rules/catalog { Module }
 import ../rules/floor { Edge }
-import ../rules/piece { Piece, Posture }
+import ../rules/piece { Piece, Posture, extent }
 import ../scene/upholstery { Vector, blocks_of, to_cm }
 
 pub view PieceDrawing(piece: Piece, posture: Posture) {
@@ -30,6 +30,20 @@ pub view Thumbnail(module: Module) {
     <g transform="translate({to_cm(x.low + x.high) / -2.0} {to_cm(y.low + y.high) / -2.0})">
       <PieceDrawing piece={alone} posture={:reclined}/>
     </g>
+  </svg>
+}
+
+// A whole sofa, as large as its box allows.
+pub view Sketch(pieces: List<Piece>, ...svg) {
+  floor = extent(pieces, :upright)
+  (left, top) = (to_cm(floor.x.low) - 4.0, to_cm(floor.y.low) - 4.0)
+  <svg
+    class="sketch"
+    viewBox="{left} {top} {floor.x.whole_cm() + 8} {floor.y.whole_cm() + 8}"
+    aria-hidden="true"
+    ...
+  >
+    for at, piece in pieces key at { <PieceDrawing piece={piece} posture={:upright}/> }
   </svg>
 }
 

@@ -7,6 +7,8 @@ h2 { display: flex; align-items: center; gap: 0.4rem; }
 
 @container (width < 27rem) {
   .tiles { grid-template-columns: repeat(3, minmax(0, 1fr)); }
+  header { flex-wrap: wrap; gap: 0 0.5rem; }
+  .segmented button { padding-inline: 0.5rem; font-size: 0.8rem; }
 }
 
 .tile {
@@ -18,7 +20,7 @@ h2 { display: flex; align-items: center; gap: 0.4rem; }
   padding: 0.3rem 0 0.4rem;
   border: 1px solid var(--border);
   border-radius: var(--radius);
-  font-size: 0.76rem;
+  font-size: 0.74rem;
   line-height: 1.3;
   text-align: center;
   white-space: normal;

@@ -45,19 +45,19 @@ pub view EndPicker(end: End) {
 view Tile(end: End, kind: Kind) {
   live module = Module { kind, fabric: main_fabric(studio.sofa) }
   live fits = Preview.of(studio.sofa, :add(end, kind)).flaw is none
+  live note = if @fits { dollars(price_of([@module], studio.current.legs)) } else { "Won't fit" }
 
   <EditButton
     change={:add(end, kind)}
     class="plain tile"
+    aria-description={@note}
     aria-label="Add {kind.label.lower_ascii()} at the {end.name} end"
   >
     <span class="picture" class.faded={not @fits}><Thumbnail module={@module}/></span>
     <span>{kind.label}</span>
-    if @fits {
-      <small class="muted">{dollars(price_of([@module], studio.current.legs))}</small>
-    } else {
-      <small class="danger">"Won't fit"</small>
-    }
+    <small class={if @fits { "muted" } else { "danger" }}>
+      {@note}
+    </small>
   </EditButton>
 }
 

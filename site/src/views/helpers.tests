@@ -29,7 +29,7 @@ pub fn drawn(tab: BrowserTab) -> Text {
 
 pub fn ordered_parts(tab: BrowserTab) -> List<Text> {
   tab.click("Review order")
-  rows = tab.texts(css(".order tbody tr")).filter(row => not row.is_empty())
+  rows = tab.texts(css(".order tbody tr"))
   tab.click("Close")
   rows
 }

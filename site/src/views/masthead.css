@@ -15,3 +15,8 @@ h1 :global(svg) { width: 1.6rem; height: 1.6rem; color: var(--primary-text); }
 .checkout { display: flex; align-items: center; gap: 0.9rem; }
 .price { margin: 0; white-space: nowrap; }
 .price strong { margin-left: 0.3rem; font: 600 1.3rem var(--font-heading); }
+
+@media (width < 44rem) {
+  .commands, .checkout { flex: 1 1 100%; justify-content: space-between; }
+  .price { margin-left: 0.75rem; }
+}

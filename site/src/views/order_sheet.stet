@@ -7,6 +7,7 @@ import extra/data_table
 import widgets/dialog
 import ../rules/order { Order }
 import ../studio
+import ./drawing { Sketch }
 import ./unfinished { Unfinished }
 import ./words { dollars, names_text, size_text }
 
@@ -15,11 +16,14 @@ pub Row is fields.Fields
 
 const columns = [
   data_table.column("part", "Part", cell_class: "wrap"),
-  data_table.column("category", "Category", cell_class: "wide-only"),
+  data_table.column("category", "Category"),
   data_table.column("quantity", "Quantity"),
-  data_table.column("each", "Each", cell_class: "wide-only"),
+  data_table.column("each", "Each"),
   data_table.column("amount", "Amount"),
 ]
+
+// The catalog has fewer parts than this, so an order is never cut short.
+const one_page = data_table.Query { page_size: 200 }
 
 fn rows_of(order: Order) -> List<Row> {
   order.lines().map(line => Row {
@@ -56,19 +60,22 @@ pub view OrderSheet(on.close) {
 
 view Completed(order: Order) {
   live rows = rows_of(order)
-  live table = data_table.table(@rows, row => row.part, columns, is_paged: false)
+  live table = data_table.table(@rows, row => row.part, columns, one_page)
   live pieces = studio.sofa.pieces
 
-  <dl class="summary">
-    <dt>"Left to right"</dt>
-    <dd>{names_text(@pieces)}</dd>
-    <dt>"Size"</dt>
-    <dd>{size_text(@pieces)}</dd>
-    if studio.current.has_kit {
-      <dt>"For later"</dt>
-      <dd>"One more left arm and one more right arm, to split it into two sofas"</dd>
-    }
-  </dl>
+  <div class="overview">
+    <Sketch pieces={@pieces}/>
+    <dl class="summary">
+      <dt>"Left to right"</dt>
+      <dd>{names_text(@pieces)}</dd>
+      <dt>"Size"</dt>
+      <dd>{size_text(@pieces)}</dd>
+      if studio.current.has_kit {
+        <dt>"For later"</dt>
+        <dd>"One more left arm and one more right arm, to split it into two sofas"</dd>
+      }
+    </dl>
+  </div>
   <p class="hint">
     "Left and right are as you face the sofa. Each hook plate drops over the pin plate of the piece to its right."
   </p>

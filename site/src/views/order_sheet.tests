@@ -1,4 +1,5 @@
-import test_tabs { css }
+import test_tabs { css, open_tab }
+import ../rules/catalog { Fabric }
 import ./helpers { NoGraphics, open_with, ordered_parts }
 import ./turntable { Graphics }
 
@@ -57,4 +58,13 @@ test "a closed ring can't be ordered, and the page says what to do" {
   for _ in 0..3 { tab.click("Add corner at the left end") }
   tab.click("Review order")
   expect tab.count(css(".bare-end", showing: "remove a piece first")) == 2
+}
+
+test "a long order shows every line" {
+  pairs = Fabric.all.map(fabric => "{fabric.name}-seat-lounger").join("-")
+  tab = open_tab("/?sofa=0-oak-2-nokit-oat-left_arm-{pairs}-right_arm")
+
+  // There are 4 kinds of piece, 22 covers, 2 connectors and a leg.
+  parts = ordered_parts(tab)
+  expect parts.size == 29 and parts.last() == "Oak leg Leg 104 $8 $832"
 }

@@ -25,7 +25,7 @@ text { text-anchor: middle; dominant-baseline: central; }
 .seat-number circle { fill: #fffdf8; opacity: 0.88; }
 .seat-number text { fill: #2d2620; font-size: 14px; font-weight: 600; }
 .ruler path { fill: none; stroke: var(--muted-foreground); }
-.ruler text { fill: var(--foreground); font-size: 13px; }
+.ruler text { fill: var(--foreground); stroke: var(--card); stroke-width: 6; paint-order: stroke; font-size: 13px; }
 .piece { cursor: pointer; }
 .piece:hover { filter: brightness(1.1); }
 .proposed { opacity: 0.5; }
@@ -49,3 +49,7 @@ text { text-anchor: middle; dominant-baseline: central; }
 }
 
 .walls.tight { stroke: var(--destructive); }
+
+@media (width < 44rem) {
+  .ruler text { font-size: 17px; }
+}

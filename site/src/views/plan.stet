@@ -51,7 +51,11 @@ pub view Plan() {
         <Connectors pieces={@pieces}/>
         <SeatNumbers pieces={@pieces}/>
         if studio.halves is none {
-          <Measurements floor={extent(@pieces, studio.posture)} scale={@framing.scale}/>
+          <Measurements
+            floor={extent(@pieces, studio.posture)}
+            reach={@reach}
+            scale={@framing.scale}
+          />
         }
       </g>
     </svg>
@@ -66,6 +70,8 @@ view Caption() {
     <p class="caption muted">"This is a preview."</p>
   } else if not studio.sofa.is_finished() {
     <p class="caption warning">"A striped side is unfinished, and needs an arm or a panel."</p>
+  } else if studio.halves is none {
+    <p class="caption muted">"Pick a piece to change, cover or remove it."</p>
   }
 }
 
@@ -138,13 +144,12 @@ view SeatNumbers(pieces: List<Piece>) {
   }
 }
 
-view Measurements(floor: Patch, scale: F64) {
-  (left, top, bottom) = (to_cm(floor.x.low), to_cm(floor.y.low), to_cm(floor.y.high))
-
-  <g transform="translate({left} {top}) scale({1.0 / scale})">
+// The rulers stand outside `reach`, so that they never cross a recliner's clearance.
+view Measurements(floor: Patch, reach: Patch, scale: F64) {
+  <g transform="translate({to_cm(floor.x.low)} {to_cm(reach.y.low)}) scale({1.0 / scale})">
     <Ruler cm={floor.x.whole_cm()} scale={scale}/>
   </g>
-  <g transform="translate({left} {bottom}) rotate(-90) scale({1.0 / scale})">
+  <g transform="translate({to_cm(reach.x.low)} {to_cm(floor.y.high)}) rotate(-90) scale({1.0 / scale})">
     <Ruler cm={floor.y.whole_cm()} scale={scale}/>
   </g>
 }

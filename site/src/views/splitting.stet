@@ -3,6 +3,7 @@ import ../rules/order { price_of }
 import ../rules/sofa { Sofa }
 import ../rules/split { Split, kit_for, least_seats, squared_up }
 import ../studio
+import ./drawing { Sketch }
 import ./unfinished { Unfinished }
 import ./words { dollars, names_text, size_text }
 
@@ -57,9 +58,12 @@ view Choices(split: Split) {
 }
 
 view Half(title: Str, sofa: Sofa) {
+  pieces = squared_up(sofa)
+
   <article class="half">
+    <Sketch pieces={pieces}/>
     <h3>"{title}, {sofa.seats()} seats"</h3>
-    <p>{size_text(squared_up(sofa))}</p>
+    <p>{size_text(pieces)}</p>
     <p class="hint">{names_text(sofa.pieces)}</p>
   </article>
 }
