@@ -15,16 +15,23 @@ uniform sampler2DShadow lamp_map, sky_map;
 
 out vec4 pixel;
 
-const int taps = 16;
+const int taps = 12;
+const mat2 golden_angle = mat2(-0.7374, 0.6755, -0.6755, -0.7374);
 
-// The taps spiral out over a disk, a golden angle apart.
-vec2 tap(int number, float twist) {
-  float angle = float(number) * 2.39996 + twist;
-  return sqrt((float(number) + 0.5) / float(taps)) * vec2(cos(angle), sin(angle));
-}
-
-float is_lit(sampler2DShadow map, mat4 light, vec3 point) {
-  return texture(map, (light * vec4(point.xzy, 1)).xyz * 0.5 + 0.5);
+// How much of a disk round the point a light reaches. The taps spiral outward, and each pixel starts
+// its spiral at a different angle, which hides how few there are. `slope` lifts the disk's rim toward
+// the light, so that a rounded surface doesn't shade itself.
+float share_lit(sampler2DShadow map, mat4 light, vec3 point, float radius, float slope) {
+  vec3 center = (light * vec4(point.xzy, 1)).xyz * 0.5 + 0.5;
+  float spread = radius * 0.5 * length(vec3(light[0].x, light[1].x, light[2].x));
+  float start = 6.283 * fract(52.98 * fract(dot(gl_FragCoord.xy, vec2(0.0671, 0.00584))));
+  vec2 direction = vec2(cos(start), sin(start));
+  float lit = 0.0;
+  for (int tap = 0; tap < taps; tap++) {
+    lit += texture(map, center + vec3(direction, -slope) * spread * sqrt((float(tap) + 0.5) / float(taps)));
+    direction = golden_angle * direction;
+  }
+  return lit / float(taps);
 }
 
 float speckle(vec3 point) {
@@ -35,16 +42,10 @@ float speckle(vec3 point) {
 
 void main() {
   vec3 facing = normalize(normal);
-  vec3 across = normalize(cross(toward_lamp, vec3(0, 0, 1))), down = cross(toward_lamp, across);
-  float twist = 6.283 * fract(52.98 * fract(dot(gl_FragCoord.xy, vec2(0.0671, 0.00584))));
-  float lamplight = 0.0, daylight = 0.0;
-  for (int number = 0; number < taps; number++) {
-    vec2 offset = tap(number, twist);
-    lamplight += is_lit(lamp_map, lamp, position + facing * 4.5 + (across * offset.x + down * offset.y) * 4.5);
-    daylight += is_lit(sky_map, sky, position + facing * 7.0 + vec3(offset, 0.3 * length(offset)) * 26.0);
-  }
-  lamplight *= max(dot(facing, toward_lamp), 0.0) / float(taps);
-  daylight *= (0.75 + 0.25 * facing.z) / float(taps);
+  float lamplight = share_lit(lamp_map, lamp, position + facing * 4.5, 4.5, 0.0);
+  float daylight = share_lit(sky_map, sky, position + facing * 7.0, 26.0, 0.3);
+  lamplight *= max(dot(facing, toward_lamp), 0.0);
+  daylight *= 0.75 + 0.25 * facing.z;
 
   float glancing = pow(1.0 - min(abs(dot(facing, normalize(eye - position))), 1.0), 2.5);
   float piping = 1.0 - smoothstep(0.02, 0.09, abs(seam));
