@@ -86,12 +86,14 @@ view Walls(floor: Patch, spare: (Int, Int)) {
   />
 }
 
+// A click is only a shortcut to the piece's menu in the chain, which a keyboard can reach.
 view PlacedPiece(piece: Piece, on.click) {
   live is_proposed = studio.previewed is not none and not studio.sofa.pieces.has(piece)
   live is_clashing = studio.previewed is some(preview) and preview.clashing().has(piece)
 
   <g
     class="piece"
+    role="presentation"
     class.proposed={@is_proposed}
     class.clashing={@is_clashing}
     on.click={on.click()}
