@@ -98,5 +98,4 @@ pub proof fn mirroring_twice_gives_the_same_order(design: Design) {
   claim identical(Order.of(design.mirrored().mirrored()), Order.of(design))
 
   mirroring_twice_gives_the_same_sofa(design.sofa)
-  prove design.mirrored().mirrored() == design
 }

@@ -14,13 +14,6 @@ proof fn sides_reflect(
   claim image_right.is_reflection_of(left, axis)
 
   floor.points_reflect(right, image_left, axis, -shape.half_width, shape.pivot)
-  prove image_right.heading == (8 - left.heading) % 8
-  prove one_cm_reflects(left, image_right)
-}
-
-spec fn one_cm_reflects(edge: Edge, image: Edge) -> Bool {
-  image.x_at(1, 0) - image.back.x == edge.x_at(1, 0) - edge.back.x
-    and image.y_at(1, 0) - image.back.y == edge.back.y - edge.y_at(1, 0)
 }
 
 proof fn patches_reflect(piece: Piece, image: Piece, axis: Int) {
@@ -35,7 +28,6 @@ proof fn patches_reflect(piece: Piece, image: Piece, axis: Int) {
   corners_reflect(piece, image, axis, 0, 0)
   corners_reflect(piece, image, axis, 0, shape.length)
   corners_reflect(piece, image, axis, shape.shoulder.0, shape.shoulder.1)
-  prove image.footprint.is_reflection_of(piece.footprint, axis)
   corners_reflect(piece, image, axis, 0, -lean)
   corners_reflect(piece, image, axis, 0, depth + footrest)
 }
