@@ -45,3 +45,11 @@ test "a piece that's picked in the plan gets an accent, until the whole sofa is 
   expect tab.count(css(".plan [data-fabric=ink]")) == 8
   expect tab.texts(css(".swatch[aria-pressed=true]")) == ["Ink velvet", "Brass"]
 }
+
+test "the chain shows which connector is bare" {
+  tab = open_with("Loveseat")
+  tab.click("Open at the right end")
+  expect tab.name_of(css(".chain .bare")) == "bare hook"
+  tab.click("Mirror")
+  expect tab.name_of(css(".chain .bare")) == "bare pin"
+}

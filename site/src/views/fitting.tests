@@ -40,3 +40,11 @@ test "an entry that isn't a length leaves the room as it was, even after a reloa
   tab.click("Room")
   expect tab.value("Width in cm") == "300"
 }
+
+test "Turn right goes clockwise, and Turn left goes back" {
+  tab = open_with("Loveseat")
+  tab.click("Room")
+  for control in ["Turn right", "Turn right", "Turn left"] { tab.click(control) }
+  expect tab.attribute(css(".plan [data-kind=left_arm]"), "transform")
+    == "translate(0.0 0.0) rotate(45)"
+}

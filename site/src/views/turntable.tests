@@ -61,3 +61,15 @@ test "without WebGL the page says so, and the recliners still close"
   tab.click("Recliners open")
   expect measurements(tab) == ["276 cm", "96 cm"]
 }
+
+test "the view closes its recliners, and pulls the split sofas apart" with test_tabs {
+  set_time_limit(120s)
+  tab = open_small()
+  tab.click("Keep turning")
+  for control in ["Recliners open", "Split"] {
+    before = pixels(tab)
+    tab.click(control)
+    wait(1s)
+    expect pixels(tab) != before
+  }
+}
