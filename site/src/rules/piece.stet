@@ -15,7 +15,8 @@ pub const footrest = 60
 // toward the front.
 // - Both sides are `half_width` and `pivot` from one point, about which the chain makes its `turn`.
 // - `length` is how far forward a side reaches.
-// - `shoulder` is a point that's far enough out to take in the bulge of a piece that turns.
+// - `shoulder` is a tip that lies on neither side, as a corner's does. A wedge needs none, since
+//   its arc runs from one heading to the next, and so stays inside the patch that holds its ends.
 pub data Shape {
   half_width: u8 = 0,
   pivot: i16 = 0,
@@ -29,8 +30,8 @@ pub table shape_of(kind: Kind) -> Shape {
   :recliner                   => Shape { half_width: 40 }
   :lounger                    => Shape { half_width: 44, length: 164 }
   :corner                     => Shape { pivot: depth, turn: 2, shoulder: (depth, 0) }
-  :wedge                      => Shape { pivot: 150, turn: 1, shoulder: (30, 0) }
-  :outward_wedge              => Shape { pivot: -44, turn: -1, shoulder: (28, depth) }
+  :wedge                      => Shape { pivot: 150, turn: 1 }
+  :outward_wedge              => Shape { pivot: -44, turn: -1 }
   :left_arm or :right_arm     => Shape { half_width: 11 }
   :left_panel or :right_panel => Shape { half_width: 3 }
 }
