@@ -91,7 +91,8 @@ pub fn go_forward() {
 }
 
 fn commit(next: Design) {
-  if next != @current { @history.record(@current) }
+  if next == @current { return consider(none) }
+  @history.record(@current)
   @current = next
   settle()
 }

@@ -24,6 +24,7 @@ test "a link gives a partner the same order" {
 test "a link replaces the saved design only once it's changed" {
   tab = open_with("Loveseat")
   tab.visit("/?sofa=0-oak-0-nokit-oat-lounger")
+  tab.click("Open at the left end")
   expect drawn(tab) == "lounger"
   tab.visit("/")
   expect drawn(tab) == "left_arm seat seat right_arm"
