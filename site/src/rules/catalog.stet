@@ -34,6 +34,7 @@ pub const seating: List<Kind> = Kind.all.filter(kind => kind.is_seating())
 pub fn Kind.mirrored(self) -> Kind {
   claim (result.left == :upholstered) == (@right == :upholstered)
   claim (result.right == :upholstered) == (@left == :upholstered)
+  claim (result.left == :pin) == (@right == :hook) and (result.right == :hook) == (@left == :pin)
   claim if @is_seating() { result == self }
 
   match self {

@@ -122,6 +122,11 @@ pub fn Sofa.mirrored(self) -> Sofa {
     images.push(piece.mirrored(axis))
   }
 
+  // Each joint is now met from its other side.
+  prove every at in 1..images.size {
+    images[at].module.kind.right == :hook and images[at - 1].module.kind.left == :pin
+  }
+
   Sofa { pieces: images.reversed() }
 }
 

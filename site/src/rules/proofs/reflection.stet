@@ -28,6 +28,12 @@ proof fn patches_reflect(piece: Piece, image: Piece, axis: Int) {
   corners_reflect(piece, image, axis, 0, 0)
   corners_reflect(piece, image, axis, 0, shape.length)
   corners_reflect(piece, image, axis, shape.shoulder.0, shape.shoulder.1)
+
+  // The reach is built on the footprint, so that comes first.
+  prove image.footprint.x.low == axis - piece.footprint.x.high
+  prove image.footprint.x.high == axis - piece.footprint.x.low
+  prove image.footprint.y == piece.footprint.y
+  prove image.footprint.is_reflection_of(piece.footprint, axis)
   corners_reflect(piece, image, axis, 0, -lean)
   corners_reflect(piece, image, axis, 0, depth + footrest)
 }
