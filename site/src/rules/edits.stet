@@ -26,8 +26,23 @@ pub fn ending_at(sofa: Sofa, end: End) -> Ending {
 
 // The fabric that most of the sofa is in, which is the one that new pieces get.
 pub fn main_fabric(sofa: Sofa) -> Fabric {
+  claim is_main_fabric(result, sofa)
+
   Fabric.all.max_by(fabric => sofa.pieces.count(piece => piece.module.fabric == fabric))
     else panic("the catalog has fabrics")
+}
+
+// No fabric covers more pieces. A tie goes to the first in the catalog, so a mirror can't change
+// it.
+pub spec fn is_main_fabric(fabric: Fabric, sofa: Sofa) -> Bool {
+  every other: Fabric {
+    lead = pieces_in(fabric, sofa) - pieces_in(other, sofa)
+    lead > 0 or (lead == 0 and Int(fabric) <= Int(other))
+  }
+}
+
+spec fn pieces_in(fabric: Fabric, sofa: Sofa) -> Int {
+  sofa.pieces.count(piece => piece.module.fabric == fabric)
 }
 
 // `at` is a piece's position in the chain.

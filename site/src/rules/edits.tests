@@ -1,4 +1,4 @@
-import ./helpers { Choices, grown, kinds_of, sofa_of }
+import ./helpers { Choices, grown, kinds_of, row_in, sofa_of }
 import ./sofa { Flaw }
 
 fn edited(sofa: Sofa, change: Edit) -> Sofa { Sofa.of(propose(sofa, change)) }
@@ -31,6 +31,12 @@ test "a new piece is in the main fabric, and not in its neighbor's accent" {
   sofa = edited(edited(sofa_of([:seat, :seat, :seat]), :cover_all(:ink)), :cover(2, :rust))
   fabrics = edited(sofa, :add(:right, :seat)).modules().map(module => module.fabric)
   expect fabrics == [:ink, :ink, :rust, :ink]
+}
+
+test "arms count toward the main fabric, and a tie goes to the first in the catalog" {
+  expect main_fabric(row_in([:ink, :sage, :ink])) == :ink
+  tied = row_in([:ink, :ink, :sage, :sage])
+  expect main_fabric(tied) == :sage and main_fabric(tied.mirrored()) == :sage
 }
 
 test "any sofa can be turned, and turned back" (choices: Choices) {

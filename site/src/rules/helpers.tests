@@ -1,4 +1,4 @@
-import ./catalog { Kind, Module, seating }
+import ./catalog { Fabric, Kind, Module, seating }
 import ./edits { Edit, Ending, propose }
 import ./floor { Edge, Heading }
 import ./sofa { End, Sofa, lay_out }
@@ -9,8 +9,23 @@ pub fn sofa_of(kinds: [Kind], heading: Heading = 0) -> Sofa {
 
 pub fn kinds_of(sofa: Sofa) -> List<Kind> { sofa.modules().map(module => module.kind) }
 
+pub fn fabrics_of(sofa: Sofa) -> List<Fabric> { sofa.modules().map(module => module.fabric) }
+
+// A row of seats between two arms, with a fabric for each piece.
+pub fn row_in(fabrics: [Fabric]) -> Sofa {
+  kinds = [Kind.left_arm] + List.filled(fabrics.size - 2, Kind.seat) + [Kind.right_arm]
+  modules = List.filled_by(kinds.size, at => Module { kind: kinds[at], fabric: fabrics[at] })
+  Sofa.of(lay_out(Edge.at_origin(0), modules))
+}
+
 // Generated choices from which `grown` builds a sofa, as someone at the page would.
-pub data Choices { heading: Heading, additions: List<(End, u8)>, left: Ending, right: Ending }
+pub data Choices {
+  heading: Heading,
+  additions: List<(End, u8)>,
+  left: Ending,
+  right: Ending,
+  accents: List<(u8, Fabric)>,
+}
 
 pub fn grown(choices: Choices) -> Sofa {
   var changes: List<Edit> = [:finish(:left, choices.left), :finish(:right, choices.right)]
@@ -18,6 +33,10 @@ pub fn grown(choices: Choices) -> Sofa {
   var sofa = sofa_of([:seat], choices.heading)
   for change in changes {
     sofa = Sofa.of(propose(sofa, change)) catch _ { continue }
+  }
+
+  for (number, fabric) in choices.accents {
+    sofa = Sofa.of(propose(sofa, :cover(number % sofa.pieces.size, fabric)))
   }
 
   sofa

@@ -1,6 +1,6 @@
 // Splitting one sofa into two, for a later home.
 import ./catalog { Module }
-import ./edits { main_fabric }
+import ./edits { is_main_fabric, main_fabric }
 import ./floor { Edge }
 import ./piece { Piece, extent }
 import ./sofa { Sofa, lay_out }
@@ -15,6 +15,9 @@ pub type Split { pub readonly first: Sofa, pub readonly second: Sofa }
 
 // The arms that cover the two sides of an opened joint. The first sofa gets the right arm.
 pub fn kit_for(sofa: Sofa) -> List<Module> {
+  claim result.size == 2 and result[0].kind == :right_arm and result[1].kind == :left_arm
+  claim every arm in result { is_main_fabric(arm.fabric, sofa) }
+
   fabric = main_fabric(sofa)
   [Module { kind: :right_arm, fabric }, Module { kind: :left_arm, fabric }]
 }

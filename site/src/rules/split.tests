@@ -1,10 +1,21 @@
-import ./helpers { Choices, grown, kinds_of, sofa_of }
+import ./catalog { Fabric }
+import ./helpers { Choices, fabrics_of, grown, kinds_of, row_in, sofa_of }
 
 test "each half gets an arm of the hand that it lacks" {
   sofa = sofa_of([:left_panel, :lounger, :seat, :corner, :seat, :recliner, :right_panel])
   split = Split.of(sofa, 2) else panic("two and three seats make two sofas")
   expect kinds_of(split.first) == [:left_panel, :lounger, :seat, :right_arm]
   expect kinds_of(split.second) == [:left_arm, :corner, :seat, :recliner, :right_panel]
+}
+
+test "the spare arms are in the main fabric, wherever the accent is" {
+  var fabrics = List.filled(6, Fabric.sage)
+  fabrics[each(0..6)] = each(Fabric.oat, Fabric.ink)
+  sofa = row_in(fabrics)
+  expect kit_for(sofa).map(arm => arm.fabric) == [:sage, :sage]
+  split = Split.of(sofa, 2) else panic("four seats make two sofas")
+  expect fabrics_of(split.first) == fabrics[..3].list() + [Fabric.sage]
+  expect fabrics_of(split.second) == [Fabric.sage] + fabrics[3..].list()
 }
 
 test "a finished sofa splits at every joint that leaves two seats each side" (choices: Choices) {
