@@ -3,7 +3,7 @@
 import ./catalog { Fabric, Kind, Module }
 import ./floor { Edge, turned }
 import ./piece { Piece }
-import ./sofa { End, Sofa, lay_out }
+import ./sofa { End, Sofa, chain_of, joints_are_closed, lay_out }
 
 pub table Ending | label: Str {
   arm            | "Arm"
@@ -55,7 +55,44 @@ pub type Edit =
   | cover_all(Fabric)
   | turn(eighths: i8)
 
+// The chain that an edit asks for, with all that it leaves alone.
+pub spec fn chain_after(sofa: Sofa, change: Edit) -> [Module] {
+  (chain, main) = (chain_of(sofa.pieces), main_fabric(sofa))
+  (leftmost, rightmost) = (chain[0], chain[chain.size - 1])
+  seats_start = if leftmost.kind.is_seating() { 0 } else { 1 }
+  seats_end = if rightmost.kind.is_seating() { chain.size } else { chain.size - 1 }
+  match change {
+    :add(end, kind) => {
+      at = if end == :left { seats_start } else { seats_end }
+      chain[..at] + [Module { kind, fabric: main }] + chain[at..]
+    }
+    :finish(:left, ending) => new_cap(:left, ending, leftmost, main) + chain[seats_start..]
+    :finish(:right, ending) => chain[..seats_end] + new_cap(:right, ending, rightmost, main)
+    :swap(at, kind) => chain.with_item_at(at, Module { kind, fabric: chain[at].fabric })
+    :remove(at) => chain[..at] + chain[at + 1..]
+    :cover(at, fabric) => chain.with_item_at(at, Module { kind: chain[at].kind, fabric })
+    :cover_all(fabric) => chain.map(module => Module { kind: module.kind, fabric })
+    :turn(_) => chain
+  }
+}
+
+// Asking for the arm or the panel that's already there leaves it in its own cover.
+spec fn new_cap(end: End, ending: Ending, outermost: Module, main: Fabric) -> [Module] {
+  kind: Kind = match ending {
+    :arm => if end == :left { :left_arm } else { :right_arm }
+    :panel => if end == :left { :left_panel } else { :right_panel }
+    :open => return []
+  }
+
+  [Module { kind, fabric: if kind == outermost.kind { outermost.fabric } else { main } }]
+}
+
 pub fn propose(sofa: Sofa, change: Edit) -> List<Piece> {
+  claim chain_of(result) == chain_after(sofa, change)
+
+  // So an edit is never refused for a gap that it left itself.
+  claim joints_are_closed(result)
+
   var modules = sofa.modules(), start = sofa.piece_at(:left).left
   match change {
     :add(end, kind) => return with_end(sofa, end, [kind], ending_at(sofa, end))
@@ -87,6 +124,9 @@ fn with_end(sofa: Sofa, end: End, seating: [Kind], ending: Ending) -> List<Piece
 
 // The longer part of the sofa stays where it is, and the shorter part moves to meet it.
 fn with_replaced(sofa: Sofa, at: Int, take others: List<Module>) -> List<Piece> {
+  claim chain_of(result) == chain_of(sofa.pieces)[..at] + others + chain_of(sofa.pieces)[at + 1..]
+  claim joints_are_closed(result)
+
   modules = sofa.modules()
   if at < modules.size - 1 - at {
     grown_left(sofa.pieces[at + 1..], modules[..at].list() + others)
@@ -96,11 +136,23 @@ fn with_replaced(sofa: Sofa, at: Int, take others: List<Module>) -> List<Piece> 
 }
 
 fn grown_left(kept: [Piece], modules: [Module]) -> List<Piece> {
+  claim chain_of(result) == modules + chain_of(kept)
+  claim if joints_are_closed(kept) { joints_are_closed(result) }
+
   var pieces = kept.list()
-  for module in reverse modules { pieces.insert(0, Piece.ending_at(module, pieces[0].left)) }
+  for at, module in reverse modules {
+    invariant chain_of(pieces) == modules[at..] + chain_of(kept)
+    invariant if joints_are_closed(kept) { joints_are_closed(pieces) }
+
+    pieces.insert(0, Piece.ending_at(module, pieces[0].left))
+  }
+
   pieces
 }
 
 fn grown_right(kept: [Piece], modules: [Module]) -> List<Piece> {
+  claim chain_of(result) == chain_of(kept) + modules
+  claim if joints_are_closed(kept) { joints_are_closed(result) }
+
   kept.list() + lay_out(kept[kept.size - 1].right, modules)
 }

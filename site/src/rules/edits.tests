@@ -1,4 +1,4 @@
-import ./helpers { Choices, grown, kinds_of, row_in, sofa_of }
+import ./helpers { Choices, fabrics_of, grown, kinds_of, row_in, sofa_of }
 import ./sofa { Flaw }
 
 fn edited(sofa: Sofa, change: Edit) -> Sofa { Sofa.of(propose(sofa, change)) }
@@ -49,4 +49,39 @@ test "an arm keeps its own cover when it moves out to make room" {
   expect edited(sofa, :add(:left, :seat)).modules().map(module => module.fabric)
     == [:ink, :oat, :oat, :oat]
   expect edited(sofa, :finish(:left, :arm)) == sofa
+}
+
+test "a swapped piece keeps its accent, and a removed one takes only its own away" {
+  var fabrics = List.filled(6, Fabric.sage)
+  at = each(1..5)
+  fabrics[at] = :rust
+  swapped = edited(row_in(fabrics), :swap(at, :lounger))
+  expect kinds_of(swapped).find(:lounger) == at and fabrics_of(swapped) == fabrics
+  expect edited(swapped, :remove(at)).modules() == row_in(List.filled(5, Fabric.sage)).modules()
+}
+
+test "a panel that replaces an accented arm is in the main fabric" {
+  sofa = row_in([:ink, :sage, :sage, :rust])
+  expect fabrics_of(edited(sofa, :finish(:left, :panel))) == [:sage, :sage, :sage, :rust]
+  expect fabrics_of(edited(sofa, :finish(:right, :panel))) == [:ink, :sage, :sage, :sage]
+}
+
+test "the longer part of the sofa stays put when a piece is swapped or removed" {
+  sofa = sofa_of(List.filled(6, Kind.seat), each(0..8))
+  expect edited(sofa, :swap(1, :corner)).pieces[2..] == sofa.pieces[2..]
+  expect edited(sofa, :swap(4, :corner)).pieces[..4] == sofa.pieces[..4]
+  expect edited(sofa, :remove(1)).pieces[1..] == sofa.pieces[2..]
+  expect edited(sofa, :remove(4)).pieces[..4] == sofa.pieces[..4]
+}
+
+test "a new cover is never refused, and moves nothing" (
+  choices: Choices,
+  number: u8,
+  fabric: Fabric,
+) {
+  sofa = grown(choices)
+  for change in [Edit.cover(number % sofa.pieces.size, fabric), :cover_all(fabric)] {
+    expect edited(sofa, change).pieces.map(piece => piece.left)
+      == sofa.pieces.map(piece => piece.left)
+  }
 }

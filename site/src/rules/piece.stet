@@ -73,6 +73,8 @@ pub fn Piece.new(module: Module, left: Edge) -> Piece {
 
 // Places a module by its right side.
 pub fn Piece.ending_at(module: Module, right: Edge) -> Piece {
+  claim result.module == module and result.right == right
+
   Piece(module, other_side(right, shape_of(module.kind), -1))
 }
 
@@ -81,7 +83,11 @@ type Direction = i8 where it == 1 or it == -1
 
 // Goes from one side of a piece to its pivot, turns there, and comes back out at the other side.
 fn other_side(edge: Edge, shape: Shape, direction: Direction) -> Edge {
-  claim if direction == 1 { are_sides_of(shape, edge, result) }
+  claim if direction == 1 {
+    are_sides_of(shape, edge, result)
+  } else {
+    are_sides_of(shape, result, edge)
+  }
 
   along = i16(shape.half_width) * direction
   heading = turned(edge.heading, shape.turn * direction)

@@ -20,7 +20,7 @@ spec fn joints_match(pieces: [Piece]) -> Bool {
   }
 }
 
-spec fn joints_are_closed(pieces: [Piece]) -> Bool {
+pub spec fn joints_are_closed(pieces: [Piece]) -> Bool {
   every at in 1..pieces.size { pieces[at - 1].right == pieces[at].left }
 }
 
@@ -63,10 +63,23 @@ fn is_joined(first: Piece, second: Piece) -> Bool {
 
 pub fn count_seats(pieces: [Piece]) -> Int { pieces.count(piece => piece.module.kind.is_seating()) }
 
+// What the pieces are, apart from where they stand.
+pub spec fn chain_of(pieces: [Piece]) -> [Module] { pieces.map(piece => piece.module) }
+
 // Follows the joints from `start`, and gives each module its place.
 pub fn lay_out(start: Edge, modules: [Module]) -> List<Piece> {
+  claim chain_of(result) == modules and joints_are_closed(result)
+  claim result.is_empty() or result[0].left == start
+
   var pieces = List<Piece>(), edge = start
-  for module in modules {
+  for at, module in modules {
+    invariant pieces.size == at and chain_of(pieces) == modules[..at] and joints_are_closed(pieces)
+    invariant if at == 0 {
+      edge == start
+    } else {
+      pieces[0].left == start and edge == pieces[at - 1].right
+    }
+
     piece = Piece(module, edge)
     edge = piece.right
     pieces.push(piece)
