@@ -76,6 +76,8 @@ fn Span.joined(self, other: Span) -> Span {
 
 fn Span.is_clear_of(self, other: Span) -> Bool { @high <= other.low or other.high <= @low }
 
+spec fn Span.holds(self, other: Span) -> Bool { @low <= other.low and other.high <= @high }
+
 spec fn Span.is_reflection_of(self, other: Span, axis: Int) -> Bool {
   @low == axis - other.high and @high == axis - other.low
 }
@@ -124,6 +126,13 @@ pub spec fn Patch.surrounds(self, point: Point) -> Bool {
     and @y.low < point.y < @y.high
     and @sum.low < point.x + point.y < @sum.high
     and @difference.low < point.x - point.y < @difference.high
+}
+
+pub spec fn Patch.holds(self, other: Patch) -> Bool {
+  @x.holds(other.x)
+    and @y.holds(other.y)
+    and @sum.holds(other.sum)
+    and @difference.holds(other.difference)
 }
 
 // Patches that only touch are clear of each other.

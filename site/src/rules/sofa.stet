@@ -14,7 +14,7 @@ pub type Sofa { pub readonly pieces: List<Piece> }
   claim joints_are_closed(@pieces)
   claim nothing_overlaps(@pieces)
 
-spec fn joints_match(pieces: [Piece]) -> Bool {
+pub spec fn joints_match(pieces: [Piece]) -> Bool {
   every at in 1..pieces.size {
     pieces[at - 1].module.kind.right == :hook and pieces[at].module.kind.left == :pin
   }
@@ -24,7 +24,7 @@ pub spec fn joints_are_closed(pieces: [Piece]) -> Bool {
   every at in 1..pieces.size { pieces[at - 1].right == pieces[at].left }
 }
 
-spec fn nothing_overlaps(pieces: [Piece]) -> Bool {
+pub spec fn nothing_overlaps(pieces: [Piece]) -> Bool {
   every later in 0..pieces.size {
     every earlier in 0..later { pieces[earlier].is_clear_of(pieces[later]) }
   }
@@ -90,7 +90,12 @@ pub fn lay_out(start: Edge, modules: [Module]) -> List<Piece> {
 
 pub type End = left | right
 
-pub fn Sofa.seats(self) -> Int { count_seats(@pieces) }
+pub fn Sofa.seats(self) -> Int {
+  // Only the pieces at the ends can be arms or panels.
+  claim result == @pieces.size - Int(@is_finished_at(:left)) - Int(@is_finished_at(:right))
+
+  count_seats(@pieces)
+}
 
 pub fn Sofa.modules(self) -> List<Module> { @pieces.map(piece => piece.module) }
 

@@ -2,8 +2,10 @@
 import ./catalog { Module }
 import ./edits { is_main_fabric, main_fabric }
 import ./floor { Edge }
-import ./piece { Piece, extent }
-import ./sofa { Sofa, lay_out }
+import ./piece { Piece, arm_fits_in, extent }
+import ./sofa { Sofa, count_seats, joints_are_closed, joints_match, lay_out, nothing_overlaps }
+
+part proofs/halves
 
 // With any fewer it would be a chair.
 pub const least_seats = 2
@@ -24,6 +26,11 @@ pub fn kit_for(sofa: Sofa) -> List<Module> {
 
 // Opens the joint that has `seats` seats to its left. It's none if that wouldn't make two sofas.
 pub fn Split.of(sofa: Sofa, seats: Int) -> Split? {
+  claim (result is not none) == (sofa.hides_every_connector() and 2 <= seats <= sofa.seats() - 2)
+  claim if result is some(split) {
+    split.first.seats() == seats and split.second.seats() == sofa.seats() - seats
+  }
+
   // Every piece is used again, in its own cover, and only the kit has to be bought.
   claim if result is some(split) {
     spec joint = split.first.pieces.size - 1
@@ -34,9 +41,13 @@ pub fn Split.of(sofa: Sofa, seats: Int) -> Split? {
   joint = if sofa.is_finished_at(:left) { seats + 1 } else { seats }
   if not (0 < joint < sofa.pieces.size) { return none }
   (kit, edge) = (kit_for(sofa), sofa.pieces[joint].left)
-  first = try usable_sofa(sofa.pieces[..joint].list() + [Piece(kit[0], edge)])
-  second = try usable_sofa([Piece.ending_at(kit[1], edge)] + sofa.pieces[joint..].list())
-  Split { first, second }
+  (right_arm, left_arm) = (Piece(kit[0], edge), Piece.ending_at(kit[1], edge))
+  first = sofa.pieces[..joint].list() + [right_arm]
+  second = [left_arm] + sofa.pieces[joint..].list()
+  proof seats_on_each_side(sofa, joint)
+  proof first_half_is_a_sofa(sofa, joint, right_arm, first)
+  proof second_half_is_a_sofa(sofa, joint, left_arm, second)
+  Split { first: try usable_sofa(first), second: try usable_sofa(second) }
 }
 
 fn usable_sofa(take pieces: List<Piece>) -> Sofa? {
