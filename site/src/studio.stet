@@ -74,11 +74,11 @@ pub fn apply(change: Edit) {
 
 pub fn start_from(starter: Starter) { commit(starter.design()) }
 
-pub fn choose_legs(legs: Finish) { commit(Design { ..@current, legs }) }
+pub fn choose_legs(legs: Finish) { commit(@current.with_legs(legs)) }
 
 pub fn choose_cut(cut: Int) { commit(@current.with_cut(cut)) }
 
-pub fn order_kit(has_kit: Bool) { commit(Design { ..@current, has_kit }) }
+pub fn order_kit(has_kit: Bool) { commit(@current.with_kit(has_kit)) }
 
 pub fn mirror() { commit(@current.mirrored()) }
 

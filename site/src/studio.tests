@@ -35,6 +35,14 @@ test "a link replaces the saved design only once it's changed" {
   expect drawn(tab) == "left_arm seat seat right_arm"
 }
 
+test "mirroring a symmetrical loveseat from a link changes nothing, so the saved design is kept" {
+  tab = open_with("Classic L")
+  tab.visit("/?sofa=0-oak-0-nokit-oat-left_arm-seat-seat-right_arm")
+  tab.click("Mirror")
+  tab.visit("/")
+  expect drawn(tab) == "left_arm seat seat corner seat seat seat right_arm"
+}
+
 test "a damaged link or a damaged save is reported" {
   tab = open_blank_tab()
   tab.store(:local, "design", "nonsense")

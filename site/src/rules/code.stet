@@ -27,8 +27,7 @@ pub fn parse(text: Str) -> Design? {
   if kit is not "kit" | "nokit" { return none }
   start = Edge.at_origin(try Heading.of(try heading.to_int()))
   sofa = Sofa.of(lay_out(start, try parse_modules(words[4..]))) catch _ { return none }
-  design = Design { sofa, legs: try Finish.from_name(legs), cut: 0, has_kit: kit == "kit" }
-  design.with_cut(try cut.to_int())
+  Design(sofa, legs: try Finish.from_name(legs), cut: try cut.to_int(), has_kit: kit == "kit")
 }
 
 fn parse_modules(words: [Str]) -> List<Module>? {

@@ -8,9 +8,9 @@ test "a design reads back the same, apart from where it stands" (
   accent: Fabric,
 ) {
   sofa = grown(choices)
-  design = Design { sofa, legs, cut, has_kit }.edited(:cover(sofa.pieces.size / 2, accent))
+  design = Design(sofa, legs, cut, has_kit).edited(:cover(sofa.pieces.size / 2, accent))
   moved = Sofa.of(lay_out(Edge.at_origin(sofa.pieces[0].left.heading), design.sofa.modules()))
-  expect parse(write(design)) == Design { ..design, sofa: moved }
+  expect parse(write(design)) == Design(moved, design.legs, design.cut, design.has_kit)
 }
 
 test "text can't get round the rules" {
@@ -26,4 +26,16 @@ test "text can't get round the rules" {
       "0-oak-0-nokit-oat-right_arm-seat",
     )
   ) is none
+}
+
+test "text can't ask for a cut or a kit that the sofa has no use for" {
+  (text, kept) = each(
+    ("0-oak-2-kit-oat-seat-seat-seat", "0-oak-0-nokit-oat-seat-seat-seat"),
+    ("0-oak-0-kit-oat-seat-seat-seat-seat-seat", "0-oak-2-kit-oat-seat-seat-seat-seat-seat"),
+    (
+      "0-oak-9223372036854775807-kit-oat-seat-seat-seat-seat-seat",
+      "0-oak-3-kit-oat-seat-seat-seat-seat-seat",
+    ),
+  )
+  expect parse(text).map(design => write(design)) == kept
 }

@@ -1,18 +1,14 @@
 import ./helpers { Choices, grown, sofa_of }
 
 fn finished(choices: Choices, has_kit: Bool) -> Design {
-  Design {
-    sofa: grown(Choices { ..choices, left: :arm, right: :panel }),
-    cut: 0,
-    has_kit,
-  }.with_cut(2)
+  Design(grown(Choices { ..choices, left: :arm, right: :panel }), cut: 2, has_kit: has_kit)
 }
 
 fn order_for(design: Design) -> Order { Order.of(design) else panic("both ends are finished") }
 
 test "an order lists each piece, cover, connector and leg" {
   sofa = sofa_of([:left_arm, :seat, :seat, :lounger, :right_panel])
-  order = order_for(Design { sofa, legs: :walnut, cut: 0 }.edited(:cover(2, :rust)))
+  order = order_for(Design(sofa, legs: :walnut).edited(:cover(2, :rust)))
   expect order.lines().map(line => "{line.quantity} {line.part.label()} {line.amount()}") == [
     "1 Left arm 150", "2 Seat 840", "1 Lounger 690", "1 Right panel 50",
     "1 Left arm cover, Oat linen 60", "1 Seat cover, Oat linen 120",
@@ -24,8 +20,8 @@ test "an order lists each piece, cover, connector and leg" {
 }
 
 test "there's no order while either end is open" {
-  expect Order.of(Design { sofa: sofa_of([:left_arm, :seat]), cut: 0 }) is none
-  expect Order.of(Design { sofa: sofa_of([:seat, :right_arm]), cut: 0 }) is none
+  expect Order.of(Design(sofa_of([:left_arm, :seat]))) is none
+  expect Order.of(Design(sofa_of([:seat, :right_arm]))) is none
 }
 
 test "there's one hook and one pin for each joint" (choices: Choices, has_kit: Bool) {

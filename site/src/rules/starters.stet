@@ -30,7 +30,7 @@ pub fn Starter.design(self) -> Design {
     panic("each starter is a sofa")
   }
 
-  Design { sofa, legs: :walnut, cut: 0 }.with_cut(sofa.seats() / 2)
+  Design(sofa, legs: :walnut, cut: sofa.seats() / 2)
 }
 
 test "every starter but the single seat is ready to order" (starter: Starter) {
