@@ -1,4 +1,5 @@
-import ./helpers { Choices, grown, sofa_of }
+import ./catalog { Fabric }
+import ./helpers { Choices, grown, row_in, sofa_of }
 
 fn finished(choices: Choices, has_kit: Bool) -> Design {
   Design(grown(Choices { ..choices, left: :arm, right: :panel }), cut: 2, has_kit: has_kit)
@@ -17,6 +18,31 @@ test "an order lists each piece, cover, connector and leg" {
     "4 Hook plate 36", "4 Pin plate 20", "16 Walnut leg 176",
   ]
   expect order.total() == 2542
+}
+
+test "a kit adds two arms in the main fabric, with their connectors and legs" {
+  design = Design(row_in([:ink, :sage, :sage, :rust, :sage, :ink]), legs: :brass, has_kit: true)
+  expect order_for(design).lines().map(line => "{line.quantity} {line.part.label()}") == [
+    "2 Left arm", "4 Seat", "2 Right arm",
+    "1 Left arm cover, Ink velvet", "3 Seat cover, Sage linen", "1 Seat cover, Rust velvet",
+    "1 Right arm cover, Ink velvet", "1 Right arm cover, Sage linen",
+    "1 Left arm cover, Sage linen",
+    "6 Hook plate", "6 Pin plate", "24 Brass leg",
+  ]
+
+  // That's $2,280 of pieces, $840 of covers, $84 of plates and $360 of legs.
+  expect order_for(design).total() == 3564
+}
+
+// The maker reads only the labels, and the page's table tells its rows apart by them.
+test "no two parts have the same label" {
+  var parts = [Part.hook, :pin].list() + Finish.all.map(finish => Part.leg(finish))
+  for kind in Kind.all {
+    parts.push(:frame(kind))
+    for fabric in Fabric.all { parts.push(:cover(Module { kind, fabric })) }
+  }
+
+  expect Set.of(parts.map(part => part.label())).size == parts.size
 }
 
 test "there's no order while either end is open" {
