@@ -76,7 +76,7 @@ fn Span.joined(self, other: Span) -> Span {
 
 fn Span.is_clear_of(self, other: Span) -> Bool { @high <= other.low or other.high <= @low }
 
-spec fn Span.holds(self, other: Span) -> Bool { @low <= other.low and other.high <= @high }
+pub spec fn Span.holds(self, other: Span) -> Bool { @low <= other.low and other.high <= @high }
 
 spec fn Span.is_reflection_of(self, other: Span, axis: Int) -> Bool {
   @low == axis - other.high and @high == axis - other.low

@@ -145,6 +145,7 @@ pub fn Piece.is_clear_of(self, other: Piece) -> Bool { @reach.is_clear_of(other.
 // The floor that a group of pieces spans.
 pub fn extent(pieces: [Piece], posture: Posture) -> Patch {
   require not pieces.is_empty()
+  claim every piece in pieces { result.holds(piece.patch(posture)) }
 
   var whole = pieces[0].patch(posture)
   for piece in pieces[1..] { whole = whole.joined(piece.patch(posture)) }

@@ -21,3 +21,17 @@ pub fn Room.around(self, pieces: [Piece]) -> Patch {
   opposite = Point { x: corner.x + @width * units_per_cm, y: corner.y + @depth * units_per_cm }
   Patch.at(corner).joined(Patch.at(opposite))
 }
+
+// The harm would be to say that a sofa fits, when a recliner would hit a wall.
+pub proof fn a_sofa_that_fits_is_inside_the_walls(room: Room, pieces: [Piece]) {
+  require not pieces.is_empty()
+  claim if room.spare(pieces) returns (across, deep) {
+    if room.around(pieces) returns walls {
+      walls.x.high - walls.x.low == room.width * units_per_cm
+        and walls.y.high - walls.y.low == room.depth * units_per_cm
+        and (across < 0 or deep < 0 or every piece in pieces {
+          walls.x.holds(piece.reach.x) and walls.y.holds(piece.reach.y)
+        })
+    }
+  }
+}
