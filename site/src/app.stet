@@ -4,8 +4,12 @@ import ./keys
 import ./views/bench { Bench }
 import ./views/chain { Chain }
 import ./views/masthead { Masthead }
+import ./views/order_sheet
 import ./views/plan { Plan }
 import ./views/turntable { BrowserGraphics, Graphics, Turntable }
+
+// The only download is of an Order, and there's none for a sofa that has a bare side.
+claim never uses Files.download except [order_sheet.download]
 
 with Graphics = BrowserGraphics {}
 

@@ -13,6 +13,13 @@ test "the design is still there after a reload, and so is an Undo" {
   expect drawn(tab) == "left_arm seat seat wedge right_arm"
 }
 
+test "a Redo is saved too" {
+  tab = open_with("Loveseat")
+  for control in ["Add wedge at the right end", "Undo", "Redo"] { tab.click(control) }
+  tab.reload()
+  expect drawn(tab) == "left_arm seat seat wedge right_arm"
+}
+
 test "a link gives a partner the same order" {
   tab = open_with("Serpentine")
   tab.click("Mirror")

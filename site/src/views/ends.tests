@@ -1,4 +1,4 @@
-import test_tabs { css }
+import test_tabs { css, open_tab }
 import ./helpers { NoGraphics, drawn, measurements, open_with }
 import ./turntable { Graphics }
 
@@ -19,6 +19,14 @@ test "a sofa is built outward from a single seat" {
 test "a tile's price takes in the cover, the connectors and the legs" {
   // That's $420, $150 for bouclé, $9 and $5 for the plates, and four legs at $11.
   expect open_with("Loveseat").texts("Add seat at the left end") == ["Seat $628"]
+}
+
+test "a tile's price is what the total goes up by, even beside an accent" {
+  tab = open_tab("/?sofa=0-oak-0-nokit-ink-left_arm-oat-seat-seat")
+  expect tab.texts("Add seat at the left end") == ["Seat $586"]
+  expect tab.texts(css(".price strong")) == ["$1,437"]
+  tab.click("Add seat at the left end")
+  expect tab.texts(css(".price strong")) == ["$2,023"]
 }
 
 test "pointing at a piece previews it, and changes nothing" {

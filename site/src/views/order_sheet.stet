@@ -35,10 +35,10 @@ fn rows_of(order: Order) -> List<Row> {
   })
 }
 
-fn download(rows: [Row]) {
+fn download(order: Order) {
   var sheet = csv.Writer.for_people(',')
   sheet.write_row(["Part", "Category", "Quantity", "Each (USD)", "Amount (USD)"])
-  for row in rows {
+  for row in rows_of(order) {
     sheet.write_row([row.part, row.category, "{row.quantity}", "{row.each}", "{row.amount}"])
   }
 
@@ -89,7 +89,7 @@ view Completed(order: Order) {
     }
   </data_table.Table>
   <footer>
-    <button on.click={download(@rows)}><Icon name={icons.download}/>"Download"</button>
+    <button on.click={download(order)}><Icon name={icons.download}/>"Download"</button>
     <button on.click={Window.print()}><Icon name={icons.printer}/>"Print"</button>
     <p class="total">"Total " <strong>{dollars(order.total())}</strong></p>
   </footer>

@@ -29,7 +29,20 @@ test "the order lists each piece, cover, connector and leg" {
     == ["Left arm, Seat, Seat, Recliner, Right panel", "260 × 96 cm, or 260 × 180 cm reclined"]
   tab.click("Download")
   lines = tab.downloads()[0].text().lines().map(line => "{line}")
-  expect lines.size == 12 and lines[6] == `"Seat cover, Blush bouclé",Cover,2,150,300`
+  expect lines == [
+    "Part,Category,Quantity,Each (USD),Amount (USD)",
+    "Left arm,Piece,1,150,150",
+    "Seat,Piece,2,420,840",
+    "Recliner,Piece,1,890,890",
+    "Right panel,Piece,1,50,50",
+    `"Left arm cover, Blush bouclé",Cover,1,75,75`,
+    `"Seat cover, Blush bouclé",Cover,2,150,300`,
+    `"Recliner cover, Blush bouclé",Cover,1,225,225`,
+    `"Right panel cover, Blush bouclé",Cover,1,25,25`,
+    "Hook plate,Connector,4,9,36",
+    "Pin plate,Connector,4,5,20",
+    "Walnut leg,Leg,14,11,154",
+  ]
 }
 
 test "one mirror swaps the hands in the order, and a second gives the first order back" {
@@ -58,6 +71,21 @@ test "a closed ring can't be ordered, and the page says what to do" {
   for _ in 0..3 { tab.click("Add corner at the left end") }
   tab.click("Review order")
   expect tab.count(css(".bare-end", showing: "remove a piece first")) == 2
+}
+
+test "an end with room for a panel, but not for an arm, is offered just the panel" {
+  tab = open_tab("/?sofa=0-oak-2-nokit-oat-left_arm-lounger-corner-seat-corner-corner")
+  tab.click("Review order")
+  expect tab.texts(css(".bare-end button")) == ["Add a right panel"]
+  tab.click("Add a right panel")
+  expect tab.is_visible("Download")
+}
+
+test "an open order is withdrawn when another tab bares an end" {
+  first = open_with("Loveseat")
+  first.click("Review order")
+  open_tab("/").click("Open at the left end")
+  expect first.is_visible("The left end is unfinished.") and not first.is_visible("Download")
 }
 
 test "a long order shows every line" {

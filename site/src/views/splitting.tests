@@ -1,4 +1,4 @@
-import test_tabs { css }
+import test_tabs { css, open_tab }
 import ./helpers { NoGraphics, drawn, open_with, ordered_parts }
 import ./turntable { Graphics }
 
@@ -30,6 +30,21 @@ test "the two arms join the order, with their covers, connectors and legs" {
   parts = ordered_parts(tab)
   expect parts.has("Left arm Piece 2 $150 $300") and parts.has("Right arm Piece 2 $150 $300")
   expect parts.has("Hook plate Connector 8 $9 $72") and parts.has("Walnut leg Leg 32 $11 $352")
+}
+
+test "the order says what the arms are for, until they're unticked or the sofa is too short" {
+  tab = open_tab("/?sofa=0-oak-2-kit-sage-left_arm-seat-seat-rust-seat-sage-seat-right_arm")
+  expect ordered_parts(tab).has("Left arm cover, Sage linen Cover 2 $60 $120")
+  tab.click("Review order")
+  expect tab.is_visible("For later")
+  tab.click("Close")
+  for control in each(["Split", "Order the two arms now, for $466"], ["1 Seat", "Remove"]) {
+    tab.click(control)
+  }
+
+  expect ordered_parts(tab).has("Left arm cover, Sage linen Cover 1 $60 $60")
+  tab.click("Review order")
+  expect not tab.is_visible("For later")
 }
 
 test "the page says why a short or an unfinished sofa can't be split" {
