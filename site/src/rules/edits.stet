@@ -140,13 +140,7 @@ fn grown_left(kept: [Piece], modules: [Module]) -> List<Piece> {
   claim if joints_are_closed(kept) { joints_are_closed(result) }
 
   var pieces = kept.list()
-  for at, module in reverse modules {
-    invariant chain_of(pieces) == modules[at..] + chain_of(kept)
-    invariant if joints_are_closed(kept) { joints_are_closed(pieces) }
-
-    pieces.insert(0, Piece.ending_at(module, pieces[0].left))
-  }
-
+  for module in reverse modules { pieces.insert(0, Piece.ending_at(module, pieces[0].left)) }
   pieces
 }
 

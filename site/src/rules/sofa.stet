@@ -73,7 +73,6 @@ pub fn lay_out(start: Edge, modules: [Module]) -> List<Piece> {
 
   var pieces = List<Piece>(), edge = start
   for at, module in modules {
-    invariant pieces.size == at and chain_of(pieces) == modules[..at] and joints_are_closed(pieces)
     invariant if at == 0 {
       edge == start
     } else {

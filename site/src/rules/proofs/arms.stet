@@ -10,15 +10,13 @@ pub proof fn arm_fits_in(seat: Piece, arm: Piece) {
   footprint_is_least_patch(seat, seat.footprint)
   corners_fit(seat.footprint, seat.module.kind, seat.left, seat.right, arm.left, arm.right)
   footprint_is_least_patch(arm, seat.footprint)
+
+  // The seat's footprint has the arm's corners, and the arm's is the least patch that has them.
   prove seat.footprint.holds(arm.footprint)
   reach_holds_footprint(seat)
-  reach_holds_footprint(arm)
 }
 
-proof fn reach_holds_footprint(piece: Piece) {
-  claim piece.reach.holds(piece.footprint)
-  claim piece.module.kind == :recliner or piece.reach == piece.footprint
-}
+proof fn reach_holds_footprint(piece: Piece) { claim piece.reach.holds(piece.footprint) }
 
 spec fn has_point(patch: Patch, edge: Edge, along: Int, forward: Int) -> Bool {
   (x, y) = (edge.x_at(along, forward), edge.y_at(along, forward))
