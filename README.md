@@ -21,21 +21,28 @@ Drag the turning view, or use its arrow keys, to look around. Ctrl+Z undoes, and
 
 | Rule | Proved | Only tested |
 |-|-|-|
-| Every joint pairs matching connectors. | In every sofa, each joint is a hook on the left and a pin on the right, with no gap between them. | That the order has one hook and one pin for each joint. |
-| No unfinished side is exposed in a completed order. | There's an order exactly when every side of the sofa's pieces is upholstered or in a joint. | That the page offers nothing to download until then. |
+| Every joint pairs matching connectors. | In every sofa, each joint is a hook on the left and a pin on the right, with no gap between them. | That the page draws them so. |
+| No unfinished side is exposed in a completed order. | There's an order exactly when every side of the sofa's pieces is upholstered or in a joint. The page's only download is of an order. | That the order on the page is for the sofa on the page. |
+| The order lists each piece, connector, leg and cover. | It has a frame and a cover for each piece, that piece's legs in the chosen finish, a hook and a pin for each joint, and the same for the spare arms if they're ordered. It has nothing else. Each part gets one line, with its whole quantity. | The labels, the amounts and the total, and that the table and the CSV show every line. |
 | Pieces never overlap, even when reclined. | No spot is inside the floor that's set aside for two pieces of a sofa, whichever recliners are open. | That this floor matches the pieces' real shapes. Tests compare it with a separate model, and with the 3D shapes as a recliner opens. |
-| Mirroring twice gives back exactly the original parts list. | It gives back the same design and the same order. One mirror reflects each piece, swaps the hands of the ends, and keeps the joints matched and the pieces apart. | That one mirror leaves the price alone. |
-| A split makes two usable sofas. | Any split has two finished sofas of at least two seats. They use every piece, in its own cover, and just two more. | That those two are the arms that the order adds, and that a finished sofa does split at each joint that leaves two seats a side. |
+| Mirroring twice gives back exactly the original parts list. | It gives back the same design and the same order. One mirror reflects each piece, swaps the hands of the ends, and keeps the joints matched and the pieces apart. It keeps the legs, the choice of spare arms and the joint to split at. | That one mirror leaves the price alone. |
+| A split makes two usable sofas. | A sofa splits exactly when it's finished and that leaves two seats a side, and the seats are shared as asked. Both sofas are finished. They use every piece, in its own cover, and just two more: a left and a right arm in the main fabric. | The two sofas' sizes, and that they're drawn apart. |
+| Spare arms are ordered only for a sofa that can be split. | No design of under four seats has them. If an order has them, its sofa does split, and its covers are exactly those of the two sofas. | That the checkbox adds and drops them. |
+| An edit changes just what you asked for. | Adding, finishing an end, swapping, removing and covering each give just the chain that was asked for, and turning keeps the chain. A swapped piece keeps its cover, and a new one gets the main fabric. The legs stay as chosen, and so do the spare arms while there are four seats. An edit is refused only for the number of seats, connectors that don't match, or an overlap. | Which part of the sofa stays put, which way it turns, that the split stays with its joint, and the reason that's given for a refusal. |
+| A sofa that's said to fit the room does fit. | If neither spare length is negative, every piece's floor is inside walls of the room's size, with the recliners open. | The spare lengths themselves, and so that a sofa which fits isn't turned down. |
 
-The joints and overlaps are checked on every edit, split, link and saved design, and it's proved that the check passes just the chains that keep the rules. That an edit makes the chain you asked for is only tested. So are the parts that each piece needs, the prices, the measurements, saving, links and all that the page draws. Most of the proofs cover only calls that return, so they don't rule out a panic. Recovering from a lost WebGL context is neither proved nor tested.
+The joints and overlaps are checked at run time on every edit, split, link and saved design, and it's proved that the check passes just the chains that keep the rules. A room's size is checked as it's typed or loaded.
+
+The proofs stop at rules/, apart from the rule about downloads, which the compiler checks. That each control asks for the right change is only tested, and so are the measurements, saving, links, Undo and all that the page draws. The catalog's own figures, such as a price, are taken as given. Most of the proofs cover only calls that return, so they don't rule out a panic. The ones that `stet prove` remarks on leave out a sofa that stands billions of kilometers from where it began. Printing, and recovering from a lost WebGL context, are neither proved nor tested.
 
 ## Where the brief was silent
 
 - Left and right are as you face the sofa.
 - Arms and panels are pieces of their own, and need floor too. A piece is refused if it leaves no room for the arm beyond it.
+- The main fabric is the one on the most pieces, counting arms and panels. A tie goes to the first in the catalog. New pieces and the spare arms get it, and so does a panel that replaces an arm, or an arm that replaces a panel.
 - A wedge turns 45°, inward or outward. Each piece is given a straight-sided patch of floor, so one can be refused for coming within about 12 cm of a wedge's curve.
 - Pieces may touch, and the page doesn't check that there's a way to walk in. A closed ring can't be ordered, since its two ends aren't joined.
-- A sofa has from 1 to 20 seats, and every piece but an arm or a panel counts as one. The extra arms for a split leave the order if there are fewer than four.
+- A sofa has from 1 to 20 seats, and every piece but an arm or a panel counts as one. The extra arms for a split leave the order if there are fewer than four. They stay chosen while an end is open, since there's no order then.
 
 ## The code
 
