@@ -67,3 +67,35 @@ test "two tabs work on one design, and neither undoes the other's work" {
   first.click("Panel at the right end")
   expect drawn(first) == "left_arm corner seat seat right_panel" and drawn(second) == drawn(first)
 }
+
+test "comparing a link's design with the saved one, by Undo and Redo, keeps the saved one" {
+  tab = open_with("Loveseat")
+  tab.visit("/?sofa=0-oak-0-nokit-oat-lounger")
+  for control in ["Undo", "Redo"] { tab.click(control) }
+  expect drawn(tab) == "lounger"
+  tab.visit("/")
+  expect drawn(tab) == "left_arm seat seat right_arm"
+}
+
+test "undoing the only change to a link's design brings back the saved one" {
+  tab = open_with("Loveseat")
+  tab.visit("/?sofa=0-oak-0-nokit-oat-lounger")
+  for control in ["Arm at the left end", "Undo"] { tab.click(control) }
+  tab.visit("/")
+  expect drawn(tab) == "left_arm seat seat right_arm"
+}
+
+test "a link's design stays on the page while another tab works on the saved one" {
+  own = open_with("Loveseat")
+  linked = open_tab("/?sofa=0-oak-0-nokit-oat-lounger")
+  own.click("Panel at the left end")
+  expect drawn(linked) == "lounger"
+  linked.click("Undo")
+  expect drawn(linked) == "left_panel seat seat right_arm"
+}
+
+test "the design and its Undo outlast a save that's erased or damaged from outside" {
+  tab = open_with("Loveseat")
+  tab.store(:local, "design", each(some("0-oak-0-nokit-oat-ottoman"), none))
+  expect drawn(tab) == "left_arm seat seat right_arm" and tab.is_enabled("Undo")
+}
