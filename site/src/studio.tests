@@ -1,4 +1,4 @@
-import test_tabs { css, open_blank_tab, open_tab }
+import test_tabs { BrowserTab, css, open_blank_tab, open_tab }
 import ./views/helpers { NoGraphics, drawn, open_with, ordered_parts }
 import ./views/turntable { Graphics }
 
@@ -98,4 +98,59 @@ test "the design and its Undo outlast a save that's erased or damaged from outsi
   tab = open_with("Loveseat")
   tab.store(:local, "design", each(some("0-oak-0-nokit-oat-ottoman"), none))
   expect drawn(tab) == "left_arm seat seat right_arm" and tab.is_enabled("Undo")
+}
+
+type Act = add_seat | undo | redo | reload | other_tab_saves
+
+// For each step of Undo, `seen` has the design on the page and `kept` has the one that's saved.
+data Model { seen: List<Text>, kept: List<Text>, at: Int }
+
+fn Model.opened(seen: Str, kept: Str) -> Model {
+  if seen == kept { return Model { seen: [seen], kept: [kept], at: 0 } }
+  Model { seen: [kept, seen], kept: [kept, kept], at: 1 }
+}
+
+const in_oat = "0-oak-2-nokit-oat-"
+
+fn Model.perform(edit self, act: Act, tab: BrowserTab) {
+  (seen, kept) = (copy @seen[@at], copy @kept[@at])
+  match act {
+    :add_seat => {
+      tab.press_in("Add seat at the right end", "enter")
+      @at += 1
+      @seen = @seen[..@at].list() + ["{seen}-seat"]
+      @kept = @kept[..@at].list() + ["{seen}-seat"]
+    }
+    :undo => {
+      tab.press("ctrl+z")
+      @at = max(@at - 1, 0)
+    }
+    :redo => {
+      tab.press("ctrl+shift+z")
+      @at = min(@at + 1, @seen.size - 1)
+    }
+    :reload => {
+      tab.reload()
+      self = Model.opened(seen, kept)
+    }
+    :other_tab_saves => {
+      theirs = "{kept}-recliner"
+      tab.store(:local, "design", "{in_oat}{theirs}")
+      self = Model.opened(if seen == kept { theirs } else { seen }, theirs)
+    }
+  }
+}
+
+test "after a link, what's saved is the last design that was made and not undone" (acts: [Act; 6]) {
+  set_time_limit(120s)
+  (linked, own) = ("lounger-seat-seat-seat", "seat-seat-seat-seat")
+  tab = open_blank_tab()
+  tab.store(:local, "design", "{in_oat}{own}")
+  tab.visit("/?sofa={in_oat}{linked}")
+  var model = Model.opened(linked, own)
+  for act in acts {
+    model.perform(act, tab)
+    expect drawn(tab) == model.seen[model.at].replace("-", " ")
+    expect tab.stored(:local, "design") == "{in_oat}{model.kept[model.at]}"
+  }
 }
