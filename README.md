@@ -15,7 +15,7 @@ Build a modular sofa a piece at a time, see it from above and in a turning 3D vi
 - **Mirror** (or M) swaps left and right. **Split** shows the two sofas that it could become, and can add the two extra arms to the order.
 - **Review order** lists each piece, cover, connector and leg, to print or to download as CSV. Nothing is sent anywhere.
 
-Drag the turning view, or use its arrow keys, to look around. Ctrl+Z undoes, and Ctrl+Shift+Z redoes. The design is kept in the browser, and **Copy link** shares it. A design from a link replaces the saved one only once you change it.
+Drag the turning view, or use its arrow keys, to look around. Ctrl+Z undoes, and Ctrl+Shift+Z redoes. The design is kept in the browser, and **Copy link** shares it. A design from a link replaces the saved one only once you change it, and undoing that change puts the saved one back. Your tabs all follow the saved design, apart from one that shows a link.
 
 ## Its rules
 

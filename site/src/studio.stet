@@ -26,14 +26,23 @@ live saved = storage.slot(
   on.outside_change: follow_other_tab(),
 )
 
-pub var current: Design = saved_design()
-pub var history = History<Design>.new()
+// One step of Undo. `design` is on the page, and `kept` is saved in the browser. They differ only
+// for a design that came from a link and hasn't been changed, so looking at one loses nothing.
+pub type Step { design: Design, kept: Design }
+
+fn Step.keeping(design: Design) -> Step { Step { design, kept: design } }
+
+fn Step.is_linked(self) -> Bool { @design != @kept }
+
+var step: Step = Step.keeping(code.parse(@saved.value) else Starter.family.design())
+pub var history = History<Step>.new()
 pub var posture = Posture.reclined
 pub var topic = Topic.build
 
 // The change whose button has the pointer or the focus, or that has just been refused.
 var considered: Edit? = none
 
+pub live current = @step.design
 pub live sofa = @current.sofa
 pub live halves = if @topic == :split { @current.split() } else { none }
 pub live shown = @halves?.pulled_apart() else @sofa.pieces
@@ -83,46 +92,52 @@ pub fn order_kit(has_kit: Bool) { commit(@current.with_kit(has_kit)) }
 pub fn mirror() { commit(@current.mirrored()) }
 
 pub fn go_back() {
-  if @history.undo(edit @current) { settle() }
+  if @history.undo(edit @step) { settle() }
 }
 
 pub fn go_forward() {
-  if @history.redo(edit @current) { settle() }
+  if @history.redo(edit @step) { settle() }
 }
 
 fn commit(next: Design) {
   if next == @current { return consider(none) }
-  @history.record(@current)
-  @current = next
+  @history.record(@step)
+  @step = Step.keeping(next)
   settle()
 }
 
 fn settle() {
   leave_old_design()
-  @saved.set(code.write(@current))
+  @saved.set(code.write(@step.kept))
 }
 
-// A change that was being considered may name a piece that has now gone, and a link in the address
-// would bring the old design back at a reload.
+// A change that was being considered may name a piece that has now gone. The address has a link
+// only while a reload needs it to show the same design.
 fn leave_old_design() {
   consider(none)
-  if router.query("sofa") is not none { router.replace("/") }
+  if @step.is_linked() {
+    router.replace("/?sofa={code.write(@step.design)}")
+  } else if router.query("sofa") is not none {
+    router.replace("/")
+  }
 }
-
-fn saved_design() -> Design { code.parse(@saved.value) else Starter.family.design() }
 
 fn checked_code(text: Str) -> Text? { code.write(try code.parse(text)) }
 
 fn plain_code(text: Text) -> Text { text }
 
-// Undo is cleared, or it would erase the other tab's work.
+// Undo is cleared, or it would erase the other tab's work. If the save has been erased or damaged,
+// the page has the only copy of the design, and holds on to it.
 fn follow_other_tab() {
+  theirs = code.parse(@saved.value) else return
+  before = replace(edit @step, Step.keeping(theirs))
   @history.clear()
-  @current = saved_design()
+  if before.is_linked() { look_at(before.design) }
   leave_old_design()
 }
 
-// A design from a link isn't saved until it's changed, so looking at one loses nothing.
+fn look_at(linked: Design) { @history.change(edit @step, it => it.design = linked) }
+
 task open_link {
   if @saved.is_unreadable {
     toasts.show("Your saved sofa couldn't be read.", kind: :warning)
@@ -130,8 +145,7 @@ task open_link {
 
   text = router.query("sofa") else return
   if code.parse(text) is some(linked) {
-    @history.record(@current)
-    @current = linked
+    look_at(linked)
   } else {
     toasts.show("That link doesn't describe a sofa.", kind: :warning)
   }

@@ -1,3 +1,4 @@
+import random
 import test_tabs { BrowserTab, css, open_blank_tab, open_tab }
 import ./views/helpers { NoGraphics, drawn, open_with, ordered_parts }
 import ./views/turntable { Graphics }
@@ -141,15 +142,16 @@ fn Model.perform(edit self, act: Act, tab: BrowserTab) {
   }
 }
 
-test "after a link, what's saved is the last design that was made and not undone" (acts: [Act; 6]) {
+// Each run takes a browser some seconds, so it has a dozen seeds in place of a generated parameter.
+test "after a link, what's saved is the last design that was made and not undone" {
   set_time_limit(120s)
   (linked, own) = ("lounger-seat-seat-seat", "seat-seat-seat-seat")
   tab = open_blank_tab()
   tab.store(:local, "design", "{in_oat}{own}")
   tab.visit("/?sofa={in_oat}{linked}")
-  var model = Model.opened(linked, own)
-  for act in acts {
-    model.perform(act, tab)
+  var model = Model.opened(linked, own), chance = random.new(each(0..12))
+  for _ in 0..8 {
+    model.perform(Act.all[chance.below(Act.all.size)], tab)
     expect drawn(tab) == model.seen[model.at].replace("-", " ")
     expect tab.stored(:local, "design") == "{in_oat}{model.kept[model.at]}"
   }
