@@ -1,4 +1,4 @@
-import test_tabs { css, open_tab }
+import test_tabs { BrowserTab, css, open_tab, role }
 import ../rules/catalog { Fabric }
 import ./helpers { NoGraphics, open_with, ordered_parts }
 import ./turntable { Graphics }
@@ -88,11 +88,26 @@ test "an open order is withdrawn when another tab bares an end" {
   expect first.is_visible("The left end is unfinished.") and not first.is_visible("Download")
 }
 
-test "a long order shows every line" {
+// A seat and a lounger in every fabric.
+fn open_patchwork() -> BrowserTab {
   pairs = Fabric.all.map(fabric => "{fabric.name}-seat-lounger").join("-")
-  tab = open_tab("/?sofa=0-oak-2-nokit-oat-left_arm-{pairs}-right_arm")
+  open_tab("/?sofa=0-oak-2-nokit-oat-left_arm-{pairs}-right_arm")
+}
+
+test "a long order shows every line" {
+  tab = open_patchwork()
 
   // There are 4 kinds of piece, 22 covers, 2 connectors and a leg.
   parts = ordered_parts(tab)
   expect parts.size == 29 and parts.last() == "Oak leg Leg 104 $8 $832"
+}
+
+test "a column's heading sorts the order, and every line stays" {
+  tab = open_patchwork()
+  tab.click("Review order")
+  for first in ["Left arm cover, Oat linen Cover 1 $60 $60", "Lounger Piece 10 $690 $6,900"] {
+    tab.click(role(:button, "Amount"))
+    rows = tab.texts(css(".order tbody tr"))
+    expect rows[0] == first and rows.size == 29
+  }
 }
