@@ -59,8 +59,9 @@ pub view OrderSheet(on.close) {
 }
 
 view Completed(order: Order) {
+  var query = one_page
   live rows = rows_of(order)
-  live table = data_table.table(@rows, row => row.part, columns, one_page)
+  live table = data_table.table(@rows, row => row.part, columns, @query, on.query: @query = value)
   live pieces = studio.sofa.pieces
 
   <div class="overview">
