@@ -48,3 +48,11 @@ test "Turn right goes clockwise, and Turn left goes back" {
   expect tab.attribute(css(".plan [data-kind=left_arm]"), "transform")
     == "translate(0.0 0.0) rotate(45)"
 }
+
+test "when a length is turned down, the page says which lengths it takes" {
+  tab = open_with("Loveseat")
+  tab.click("Room")
+  (field, text) = each(("Width in cm", "250.5"), ("Width in cm", "3001"), ("Depth in cm", "99"))
+  enter(tab, field, text)
+  expect tab.has_text(css("body"), "from 100 to 3000 cm")
+}
