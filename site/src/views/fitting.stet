@@ -36,7 +36,9 @@ pub view RoomPanel() {
           <Icon name={icons.rotate_cw}/>"Turn right"
         </button>
       </div>
-      <p class="hint">"The sofa is measured with its recliners open, and turns 45° at a time."</p>
+      <p class="hint">
+        "Enter whole numbers, from 100 to 3000 cm. The sofa is measured with its recliners open, and turns 45° at a time."
+      </p>
     </div>
     <Verdict/>
   </div>
