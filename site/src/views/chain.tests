@@ -53,3 +53,12 @@ test "the chain shows which connector is bare" {
   tab.click("Mirror")
   expect tab.name_of(css(".chain .bare")) == "bare pin"
 }
+
+test "a piece's menu closes when Undo takes that piece away" {
+  tab = open_with("Loveseat")
+  tab.click("Add lounger at the left end")
+  tab.click("1 Lounger")
+  expect tab.is_visible("Remove")
+  tab.press("ctrl+z")
+  expect not tab.is_visible("Remove")
+}
