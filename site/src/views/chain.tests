@@ -1,4 +1,4 @@
-import test_tabs { css, wait }
+import test_tabs { css, role, wait }
 import ./helpers { NoGraphics, drawn, measurements, open_with }
 import ./turntable { Graphics }
 
@@ -61,4 +61,25 @@ test "a piece's menu closes when Undo takes that piece away" {
   expect tab.is_visible("Remove")
   tab.press("ctrl+z")
   expect not tab.is_visible("Remove")
+}
+
+type Interruption = undo | redo | other_tab
+
+test "however the sofa changes under an open menu, that closes, and the keyboard keeps its place" {
+  tab = open_with("Loveseat")
+  for control in ["Add lounger at the left end", "Add recliner at the left end", "Undo"] {
+    tab.click(control)
+  }
+
+  tab.click("1 Lounger")
+  if each(false, true) { tab.click("Cover") }
+  expect tab.is_visible(role(:menu))
+  match Interruption.all[each(0..Interruption.all.size)] {
+    :undo => tab.press("ctrl+z")
+    :redo => tab.press("ctrl+shift+z")
+    :other_tab => tab.store(:local, "design", "0-oak-0-nokit-oat-seat-corner")
+  }
+
+  expect not tab.is_visible(role(:menu))
+  expect tab.is_focused(css("#piece-1"))
 }
