@@ -2,6 +2,7 @@
 import router
 import storage
 import extra/undo { History }
+import widgets/menus
 import widgets/toasts
 import ./rules/catalog { Finish }
 import ./rules/code
@@ -111,9 +112,10 @@ fn settle() {
   @saved.set(code.write(@step.kept))
 }
 
-// A change that was being considered may name a piece that has now gone. The address has a link
-// only while a reload needs it to show the same design.
+// An open menu, or a change that was being considered, may name a piece that has now gone. The
+// address has a link only while a reload needs it to show the same design.
 fn leave_old_design() {
+  menus.close_menu()
   consider(none)
   if @step.is_linked() {
     router.replace("/?sofa={code.write(@step.design)}")
