@@ -85,3 +85,11 @@ test "a new cover is never refused, and moves nothing" (
       == sofa.pieces.map(piece => piece.left)
   }
 }
+
+test "a sofa whose ends all but touch can still be turned" {
+  curl: List<Kind> = [
+    :left_arm, :wedge, :seat, :corner, :outward_wedge, :corner,
+    :recliner, :corner, :seat, :outward_wedge, :lounger, :right_arm,
+  ]
+  expect edited(sofa_of(curl), :turn(1)) succeeds
+}
