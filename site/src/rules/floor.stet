@@ -26,6 +26,17 @@ table one_cm(heading: Heading) -> Point {
   7 => Point { x: diagonal, y: -diagonal }
 }
 
+// Every gap is some centimeters of one heading, less some of a heading that's 45° from it, and no
+// sofa has 100 m of either. Its sign is the same whichever of the two lies along an axis. A
+// diagonal is rounded up one way and down the other, so that's also its true sign.
+pub proof fn rounding_never_decides_a_gap(ahead: Int, aslant: Int) {
+  require 0 <= ahead <= 10_000 and 0 <= aslant <= 10_000
+
+  spec along_x = ahead * one_cm(0).x - aslant * one_cm(1).x
+  spec along_diagonal = ahead * (one_cm(1).x + one_cm(1).y) - aslant * one_cm(0).x
+  claim (along_x < 0) == (along_diagonal < 0) and (along_x > 0) == (along_diagonal > 0)
+}
+
 // Where one side of a piece stands. `back` is its back corner, and `heading` is the way that the
 // chain runs as it crosses that side from left to right.
 pub data Edge { back: Point, heading: Heading }
