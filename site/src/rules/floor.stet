@@ -1,12 +1,13 @@
 // Places on the floor, as seen from above, with x to the right and y toward the viewer.
 //
-// They're whole numbers of micrometers, so two pieces that touch share exactly the same line, and
-// no test for overlap needs a tolerance.
+// They're whole numbers of a unit of about half a micrometer, so two pieces that touch share
+// exactly the same line, and no test for overlap needs a tolerance.
 
-pub const units_per_cm = 10_000
+pub const units_per_cm = 19_601
 
-// How far a centimeter along a diagonal goes in x and in y.
-const diagonal = 7_071
+// How far a centimeter along a diagonal goes in x and in y. No smaller pair of numbers has a ratio
+// that's as close to √2 as these two have.
+const diagonal = 13_860
 
 // A direction, in eighths of a turn clockwise from the x axis.
 pub type Heading = Int where 0 <= it < 8
