@@ -118,7 +118,9 @@ def main():
     with chromium() as browser:
         other = Tab(browser)
         page = open_still_page(browser, f"http://127.0.0.1:{server.server_port}/")
-        lose_and_restore(page, other, "hidden", "hidden")
+        for when_lost in ["visible", "hidden"]:
+            for when_restored in ["visible", "hidden"]:
+                lose_and_restore(page, other, when_lost, when_restored)
 
 
 main()
