@@ -36,7 +36,7 @@ pub view Turntable() {
         role="img"
         tabindex="0"
         aria-label="The sofa in three dimensions. Drag it, or use the arrow keys, to look around."
-        on.mount={await show(element)}
+        on.mount={show(element)}
         on.pointerdown={if event.button == 0 { @dragged_by = event.id }}
         on.pointermove={if @dragged_by == event.id { look_around(event.dx, event.dy) }}
         on.pointerup={@dragged_by = none}
@@ -87,14 +87,15 @@ fn show(canvas: HTMLCanvasElement) {
 
   // A browser may take its GPU away, and gives it back only if this event is prevented.
   canvas.on_webglcontextlost(lost => lost.prevent_default())
-  loop {
-    await animate(canvas, gl, is_calm)
-    _ = await canvas.next_webglcontextrestored()
-  }
+  canvas.on_webglcontextrestored(_ => animate(canvas, gl, is_calm))
+  animate(canvas, gl, is_calm)
 }
 
-// Draws each frame that differs from the last, until the context is lost.
-fn animate(canvas: HTMLCanvasElement, gl: Context, is_calm: Bool) {
+// Draws each frame that differs from the last, until the context is lost. A hidden tab has no
+// frames, so this may still be running when the context is restored.
+action animate(canvas: HTMLCanvasElement, gl: Context, is_calm: Bool) {
+  restart if running
+
   var renderer = Renderer(gl), stage = copy @goal, drawn: Frame? = none
   var last_time = await Window.next_frame()
   while not gl.is_context_lost() {
