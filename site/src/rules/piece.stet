@@ -3,6 +3,7 @@ import ./catalog { Kind, Module }
 import ./floor { Edge, Patch, Point, turned }
 
 part proofs/arms
+part proofs/neighbors
 part proofs/reflection
 
 // Every joint is this deep, from the back of the sofa to the front.
