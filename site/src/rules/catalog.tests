@@ -11,3 +11,9 @@ test "no cover's price is rounded" (module: Module) {
 
 expect Module { kind: :lounger, fabric: :cream }.cover_price() == 250
 expect seating == [:seat, :corner, :wedge, :outward_wedge, :recliner, :lounger]
+
+test "a fabric is priced as the cloth that its name says" {
+  for fabric in Fabric.all {
+    expect fabric.label.ends_with(fabric.cloth.label.lower_ascii())
+  }
+}

@@ -21,6 +21,14 @@ test "a tile's price takes in the cover, the connectors and the legs" {
   expect open_with("Loveseat").texts("Add seat at the left end") == ["Seat $628"]
 }
 
+test "each kind of piece has its own price" {
+  // These are in linen, with $14 of plates and oak legs at $8.
+  expect open_tab("/?sofa=0-oak-0-nokit-oat-seat").texts(css(".picker:first-child .tile")) == [
+    "Seat $586", "Corner $746", "Wedge $794",
+    "Outward wedge $754", "Recliner $1,116", "Lounger $952",
+  ]
+}
+
 test "a tile's price is what the total goes up by, even beside an accent" {
   tab = open_tab("/?sofa=0-oak-0-nokit-ink-left_arm-oat-seat-seat")
   expect tab.texts("Add seat at the left end") == ["Seat $586"]

@@ -111,3 +111,19 @@ test "a column's heading sorts the order, and every line stays" {
     expect rows[0] == first and rows.size == 29
   }
 }
+
+test "a printed order has its headings, every line and then the total, and no buttons" {
+  tab = open_patchwork()
+  tab.resize(500, 600)
+  tab.click("Review order")
+  expect tab.is_visible("Print")
+  tab.set_printing(true)
+  expect not tab.is_visible("Print")
+  expect tab.texts(css(".order th")) == ["Part", "Category", "Quantity", "Each", "Amount"]
+  rows = tab.bounding_boxes(css(".order tbody tr"))
+  (total, sheet) = (tab.bounding_box(css(".total")), tab.bounding_box(css(".order")))
+  expect rows.size == 29 and rows[28].y + rows[28].height <= total.y
+
+  // Whatever had to be scrolled to would be cut off on paper.
+  expect total.y + total.height <= sheet.y + sheet.height
+}
