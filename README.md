@@ -3,9 +3,19 @@
 Build a modular sofa a piece at a time, see it from above and in a turning 3D view, and get a list of every part to order. It's a web page with no server, written in Stet. Stet's pages are experimental, and this one has only been tried in Chromium. The catalog and its prices are made up.
 
     stet run --watch    # serves it at http://127.0.0.1:8080, and needs Node 22.15 or later
-    stet test           # runs the tests, which need Chromium
+    stet test           # runs the tests, which need Chromium; --scripts adds one that needs Python 3.10
     stet prove          # proves the claims
     stet release        # writes the site to site/dist
+
+## Questions for the owner
+
+The brief doesn't settle these. The first two can hurt someone, so they need an answer before a release.
+
+1. **Is a sofa usable if nobody can walk into it?** Two corners between two arms make a closed box. It can be ordered, and Split offers it as one of its two sofas, as for `?sofa=0-oak-2-kit-oat-left_arm-corner-corner-seat-seat-right_arm`. The page could warn or refuse, given the narrowest way in that you'd accept. Refusing would also rule out a pit that's meant to be climbed into.
+2. **Should a link's design replace the saved one without asking?** The browser keeps one design. Any change to a link's, even turning it in the room, replaces that, and so does **Start from**. Only that tab's Undo brings it back, and only until a reload or another tab's change. The page could ask first, or keep several designs.
+3. **Should arms count toward the main fabric?** They do, so a blush loveseat with oat arms gets its next seat in oat. And an arm loses its accent if it's changed to a panel and back. Instead, new seats could match the seats, and new arms the arms.
+4. **Is a side bare only where its neighbor covers it?** The page takes it so. A lounger's sides reach 68 cm beyond its joints, and an arm or a panel is lower than the back cushions. If those parts aren't upholstered, the catalog needs something to cover them.
+5. **Is 12 cm of caution round a wedge too much?** A piece that would just fit there can be refused. Following the curves exactly would need a new overlap check, and new proofs.
 
 ## Using it
 
@@ -15,7 +25,7 @@ Build a modular sofa a piece at a time, see it from above and in a turning 3D vi
 - **Mirror** (or M) swaps left and right. **Split** shows the two sofas that it could become, and can add the two extra arms to the order.
 - **Review order** lists each piece, cover, connector and leg, to print or to download as CSV. Nothing is sent anywhere.
 
-Drag the turning view, or use its arrow keys, to look around. Ctrl+Z undoes, and Ctrl+Shift+Z redoes. The design is kept in the browser, and **Copy link** shares it. A design from a link replaces the saved one only once you change it, and undoing that change puts the saved one back. Your tabs all follow the saved design, apart from one that shows a link.
+Drag the turning view, or use its arrow keys, to look around. Ctrl+Z undoes, and Ctrl+Shift+Z redoes. The design is kept in the browser, and **Copy link** shares it. A design from a link replaces the saved one only once you change it, and undoing that change puts the saved one back. Your tabs all follow the saved design, apart from one that shows a link. A browser that crashes may lose its last minute of saves.
 
 ## Its rules
 
@@ -24,16 +34,16 @@ Drag the turning view, or use its arrow keys, to look around. Ctrl+Z undoes, and
 | Every joint pairs matching connectors. | In every sofa, each joint is a hook on the left and a pin on the right, with no gap between them. | That the page draws them so. |
 | No unfinished side is exposed in a completed order. | There's an order exactly when every side of the sofa's pieces is upholstered or in a joint. The page's only download is of an order. | That the order on the page is for the sofa on the page. |
 | The order lists each piece, connector, leg and cover. | It has a frame and a cover for each piece, that piece's legs in the chosen finish, a hook and a pin for each joint, and the same for the spare arms if they're ordered. It has nothing else. Each part gets one line, with its whole quantity. | The labels, the amounts and the total, and that the table and the CSV show every line. |
-| Pieces never overlap, even when reclined. | No spot is inside the floor that's set aside for two pieces of a sofa, whichever recliners are open. | That this floor matches the pieces' real shapes. Tests compare it with a separate model, and with the 3D shapes as a recliner opens. |
+| Pieces never overlap, even when reclined. | No spot is inside the floor that's set aside for two pieces of a sofa, whichever recliners are open. A piece is never refused for touching its neighbor. Rounding a diagonal never turns a gap into an overlap, or an overlap into a gap, for lengths of up to 100 m. | That this floor matches the pieces' real shapes, and so that two pieces which are refused really would overlap. Tests compare it with a separate model, and with the 3D shapes as a recliner opens. |
 | Mirroring twice gives back exactly the original parts list. | It gives back the same design and the same order. One mirror reflects each piece, swaps the hands of the ends, and keeps the joints matched and the pieces apart. It keeps the legs, the choice of spare arms and the joint to split at. | That one mirror leaves the price alone. |
 | A split makes two usable sofas. | A sofa splits exactly when it's finished and that leaves two seats a side, and the seats are shared as asked. Both sofas are finished. They use every piece, in its own cover, and just two more: a left and a right arm in the main fabric. | The two sofas' sizes, and that they're drawn apart. |
 | Spare arms are ordered only for a sofa that can be split. | No design of under four seats has them. If an order has them, its sofa does split, and its covers are exactly those of the two sofas. | That the checkbox adds and drops them. |
-| An edit changes just what you asked for. | Adding, finishing an end, swapping, removing and covering each give just the chain that was asked for, and turning keeps the chain. A swapped piece keeps its cover, and a new one gets the main fabric. The legs stay as chosen, and so do the spare arms while there are four seats. An edit is refused only for the number of seats, connectors that don't match, or an overlap. | Which part of the sofa stays put, which way it turns, that the split stays with its joint, and the reason that's given for a refusal. |
+| An edit changes just what you asked for. | Adding, finishing an end, swapping, removing and covering each give just the chain that was asked for, and turning keeps the chain. A swapped piece keeps its cover, and a new one gets the main fabric. The legs stay as chosen, and so do the spare arms while there are four seats. An edit is refused only for the number of seats, connectors that don't match, or what the check takes for an overlap. | That a turn or a new cover is never refused, which part of the sofa stays put, which way it turns, that the split stays with its joint, and the reason that's given for a refusal. |
 | A sofa that's said to fit the room does fit. | If neither spare length is negative, every piece's floor is inside walls of the room's size, with the recliners open. | The spare lengths themselves, and so that a sofa which fits isn't turned down. |
 
-The joints and overlaps are checked at run time on every edit, split, link and saved design, and it's proved that the check passes just the chains that keep the rules. A room's size is checked as it's typed or loaded.
+The joints and overlaps are checked at run time on every edit, split, link and saved design, and it's proved that a chain which passes keeps the rules. That a good chain passes is only tested. A room's size is checked as it's typed or loaded.
 
-The proofs stop at rules/, apart from the rule about downloads, which the compiler checks. That each control asks for the right change is only tested, and so are the measurements, saving, links, Undo and all that the page draws. The catalog's own figures, such as a price, are taken as given. Most of the proofs cover only calls that return, so they don't rule out a panic. The ones that `stet prove` remarks on leave out a sofa that stands billions of kilometers from where it began. Printing, and recovering from a lost WebGL context, are neither proved nor tested.
+The proofs stop at rules/, apart from the rule about downloads, which the compiler checks. That each control asks for the right change is only tested, and so are the measurements, saving, links, Undo and all that the page draws. The catalog's own figures, such as a price, are taken as given. Most of the proofs cover only calls that return, so they don't rule out a panic. The ones that `stet prove` remarks on leave out a sofa that stands billions of kilometers from where it began. The order's print styles are tested, but not how it breaks across sheets. A script in test/ checks that the turning view comes back after a lost WebGL context.
 
 ## Where the brief was silent
 
