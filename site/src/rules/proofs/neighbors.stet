@@ -8,7 +8,6 @@ pub proof fn neighbors_never_collide(first: Piece, second: Piece) {
 
   stays_between_its_sides(first)
   stays_between_its_sides(second)
-  sides_of_a_line_are_clear(first.reach, second.reach, first.right)
 }
 
 // Whether the whole patch is at least as far along the heading as the point is.
@@ -25,16 +24,9 @@ spec fn is_beyond(patch: Patch, point: Point, heading: Int) -> Bool {
   }
 }
 
-proof fn sides_of_a_line_are_clear(behind: Patch, ahead: Patch, line: Edge) {
-  require is_beyond(behind, line.back, line.heading + 4)
-    and is_beyond(ahead, line.back, line.heading)
-  claim behind.is_clear_of(ahead)
-}
-
 proof fn stays_between_its_sides(piece: Piece) {
   claim is_beyond(piece.reach, piece.left.back, piece.left.heading)
       and is_beyond(piece.reach, piece.right.back, piece.right.heading + 4) by {
     cases piece.module.kind
-    cases piece.left.heading
   }
 }
