@@ -34,7 +34,7 @@ Drag the turning view, or use its arrow keys, to look around. Ctrl+Z undoes, and
 | Every joint pairs matching connectors. | In every sofa, each joint is a hook on the left and a pin on the right, with no gap between them. | That the page draws them so. |
 | No unfinished side is exposed in a completed order. | There's an order exactly when every side of the sofa's pieces is upholstered or in a joint. The page's only download is of an order. | That the order on the page is for the sofa on the page. |
 | The order lists each piece, connector, leg and cover. | It has a frame and a cover for each piece, that piece's legs in the chosen finish, a hook and a pin for each joint, and the same for the spare arms if they're ordered. It has nothing else. Each part gets one line, with its whole quantity. | The labels, the amounts and the total, and that the table and the CSV show every line. |
-| Pieces never overlap, even when reclined. | No spot is inside the floor that's set aside for two pieces of a sofa, whichever recliners are open. A piece is never refused for touching its neighbor. Rounding a diagonal never turns a gap into an overlap, or an overlap into a gap, for lengths of up to 100 m. | That this floor matches the pieces' real shapes, and so that two pieces which are refused really would overlap. Tests compare it with a separate model, and with the 3D shapes as a recliner opens. |
+| Pieces never overlap, even when reclined. | No spot is inside the floor that's set aside for two pieces of a sofa, whichever recliners are open. A piece is never refused for touching its neighbor. Two lengths of up to 100 m, at 45° to each other, compare the same whichever is the rounded diagonal. | That this floor matches the pieces' real shapes, and so that two pieces which are refused really would overlap. Tests compare it with a separate model, and with the 3D shapes as a recliner opens. |
 | Mirroring twice gives back exactly the original parts list. | It gives back the same design and the same order. One mirror reflects each piece, swaps the hands of the ends, and keeps the joints matched and the pieces apart. It keeps the legs, the choice of spare arms and the joint to split at. | That one mirror leaves the price alone. |
 | A split makes two usable sofas. | A sofa splits exactly when it's finished and that leaves two seats a side, and the seats are shared as asked. Both sofas are finished. They use every piece, in its own cover, and just two more: a left and a right arm in the main fabric. | The two sofas' sizes, and that they're drawn apart. |
 | Spare arms are ordered only for a sofa that can be split. | No design of under four seats has them. If an order has them, its sofa does split, and its covers are exactly those of the two sofas. | That the checkbox adds and drops them. |
