@@ -7,16 +7,6 @@ Build a modular sofa a piece at a time, see it from above and in a turning 3D vi
     stet prove          # proves the claims
     stet release        # writes the site to site/dist
 
-## Questions for the owner
-
-The brief doesn't settle these. The first two can hurt someone, so they need an answer before a release.
-
-1. **Is a sofa usable if nobody can walk into it?** Two corners between two arms make a closed box. It can be ordered, and Split offers it as one of its two sofas, as for `?sofa=0-oak-2-kit-oat-left_arm-corner-corner-seat-seat-right_arm`. The page could warn or refuse, given the narrowest way in that you'd accept. Refusing would also rule out a pit that's meant to be climbed into.
-2. **Should a link's design replace the saved one without asking?** The browser keeps one design. Any change to a link's, even turning it in the room, replaces that, and so does **Start from**. Only that tab's Undo brings it back, and only until a reload or another tab's change. The page could ask first, or keep several designs.
-3. **Should arms count toward the main fabric?** They do, so a blush loveseat with oat arms gets its next seat in oat. And an arm loses its accent if it's changed to a panel and back. Instead, new seats could match the seats, and new arms the arms.
-4. **Is a side bare only where its neighbor covers it?** The page takes it so. A lounger's sides reach 68 cm beyond its joints, and an arm or a panel is lower than the back cushions. If those parts aren't upholstered, the catalog needs something to cover them.
-5. **Is 12 cm of caution round a wedge too much?** A piece that would just fit there can be refused. Following the curves exactly would need a new overlap check, and new proofs.
-
 ## Using it
 
 - **Build.** Add a seat, corner, wedge, recliner or lounger at either end, and finish each end with an arm or a low panel. Pointing at a choice previews it in the plan. If it won't fit, the two pieces that would collide turn red.
@@ -25,7 +15,30 @@ The brief doesn't settle these. The first two can hurt someone, so they need an 
 - **Mirror** (or M) swaps left and right. **Split** shows the two sofas that it could become, and can add the two extra arms to the order.
 - **Review order** lists each piece, cover, connector and leg, to print or to download as CSV. Nothing is sent anywhere.
 
-Drag the turning view, or use its arrow keys, to look around. Ctrl+Z undoes, and Ctrl+Shift+Z redoes. The design is kept in the browser, and **Copy link** shares it. A design from a link replaces the saved one only once you change it, and undoing that change puts the saved one back. Your tabs all follow the saved design, apart from one that shows a link. A browser that crashes may lose its last minute of saves.
+Drag the turning view, or use its arrow keys, to look around. Ctrl+Z undoes, and Ctrl+Shift+Z redoes. The design is kept in the browser, and **Copy link** shares it. Your tabs all follow the saved design, apart from one that shows a link or a trial. A browser that crashes may lose its last minute of saves.
+
+## Your own design, and trials
+
+A design is your own if it's saved and isn't an unchanged starter.
+
+- While you have one, a link to any other design opens as a trial, and the page says that it isn't saved. No change to a trial touches the save, not even **Start from**. The address follows the trial, so a reload shows it as you left it.
+- **Keep this sofa** saves the trial in place of your own, and **Back to my sofa** drops it. Either ends the trial, and can be undone.
+- Outside a trial, **Start from** asks before it replaces your own design.
+- With no design of your own, **Start from** doesn't ask. A link's design is then saved once you change it, and undoing that change puts the starter back.
+
+## The way in
+
+Two pieces, arms and panels included, face each other if the pieces between them turn inward by 180° or more in all. An outward wedge counts as minus 45°. A sofa's way in is the least distance between two facing pieces, with recliners shut. Under 60 cm, the sofa is closed in. With no facing pieces, it isn't.
+
+- A closed-in sofa can be built and ordered. Build and the order, on screen and in print, warn that it has to be climbed into, and give the way in, rounded down to whole centimeters. The plan marks the gap.
+- Split doesn't offer a joint that leaves either sofa closed in, with its new arm on. If a finished sofa's chosen joint is such a joint, the nearest usable one is taken, the leftmost on a tie. With no usable joint, Split says why, and the spare arms leave the order. While an end is open, both choices stay.
+
+The rule is simple, and has limits:
+
+- It doesn't look for a path. The narrowest place counts even if it's at the far end of a wide opening, or between the backs of a chain that curls past itself.
+- It ignores a narrow gap between pieces that don't face each other, such as two loungers at right angles.
+- It ignores open footrests, the room's walls and other furniture.
+- A wedge is measured by the floor that's set aside for it, so a way in can come out up to about 12 cm too small for each wedge that borders it.
 
 ## Its rules
 
@@ -49,9 +62,10 @@ The proofs stop at rules/, apart from the rule about downloads, which the compil
 
 - Left and right are as you face the sofa.
 - Arms and panels are pieces of their own, and need floor too. A piece is refused if it leaves no room for the arm beyond it.
-- The main fabric is the one on the most pieces, counting arms and panels. A tie goes to the first in the catalog. New pieces and the spare arms get it, and so does a panel that replaces an arm, or an arm that replaces a panel.
+- The main fabric is the one on the most seats. Arms and panels don't count, and a tie goes to the first in the catalog. A panel that replaces an arm keeps that arm's cover, and the same the other way round. Other new pieces and the spare arms get the main fabric.
+- A lounger's sides beyond its joints are upholstered, and so is whatever shows above an arm or a panel.
 - A wedge turns 45°, inward or outward. Each piece is given a straight-sided patch of floor, so one can be refused for coming within about 12 cm of a wedge's curve.
-- Pieces may touch, and the page doesn't check that there's a way to walk in. A closed ring can't be ordered, since its two ends aren't joined.
+- Pieces may touch. A closed ring can't be ordered, since its two ends aren't joined.
 - A sofa has from 1 to 20 seats, and every piece but an arm or a panel counts as one. The extra arms for a split leave the order if there are fewer than four. They stay chosen while an end is open, since there's no order then.
 
 ## The code
