@@ -24,25 +24,27 @@ pub fn ending_at(sofa: Sofa, end: End) -> Ending {
   Ending.all.first_where(ending => cap_for(end, ending) == kind) else :open
 }
 
-// The fabric that most of the sofa is in, which is the one that new pieces get.
+// The fabric that most of the seats are in, which is the one that new pieces get.
 pub fn main_fabric(sofa: Sofa) -> Fabric {
   claim is_main_fabric(result, sofa)
 
-  Fabric.all.max_by(fabric => sofa.pieces.count(piece => piece.module.fabric == fabric))
-    else panic("the catalog has fabrics")
+  Fabric.all.max_by(
+    fabric => sofa.pieces.count(
+      piece => piece.module.kind.is_seating() and piece.module.fabric == fabric
+    )
+  ) else panic("the catalog has fabrics")
 }
 
-// No fabric covers more pieces. A tie goes to the first in the catalog, so a mirror can't change
-// it.
+// No fabric covers more seats. A tie goes to the first in the catalog, so a mirror can't change it.
 pub spec fn is_main_fabric(fabric: Fabric, sofa: Sofa) -> Bool {
   every other: Fabric {
-    lead = pieces_in(fabric, sofa) - pieces_in(other, sofa)
+    lead = seats_in(fabric, sofa) - seats_in(other, sofa)
     lead > 0 or (lead == 0 and Int(fabric) <= Int(other))
   }
 }
 
-spec fn pieces_in(fabric: Fabric, sofa: Sofa) -> Int {
-  sofa.pieces.count(piece => piece.module.fabric == fabric)
+spec fn seats_in(fabric: Fabric, sofa: Sofa) -> Int {
+  sofa.pieces.count(piece => piece.module.kind.is_seating() and piece.module.fabric == fabric)
 }
 
 // `at` is a piece's position in the chain.
@@ -76,7 +78,7 @@ pub spec fn chain_after(sofa: Sofa, change: Edit) -> [Module] {
   }
 }
 
-// Asking for the arm or the panel that's already there leaves it in its own cover.
+// An arm or a panel keeps the cover of the one that it replaces.
 spec fn new_cap(end: End, ending: Ending, outermost: Module, main: Fabric) -> [Module] {
   kind: Kind = match ending {
     :arm => if end == :left { :left_arm } else { :right_arm }
@@ -84,7 +86,7 @@ spec fn new_cap(end: End, ending: Ending, outermost: Module, main: Fabric) -> [M
     :open => return []
   }
 
-  [Module { kind, fabric: if kind == outermost.kind { outermost.fabric } else { main } }]
+  [Module { kind, fabric: if outermost.kind.is_seating() { main } else { outermost.fabric } }]
 }
 
 pub fn propose(sofa: Sofa, change: Edit) -> List<Piece> {
@@ -112,7 +114,10 @@ fn with_end(sofa: Sofa, end: End, seating: [Kind], ending: Ending) -> List<Piece
   (fabric, outermost) = (main_fabric(sofa), sofa.piece_at(end).module)
   var added = seating.map(kind => Module { kind, fabric })
   if cap_for(end, ending) is some(kind) {
-    added.push(if kind == outermost.kind { outermost } else { Module { kind, fabric } })
+    added.push(Module {
+      kind,
+      fabric: if outermost.kind.is_seating() { fabric } else { outermost.fabric },
+    })
   }
 
   caps = if ending_at(sofa, end) == :open { 0 } else { 1 }

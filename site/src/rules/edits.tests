@@ -33,8 +33,10 @@ test "a new piece is in the main fabric, and not in its neighbor's accent" {
   expect fabrics == [:ink, :ink, :rust, :ink]
 }
 
-test "arms count toward the main fabric, and a tie goes to the first in the catalog" {
-  expect main_fabric(row_in([:ink, :sage, :ink])) == :ink
+test "only seats count toward the main fabric, and a tie goes to the first in the catalog" {
+  chair = row_in([:oat, :ink, :oat])
+  expect main_fabric(chair) == :ink
+  expect main_fabric(edited(edited(chair, :finish(:left, :panel)), :finish(:right, :panel))) == :ink
   tied = row_in([:ink, :ink, :sage, :sage])
   expect main_fabric(tied) == :sage and main_fabric(tied.mirrored()) == :sage
 }
@@ -60,10 +62,17 @@ test "a swapped piece keeps its accent, and a removed one takes only its own awa
   expect edited(swapped, :remove(at)).modules() == row_in(List.filled(5, Fabric.sage)).modules()
 }
 
-test "a panel that replaces an accented arm is in the main fabric" {
+test "a panel keeps the cover of the arm that it replaces, and the other way round" (end: End) {
   sofa = row_in([:ink, :sage, :sage, :rust])
-  expect fabrics_of(edited(sofa, :finish(:left, :panel))) == [:sage, :sage, :sage, :rust]
-  expect fabrics_of(edited(sofa, :finish(:right, :panel))) == [:ink, :sage, :sage, :sage]
+  paneled = edited(sofa, :finish(end, :panel))
+  expect fabrics_of(paneled) == [:ink, :sage, :sage, :rust]
+  expect edited(paneled, :finish(end, :arm)) == sofa
+}
+
+test "an arm or a panel on an open end is in the main fabric" {
+  bare = edited(row_in([:ink, :rust, :sage, :sage, :ink]), :finish(:left, :open))
+  expect fabrics_of(edited(bare, :finish(:left, each(Ending.arm, Ending.panel))))
+    == [:sage, :rust, :sage, :sage, :ink]
 }
 
 test "the longer part of the sofa stays put when a piece is swapped or removed" {

@@ -82,3 +82,13 @@ test "Mirror swaps the ends, and each change is one step of Undo" {
   tab.press("m")
   expect drawn(tab) == "left_arm seat seat lounger right_panel" and tab.is_disabled("Redo")
 }
+
+test "a new seat matches the seats, and an arm keeps its accent as a panel and back" {
+  tab = open_tab("/?sofa=0-oak-0-nokit-oat-left_arm-blush-seat-seat-oat-right_arm")
+  tab.click("Add seat at the right end")
+  expect tab.count(css(".plan [data-kind=seat][data-fabric=blush]")) == 3
+  tab.click("Panel at the left end")
+  expect tab.attribute(css(".plan [data-kind=left_panel]"), "data-fabric") == "oat"
+  tab.click("Arm at the left end")
+  expect tab.attribute(css(".plan [data-kind=left_arm]"), "data-fabric") == "oat"
+}

@@ -58,3 +58,12 @@ test "the page says why a short or an unfinished sofa can't be split" {
   tab.click("Add a left panel")
   expect drawn(tab) == "left_panel seat seat right_arm left_arm seat seat right_arm"
 }
+
+test "the spare arms match the seats, and not the other arms" {
+  tab = open_tab("/?sofa=0-oak-2-kit-oat-left_arm-seat-ink-seat-seat-seat-oat-right_arm")
+  parts = ordered_parts(tab)
+  expect parts.has("Left arm cover, Ink velvet Cover 1 $90 $90")
+  expect parts.has("Right arm cover, Ink velvet Cover 1 $90 $90")
+  tab.click("Review order")
+  expect tab.texts(css(".total")) == ["Total $3,516"]
+}
