@@ -38,7 +38,7 @@ The rule is simple, and has limits:
 - It doesn't look for a path. The narrowest place counts even if it's at the far end of a wide opening, or between the backs of a chain that curls past itself.
 - It ignores a narrow gap between pieces that don't face each other, such as two loungers at right angles.
 - It ignores open footrests, the room's walls and other furniture.
-- A wedge is measured by the floor that's set aside for it, so a way in can come out up to about 12 cm too small for each wedge that borders it.
+- A wedge is measured by the floor that's set aside for it, so a way in can come out up to 13 cm too small for each wedge that borders it.
 
 ## Its rules
 

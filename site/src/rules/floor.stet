@@ -88,6 +88,8 @@ fn Span.joined(self, other: Span) -> Span {
 
 fn Span.is_clear_of(self, other: Span) -> Bool { @high <= other.low or other.high <= @low }
 
+fn Span.gap_to(self, other: Span) -> Int { max(0, max(other.low - @high, @low - other.high)) }
+
 pub spec fn Span.holds(self, other: Span) -> Bool { @low <= other.low and other.high <= @high }
 
 spec fn Span.is_reflection_of(self, other: Span, axis: Int) -> Bool {
@@ -157,4 +159,26 @@ pub fn Patch.is_clear_of(self, other: Patch) -> Bool {
     or @y.is_clear_of(other.y)
     or @sum.is_clear_of(other.sum)
     or @difference.is_clear_of(other.difference)
+}
+
+// The least distance between two patches, rounded down.
+pub fn Patch.whole_cm_to(self, other: Patch) -> Int {
+  whole_cm_across(
+    straight: max(@x.gap_to(other.x), @y.gap_to(other.y)),
+    aslant: max(@sum.gap_to(other.sum), @difference.gap_to(other.difference)),
+  )
+}
+
+// The length of the shortest step whose x is at least `straight`, and whose x + y is at least
+// `aslant`. It runs along the axis, along the diagonal, or else from one corner to another.
+fn whole_cm_across(straight: Int, aslant: Int) -> Int {
+  sideways = max(0, aslant - straight)
+  squared = if sideways < straight {
+    straight * straight + sideways * sideways
+  } else {
+    aslant * aslant / 2
+  }
+
+  // A diagonal's centimeter is a hair the shorter, so by that one, 60 cm is 60 at every heading.
+  (squared / (2 * diagonal * diagonal)).isqrt()
 }

@@ -2,10 +2,11 @@
 // and cosines, and takes its measurements from the maker's drawings.
 import math { tau }
 import vectors { Vec2, vec2 }
-import ./catalog { Kind, seating }
+import ./catalog { Kind }
 import ./floor { units_per_cm }
-import ./helpers { Choices, grown, kinds_of, sofa_of }
-import ./sofa { Flaw }
+import ./helpers { Choices, all_chains, grown, kinds_of, sofa_of }
+import ./sofa { Flaw, Sofa }
+import ./way_in { way_in }
 
 data Place { kind: Kind, at: Vec2<F64>, angle: F64 }
 
@@ -90,8 +91,7 @@ fn is_refused(kinds: [Kind]) -> Bool {
 
 // A patch has straight sides, so it stands up to 12 cm proud of an outward wedge's round front.
 test "a chain of five is refused when the model finds an overlap, give or take that margin" {
-  for number in 0..seating.size.pow(5) {
-    kinds = List.filled_by(5, digit => seating[number / seating.size.pow(digit) % seating.size])
+  for kinds in all_chains(5) {
     if is_refused(kinds) {
       expect has_overlap(kinds, margin: 12.0)
     } else {
@@ -108,4 +108,60 @@ test "a sofa's pieces are where the model puts them, and don't overlap there" (c
     back = pieces[at].left.back
     expect (vec2(F64(back.x), F64(back.y)) / F64(units_per_cm) - place.at).length() < 0.05
   }
+}
+
+// The border of a piece that isn't reclined, with each arc as 16 straight lines.
+fn Place.outline(self) -> List<Vec2<F64>> {
+  steps = if @kind is :wedge | :outward_wedge { 16 } else { 1 }
+  (back, front) = if @kind == :recliner { (24.0 / 180.0, 120.0 / 180.0) } else { (0.0, 1.0) }
+  fractions = List.filled_by(steps + 1, step => F64(step) / F64(steps))
+  points = fractions.map(across => local_point(@kind, across, back))
+    + fractions.reversed().map(across => local_point(@kind, across, front))
+  points.map(point => @at + rotated(point, @angle))
+}
+
+fn corners_to_sides(corners: [Vec2<F64>], outline: [Vec2<F64>]) -> F64 {
+  var distances = List<F64>()
+  for at, start in outline {
+    side = outline[(at + 1) % outline.size] - start
+    for corner in corners {
+      along = ((corner - start).dot(side) / side.dot(side)).clamp(0.0, 1.0)
+      distances.push((start + side * along - corner).length())
+    }
+  }
+
+  distances.min() else panic("a piece has corners")
+}
+
+// A wedge's patch stands up to 13 cm proud of its curves. Between other pieces, it has to be exact.
+fn expect_true_way_in(sofa: Sofa) {
+  places = walk(kinds_of(sofa))
+  var lows = List<F64>(), highs = List<F64>()
+  for later, second in places {
+    for earlier, first in places[..later] {
+      if second.angle - places[earlier + 1].angle < tau / 2.0 - 0.001 { continue }
+      (one, other) = (first.outline(), second.outline())
+      distance = min(corners_to_sides(one, other), corners_to_sides(other, one)) + 0.000001
+      wedges = F64([first, second].count(place => place.kind is :wedge | :outward_wedge))
+      lows.push((distance - 13.0 * wedges).floor())
+      highs.push(distance.floor())
+    }
+  }
+
+  if way_in(sofa.pieces) is some(gap) {
+    expect lows.any(low => low <= F64(gap.cm)) and highs.all(high => F64(gap.cm) <= high)
+  } else {
+    expect highs.is_empty()
+  }
+}
+
+test "every sofa of five seats has the model's way in" {
+  for seats in all_chains(5) {
+    sofa = sofa_of([Kind.left_arm] + seats + [Kind.right_panel]) catch _ { continue }
+    expect_true_way_in(sofa)
+  }
+}
+
+test "a longer sofa has the model's way in" (choices: Choices) {
+  expect_true_way_in(grown(choices))
 }

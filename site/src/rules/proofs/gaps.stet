@@ -1,0 +1,37 @@
+// A chain's mirror image has the same gaps, counted from the other end.
+part of way_in
+
+pub spec fn are_mirror_images(pieces: [Piece], images: [Piece], axis: Int) -> Bool {
+  images.size == pieces.size and every at in 0..pieces.size {
+    images[at].is_mirror_image_of(pieces[pieces.size - 1 - at], axis)
+  }
+}
+
+proof fn turns_reflect(pieces: [Piece], images: [Piece], axis: Int, from: Int, to: Int) {
+  require are_mirror_images(pieces, images, axis) and 0 <= from <= to <= pieces.size
+  claim images[from..to].sum(turn_of) == pieces[pieces.size - to..pieces.size - from].sum(turn_of)
+
+  if from < to {
+    turns_reflect(pieces, images, axis, from, to - 1)
+    prove turn_of(images[to - 1]) == turn_of(pieces[pieces.size - to])
+  }
+}
+
+proof fn gap_reflects(pieces: [Piece], images: [Piece], axis: Int, earlier: Int, later: Int) {
+  require are_mirror_images(pieces, images, axis) and 0 <= earlier < later < pieces.size
+
+  spec last = pieces.size - 1
+  claim are_facing(images, earlier, later) == are_facing(pieces, last - later, last - earlier)
+  claim cm_between(images, earlier, later) == cm_between(pieces, last - later, last - earlier)
+
+  turns_reflect(pieces, images, axis, earlier + 1, later)
+}
+
+proof fn gaps_reflect(pieces: [Piece], images: [Piece], axis: Int) {
+  require are_mirror_images(pieces, images, axis)
+  claim if way_in(images) is some(image) { way_in(pieces) is some(gap) and gap.cm <= image.cm }
+
+  if way_in(images) is some(image) {
+    gap_reflects(pieces, images, axis, image.earlier, image.later)
+  }
+}

@@ -1,0 +1,86 @@
+// How much room there is to walk into a sofa.
+import ./piece { Piece, shape_of }
+import ./sofa { Sofa }
+
+part proofs/gaps
+
+// With a narrower way in, a sofa is closed in.
+pub const least_way_in = 60
+
+// The space between the pieces at two positions in a chain, with recliners shut.
+pub data Gap { earlier: Int, later: Int, cm: Int }
+
+// The pieces between them turn inward by four eighths of a turn or more.
+pub spec fn are_facing(pieces: [Piece], earlier: Int, later: Int) -> Bool {
+  0 <= earlier < later < pieces.size and pieces[earlier + 1..later].sum(turn_of) >= 4
+}
+
+pub spec fn cm_between(pieces: [Piece], earlier: Int, later: Int) -> Int {
+  pieces[earlier].footprint.whole_cm_to(pieces[later].footprint)
+}
+
+pub spec fn is_closed_in(pieces: [Piece]) -> Bool {
+  any later in 0..pieces.size {
+    any earlier in 0..later {
+      are_facing(pieces, earlier, later) and cm_between(pieces, earlier, later) < 60
+    }
+  }
+}
+
+fn turn_of(piece: Piece) -> Int { shape_of(piece.module.kind).turn }
+
+// The narrowest gap between two pieces that face each other, or none if no two do.
+pub fn way_in(pieces: [Piece]) -> Gap? {
+  claim if result is some(gap) {
+    are_facing(pieces, gap.earlier, gap.later)
+      and gap.cm == cm_between(pieces, gap.earlier, gap.later)
+  }
+
+  claim every later in 0..pieces.size {
+    every earlier in 0..later { is_as_narrow(result, pieces, earlier, later) }
+  }
+
+  var narrowest: Gap? = none
+  for later in 0..pieces.size {
+    invariant every done in 0..later {
+      every other in 0..done { is_as_narrow(narrowest, pieces, other, done) }
+    }
+
+    for earlier in 0..later {
+      invariant every done in 0..later {
+        every other in 0..done { is_as_narrow(narrowest, pieces, other, done) }
+      }
+
+      invariant every other in 0..earlier { is_as_narrow(narrowest, pieces, other, later) }
+
+      if pieces[earlier + 1..later].sum(turn_of) < 4 { continue }
+      cm = pieces[earlier].footprint.whole_cm_to(pieces[later].footprint)
+      if narrowest is some(gap) and gap.cm <= cm { continue }
+      narrowest = Gap { earlier, later, cm }
+    }
+  }
+
+  narrowest
+}
+
+spec fn is_as_narrow(found: Gap?, pieces: [Piece], earlier: Int, later: Int) -> Bool {
+  not are_facing(pieces, earlier, later)
+    or (found is some(gap) and gap.cm <= cm_between(pieces, earlier, later))
+}
+
+// The way in, if it's too narrow to walk through.
+pub fn tight_way_in(pieces: [Piece]) -> Gap? {
+  claim (result is not none) == is_closed_in(pieces)
+  claim result is none or result == way_in(pieces)
+
+  gap = try way_in(pieces)
+  if gap.cm < least_way_in { gap } else { none }
+}
+
+pub proof fn mirroring_keeps_the_way_in(sofa: Sofa) {
+  claim way_in(sofa.mirrored().pieces)?.cm == way_in(sofa.pieces)?.cm
+
+  axis = sofa.piece_at(:left).left.back.x + sofa.piece_at(:right).right.back.x
+  gaps_reflect(sofa.pieces, sofa.mirrored().pieces, axis)
+  gaps_reflect(sofa.mirrored().pieces, sofa.pieces, axis)
+}
