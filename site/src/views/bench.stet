@@ -1,6 +1,7 @@
 // The controls below the two pictures.
 import widgets/tabs
 import ../studio { Topic }
+import ./closed_in { ClosedInWarning }
 import ./covers { CoverPanel }
 import ./ends { EndPicker }
 import ./fitting { RoomPanel }
@@ -29,6 +30,7 @@ pub view Bench() {
 }
 
 view BuildPanel() {
+  <ClosedInWarning pieces={studio.sofa.pieces}/>
   <div class="halves">
     <EndPicker end={:left}/>
     <EndPicker end={:right}/>

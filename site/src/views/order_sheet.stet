@@ -7,6 +7,7 @@ import extra/data_table
 import widgets/dialog
 import ../rules/order { Order }
 import ../studio
+import ./closed_in { ClosedInWarning }
 import ./drawing { Sketch }
 import ./unfinished { Unfinished }
 import ./words { dollars, names_text, size_text }
@@ -64,6 +65,7 @@ view Completed(order: Order) {
   live table = data_table.table(@rows, row => row.part, columns, @query, on.query: @query = value)
   live pieces = studio.sofa.pieces
 
+  <ClosedInWarning pieces={@pieces}/>
   <div class="overview">
     <Sketch pieces={@pieces}/>
     <dl class="summary">

@@ -5,6 +5,7 @@ import ../rules/piece { Piece, depth, extent, footrest, lean }
 import ../scene/upholstery { bent, on_floor, to_cm, width_of }
 import ../studio
 import ./chain { open_menu_for }
+import ./closed_in { GapMark }
 import ./drawing { PieceDrawing, transform_to }
 import ./fitting
 
@@ -56,6 +57,7 @@ pub view Plan() {
             reach={@reach}
             scale={@framing.scale}
           />
+          if studio.previewed?.flaw is none { <GapMark pieces={@pieces} scale={@framing.scale}/> }
         }
       </g>
     </svg>

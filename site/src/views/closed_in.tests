@@ -1,0 +1,63 @@
+import test_tabs { css, open_tab }
+import ../rules/helpers { Choices, grown }
+import ./helpers as pages { NoGraphics }
+import ./turntable { Graphics }
+
+const pit = "/?sofa=0-oak-2-nokit-oat-left_arm-lounger-corner-seat-corner-seat-right_arm"
+
+const warning =
+  "This sofa has to be climbed into. Its way in is 8 cm, and it takes 60 cm to walk in."
+
+test "Build warns of a narrow way in, and the plan marks it, until it's widened"
+    with test_tabs, Graphics = NoGraphics {} {
+  tab = open_tab(pit)
+  expect tab.texts(css(".bench .closed-in")) == [warning]
+
+  // The lounger's foot is 164 cm out, and the seat that's across from it runs from 34 to 110.
+  expect tab.attribute(css(".gap path"), "d") == "M72.0 164.0L72.0 172.0"
+  expect tab.texts(css(".gap text")) == ["8 cm"]
+  tab.click("1 Lounger")
+  tab.click("Change to recliner")
+  for _ in 0..2 {
+    tab.click("Recliners open")
+    expect tab.count(css(".closed-in, .gap")) == 0
+  }
+}
+
+test "a closed-in sofa can be ordered, with a warning on screen and in print"
+    with test_tabs, Graphics = NoGraphics {} {
+  tab = open_tab(pit)
+  tab.click("Review order")
+  expect tab.is_visible("Download")
+  for is_printing in [false, true] {
+    tab.set_printing(is_printing)
+    expect tab.is_visible(css(".order .closed-in", text: warning))
+  }
+}
+
+test "pieces that are close, but don't face each other, get no warning"
+    with test_tabs, Graphics = NoGraphics {} {
+  tab = open_tab("/?sofa=0-oak-2-nokit-oat-left_arm-lounger-seat-corner-seat-lounger-right_arm")
+  tab.click("Review order")
+  expect tab.is_visible("Lounger") and tab.count(css(".closed-in, .gap")) == 0
+}
+
+test "a preview marks the gap that the change would leave"
+    with test_tabs, Graphics = NoGraphics {} {
+  tab = open_tab("/?sofa=0-oak-0-nokit-oat-left_arm-seat-corner-right_arm")
+  tab.hover("Add corner at the right end")
+  expect tab.texts(css(".gap text")) == ["0 cm"] and tab.count(css(".closed-in")) == 0
+}
+
+test "the line between any two pieces is as long as the rules say that their gap is" (
+  choices: Choices,
+) {
+  patches = grown(choices).pieces.map(piece => piece.footprint)
+  for at, second in patches {
+    for first in patches[..at] {
+      // On the floor, a diagonal is 1.3 parts in a billion too short.
+      expect (Line.between(first, second).length() * 1.000_000_002).floor()
+        == F64(first.whole_cm_to(second))
+    }
+  }
+}
