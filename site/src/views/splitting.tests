@@ -67,3 +67,27 @@ test "the spare arms match the seats, and not the other arms" {
   tab.click("Review order")
   expect tab.texts(css(".total")) == ["Total $3,516"]
 }
+
+test "a closed box isn't offered as a sofa, and no spare arms are sold for it" {
+  tab = open_tab("/?sofa=0-oak-2-kit-oat-left_arm-corner-corner-seat-seat-right_arm")
+  tab.click("Split")
+  expect tab.count(css(".panel button, .panel input, .half")) == 0
+  expect tab.has_text(
+    css(".panel"),
+    "Wherever it's split, one of the sofas would have to be climbed into",
+  )
+  expect ordered_parts(tab).has("Left arm Piece 1 $150 $150")
+  tab.click("Review order")
+  expect tab.texts(css(".total")) == ["Total $3,130"] and not tab.is_visible("For later")
+  expect tab.has_text(css(".order .closed-in"), "Its way in is 0 cm")
+}
+
+test "a link that splits off a closed box gets the nearest usable joint, and keeps its arms" {
+  tab = open_tab("/?sofa=0-oak-3-kit-oat-left_arm-seat-corner-corner-seat-seat-right_arm")
+  for (control, choice) in [("Split", "2 + 3"), ("Mirror", "3 + 2")] {
+    tab.click(control)
+    expect tab.texts(css(".choices button")) == [choice]
+    expect tab.attribute(choice, "aria-pressed") == "true"
+    expect tab.texts(css(".price strong")) == ["$4,182"]
+  }
+}
