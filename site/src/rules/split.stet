@@ -4,6 +4,7 @@ import ./edits { is_main_fabric, main_fabric }
 import ./floor { Edge }
 import ./piece { Piece, arm_fits_in, extent }
 import ./sofa { Sofa, count_seats, joints_are_closed, joints_match, lay_out, nothing_overlaps }
+import ./way_in { is_closed_in }
 
 part proofs/halves
 
@@ -14,6 +15,7 @@ pub const least_seats = 2
 pub type Split { pub readonly first: Sofa, pub readonly second: Sofa }
   claim @first.hides_every_connector() and @second.hides_every_connector()
   claim @first.seats() >= 2 and @second.seats() >= 2
+  claim not is_closed_in(@first.pieces) and not is_closed_in(@second.pieces)
 
 // The arms that cover the two sides of an opened joint. The first sofa gets the right arm.
 pub fn kit_for(sofa: Sofa) -> List<Module> {
