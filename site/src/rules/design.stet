@@ -2,7 +2,7 @@
 import ./catalog { Finish }
 import ./edits { Edit, chain_after, propose }
 import ./sofa { Sofa, chain_of, count_seats, joints_match, max_seats, nothing_overlaps }
-import ./split { Split, least_seats }
+import ./split { Split, arms_have_places, least_seats, splits_at, splits_reflect, usable_cuts }
 
 // `cut` is how many seats the first sofa would keep in a split, and `has_kit` says whether the arms
 // for that are to be ordered now.
@@ -14,16 +14,41 @@ pub type Design {
 }
   // The cut leaves two seats a side. A sofa that's too short for that has no cut and no kit.
   claim if @sofa.seats() >= 4 { 2 <= @cut <= @sofa.seats() - 2 } else { @cut == 0 and not @has_kit }
+  // A finished sofa does split at its cut, unless it splits nowhere, and then it has no kit.
+  claim if @sofa.hides_every_connector() and not splits_at(@sofa, @cut) {
+    not @has_kit and not can_split(@sofa)
+  }
+  claim every cut in 0..@sofa.seats() { arms_have_places(@sofa, cut) }
 
-// Takes the nearest cut that leaves two sofas, and drops the kit if there's no such cut.
+// Takes the nearest cut that leaves two usable sofas, and drops the kit if there's no such cut.
+// While an end is open, it goes by the number of seats alone.
 pub fn Design.new(sofa: Sofa, legs: Finish = :oak, cut: Int = 0, has_kit: Bool = false) -> Design {
   claim result.sofa == sofa and result.legs == legs
-  claim result.has_kit == (has_kit and sofa.seats() >= 4)
-  claim if 2 <= cut <= sofa.seats() - 2 { result.cut == cut }
+  claim result.has_kit == (has_kit and may_have_kit(sofa))
+  claim if 2 <= cut <= sofa.seats() - 2 and (splits_at(sofa, cut) or not can_split(sofa)) {
+    result.cut == cut
+  }
+
+  claim every other: Int {
+    spec farther = (other - cut).abs() - (result.cut - cut).abs()
+    if splits_at(sofa, other) { farther > 0 or (farther == 0 and result.cut <= other) }
+  }
 
   seats = sofa.seats()
   if seats < 2 * least_seats { return Design { sofa, legs, cut: 0, has_kit: false } }
-  Design { sofa, legs, cut: cut.clamp(least_seats, seats - least_seats), has_kit }
+  wanted = cut.clamp(least_seats, seats - least_seats)
+  if not sofa.is_finished() { return Design { sofa, legs, cut: wanted, has_kit } }
+  nearest = usable_cuts(sofa).min_by(other => ((other - wanted).abs(), other))
+    else return Design { sofa, legs, cut: wanted, has_kit: false }
+  Design { sofa, legs, cut: nearest, has_kit }
+}
+
+spec fn can_split(sofa: Sofa) -> Bool {
+  any cut: Int { splits_at(sofa, cut) }
+}
+
+spec fn may_have_kit(sofa: Sofa) -> Bool {
+  if sofa.hides_every_connector() { can_split(sofa) } else { sofa.seats() >= 4 }
 }
 
 pub fn Design.with_legs(self, legs: Finish) -> Design { Design { ..self, legs } }
@@ -33,7 +58,7 @@ pub fn Design.with_cut(self, cut: Int) -> Design { Design(@sofa, @legs, cut, @ha
 pub fn Design.with_kit(self, has_kit: Bool) -> Design { Design(@sofa, @legs, @cut, has_kit) }
 
 pub fn Design.split(self) -> Split? {
-  claim (result is not none) == (@sofa.hides_every_connector() and @sofa.seats() >= 4)
+  claim (result is not none) == can_split(@sofa)
 
   Split.of(@sofa, @cut)
 }
@@ -42,7 +67,12 @@ pub fn Design.mirrored(self) -> Design {
   claim result.sofa == @sofa.mirrored() and result.legs == @legs and result.has_kit == @has_kit
   claim if @sofa.seats() >= 4 { result.cut == @sofa.seats() - @cut }
 
-  Design(@sofa.mirrored(), @legs, @sofa.seats() - @cut, @has_kit)
+  image = Design(@sofa.mirrored(), @legs, @sofa.seats() - @cut, @has_kit)
+  proof splits_reflect(@sofa, image.sofa)
+  proof splits_reflect(image.sofa, @sofa)
+  prove image.sofa.is_finished() == @sofa.is_finished()
+  prove can_split(image.sofa) == can_split(@sofa)
+  image
 }
 
 // The cut stays with its joint, as far as it can.
@@ -50,7 +80,7 @@ pub fn Design.edited(self, change: Edit) -> Design {
   claim if succeeds {
     chain_of(result.sofa.pieces) == chain_after(@sofa, change)
       and result.legs == @legs
-      and result.has_kit == (@has_kit and result.sofa.seats() >= 4)
+      and result.has_kit == (@has_kit and may_have_kit(result.sofa))
   }
 
   claim if fails {

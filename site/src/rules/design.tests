@@ -33,3 +33,32 @@ test "the legs, the cut and the kit are each chosen without changing the others"
   expect design.with_cut(5) == Design(sofa, :walnut, 5, has_kit: true)
   expect design.with_kit(false) == Design(sofa, :walnut, 3, has_kit: false)
 }
+
+fn finished(seats: [Kind], cut: Int) -> Design {
+  Design(sofa_of([Kind.left_arm] + seats.list() + [Kind.right_arm]), cut: cut, has_kit: true)
+}
+
+test "an edit that would close one sofa in moves the cut to the nearest usable joint" {
+  design =
+    finished([:seat, :seat, :corner, :seat, :corner, :seat, :seat], 5).edited(:swap(2, :lounger))
+  expect usable_cuts(design.sofa) == [2, 3, 4] and design.cut == 4 and design.has_kit
+  expect design.mirrored().cut == 3 and design.mirrored().with_cut(2).cut == 3
+  expect design.mirrored().mirrored() == design
+}
+
+test "an edit that leaves no usable joint drops the kit, and it can't be asked for again" {
+  boxed = finished([:corner, :seat, :seat, :seat], 2).edited(:swap(2, :corner))
+  expect boxed.split() is none and not boxed.has_kit and not boxed.with_kit(true).has_kit
+  expect boxed.mirrored().mirrored() == boxed
+}
+
+test "the cut and the kit stay while an end is open, and are judged once it's finished" {
+  (seats, cut, has_kit) = each(
+    ([Kind.corner, :corner, :seat, :seat, :seat], 3, false),
+    ([Kind.seat, :corner, :corner, :seat, :seat], 2, true),
+  )
+  bare = Design(sofa_of([Kind.left_arm] + seats.list()), cut: 3, has_kit: true)
+  expect bare.cut == 3 and bare.has_kit
+  done = bare.edited(:finish(:right, :panel))
+  expect done.cut == cut and done.has_kit == has_kit
+}

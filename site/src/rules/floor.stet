@@ -161,8 +161,28 @@ pub fn Patch.is_clear_of(self, other: Patch) -> Bool {
     or @difference.is_clear_of(other.difference)
 }
 
+// Whether the patches are less than `cm` apart: across the sides of each, and corner to corner.
+pub spec fn Patch.is_within(self, cm: Int, other: Patch) -> Bool {
+  straight = max(space_between(@x, other.x), space_between(@y, other.y))
+  aslant = max(space_between(@sum, other.sum), space_between(@difference, other.difference))
+  is_shorter(straight, aslant, cm)
+}
+
+spec fn space_between(one: Span, other: Span) -> Int {
+  max(0, max(other.low - one.high, one.low - other.high))
+}
+
+spec fn is_shorter(straight: Int, aslant: Int, cm: Int) -> Bool {
+  (limit, sideways) = (2 * diagonal * diagonal * (cm * cm), aslant - straight)
+  if sideways <= 0 { return straight * straight < limit }
+  if sideways >= straight { return aslant * aslant < 2 * limit }
+  straight * straight + sideways * sideways < limit
+}
+
 // The least distance between two patches, rounded down.
 pub fn Patch.whole_cm_to(self, other: Patch) -> Int {
+  claim every cm in 0..=10_000 { (result < cm) == @is_within(cm, other) }
+
   whole_cm_across(
     straight: max(@x.gap_to(other.x), @y.gap_to(other.y)),
     aslant: max(@sum.gap_to(other.sum), @difference.gap_to(other.difference)),
@@ -172,6 +192,9 @@ pub fn Patch.whole_cm_to(self, other: Patch) -> Int {
 // The length of the shortest step whose x is at least `straight`, and whose x + y is at least
 // `aslant`. It runs along the axis, along the diagonal, or else from one corner to another.
 fn whole_cm_across(straight: Int, aslant: Int) -> Int {
+  require straight >= 0 and aslant >= 0
+  claim every cm in 0..=10_000 { (result < cm) == is_shorter(straight, aslant, cm) }
+
   sideways = max(0, aslant - straight)
   squared = if sideways < straight {
     straight * straight + sideways * sideways

@@ -2,9 +2,9 @@
 import ./catalog { Module }
 import ./edits { is_main_fabric, main_fabric }
 import ./floor { Edge }
-import ./piece { Piece, arm_fits_in, extent }
+import ./piece { Piece, arm_fits_in, extent, footprints_reflect }
 import ./sofa { Sofa, count_seats, joints_are_closed, joints_match, lay_out, nothing_overlaps }
-import ./way_in { is_closed_in }
+import ./way_in { are_mirror_images, closing_in_reflects, is_closed_in, tight_way_in }
 
 part proofs/halves
 
@@ -26,9 +26,26 @@ pub fn kit_for(sofa: Sofa) -> List<Module> {
   [Module { kind: :right_arm, fabric }, Module { kind: :left_arm, fabric }]
 }
 
+// Whether it makes two usable sofas to open the joint that has `seats` seats to its left.
+pub spec fn splits_at(sofa: Sofa, seats: Int) -> Bool {
+  sofa.hides_every_connector()
+    and 2 <= seats <= sofa.seats() - 2
+    and not is_closed_in(first_half(sofa, seats + 1))
+    and not is_closed_in(second_half(sofa, seats + 1))
+}
+
+spec fn first_half(sofa: Sofa, joint: Int) -> [Piece] {
+  sofa.pieces[..joint] + [Piece(kit_for(sofa)[0], sofa.pieces[joint].left)]
+}
+
+spec fn second_half(sofa: Sofa, joint: Int) -> [Piece] {
+  [Piece.ending_at(kit_for(sofa)[1], sofa.pieces[joint].left)] + sofa.pieces[joint..]
+}
+
 // Opens the joint that has `seats` seats to its left. It's none if that wouldn't make two sofas.
 pub fn Split.of(sofa: Sofa, seats: Int) -> Split? {
-  claim (result is not none) == (sofa.hides_every_connector() and 2 <= seats <= sofa.seats() - 2)
+  claim (result is not none) == splits_at(sofa, seats)
+  claim arms_have_places(sofa, seats)
   claim if result is some(split) {
     split.first.seats() == seats and split.second.seats() == sofa.seats() - seats
   }
@@ -54,7 +71,23 @@ pub fn Split.of(sofa: Sofa, seats: Int) -> Split? {
 
 fn usable_sofa(take pieces: List<Piece>) -> Sofa? {
   sofa = Sofa.of(pieces) catch _ { return none }
+  if tight_way_in(sofa.pieces) is not none { return none }
   if sofa.is_finished() and sofa.seats() >= least_seats { sofa } else { none }
+}
+
+// The numbers of seats that the first sofa could keep, from the fewest to the most.
+pub fn usable_cuts(sofa: Sofa) -> List<Int> {
+  claim every cut: Int { result.has(cut) == splits_at(sofa, cut) }
+  claim every cut in 0..sofa.seats() { arms_have_places(sofa, cut) }
+
+  var cuts = List<Int>()
+  for cut in 0..sofa.seats() {
+    invariant every done: Int { cuts.has(done) == (done < cut and splits_at(sofa, done)) }
+
+    if Split.of(sofa, cut) is not none { cuts.push(cut) }
+  }
+
+  cuts
 }
 
 // Both sofas' pieces, with the second moved on from the joint until it's clear of the first.

@@ -1,5 +1,5 @@
-import ./catalog { Fabric }
-import ./helpers { Choices, fabrics_of, grown, kinds_of, row_in, sofa_of }
+import ./catalog { Fabric, Kind }
+import ./helpers { Choices, all_chains, fabrics_of, grown, kinds_of, row_in, sofa_of }
 
 test "each half gets an arm of the hand that it lacks" {
   sofa = sofa_of([:left_panel, :lounger, :seat, :corner, :seat, :recliner, :right_panel])
@@ -18,11 +18,28 @@ test "the spare arms are in the main fabric, wherever the accent is" {
   expect fabrics_of(split.second) == [Fabric.sage] + fabrics[3..].list()
 }
 
-test "a finished sofa splits at every joint that leaves two seats each side" (choices: Choices) {
-  sofa = grown(choices)
+// It builds each half afresh, with its new arm on.
+fn expect_every_usable_joint(sofa: Sofa) {
+  kinds = kinds_of(sofa)
   for seats in -1..=sofa.seats() + 1 {
-    is_possible = sofa.is_finished() and 2 <= seats <= sofa.seats() - 2
+    is_possible = sofa.is_finished()
+      and 2 <= seats <= sofa.seats() - 2
+      and tight_way_in(sofa_of(kinds[..seats + 1].list() + [Kind.right_arm]).pieces) is none
+      and tight_way_in(sofa_of([Kind.left_arm] + kinds[seats + 1..].list()).pieces) is none
     expect (Split.of(sofa, seats) is not none) == is_possible
+  }
+}
+
+test "a finished sofa splits at every joint that leaves two seats and a way in each side" (
+  choices: Choices,
+) {
+  expect_every_usable_joint(grown(choices))
+}
+
+test "every sofa of five seats splits at just those joints" {
+  for seats in all_chains(5) {
+    sofa = sofa_of([Kind.left_panel] + seats + [Kind.right_arm]) catch _ { continue }
+    expect_every_usable_joint(sofa)
   }
 }
 

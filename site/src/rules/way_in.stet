@@ -22,7 +22,8 @@ pub spec fn cm_between(pieces: [Piece], earlier: Int, later: Int) -> Int {
 pub spec fn is_closed_in(pieces: [Piece]) -> Bool {
   any later in 0..pieces.size {
     any earlier in 0..later {
-      are_facing(pieces, earlier, later) and cm_between(pieces, earlier, later) < 60
+      are_facing(pieces, earlier, later)
+        and pieces[earlier].footprint.is_within(60, pieces[later].footprint)
     }
   }
 }
@@ -33,6 +34,7 @@ fn turn_of(piece: Piece) -> Int { shape_of(piece.module.kind).turn }
 pub fn way_in(pieces: [Piece]) -> Gap? {
   claim if result is some(gap) {
     are_facing(pieces, gap.earlier, gap.later)
+      and pieces[gap.earlier].footprint.whole_cm_to(pieces[gap.later].footprint) returns _
       and gap.cm == cm_between(pieces, gap.earlier, gap.later)
   }
 

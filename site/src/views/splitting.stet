@@ -1,7 +1,8 @@
 // Planning how the sofa would become two in a later home.
 import ../rules/order { price_of }
 import ../rules/sofa { Sofa }
-import ../rules/split { Split, kit_for, least_seats, squared_up }
+import ../rules/split { Split, kit_for, least_seats, squared_up, usable_cuts }
+import ../rules/way_in { least_way_in }
 import ../studio
 import ./drawing { Sketch }
 import ./unfinished { Unfinished }
@@ -22,6 +23,10 @@ pub view SplitPanel() {
       <p class="muted">
         "Each sofa needs {least_seats} seats, so build one with {2 * least_seats} or more."
       </p>
+    } else if studio.sofa.is_finished() {
+      <p class="muted">
+        "Wherever it's split, one of the sofas would have to be climbed into, since its way in would be under {least_way_in} cm."
+      </p>
     } else {
       <Unfinished/>
     }
@@ -40,7 +45,7 @@ view Choices(split: Split) {
       </p>
     </div>
     <div class="segmented" role="group" aria-label="Seats in each sofa">
-      for cut in least_seats..=@seats - least_seats {
+      for cut in usable_cuts(studio.sofa) {
         <button aria-pressed={cut == split.first.seats()} on.click={studio.choose_cut(cut)}>
           "{cut} + {@seats - cut}"
         </button>

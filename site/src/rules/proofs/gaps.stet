@@ -1,9 +1,12 @@
 // A chain's mirror image has the same gaps, counted from the other end.
 part of way_in
 
+// Only the shapes matter here, and not the covers.
 pub spec fn are_mirror_images(pieces: [Piece], images: [Piece], axis: Int) -> Bool {
   images.size == pieces.size and every at in 0..pieces.size {
-    images[at].is_mirror_image_of(pieces[pieces.size - 1 - at], axis)
+    twin = pieces[pieces.size - 1 - at]
+    turn_of(images[at]) == turn_of(twin)
+      and images[at].footprint.is_reflection_of(twin.footprint, axis)
   }
 }
 
@@ -33,5 +36,26 @@ proof fn gaps_reflect(pieces: [Piece], images: [Piece], axis: Int) {
 
   if way_in(images) is some(image) {
     gap_reflects(pieces, images, axis, image.earlier, image.later)
+  }
+}
+
+pub proof fn closing_in_reflects(pieces: [Piece], images: [Piece], axis: Int) {
+  require are_mirror_images(pieces, images, axis)
+  claim if is_closed_in(images) { is_closed_in(pieces) }
+
+  prove every later in 0..images.size {
+    every earlier in 0..later {
+      if are_facing(images, earlier, later)
+          and images[earlier].footprint.is_within(60, images[later].footprint) {
+        is_closed_in(pieces)
+      }
+    }
+  } by {
+    turns_reflect(pieces, images, axis, earlier + 1, later)
+    prove are_facing(pieces, pieces.size - 1 - later, pieces.size - 1 - earlier)
+    prove pieces[pieces.size - 1 - later].footprint.is_within(
+      60,
+      pieces[pieces.size - 1 - earlier].footprint,
+    )
   }
 }

@@ -1,6 +1,17 @@
 // A piece that's placed at the reflection of another's right side is that piece's mirror image.
 part of piece
 
+pub proof fn footprints_reflect(piece: Piece, image: Piece, axis: Int) {
+  require image.module.kind == piece.module.kind.mirrored()
+  require image.left.is_reflection_of(piece.right, axis)
+  claim image.footprint.is_reflection_of(piece.footprint, axis)
+
+  prove shape_of(image.module.kind) == shape_of(piece.module.kind)
+
+  sides_reflect(shape_of(piece.module.kind), piece.left, piece.right, image.left, image.right, axis)
+  patches_reflect(piece, image, axis)
+}
+
 proof fn sides_reflect(
   shape: Shape,
   left: Edge,
@@ -17,7 +28,7 @@ proof fn sides_reflect(
 }
 
 proof fn patches_reflect(piece: Piece, image: Piece, axis: Int) {
-  require image.module == piece.module.mirrored()
+  require image.module.kind == piece.module.kind.mirrored()
   require image.left.is_reflection_of(piece.right, axis)
     and image.right.is_reflection_of(piece.left, axis)
   claim image.footprint.is_reflection_of(piece.footprint, axis)
