@@ -101,6 +101,23 @@ test "the design and its Undo outlast a save that's erased or damaged from outsi
   expect drawn(tab) == "left_arm seat seat right_arm" and tab.is_enabled("Undo")
 }
 
+fn open_three_seats() -> BrowserTab {
+  tab = open_with("Loveseat")
+  tab.press_in("Add seat at the right end", "enter")
+  tab
+}
+
+const three_seats = "left_arm seat seat seat right_arm"
+
+test "turning a link's sofa, and reloading, doesn't lose the user's own" {
+  tab = open_three_seats()
+  tab.visit("/?sofa=0-oak-0-nokit-oat-lounger")
+  for control in ["Room", "Turn right"] { tab.click(control) }
+  tab.reload()
+  expect drawn(open_tab("/")) == three_seats
+  expect drawn(tab) == "lounger" and tab.address() == "/?sofa=1-oak-0-nokit-oat-lounger"
+}
+
 type Act = add_seat | undo | redo | reload | other_tab_saves
 
 // For each step of Undo, `seen` has the design on the page and `kept` has the one that's saved.
