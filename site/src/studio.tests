@@ -118,26 +118,46 @@ test "turning a link's sofa, and reloading, doesn't lose the user's own" {
   expect drawn(tab) == "lounger" and tab.address() == "/?sofa=1-oak-0-nokit-oat-lounger"
 }
 
-type Act = add_seat | undo | redo | reload | other_tab_saves
+type Act = add_seat | undo | redo | reload | other_tab_saves | open_link | keep | go_home
 
-// For each step of Undo, `seen` has the design on the page and `kept` has the one that's saved.
-data Model { seen: List<Text>, kept: List<Text>, at: Int }
+// The kinds of the pieces that are on the page, and of those that are saved.
+data Shown { seen: Text, kept: Text, is_trial: Bool = false }
 
-fn Model.opened(seen: Str, kept: Str) -> Model {
-  if seen == kept { return Model { seen: [seen], kept: [kept], at: 0 } }
-  Model { seen: [kept, seen], kept: [kept, kept], at: 1 }
+data Model { steps: List<Shown>, at: Int }
+
+// It's "A single seat", which is the only starter that the model can reach.
+const starter = "seat"
+const in_link = "lounger-seat-seat-seat"
+
+fn code_for(kinds: Str) -> Text {
+  cut = if kinds.split('-').list().size < 4 { 0 } else { 2 }
+  "0-walnut-{cut}-nokit-oat-{kinds}"
 }
 
-const in_oat = "0-oak-2-nokit-oat-"
+fn Model.opened(seen: Str, kept: Str, stays_trial: Bool = false) -> Model {
+  home = Shown { seen: kept, kept }
+  if seen == kept and not stays_trial { return Model { steps: [home], at: 0 } }
+  Model { steps: [home, Shown { seen, kept, is_trial: stays_trial or kept != starter }], at: 1 }
+}
+
+fn Model.push(edit self, next: Shown) {
+  @at += 1
+  @steps = @steps[..@at].list() + [next]
+}
+
+fn Model.change_to(edit self, seen: Str) {
+  now = copy @steps[@at]
+  if seen != now.seen {
+    @push(if now.is_trial { Shown { ..now, seen } } else { Shown { seen, kept: seen } })
+  }
+}
 
 fn Model.perform(edit self, act: Act, tab: BrowserTab) {
-  (seen, kept) = (copy @seen[@at], copy @kept[@at])
+  Shown { seen, kept, is_trial } = copy @steps[@at]
   match act {
     :add_seat => {
       tab.press_in("Add seat at the right end", "enter")
-      @at += 1
-      @seen = @seen[..@at].list() + ["{seen}-seat"]
-      @kept = @kept[..@at].list() + ["{seen}-seat"]
+      @change_to("{seen}-seat")
     }
     :undo => {
       tab.press("ctrl+z")
@@ -145,7 +165,7 @@ fn Model.perform(edit self, act: Act, tab: BrowserTab) {
     }
     :redo => {
       tab.press("ctrl+shift+z")
-      @at = min(@at + 1, @seen.size - 1)
+      @at = min(@at + 1, @steps.size - 1)
     }
     :reload => {
       tab.reload()
@@ -153,23 +173,45 @@ fn Model.perform(edit self, act: Act, tab: BrowserTab) {
     }
     :other_tab_saves => {
       theirs = "{kept}-recliner"
-      tab.store(:local, "design", "{in_oat}{theirs}")
-      self = Model.opened(if seen == kept { theirs } else { seen }, theirs)
+      tab.store(:local, "design", code_for(theirs))
+      self =
+        Model.opened(if seen == kept and not is_trial { theirs } else { seen }, theirs, is_trial)
+    }
+    :open_link => {
+      tab.visit("/?sofa={code_for(in_link)}")
+      self = Model.opened(in_link, kept)
+    }
+    :keep => if is_trial {
+      tab.press_in("Keep this sofa", "enter")
+      @push(Shown { seen, kept: seen })
+    }
+    :go_home => if is_trial {
+      tab.press_in("Back to my sofa", "enter")
+      @push(Shown { seen: kept, kept })
     }
   }
 }
 
 // Each run takes a browser some seconds, so it has a dozen seeds in place of a generated parameter.
-test "after a link, what's saved is the last design that was made and not undone" {
-  set_time_limit(120s)
-  (linked, own) = ("lounger-seat-seat-seat", "seat-seat-seat-seat")
+fn expect_to_follow_the_model(kept: Str) {
   tab = open_blank_tab()
-  tab.store(:local, "design", "{in_oat}{own}")
-  tab.visit("/?sofa={in_oat}{linked}")
-  var model = Model.opened(linked, own), chance = random.new(each(0..12))
-  for _ in 0..8 {
+  tab.store(:local, "design", code_for(kept))
+  tab.visit("/?sofa={code_for(in_link)}")
+  var model = Model.opened(in_link, kept), chance = random.new(each(0..12))
+  for _ in 0..12 {
     model.perform(Act.all[chance.below(Act.all.size)], tab)
-    expect drawn(tab) == model.seen[model.at].replace("-", " ")
-    expect tab.stored(:local, "design") == "{in_oat}{model.kept[model.at]}"
+    now = model.steps[model.at]
+    expect drawn(tab) == now.seen.replace("-", " ")
+    expect tab.stored(:local, "design") == code_for(now.kept)
   }
+}
+
+test "after a link, the user's own design stays saved until they keep another" {
+  set_time_limit(240s)
+  expect_to_follow_the_model("seat-seat-seat-seat")
+}
+
+test "after a link, a saved starter gives way to the last design that was made and not undone" {
+  set_time_limit(240s)
+  expect_to_follow_the_model(starter)
 }
