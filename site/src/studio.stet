@@ -11,6 +11,7 @@ import ./rules/edits { Edit }
 import ./rules/piece { Posture }
 import ./rules/preview { Preview }
 import ./rules/starters { Starter }
+import ./rules/step as steps { Step }
 
 pub table Topic | label: Str {
   build         | "Build"
@@ -27,14 +28,6 @@ live saved = storage.slot(
   on.outside_change: follow_other_tab(),
 )
 
-// One step of Undo. `design` is on the page, and `kept` is saved in the browser. They differ only
-// for a design that came from a link and hasn't been changed, so looking at one loses nothing.
-pub type Step { design: Design, kept: Design }
-
-fn Step.keeping(design: Design) -> Step { Step { design, kept: design } }
-
-fn Step.is_linked(self) -> Bool { @design != @kept }
-
 var step: Step = Step.keeping(code.parse(@saved.value) else Starter.family.design())
 pub var history = History<Step>.new()
 pub var posture = Posture.reclined
@@ -44,6 +37,7 @@ pub var topic = Topic.build
 var considered: Edit? = none
 
 pub live current = @step.design
+pub live is_on_trial = @step.is_trial
 pub live sofa = @current.sofa
 pub live halves = if @topic == :split { @current.split() } else { none }
 pub live shown = @halves?.pulled_apart() else @sofa.pieces
@@ -92,24 +86,35 @@ pub fn order_kit(has_kit: Bool) { commit(@current.with_kit(has_kit)) }
 
 pub fn mirror() { commit(@current.mirrored()) }
 
+pub fn keep_trial() { advance(Step.keeping(@current)) }
+
+pub fn drop_trial() { advance(Step.keeping(@step.kept)) }
+
 pub fn go_back() {
-  if @history.undo(edit @step) { settle() }
+  before = @step
+  if @history.undo(edit @step) { settle(before) }
 }
 
 pub fn go_forward() {
-  if @history.redo(edit @step) { settle() }
+  before = @step
+  if @history.redo(edit @step) { settle(before) }
 }
 
 fn commit(next: Design) {
   if next == @current { return consider(none) }
-  @history.record(@step)
-  @step = Step.keeping(next)
-  settle()
+  advance(@step.changed_to(next))
 }
 
-fn settle() {
+fn advance(next: Step) {
+  before = replace(edit @step, next)
+  @history.record(before)
+  settle(before)
+}
+
+// A trial writes to the save only to undo Keep.
+fn settle(before: Step) {
   leave_old_design()
-  @saved.set(code.write(@step.kept))
+  if not @is_on_trial or @step.kept != before.kept { @saved.set(code.write(@step.kept)) }
 }
 
 // An open menu, or a change that was being considered, may name a piece that has now gone. The
@@ -117,7 +122,7 @@ fn settle() {
 fn leave_old_design() {
   menus.close_menu()
   consider(none)
-  if @step.is_linked() {
+  if not @step.is_saved() {
     router.replace("/?sofa={code.write(@step.design)}")
   } else if router.query("sofa") is not none {
     router.replace("/")
@@ -134,11 +139,12 @@ fn follow_other_tab() {
   theirs = code.parse(@saved.value) else return
   before = replace(edit @step, Step.keeping(theirs))
   @history.clear()
-  if before.is_linked() { look_at(before.design) }
+  look_at(before.following(theirs))
   leave_old_design()
 }
 
-fn look_at(linked: Design) { @history.change(edit @step, it => it.design = linked) }
+// It saves nothing, and Undo goes from there to the saved design.
+fn look_at(next: Step) { @history.change(edit @step, it => it = next) }
 
 task open_link {
   if @saved.is_unreadable {
@@ -147,7 +153,7 @@ task open_link {
 
   text = router.query("sofa") else return
   if code.parse(text) is some(linked) {
-    look_at(linked)
+    look_at(@step.showing_link(linked))
   } else {
     toasts.show("That link doesn't describe a sofa.", kind: :warning)
   }

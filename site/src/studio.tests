@@ -29,7 +29,7 @@ test "a link gives a partner the same order" {
   expect ordered_parts(open_tab("/?{query}", browser: "phone")) == ordered_parts(tab)
 }
 
-test "a link replaces the saved design only once it's changed" {
+test "a link replaces a saved starter only once it's changed" {
   tab = open_with("Loveseat")
   tab.visit("/?sofa=0-oak-0-nokit-oat-lounger")
   tab.click("Open at the left end")
@@ -118,6 +118,54 @@ test "turning a link's sofa, and reloading, doesn't lose the user's own" {
   expect drawn(tab) == "lounger" and tab.address() == "/?sofa=1-oak-0-nokit-oat-lounger"
 }
 
+const pit = "/?sofa=0-oak-3-kit-oat-left_arm-seat-corner-corner-seat-seat-right_arm"
+const mirrored_pit = "left_arm seat seat corner corner seat right_arm"
+
+fn shows_trial(tab: BrowserTab) -> Bool {
+  tab.has_text(css(".masthead"), "This is a trial, and it isn't saved.")
+}
+
+test "a trial outlasts a reload, and can be dropped or kept, and either undone" {
+  tab = open_three_seats()
+  tab.visit(pit)
+  tab.click("Mirror")
+  tab.reload()
+  expect drawn(tab) == mirrored_pit and shows_trial(tab) and drawn(open_tab("/")) == three_seats
+  tab.click("Back to my sofa")
+  expect drawn(tab) == three_seats and not shows_trial(tab) and tab.address() == "/"
+  tab.press("ctrl+z")
+  expect drawn(tab) == mirrored_pit and shows_trial(tab)
+  tab.click("Keep this sofa")
+  expect drawn(open_tab("/")) == mirrored_pit and not shows_trial(tab) and tab.address() == "/"
+  tab.click("Undo")
+  expect drawn(tab) == mirrored_pit and shows_trial(tab) and drawn(open_tab("/")) == three_seats
+}
+
+test "a trial goes on through Start from, and through a design that's just like the user's own" {
+  tab = open_three_seats()
+  tab.visit(pit)
+  for control in ["Start from", "Loveseat"] { tab.click(control) }
+  for _ in 0..2 { tab.press_in("Add seat at the right end", "enter") }
+  expect drawn(tab) == "left_arm seat seat seat seat right_arm" and shows_trial(tab)
+  expect drawn(open_tab("/")) == three_seats
+}
+
+test "a change to a trial doesn't even rewrite an old save" {
+  (_, some(old_save)) = pit.cut('=') else panic("it has a query")
+  tab = open_blank_tab()
+  tab.store(:local, "design", old_save)
+  tab.visit("/?sofa=0-oak-0-nokit-oat-lounger-seat")
+  for control in ["Mirror", "Undo", "Redo"] { tab.click(control) }
+  expect tab.stored(:local, "design") == old_save
+}
+
+test "a link to the user's own design isn't a trial, and nor is any link if they have none" {
+  tab = open_three_seats()
+  tab.visit("/?sofa={tab.stored(:local, "design") else panic("it's saved")}")
+  expect drawn(tab) == three_seats and not shows_trial(tab)
+  expect not shows_trial(open_tab(pit, browser: "phone"))
+}
+
 type Act = add_seat | undo | redo | reload | other_tab_saves | open_link | keep | go_home
 
 // The kinds of the pieces that are on the page, and of those that are saved.
@@ -202,6 +250,7 @@ fn expect_to_follow_the_model(kept: Str) {
     model.perform(Act.all[chance.below(Act.all.size)], tab)
     now = model.steps[model.at]
     expect drawn(tab) == now.seen.replace("-", " ")
+    expect shows_trial(tab) == now.is_trial
     expect tab.stored(:local, "design") == code_for(now.kept)
   }
 }

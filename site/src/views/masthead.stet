@@ -12,7 +12,7 @@ import ./order_sheet { OrderSheet }
 import ./words { dollars }
 
 pub view Masthead() {
-  <header class="masthead">
+  <header class="masthead" tabindex="-1">
     <h1><Icon name={icons.sofa}/>"Sectional Sofa Builder"</h1>
     <div class="commands">
       <menus.Menu class="ghost">
@@ -52,7 +52,16 @@ pub view Masthead() {
       </button>
     </div>
     <Checkout/>
+    if studio.is_on_trial { <TrialNotice/> }
   </header>
+}
+
+view TrialNotice() {
+  <div class="trial">
+    <p role="status">"This is a trial, and it isn't saved. Keeping it replaces your own sofa."</p>
+    <button on.click={studio.keep_trial()}>"Keep this sofa"</button>
+    <button on.click={studio.drop_trial()}>"Back to my sofa"</button>
+  </div>
 }
 
 action copy_link() {
