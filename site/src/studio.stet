@@ -2,6 +2,7 @@
 import router
 import storage
 import extra/undo { History }
+import widgets/dialog
 import widgets/menus
 import widgets/toasts
 import ./rules/catalog { Finish }
@@ -76,7 +77,21 @@ pub fn apply(change: Edit) {
   commit(next)
 }
 
-pub fn start_from(starter: Starter) { commit(starter.design()) }
+pub action start_from(starter: Starter) {
+  skip if running
+
+  if @step.shows_own() {
+    is_agreed = await dialog.confirm(
+      "Replace your sofa?",
+      detail: "This browser keeps one design, so “{starter.label}” would be saved in place of yours.",
+      accept: "Replace it",
+      is_destructive: true,
+    )
+    if not is_agreed { return }
+  }
+
+  commit(starter.design())
+}
 
 pub fn choose_legs(legs: Finish) { commit(@current.with_legs(legs)) }
 
@@ -139,6 +154,9 @@ fn follow_other_tab() {
   theirs = code.parse(@saved.value) else return
   before = replace(edit @step, Step.keeping(theirs))
   @history.clear()
+
+  // A question that's still open was about the design that has just gone.
+  start_from.stop()
   look_at(before.following(theirs))
   leave_old_design()
 }

@@ -166,7 +166,40 @@ test "a link to the user's own design isn't a trial, and nor is any link if they
   expect not shows_trial(open_tab(pit, browser: "phone"))
 }
 
-type Act = add_seat | undo | redo | reload | other_tab_saves | open_link | keep | go_home
+test "Start from asks before it replaces the user's own design, but not a starter" {
+  tab = open_three_seats()
+  for control in ["Start from", "Horseshoe"] { tab.click(control) }
+  expect tab.is_visible("Replace your sofa?")
+  if each(false, true) { tab.press("escape") } else { tab.click("Cancel") }
+  expect drawn(tab) == three_seats
+  tab.reload()
+  expect drawn(tab) == three_seats
+  for control in ["Start from", "Horseshoe", "Replace it"] { tab.click(control) }
+  expect drawn(tab) == "left_panel seat wedge wedge seat wedge wedge seat right_panel"
+  expect drawn(open_tab("/")) == drawn(tab)
+  for control in ["Start from", "Classic L"] { tab.click(control) }
+  expect not tab.is_visible("Replace your sofa?")
+  expect drawn(tab) == "left_arm seat seat corner seat seat seat right_arm"
+}
+
+test "the question is withdrawn when another tab saves something newer" {
+  tab = open_three_seats()
+  for control in ["Start from", "Horseshoe"] { tab.click(control) }
+  open_tab("/").click("Panel at the left end")
+  expect not tab.is_visible("Replace your sofa?")
+  expect drawn(tab) == "left_panel seat seat seat right_arm"
+}
+
+type Act =
+  | add_seat
+  | undo
+  | redo
+  | reload
+  | other_tab_saves
+  | open_link
+  | keep
+  | go_home
+  | start_over
 
 // The kinds of the pieces that are on the page, and of those that are saved.
 data Shown { seen: Text, kept: Text, is_trial: Bool = false }
@@ -174,7 +207,7 @@ data Shown { seen: Text, kept: Text, is_trial: Bool = false }
 data Model { steps: List<Shown>, at: Int }
 
 // It's "A single seat", which is the only starter that the model can reach.
-const starter = "seat"
+const single_seat = "seat"
 const in_link = "lounger-seat-seat-seat"
 
 fn code_for(kinds: Str) -> Text {
@@ -185,7 +218,7 @@ fn code_for(kinds: Str) -> Text {
 fn Model.opened(seen: Str, kept: Str, stays_trial: Bool = false) -> Model {
   home = Shown { seen: kept, kept }
   if seen == kept and not stays_trial { return Model { steps: [home], at: 0 } }
-  Model { steps: [home, Shown { seen, kept, is_trial: stays_trial or kept != starter }], at: 1 }
+  Model { steps: [home, Shown { seen, kept, is_trial: stays_trial or kept != single_seat }], at: 1 }
 }
 
 fn Model.push(edit self, next: Shown) {
@@ -229,6 +262,11 @@ fn Model.perform(edit self, act: Act, tab: BrowserTab) {
       tab.visit("/?sofa={code_for(in_link)}")
       self = Model.opened(in_link, kept)
     }
+    :start_over => {
+      for control in ["Start from", "A single seat"] { tab.press_in(control, "enter") }
+      if kept != single_seat and not is_trial { tab.press_in("Replace it", "enter") }
+      @change_to(single_seat)
+    }
     :keep => if is_trial {
       tab.press_in("Keep this sofa", "enter")
       @push(Shown { seen, kept: seen })
@@ -262,5 +300,5 @@ test "after a link, the user's own design stays saved until they keep another" {
 
 test "after a link, a saved starter gives way to the last design that was made and not undone" {
   set_time_limit(240s)
-  expect_to_follow_the_model(starter)
+  expect_to_follow_the_model(single_seat)
 }

@@ -23,6 +23,13 @@ pub fn Step.keeping(design: Design) -> Step { Step { design, kept: design, is_tr
 
 pub fn Step.is_saved(self) -> Bool { not @is_trial and @design == @kept }
 
+// A change would replace the user's own design.
+pub fn Step.shows_own(self) -> Bool {
+  claim result == (is_own(@kept) and not @is_trial)
+
+  @is_saved() and is_own(@design)
+}
+
 pub fn Step.showing_link(self, design: Design) -> Step {
   claim result.design == design and result.kept == @kept
   claim result.is_trial == (is_own(@kept) and design != @kept)
