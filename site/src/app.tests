@@ -19,6 +19,22 @@ test "every tab and the order fit a phone, even for the longest sofa"
   expect not tab.overflows_horizontally(css(".order, .parts"))
 }
 
+test "a trial of the longest pit fits a phone, with its warning and its splits"
+    with test_tabs, Graphics = NoGraphics {} {
+  tab = open_tab("/")
+  tab.click("Mirror")
+  side = "-seat".repeat(8)
+  tab.visit("/?sofa=1-oak-18-kit-oat-left_arm{side}-lounger-corner-seat-corner{side}-right_arm")
+  tab.resize(360, 740)
+  expect tab.is_visible("Keep this sofa") and tab.has_text(css(".closed-in"), "is 8 cm")
+  expect not tab.overflows_horizontally(css("html"))
+  tab.click("Split")
+  expect tab.texts(css(".choices button")) == ["9 + 11", "10 + 10", "11 + 9"]
+  expect tab.attribute("11 + 9", "aria-pressed") == "true"
+  tab.press_in("Review order", "enter")
+  expect not tab.overflows_horizontally(css(".order, .parts"))
+}
+
 test "random use never breaks the page" with test_tabs, Graphics = NoGraphics {} {
   set_time_limit(120s)
   open_tab("/").run_random_steps(80)
