@@ -18,6 +18,7 @@ pub type Design {
   claim if @sofa.hides_every_connector() and not splits_at(@sofa, @cut) {
     not @has_kit and not can_split(@sofa)
   }
+  // Only the proof about mirrors needs this.
   claim every cut in 0..@sofa.seats() { arms_have_places(@sofa, cut) }
 
 // Takes the nearest cut that leaves two usable sofas, and drops the kit if there's no such cut.

@@ -162,6 +162,7 @@ pub fn Patch.is_clear_of(self, other: Patch) -> Bool {
 }
 
 // Whether the patches are less than `cm` apart: across the sides of each, and corner to corner.
+// Proofs use this in place of `whole_cm_to`, since its sums can't overflow.
 pub spec fn Patch.is_within(self, cm: Int, other: Patch) -> Bool {
   straight = max(space_between(@x, other.x), space_between(@y, other.y))
   aslant = max(space_between(@sum, other.sum), space_between(@difference, other.difference))

@@ -161,6 +161,13 @@ pub proof fn an_order_with_a_kit_is_just_two_sofas(design: Design, module: Modul
           )
     }
   }
+
+  prove if design.split() returns some(split) {
+    (chain, kit, joint) =
+      (chain_of(design.sofa.pieces), kit_for(design.sofa), split.first.pieces.size - 1)
+    chain_of(split.first.pieces) == chain[..joint] + [kit[0]]
+      and chain_of(split.second.pieces) == [kit[1]] + chain[joint..]
+  }
 }
 
 pub proof fn mirroring_twice_gives_the_same_order(design: Design) {

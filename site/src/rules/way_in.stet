@@ -44,10 +44,6 @@ pub fn way_in(pieces: [Piece]) -> Gap? {
 
   var narrowest: Gap? = none
   for later in 0..pieces.size {
-    invariant every done in 0..later {
-      every other in 0..done { is_as_narrow(narrowest, pieces, other, done) }
-    }
-
     for earlier in 0..later {
       invariant every done in 0..later {
         every other in 0..done { is_as_narrow(narrowest, pieces, other, done) }

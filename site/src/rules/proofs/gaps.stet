@@ -14,10 +14,7 @@ proof fn turns_reflect(pieces: [Piece], images: [Piece], axis: Int, from: Int, t
   require are_mirror_images(pieces, images, axis) and 0 <= from <= to <= pieces.size
   claim images[from..to].sum(turn_of) == pieces[pieces.size - to..pieces.size - from].sum(turn_of)
 
-  if from < to {
-    turns_reflect(pieces, images, axis, from, to - 1)
-    prove turn_of(images[to - 1]) == turn_of(pieces[pieces.size - to])
-  }
+  if from < to { turns_reflect(pieces, images, axis, from, to - 1) }
 }
 
 proof fn gap_reflects(pieces: [Piece], images: [Piece], axis: Int, earlier: Int, later: Int) {
@@ -52,7 +49,6 @@ pub proof fn closing_in_reflects(pieces: [Piece], images: [Piece], axis: Int) {
     }
   } by {
     turns_reflect(pieces, images, axis, earlier + 1, later)
-    prove are_facing(pieces, pieces.size - 1 - later, pieces.size - 1 - earlier)
     prove pieces[pieces.size - 1 - later].footprint.is_within(
       60,
       pieces[pieces.size - 1 - earlier].footprint,

@@ -93,10 +93,11 @@ proof fn halves_reflect(sofa: Sofa, image: Sofa, joint: Int, arm: Piece, image_a
 
   axis = sofa.pieces[0].left.back.x + sofa.pieces[sofa.pieces.size - 1].right.back.x
   prove sofa.pieces[joint - 1].right == arm.left
-  prove image_arm.right.is_reflection_of(arm.left, axis)
   footprints_reflect(image_arm, arm, axis)
   prove every at in 1..=joint { second[at].is_mirror_image_of(first[joint - at], axis) }
   prove are_mirror_images(first, second, axis)
+
+  // If either is closed in, so is the other.
   closing_in_reflects(first, second, axis)
   closing_in_reflects(second, first, axis)
 }
