@@ -25,6 +25,8 @@ A design is your own if it's saved and isn't an unchanged starter.
 - **Keep this sofa** saves the trial in place of your own, and **Back to my sofa** drops it. Either ends the trial, and can be undone.
 - Outside a trial, **Start from** asks before it replaces your own design.
 - With no design of your own, **Start from** doesn't ask. A link's design is then saved once you change it, and undoing that change puts the starter back.
+- A trial goes on whatever another tab saves. An unchanged link becomes a trial if another tab saves a design of your own, and an open question from **Start from** is withdrawn.
+- A reload opens the address as a link. So it ends a trial that has become just like your own design, or if you no longer have one.
 
 ## The way in
 
@@ -48,15 +50,17 @@ The rule is simple, and has limits:
 | No unfinished side is exposed in a completed order. | There's an order exactly when every side of the sofa's pieces is upholstered or in a joint. The page's only download is of an order. | That the order on the page is for the sofa on the page. |
 | The order lists each piece, connector, leg and cover. | It has a frame and a cover for each piece, that piece's legs in the chosen finish, a hook and a pin for each joint, and the same for the spare arms if they're ordered. It has nothing else. Each part gets one line, with its whole quantity. | The labels, the amounts and the total, and that the table and the CSV show every line. |
 | Pieces never overlap, even when reclined. | No spot is inside the floor that's set aside for two pieces of a sofa, whichever recliners are open. A piece is never refused for touching its neighbor. Two lengths of up to 100 m, at 45° to each other, compare the same whichever is the rounded diagonal. | That this floor matches the pieces' real shapes, and so that two pieces which are refused really would overlap. Tests compare it with a separate model, and with the 3D shapes as a recliner opens. |
-| Mirroring twice gives back exactly the original parts list. | It gives back the same design and the same order. One mirror reflects each piece, swaps the hands of the ends, and keeps the joints matched and the pieces apart. It keeps the legs, the choice of spare arms and the joint to split at. | That one mirror leaves the price alone. |
-| A split makes two usable sofas. | A sofa splits exactly when it's finished and that leaves two seats a side, and the seats are shared as asked. Both sofas are finished. They use every piece, in its own cover, and just two more: a left and a right arm in the main fabric. | The two sofas' sizes, and that they're drawn apart. |
+| Mirroring twice gives back exactly the original parts list. | It gives back the same design and the same order. One mirror reflects each piece, swaps the hands of the ends, and keeps the joints matched and the pieces apart. It keeps the way in, the legs, the choice of spare arms and the joint to split at. | That one mirror leaves the price alone. |
+| A split makes two usable sofas. | A sofa splits at a joint exactly when it's finished, and that leaves two seats a side and neither sofa closed in. The seats are shared as asked, and both sofas are finished. They use every piece, in its own cover, and just two more: a left and a right arm in the main fabric. A design that has a usable joint takes the one that's nearest to the one asked for. | That the page offers just the usable joints, the two sofas' sizes, and that they're drawn apart. |
+| A closed-in sofa gets a warning. | The way in is the least of the measured distances between facing pieces. A sofa is found to be closed in exactly when that's under 60 cm. | That the measured distances are the real ones, which tests compare with a separate model, and that a turn doesn't change them. The warnings, and the plan's mark. |
+| Neither a link nor a starter replaces your own design unless you say so. | Any design that's shown in place of your own is a trial. Opening a link or changing a trial leaves alone the design that's to be saved. | Which designs are unchanged starters, that Start from asks, the trial's two buttons, and what's written to the browser and the address. |
 | Spare arms are ordered only for a sofa that can be split. | No design of under four seats has them. If an order has them, its sofa does split, and its covers are exactly those of the two sofas. | That the checkbox adds and drops them. |
-| An edit changes just what you asked for. | Adding, finishing an end, swapping, removing and covering each give just the chain that was asked for, and turning keeps the chain. A swapped piece keeps its cover, and a new one gets the main fabric. The legs stay as chosen, and so do the spare arms while there are four seats. An edit is refused only for the number of seats, connectors that don't match, or what the check takes for an overlap. | That a turn or a new cover is never refused, which part of the sofa stays put, which way it turns, that the split stays with its joint, and the reason that's given for a refusal. |
+| An edit changes just what you asked for. | Adding, finishing an end, swapping, removing and covering each give just the chain that was asked for, and turning keeps the chain. A swapped piece, arm or panel keeps its cover, and a new one gets the main fabric. The legs stay as chosen, and so do the spare arms while the sofa splits, or has an open end and four seats. An edit is refused only for the number of seats, connectors that don't match, or what the check takes for an overlap. | That a turn or a new cover is never refused, which part of the sofa stays put, which way it turns, that the split stays with its joint, and the reason that's given for a refusal. |
 | A sofa that's said to fit the room does fit. | If neither spare length is negative, every piece's floor is inside walls of the room's size, with the recliners open. | The spare lengths themselves, and so that a sofa which fits isn't turned down. |
 
 The joints and overlaps are checked at run time on every edit, split, link and saved design, and it's proved that a chain which passes keeps the rules. That a good chain passes is only tested. A room's size is checked as it's typed or loaded.
 
-The proofs stop at rules/, apart from the rule about downloads, which the compiler checks. That each control asks for the right change is only tested, and so are the measurements, saving, links, Undo and all that the page draws. The catalog's own figures, such as a price, are taken as given. Most of the proofs cover only calls that return, so they don't rule out a panic. The ones that `stet prove` remarks on leave out a sofa that stands billions of kilometers from where it began. The order's print styles are tested, but not how it breaks across sheets. A script in test/ checks that the turning view comes back after a lost WebGL context.
+The proofs stop at rules/, apart from the rule about downloads, which the compiler checks. That each control asks for the right change is only tested, and so are the measurements, storage, reading a link, Undo and all that the page draws. The catalog's own figures, such as a price, are taken as given. Most of the proofs cover only calls that return, so they don't rule out a panic. The ones that `stet prove` remarks on leave out a sofa that stands billions of kilometers from where it began. The order's print styles are tested, but not how it breaks across sheets. A script in test/ checks that the turning view comes back after a lost WebGL context.
 
 ## Where the brief was silent
 
