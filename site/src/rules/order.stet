@@ -162,11 +162,10 @@ pub proof fn an_order_with_a_kit_is_just_two_sofas(design: Design, module: Modul
     }
   }
 
-  prove if design.split() returns some(split) {
-    (chain, kit, joint) =
-      (chain_of(design.sofa.pieces), kit_for(design.sofa), split.first.pieces.size - 1)
-    chain_of(split.first.pieces) == chain[..joint] + [kit[0]]
-      and chain_of(split.second.pieces) == [kit[1]] + chain[joint..]
+  if design.split() returns some(two) {
+    (first, second) = (chain_of(two.first.pieces), chain_of(two.second.pieces))
+    halves_add_up(module, chain_of(design.sofa.pieces), kit_for(design.sofa), first, second)
+    prove (first + second).count(other => other == module) == number_needed(:cover(module), design)
   }
 }
 

@@ -24,3 +24,17 @@ proof fn each_joint_has_a_hook_and_a_pin(sofa: Sofa, legs: Finish) {
   claim chain.sum(module => number_in_box(:hook, module, legs)) == chain.size - 1
   claim chain.sum(module => number_in_box(:pin, module, legs)) == chain.size - 1
 }
+
+proof fn halves_add_up(
+  module: Module,
+  chain: [Module],
+  kit: [Module],
+  first: [Module],
+  second: [Module],
+) {
+  require kit.size == 2 and 1 <= first.size <= chain.size
+  require first == chain[..first.size - 1] + [kit[0]]
+    and second == [kit[1]] + chain[first.size - 1..]
+  claim (first + second).count(other => other == module)
+    == (chain + kit).count(other => other == module)
+}
