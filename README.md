@@ -42,6 +42,25 @@ The rule is simple, and has limits:
 - It ignores open footrests, the room's walls and other furniture.
 - A wedge is measured by the floor that's set aside for it, so a way in can come out up to 13 cm too small for each wedge that borders it.
 
+## The room
+
+The back wall is at the top of the plan, and entries are whole centimeters. Each wall is from 100 to 3000 long.
+
+- **Obstacles** are measured from the left and back walls. A room has up to 12, lettered in order. A door has a wall, a distance along it and a width, and takes 90 cm of floor in front of it. A fireplace, radiator, table, cabinet or pillar has a position, a width and a depth. Sizes are at least 1. Obstacles may overlap, but any change that would leave one outside the walls is refused, naming it. A bad number is refused with its limits.
+- **The sofa's place** is a gap from the left or right wall, or centered, and a gap from the back or front wall. Gaps run from 0 to 3000, to the sofa's nearest point with recliners open. Type them, or drag the sofa. A drag is one step of Undo, and chooses the nearer walls, left and back on a tie. Edits, turns and Start from keep the room and the gaps. Mirror swaps the side wall, and moves no obstacle.
+- **The sofa fits** if every piece, with recliners open, is inside the walls and overlaps no obstacle. Touching is fine. Room lists each clash, and the plan marks it. Build and the order warn of a sofa that doesn't fit, but the room never blocks an edit or an order, or changes a part or a price. Split ignores it.
+- **Find a place** moves a sofa that doesn't fit the shortest straight distance to whole-number gaps where it does, without turning it. It keeps the chosen walls, taking left for centered. Ties go to the smaller back or front gap, then the smaller side gap. With no place, it changes nothing, and says whether there would be one after Mirror.
+- **The room belongs to the design,** so it's saved, undone and shared with it. A design has none until a size, an obstacle or the place is changed. Until then only Room judges the fit, with the size that this browser saved before, or 520 × 400, and the sofa centered on the back wall.
+- A saved design with a room is your own, though Start from doesn't ask if its sofa is an unchanged starter. A link without a room opens in your room and place. A link with one shows that, and a trial's notice says when keeping it would replace your room too.
+
+"It fits" has limits:
+
+- It leaves no walkway, and no space in front of a seat, a fireplace or a cabinet. A sofa may fit and still cut the room in two.
+- It ignores heights, so a footrest can't pass under a table, or a back lean over a low radiator. It knows nothing of windows, sockets or baseboards.
+- A room is a rectangle, and so is each obstacle, square to the walls. A door takes its 90 cm whichever way it swings, and however wide it is.
+- It doesn't ask whether the pieces can be carried in.
+- A wedge is judged by the floor that's set aside for it, so it can be said to meet an obstacle that's up to 13 cm from its curve.
+
 ## Its rules
 
 | Rule | Proved | Only tested |
