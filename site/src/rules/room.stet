@@ -1,21 +1,76 @@
-// Whether a sofa fits the room that it's meant for.
+// The room that a sofa is meant for, with its obstacles and the sofa's place.
 import json { Json }
 import ./floor { Patch, Point, units_per_cm }
+import ./obstacle { Obstacle }
 import ./piece { Piece, extent }
+import ./place { Place }
 
-pub type Wall = Int where 100 <= it <= 3000, "Enter from 100 to 3000 cm."
+pub type WallLength = Int where 100 <= it <= 3000, "Enter from 100 to 3000 cm."
 
-pub data Room is Json { width: Wall = 520, depth: Wall = 400 }
+pub data RoomSize is Json { width: WallLength = 520, depth: WallLength = 400 }
+
+pub const max_obstacles = 12
+
+pub type Room {
+  pub readonly size: RoomSize,
+  pub readonly obstacles: List<Obstacle>,
+  pub readonly place: Place,
+}
+  claim @obstacles.size <= 12
+  claim every obstacle in @obstacles { is_inside(obstacle, @size) }
+
+spec fn is_inside(obstacle: Obstacle, size: RoomSize) -> Bool {
+  match obstacle {
+    :door(:left | :right, along, width) => along + width <= size.depth
+    :door(:back | :front, along, width) => along + width <= size.width
+    :fixture(_, left, back, width, depth) =>
+      left + width <= size.width and back + depth <= size.depth
+  }
+}
+
+// Why there's no such room. The number is an obstacle's position in its list.
+pub type RoomFlaw = too_many_obstacles | outside(Int)
+
+pub fn Room.of(size: RoomSize, take obstacles: List<Obstacle>, place: Place) -> Room
+    fails RoomFlaw {
+  claim succeeds
+    == (obstacles.size <= 12 and every obstacle in obstacles { is_inside(obstacle, size) })
+  claim if succeeds {
+    result.size == size and result.obstacles == obstacles and result.place == place
+  }
+
+  if obstacles.size > max_obstacles { fail RoomFlaw.too_many_obstacles }
+  for at, obstacle in obstacles {
+    area = obstacle.area(size)
+    if area.right > size.width or area.front > size.depth { fail RoomFlaw.outside(at) }
+  }
+
+  Room { size, obstacles, place }
+}
+
+// It has the sofa in the middle of its back wall.
+pub fn Room.empty(size: RoomSize) -> Room { Room { size, obstacles: [], place: Place {} } }
+
+pub fn Room.with_place(self, place: Place) -> Room { Room { ..self, place } }
+
+// The room for a mirrored sofa. No obstacle moves.
+pub fn Room.after_mirror(self) -> Room {
+  claim result.size == @size
+    and result.obstacles == @obstacles
+    and result.place == @place.mirrored()
+
+  @with_place(@place.mirrored())
+}
 
 // The centimeters that are left across the room and from front to back, with every recliner open.
 // One is negative if the sofa doesn't fit.
-pub fn Room.spare(self, pieces: [Piece]) -> (Int, Int) {
+pub fn RoomSize.spare(self, pieces: [Piece]) -> (Int, Int) {
   floor = extent(pieces, :reclined)
   (@width - floor.x.whole_cm(), @depth - floor.y.whole_cm())
 }
 
 // The room's floor, with the sofa in the middle of its back wall.
-pub fn Room.around(self, pieces: [Piece]) -> Patch {
+pub fn RoomSize.around(self, pieces: [Piece]) -> Patch {
   floor = extent(pieces, :reclined)
   corner = Point { x: (floor.x.low + floor.x.high - @width * units_per_cm) / 2, y: floor.y.low }
   opposite = Point { x: corner.x + @width * units_per_cm, y: corner.y + @depth * units_per_cm }
@@ -23,7 +78,7 @@ pub fn Room.around(self, pieces: [Piece]) -> Patch {
 }
 
 // The harm would be to say that a sofa fits, when a recliner would hit a wall.
-pub proof fn a_sofa_that_fits_is_inside_the_walls(room: Room, pieces: [Piece]) {
+pub proof fn a_sofa_that_fits_is_inside_the_walls(room: RoomSize, pieces: [Piece]) {
   require not pieces.is_empty()
   claim if room.spare(pieces) returns (across, deep) {
     if room.around(pieces) returns walls {

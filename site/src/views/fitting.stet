@@ -1,10 +1,10 @@
 // Trying the sofa in a room.
 import icons { Icon }
 import storage
-import ../rules/room { Room }
+import ../rules/room { RoomSize }
 import ../studio
 
-live saved = storage.slot("room", Room {})
+live saved = storage.slot("room", RoomSize {})
 
 pub live chosen_room = @saved.value
 

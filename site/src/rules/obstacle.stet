@@ -1,0 +1,71 @@
+// What stands in a room, or has to be kept clear. Lengths are whole centimeters, from the left wall
+// and from the back wall.
+import ./room { RoomSize }
+
+// The back wall is at the top of the plan.
+pub type Wall = left | right | back | front
+
+pub type Distance = Int where 0 <= it <= 3000
+pub type Breadth = Int where 1 <= it <= 3000
+
+// How much floor a door takes in front of it.
+pub const door_depth = 90
+
+// A new fixture has this size, which even the smallest room has space for.
+pub table Fixture | label: Str  | width: Breadth | depth: Breadth {
+  fireplace       | "Fireplace" | 100            | 40
+  radiator        | "Radiator"  | 100            | 15
+  table           | "Table"     | 100            | 60
+  cabinet         | "Cabinet"   | 80             | 45
+  pillar          | "Pillar"    | 30             | 30
+}
+
+pub type Obstacle =
+  | door(wall: Wall, along: Distance, width: Breadth)
+  | fixture(kind: Fixture, left: Distance, back: Distance, width: Breadth, depth: Breadth)
+
+// Where each side of a rectangle is.
+pub data Area { left: Int, right: Int, back: Int, front: Int }
+
+// The floor that it takes in a room of this size.
+pub fn Obstacle.area(self, size: RoomSize) -> Area {
+  match self {
+    :door(:left, along, width) => Area {
+      left: 0,
+      right: door_depth,
+      back: along,
+      front: along + width,
+    }
+    :door(:right, along, width) => Area {
+      left: size.width - door_depth,
+      right: size.width,
+      back: along,
+      front: along + width,
+    }
+    :door(:back, along, width) => Area {
+      left: along,
+      right: along + width,
+      back: 0,
+      front: door_depth,
+    }
+    :door(:front, along, width) => Area {
+      left: along,
+      right: along + width,
+      back: size.depth - door_depth,
+      front: size.depth,
+    }
+    :fixture(_, left, back, width, depth) => Area {
+      left,
+      right: left + width,
+      back,
+      front: back + depth,
+    }
+  }
+}
+
+pub fn Obstacle.label(self) -> Str {
+  match self {
+    :door(_, _, _) => "Door"
+    :fixture(kind, _, _, _, _) => kind.label
+  }
+}
