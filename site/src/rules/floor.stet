@@ -86,6 +86,8 @@ fn Span.joined(self, other: Span) -> Span {
   Span { low: min(@low, other.low), high: max(@high, other.high) }
 }
 
+fn Span.shifted(self, step: Int) -> Span { Span { low: @low + step, high: @high + step } }
+
 fn Span.is_clear_of(self, other: Span) -> Bool { @high <= other.low or other.high <= @low }
 
 fn Span.gap_to(self, other: Span) -> Int { max(0, max(other.low - @high, @low - other.high)) }
@@ -127,6 +129,15 @@ pub fn Patch.joined(self, other: Patch) -> Patch {
   }
 }
 
+pub fn Patch.shifted(self, step: Point) -> Patch {
+  Patch {
+    x: @x.shifted(step.x),
+    y: @y.shifted(step.y),
+    sum: @sum.shifted(step.x + step.y),
+    difference: @difference.shifted(step.x - step.y),
+  }
+}
+
 pub spec fn Patch.is_reflection_of(self, other: Patch, axis: Int) -> Bool {
   @y == other.y
     and @x.is_reflection_of(other.x, axis)
@@ -159,6 +170,18 @@ pub fn Patch.is_clear_of(self, other: Patch) -> Bool {
     or @y.is_clear_of(other.y)
     or @sum.is_clear_of(other.sum)
     or @difference.is_clear_of(other.difference)
+}
+
+// Whether the patches overlap, once this one has been shifted.
+pub spec fn Patch.overlaps_after(self, right: Int, forward: Int, other: Patch) -> Bool {
+  @x.overlaps_after(right, other.x)
+    and @y.overlaps_after(forward, other.y)
+    and @sum.overlaps_after(right + forward, other.sum)
+    and @difference.overlaps_after(right - forward, other.difference)
+}
+
+spec fn Span.overlaps_after(self, step: Int, other: Span) -> Bool {
+  @low + step < other.high and other.low < @high + step
 }
 
 // Whether the patches are less than `cm` apart: across the sides of each, and corner to corner.

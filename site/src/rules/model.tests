@@ -4,7 +4,10 @@ import math { tau }
 import vectors { Vec2, vec2 }
 import ./catalog { Kind }
 import ./floor { units_per_cm }
-import ./helpers { Choices, all_chains, grown, kinds_of, sofa_of }
+import ./helpers { Choices, all_chains, grown, kinds_of, room_around, sofa_of }
+import ./fit { Barrier, clashes }
+import ./obstacle { Obstacle, Wall }
+import ./room { Room }
 import ./sofa { Flaw, Sofa }
 import ./way_in { way_in }
 
@@ -40,8 +43,8 @@ fn Place.holds(self, point: Vec2<F64>) -> Bool {
   low.x < local.x < high.x and low.y < local.y < high.y
 }
 
-fn walk(kinds: [Kind]) -> List<Place> {
-  var places = List<Place>(), at = vec2(0.0, 0.0), angle = 0.0
+fn walk(kinds: [Kind], heading: Int = 0) -> List<Place> {
+  var places = List<Place>(), at = vec2(0.0, 0.0), angle = F64(heading) * tau / 8.0
   for kind in kinds {
     places.push(Place { kind, at, angle })
     (step, turn) = match kind {
@@ -110,10 +113,15 @@ test "a sofa's pieces are where the model puts them, and don't overlap there" (c
   }
 }
 
-// The border of a piece that isn't reclined, with each arc as 16 straight lines.
-fn Place.outline(self) -> List<Vec2<F64>> {
+// The border of a piece, with each arc as 16 straight lines.
+fn Place.outline(self, is_open: Bool = false) -> List<Vec2<F64>> {
   steps = if @kind is :wedge | :outward_wedge { 16 } else { 1 }
-  (back, front) = if @kind == :recliner { (24.0 / 180.0, 120.0 / 180.0) } else { (0.0, 1.0) }
+  (back, front) = if @kind == :recliner and not is_open {
+    (24.0 / 180.0, 120.0 / 180.0)
+  } else {
+    (0.0, 1.0)
+  }
+
   fractions = List.filled_by(steps + 1, step => F64(step) / F64(steps))
   points = fractions.map(across => local_point(@kind, across, back))
     + fractions.reversed().map(across => local_point(@kind, across, front))
@@ -164,4 +172,96 @@ test "every sofa of five seats has the model's way in" {
 
 test "a longer sofa has the model's way in" (choices: Choices) {
   expect_true_way_in(grown(choices))
+}
+
+// The least and the most that some points reach in a direction.
+fn reach_of(points: [Vec2<F64>], direction: Vec2<F64>) -> (F64, F64) {
+  lengths = points.map(point => point.dot(direction)).sorted()
+  (lengths[0], lengths[lengths.size - 1])
+}
+
+fn placed_in(room: Room, sofa: Sofa) -> List<Place> {
+  places = walk(kinds_of(sofa), sofa.pieces[0].left.heading)
+  points = places.flat_map(place => place.outline(is_open: true))
+  (left, right) = reach_of(points, vec2(1.0, 0.0))
+  (back, front) = reach_of(points, vec2(0.0, 1.0))
+  x = match room.place.across {
+    :left => F64(room.place.side_gap) - left
+    :centered => (F64(room.size.width) - left - right) / 2.0
+    :right => F64(room.size.width - room.place.side_gap) - right
+  }
+
+  y = match room.place.deep {
+    :back => F64(room.place.deep_gap) - back
+    :front => F64(room.size.depth - room.place.deep_gap) - front
+  }
+
+  places.map(place => Place { ..place, at: place.at + vec2(x, y) })
+}
+
+// A wall is a slab that's thicker than any sofa can reach.
+fn corners_of(barrier: Barrier, room: Room) -> List<Vec2<F64>> {
+  (left, back, width, depth) = match barrier {
+    :wall(:left) => (-9000, -9000, 9000, 18_000)
+    :wall(:right) => (Int(room.size.width), -9000, 9000, 18_000)
+    :wall(:back) => (-9000, -9000, 18_000, 9000)
+    :wall(:front) => (-9000, Int(room.size.depth), 18_000, 9000)
+    :obstacle(at) => match room.obstacles[at] {
+      :door(:left, along, wide) => (0, along, 90, wide)
+      :door(:right, along, wide) => (room.size.width - 90, along, 90, wide)
+      :door(:back, along, wide) => (along, 0, wide, 90)
+      :door(:front, along, wide) => (along, room.size.depth - 90, wide, 90)
+      :fixture(_, x, y, wide, deep) => (x, y, wide, deep)
+    }
+  }
+
+  [(0, 0), (width, 0), (width, depth), (0, depth)].map(
+    ((x, y)) => vec2(F64(left + x), F64(back + y))
+  )
+}
+
+// How far a piece would have to go to be clear of a rectangle. It's negative if they're apart. A
+// wedge's hollow side is taken to be filled in.
+fn depth_of_overlap(outline: [Vec2<F64>], corners: [Vec2<F64>]) -> F64 {
+  var directions: List<Vec2<F64>> = [vec2(1.0, 0.0), vec2(0.0, 1.0)]
+  for at, start in outline {
+    side = outline[(at + 1) % outline.size] - start
+    directions.push(vec2(-side.y, side.x) / side.length())
+  }
+
+  directions
+      .map(direction => {
+        (one, other) = (reach_of(outline, direction), reach_of(corners, direction))
+        min(one.1 - other.0, other.1 - one.0)
+      })
+      .min()
+    else panic("a rectangle has sides")
+}
+
+test "a room lists just the clashes that the model finds, give or take a wedge's margin" (
+  choices: Choices,
+  seed: u32,
+) {
+  sofa = grown(choices)
+  room = room_around(sofa, seed, 120)
+  found = clashes(room, sofa.pieces)
+  barriers = Wall.all.map(wall => Barrier.wall(wall))
+    + List.filled_by(room.obstacles.size, at => Barrier.obstacle(at))
+  for at, place in placed_in(room, sofa) {
+    for barrier in barriers {
+      corners = corners_of(barrier, room)
+      open = depth_of_overlap(place.outline(is_open: true), corners)
+      clash = found.first_where(it => it.at == at and it.barrier == barrier) else {
+        expect open < 0.000001
+        continue
+      }
+
+      if place.kind is :wedge | :outward_wedge and barrier is :obstacle(_) {
+        expect open > -13.0 and not clash.is_only_open
+      } else {
+        expect open > 0.000001
+        expect clash.is_only_open == (depth_of_overlap(place.outline(), corners) < 0.000001)
+      }
+    }
+  }
 }

@@ -1,5 +1,6 @@
 // What stands in a room, or has to be kept clear. Lengths are whole centimeters, from the left wall
 // and from the back wall.
+import ./floor { Patch, Span, units_per_cm }
 import ./room { RoomSize }
 
 // The back wall is at the top of the plan.
@@ -26,6 +27,11 @@ pub type Obstacle =
 
 // Where each side of a rectangle is.
 pub data Area { left: Int, right: Int, back: Int, front: Int }
+
+pub spec fn Area.covers(self, x: Int, y: Int) -> Bool {
+  @left * units_per_cm <= x <= @right * units_per_cm
+    and @back * units_per_cm <= y <= @front * units_per_cm
+}
 
 // The floor that it takes in a room of this size.
 pub fn Obstacle.area(self, size: RoomSize) -> Area {
@@ -61,6 +67,20 @@ pub fn Obstacle.area(self, size: RoomSize) -> Area {
       front: back + depth,
     }
   }
+}
+
+pub fn Obstacle.patch(self, size: RoomSize) -> Patch {
+  Area { left, right, back, front } = @area(size)
+  Patch {
+    x: in_units(left, right),
+    y: in_units(back, front),
+    sum: in_units(left + back, right + front),
+    difference: in_units(left - front, right - back),
+  }
+}
+
+fn in_units(low: Int, high: Int) -> Span {
+  Span { low: low * units_per_cm, high: high * units_per_cm }
 }
 
 pub fn Obstacle.label(self) -> Str {

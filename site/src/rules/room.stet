@@ -62,6 +62,14 @@ pub fn Room.after_mirror(self) -> Room {
   @with_place(@place.mirrored())
 }
 
+// How much longer the room is than a patch of floor, each way.
+pub fn RoomSize.units_beyond(self, floor: Patch) -> Point {
+  Point {
+    x: @width * units_per_cm - (floor.x.high - floor.x.low),
+    y: @depth * units_per_cm - (floor.y.high - floor.y.low),
+  }
+}
+
 // The centimeters that are left across the room and from front to back, with every recliner open.
 // One is negative if the sofa doesn't fit.
 pub fn RoomSize.spare(self, pieces: [Piece]) -> (Int, Int) {

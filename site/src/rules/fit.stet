@@ -1,0 +1,154 @@
+// Whether a sofa fits its room, and what it meets if it doesn't.
+//
+// The room's floor has the back left corner at its origin. A sofa's pieces keep the positions that
+// they were laid out in, and are shifted onto that floor to be judged.
+import ./floor { Patch, Point, Span, units_per_cm }
+import ./obstacle { Wall }
+import ./piece { Piece, Posture, extent }
+import ./place { Across, Deep, Place }
+import ./room { Room, WallLength }
+
+// How far a sofa that spans `floor` is shifted, to stand `gap` centimeters from its wall.
+pub spec fn shift_across(floor: Span, width: Int, across: Across, gap: Int) -> Int {
+  match across {
+    :left => gap * units_per_cm - floor.low
+    :centered => (width * units_per_cm - (floor.high - floor.low)) / 2 - floor.low
+    :right => (width - gap) * units_per_cm - floor.high
+  }
+}
+
+pub spec fn shift_deep(floor: Span, depth: Int, deep: Deep, gap: Int) -> Int {
+  match deep {
+    :back => gap * units_per_cm - floor.low
+    :front => (depth - gap) * units_per_cm - floor.high
+  }
+}
+
+pub fn shift_into(room: Room, pieces: [Piece]) -> Point {
+  require not pieces.is_empty()
+
+  spec whole = extent(pieces, :reclined)
+  claim result.x == shift_across(whole.x, room.size.width, room.place.across, room.place.side_gap)
+  claim result.y == shift_deep(whole.y, room.size.depth, room.place.deep, room.place.deep_gap)
+
+  (floor, place) = (extent(pieces, :reclined), room.place)
+  spare = room.size.units_beyond(floor)
+  from_left = match place.across {
+    :left => place.side_gap * units_per_cm
+    :centered => spare.x / 2
+    :right => spare.x - place.side_gap * units_per_cm
+  }
+
+  from_back = match place.deep {
+    :back => place.deep_gap * units_per_cm
+    :front => spare.y - place.deep_gap * units_per_cm
+  }
+
+  Point { x: from_left - floor.x.low, y: from_back - floor.y.low }
+}
+
+// The number is an obstacle's position in the room's list.
+pub type Barrier = wall(Wall) | obstacle(Int)
+
+pub spec fn meets(patch: Patch, right: Int, forward: Int, room: Room, barrier: Barrier) -> Bool {
+  match barrier {
+    :wall(:left) => patch.x.low + right < 0
+    :wall(:right) => patch.x.high + right > room.size.width * units_per_cm
+    :wall(:back) => patch.y.low + forward < 0
+    :wall(:front) => patch.y.high + forward > room.size.depth * units_per_cm
+    :obstacle(at) => 0 <= at < room.obstacles.size
+      and patch.overlaps_after(right, forward, room.obstacles[at].patch(room.size))
+  }
+}
+
+// Whether a piece meets the barrier, when the sofa has these gaps from these walls.
+pub spec fn meets_at(
+  room: Room,
+  pieces: [Piece],
+  place: Place,
+  patch: Patch,
+  barrier: Barrier,
+) -> Bool {
+  floor = extent(pieces, :reclined)
+  right = shift_across(floor.x, room.size.width, place.across, place.side_gap)
+  forward = shift_deep(floor.y, room.size.depth, place.deep, place.deep_gap)
+  meets(patch, right, forward, room, barrier)
+}
+
+pub spec fn fits_at(room: Room, pieces: [Piece], place: Place) -> Bool {
+  every piece in pieces {
+    every barrier: Barrier { not meets_at(room, pieces, place, piece.reach, barrier) }
+  }
+}
+
+fn barriers_met(patch: Patch, shift: Point, room: Room) -> List<Barrier> {
+  claim every barrier: Barrier {
+    result.has(barrier) == meets(patch, shift.x, shift.y, room, barrier)
+  }
+
+  placed = patch.shifted(shift)
+  var met = List<Barrier>()
+  if placed.x.low < 0 { met.push(:wall(:left)) }
+  if placed.x.high > room.size.width * units_per_cm { met.push(:wall(:right)) }
+  if placed.y.low < 0 { met.push(:wall(:back)) }
+  if placed.y.high > room.size.depth * units_per_cm { met.push(:wall(:front)) }
+  for at, obstacle in room.obstacles {
+    if not placed.is_clear_of(obstacle.patch(room.size)) { met.push(:obstacle(at)) }
+  }
+
+  met
+}
+
+// `at` is the piece's position in the chain.
+pub data Clash { at: Int, barrier: Barrier, is_only_open: Bool }
+
+// They go from the left end of the sofa to the right.
+pub fn clashes(room: Room, pieces: [Piece]) -> List<Clash> {
+  require not pieces.is_empty()
+  claim every clash: Clash { result.has(clash) == is_real(clash, room, pieces) }
+
+  shift = shift_into(room, pieces)
+  var found = List<Clash>()
+  for at, piece in pieces {
+    when_shut = barriers_met(piece.footprint, shift, room)
+    found += barriers_met(piece.reach, shift, room)
+      .map(barrier => Clash { at, barrier, is_only_open: not when_shut.has(barrier) })
+  }
+
+  found
+}
+
+spec fn is_real(clash: Clash, room: Room, pieces: [Piece]) -> Bool {
+  0 <= clash.at < pieces.size
+    and meets_at(room, pieces, room.place, pieces[clash.at].reach, clash.barrier)
+    and clash.is_only_open
+      != meets_at(room, pieces, room.place, pieces[clash.at].footprint, clash.barrier)
+}
+
+pub fn fits(room: Room, pieces: [Piece]) -> Bool {
+  require not pieces.is_empty()
+  claim result == fits_at(room, pieces, room.place)
+
+  clashes(room, pieces).is_empty()
+}
+
+// The harm would be to say that a sofa fits, when some spot under it, with any recliners open, is
+// beyond a wall or on an obstacle's floor.
+pub proof fn a_sofa_that_fits_meets_nothing(
+  room: Room,
+  pieces: [Piece],
+  at: Int,
+  posture: Posture,
+  spot: Point,
+) {
+  require 0 <= at < pieces.size and pieces[at].patch(posture).surrounds(spot)
+  claim if fits(room, pieces) returns true {
+    if shift_into(room, pieces) returns shift {
+      spec x = spot.x + shift.x
+      spec y = spot.y + shift.y
+      0 < x < room.size.width * units_per_cm
+        and 0 < y < room.size.depth * units_per_cm
+        and every obstacle in room.obstacles { not obstacle.area(room.size).covers(x, y) }
+    }
+  }
+}
