@@ -1,11 +1,15 @@
 // A design as a line of text, for a link or for the browser's storage.
 //
 // In "0-oak-2-kit-rust-left_arm-seat-ink-seat", the words are the heading, the legs, the cut, "kit"
-// or "nokit", and then the pieces from left to right. A fabric applies until the next one.
+// or "nokit", and then the pieces from left to right. A fabric applies until the next one. If
+// the design has a room, "-room-" comes next, and then the room's own code.
 import ./catalog { Fabric, Finish, Kind, Module }
 import ./design { Design }
 import ./floor { Edge, Heading }
+import ./room_code
 import ./sofa { Sofa, lay_out }
+
+const room_mark = "-room-"
 
 pub fn write(design: Design) -> Text {
   heading = design.sofa.piece_at(:left).left.heading
@@ -17,11 +21,18 @@ pub fn write(design: Design) -> Text {
     text.add("-{module.kind.name}")
   }
 
+  if design.room is some(room) { text.add("{room_mark}{room_code.write(room)}") }
   text
 }
 
 // It's none if the text is damaged, or describes something that isn't a sofa.
 pub fn parse(text: Str) -> Design? {
+  (sofa_text, room_text) = text.cut_text(room_mark)
+  design = try parse_sofa(sofa_text)
+  if room_text is some(rest) { design.with_room(try room_code.parse(rest)) } else { design }
+}
+
+fn parse_sofa(text: Str) -> Design? {
   words = text.split('-').list()
   [heading, legs, cut, kit, ..] = words else return none
   if kit is not "kit" | "nokit" { return none }

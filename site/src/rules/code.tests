@@ -1,4 +1,4 @@
-import ./helpers { Choices, grown }
+import ./helpers { Choices, corner_room, grown, room_around, the_door, the_l }
 
 test "a design reads back the same, apart from where it stands" (
   choices: Choices,
@@ -38,4 +38,36 @@ test "text can't ask for a cut or a kit that the sofa has no use for" {
     ),
   )
   expect parse(text).map(design => write(design)) == kept
+}
+
+test "a room reads back the same" (seed: u32) {
+  design = Design(the_l(), room: room_around(the_l(), seed, 200))
+  expect parse(write(design)) == design
+}
+
+test "a room follows the sofa's own code" {
+  design = Design(the_l(), room: corner_room([the_door, :fixture(:table, 110, 180, 100, 60)]))
+  expect write(design)
+    == write(design.with_room(none))
+      + "-room-400-350-left-0-back-0-door-left-200-80-table-110-180-100-60"
+}
+
+test "text can't get round the room's rules" {
+  seat = "0-oak-0-nokit-oat-seat"
+  expect parse("{seat}-room-100-3000-right-3000-front-0{"-door-back-20-80".repeat(12)}") is not none
+  room = each(
+    "",
+    "400-350",
+    "99-350-left-0-back-0",
+    "400-350-left-3001-back-0",
+    "400-350-centered-5-back-0",
+    "400-350-back-0-left-0",
+    "400-350-left-0-back-0-door-left-271-80",
+    "400-350-left-0-back-0-door-left-200",
+    "400-350-left-0-back-0-table-0-0-0-60",
+    "400-350-left-0-back-0-piano-0-0-60-60",
+    "400-350-left-0-back-0-table-9223372036854775807-0-60-60",
+    "400-350-left-0-back-0{"-door-back-20-80".repeat(13)}",
+  )
+  expect parse("{seat}-room-{room}") is none
 }

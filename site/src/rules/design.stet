@@ -1,16 +1,18 @@
 // All that the couple have chosen.
 import ./catalog { Finish }
 import ./edits { Edit, chain_after, propose }
+import ./room { Room }
 import ./sofa { Sofa, chain_of, count_seats, joints_match, max_seats, nothing_overlaps }
 import ./split { Split, arms_have_places, least_seats, splits_at, splits_reflect, usable_cuts }
 
 // `cut` is how many seats the first sofa would keep in a split, and `has_kit` says whether the arms
-// for that are to be ordered now.
+// for that are to be ordered now. There's no `room` until something about it has been changed.
 pub type Design {
   pub readonly sofa: Sofa,
   pub readonly legs: Finish,
   pub readonly cut: Int,
   pub readonly has_kit: Bool,
+  pub readonly room: Room?,
 }
   // The cut leaves two seats a side. A sofa that's too short for that has no cut and no kit.
   claim if @sofa.seats() >= 4 { 2 <= @cut <= @sofa.seats() - 2 } else { @cut == 0 and not @has_kit }
@@ -23,8 +25,14 @@ pub type Design {
 
 // Takes the nearest cut that leaves two usable sofas, and drops the kit if there's no such cut.
 // While an end is open, it goes by the number of seats alone.
-pub fn Design.new(sofa: Sofa, legs: Finish = :oak, cut: Int = 0, has_kit: Bool = false) -> Design {
-  claim result.sofa == sofa and result.legs == legs
+pub fn Design.new(
+  sofa: Sofa,
+  legs: Finish = :oak,
+  cut: Int = 0,
+  has_kit: Bool = false,
+  room: Room? = none,
+) -> Design {
+  claim result.sofa == sofa and result.legs == legs and result.room == room
   claim result.has_kit == (has_kit and may_have_kit(sofa))
   claim if 2 <= cut <= sofa.seats() - 2 and (splits_at(sofa, cut) or not can_split(sofa)) {
     result.cut == cut
@@ -36,12 +44,12 @@ pub fn Design.new(sofa: Sofa, legs: Finish = :oak, cut: Int = 0, has_kit: Bool =
   }
 
   seats = sofa.seats()
-  if seats < 2 * least_seats { return Design { sofa, legs, cut: 0, has_kit: false } }
+  if seats < 2 * least_seats { return Design { sofa, legs, cut: 0, has_kit: false, room } }
   wanted = cut.clamp(least_seats, seats - least_seats)
-  if not sofa.is_finished() { return Design { sofa, legs, cut: wanted, has_kit } }
+  if not sofa.is_finished() { return Design { sofa, legs, cut: wanted, has_kit, room } }
   nearest = usable_cuts(sofa).min_by(other => ((other - wanted).abs(), other))
-    else return Design { sofa, legs, cut: wanted, has_kit: false }
-  Design { sofa, legs, cut: nearest, has_kit }
+    else return Design { sofa, legs, cut: wanted, has_kit: false, room }
+  Design { sofa, legs, cut: nearest, has_kit, room }
 }
 
 spec fn can_split(sofa: Sofa) -> Bool {
@@ -54,9 +62,11 @@ spec fn may_have_kit(sofa: Sofa) -> Bool {
 
 pub fn Design.with_legs(self, legs: Finish) -> Design { Design { ..self, legs } }
 
-pub fn Design.with_cut(self, cut: Int) -> Design { Design(@sofa, @legs, cut, @has_kit) }
+pub fn Design.with_cut(self, cut: Int) -> Design { Design(@sofa, @legs, cut, @has_kit, @room) }
 
-pub fn Design.with_kit(self, has_kit: Bool) -> Design { Design(@sofa, @legs, @cut, has_kit) }
+pub fn Design.with_kit(self, has_kit: Bool) -> Design { Design(@sofa, @legs, @cut, has_kit, @room) }
+
+pub fn Design.with_room(self, room: Room?) -> Design { Design { ..self, room } }
 
 pub fn Design.split(self) -> Split? {
   claim (result is not none) == can_split(@sofa)
@@ -67,8 +77,9 @@ pub fn Design.split(self) -> Split? {
 pub fn Design.mirrored(self) -> Design {
   claim result.sofa == @sofa.mirrored() and result.legs == @legs and result.has_kit == @has_kit
   claim if @sofa.seats() >= 4 { result.cut == @sofa.seats() - @cut }
+  claim result.room == @room?.after_mirror()
 
-  image = Design(@sofa.mirrored(), @legs, @sofa.seats() - @cut, @has_kit)
+  image = Design(@sofa.mirrored(), @legs, @sofa.seats() - @cut, @has_kit, @room?.after_mirror())
   proof splits_reflect(@sofa, image.sofa)
   proof splits_reflect(image.sofa, @sofa)
   prove image.sofa.is_finished() == @sofa.is_finished()
@@ -81,6 +92,7 @@ pub fn Design.edited(self, change: Edit) -> Design {
   claim if succeeds {
     chain_of(result.sofa.pieces) == chain_after(@sofa, change)
       and result.legs == @legs
+      and result.room == @room
       and result.has_kit == (@has_kit and may_have_kit(result.sofa))
   }
 
@@ -97,5 +109,5 @@ pub fn Design.edited(self, change: Edit) -> Design {
     else => @cut
   }
 
-  Design(Sofa.of(propose(@sofa, change)), @legs, cut, @has_kit)
+  Design(Sofa.of(propose(@sofa, change)), @legs, cut, @has_kit, @room)
 }

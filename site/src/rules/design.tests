@@ -1,5 +1,6 @@
 import ./catalog { Kind }
-import ./helpers { sofa_of }
+import ./helpers { corner_room, sofa_of, the_door, the_l }
+import ./place { Place }
 
 fn row(seats: Int, cut: Int) -> Design {
   Design(sofa_of([Kind.left_arm] + List.filled(seats, Kind.seat)), cut: cut, has_kit: true)
@@ -61,4 +62,13 @@ test "the cut and the kit stay while an end is open, and are judged once it's fi
   expect bare.cut == 3 and bare.has_kit
   done = bare.edited(:finish(:right, :panel))
   expect done.cut == cut and done.has_kit == has_kit
+}
+
+test "every choice keeps the room, and a mirror swaps only its side wall" {
+  place = Place { across: :left, side_gap: 7, deep: :front, deep_gap: 9 }
+  room = corner_room([the_door]).with_place(place)
+  design = Design(the_l(), room: room)
+  expect design.edited(:turn(1)).with_legs(:brass).with_cut(2).with_kit(true).room == room
+  expect design.mirrored().room == room.with_place(Place { ..place, across: :right })
+  expect design.mirrored().mirrored() == design
 }

@@ -1,6 +1,7 @@
 // The parts that a design needs, and the order for them.
 import ./catalog { Finish, Kind, Module }
 import ./design { Design }
+import ./room { Room }
 import ./sofa { Sofa, chain_of, mirroring_twice_gives_the_same_sofa }
 import ./split { kit_for }
 
@@ -174,4 +175,13 @@ pub proof fn mirroring_twice_gives_the_same_order(design: Design) {
   claim identical(Order.of(design.mirrored().mirrored()), Order.of(design))
 
   mirroring_twice_gives_the_same_sofa(design.sofa)
+}
+
+pub proof fn the_room_never_changes_the_order(design: Design, room: Room?, part: Part) {
+  claim if Order.of(design) returns before {
+    if Order.of(design.with_room(room)) returns after {
+      (after is none) == (before is none)
+        and (after?.quantities.get(part) else 0) == (before?.quantities.get(part) else 0)
+    }
+  }
 }
