@@ -9,8 +9,11 @@ import ./rules/catalog { Finish }
 import ./rules/code
 import ./rules/design { Design }
 import ./rules/edits { Edit }
+import ./rules/obstacle { Obstacle }
 import ./rules/piece { Posture }
+import ./rules/place { Place }
 import ./rules/preview { Preview }
+import ./rules/room as rooms { Room, RoomSize }
 import ./rules/starters { Starter }
 import ./rules/step as steps { Step }
 
@@ -29,6 +32,9 @@ live saved = storage.slot(
   on.outside_change: follow_other_tab(),
 )
 
+// The page saved this before a design had a room of its own, and now only reads it.
+live earlier_size = storage.slot("room", RoomSize {})
+
 var step: Step = Step.keeping(code.parse(@saved.value) else Starter.family.design())
 pub var history = History<Step>.new()
 pub var posture = Posture.reclined
@@ -40,6 +46,7 @@ var considered: Edit? = none
 pub live current = @step.design
 pub live is_on_trial = @step.is_trial
 pub live sofa = @current.sofa
+pub live room = @current.room else Room.empty(@earlier_size.value)
 pub live halves = if @topic == :split { @current.split() } else { none }
 pub live shown = @halves?.pulled_apart() else @sofa.pieces
 pub live previewed = @considered.map(change => Preview.of(@sofa, change))
@@ -100,6 +107,24 @@ pub fn choose_cut(cut: Int) { commit(@current.with_cut(cut)) }
 pub fn order_kit(has_kit: Bool) { commit(@current.with_kit(has_kit)) }
 
 pub fn mirror() { commit(@current.mirrored()) }
+
+pub fn resize_room(size: RoomSize) { rebuild_room(size, @room.obstacles) }
+
+pub fn move_sofa(place: Place) { commit_room(@room.with_place(place)) }
+
+fn rebuild_room(size: RoomSize, obstacles: List<Obstacle>) {
+  next = Room.of(size, obstacles, @room.place) catch flaw {
+    toasts.show(flaw.reason(size, obstacles), kind: :warning)
+    return
+  }
+
+  commit_room(next)
+}
+
+// An entry that changes nothing doesn't give the design a room.
+fn commit_room(next: Room) {
+  if next != @room { commit(@current.with_room(next)) }
+}
 
 pub fn keep_trial() { advance(Step.keeping(@current)) }
 

@@ -66,7 +66,7 @@ pub fn Design.with_cut(self, cut: Int) -> Design { Design(@sofa, @legs, cut, @ha
 
 pub fn Design.with_kit(self, has_kit: Bool) -> Design { Design(@sofa, @legs, @cut, has_kit, @room) }
 
-pub fn Design.with_room(self, room: Room?) -> Design { Design { ..self, room } }
+pub fn Design.with_room(self, take room: Room?) -> Design { Design { ..self, room } }
 
 pub fn Design.split(self) -> Split? {
   claim (result is not none) == can_split(@sofa)

@@ -47,6 +47,12 @@ pub fn shift_into(room: Room, pieces: [Piece]) -> Point {
   Point { x: from_left - floor.x.low, y: from_back - floor.y.low }
 }
 
+// The room's floor, shifted the other way, to lie round the pieces where they are.
+pub fn floor_around(room: Room, pieces: [Piece]) -> Patch {
+  shift = shift_into(room, pieces)
+  room.size.area().patch().shifted(Point { x: -shift.x, y: -shift.y })
+}
+
 // The number is an obstacle's position in the room's list.
 pub type Barrier = wall(Wall) | obstacle(Int)
 
@@ -57,7 +63,7 @@ pub spec fn meets(patch: Patch, right: Int, forward: Int, room: Room, barrier: B
     :wall(:back) => patch.y.low + forward < 0
     :wall(:front) => patch.y.high + forward > room.size.depth * units_per_cm
     :obstacle(at) => 0 <= at < room.obstacles.size
-      and patch.overlaps_after(right, forward, room.obstacles[at].patch(room.size))
+      and patch.overlaps_after(right, forward, room.obstacles[at].area(room.size).patch())
   }
 }
 
@@ -93,7 +99,7 @@ fn barriers_met(patch: Patch, shift: Point, room: Room) -> List<Barrier> {
   if placed.y.low < 0 { met.push(:wall(:back)) }
   if placed.y.high > room.size.depth * units_per_cm { met.push(:wall(:front)) }
   for at, obstacle in room.obstacles {
-    if not placed.is_clear_of(obstacle.patch(room.size)) { met.push(:obstacle(at)) }
+    if not placed.is_clear_of(obstacle.area(room.size).patch()) { met.push(:obstacle(at)) }
   }
 
   met

@@ -1,13 +1,13 @@
 // What stands in a room, or has to be kept clear. Lengths are whole centimeters, from the left wall
 // and from the back wall.
 import ./floor { Patch, Span, units_per_cm }
-import ./room { RoomSize }
+import ./room { RoomSize, longest_wall }
 
 // The back wall is at the top of the plan.
 pub type Wall = left | right | back | front
 
-pub type Distance = Int where 0 <= it <= 3000
-pub type Breadth = Int where 1 <= it <= 3000
+pub type Distance = Int where 0 <= it <= longest_wall
+pub type Breadth = Int where 1 <= it <= longest_wall
 
 // How much floor a door takes in front of it.
 pub const door_depth = 90
@@ -31,6 +31,20 @@ pub data Area { left: Int, right: Int, back: Int, front: Int }
 pub spec fn Area.covers(self, x: Int, y: Int) -> Bool {
   @left * units_per_cm <= x <= @right * units_per_cm
     and @back * units_per_cm <= y <= @front * units_per_cm
+}
+
+pub fn Area.patch(self) -> Patch {
+  Area { left, right, back, front } = self
+  Patch {
+    x: in_units(left, right),
+    y: in_units(back, front),
+    sum: in_units(left + back, right + front),
+    difference: in_units(left - front, right - back),
+  }
+}
+
+fn in_units(low: Int, high: Int) -> Span {
+  Span { low: low * units_per_cm, high: high * units_per_cm }
 }
 
 // The floor that it takes in a room of this size.
@@ -69,23 +83,15 @@ pub fn Obstacle.area(self, size: RoomSize) -> Area {
   }
 }
 
-pub fn Obstacle.patch(self, size: RoomSize) -> Patch {
-  Area { left, right, back, front } = @area(size)
-  Patch {
-    x: in_units(left, right),
-    y: in_units(back, front),
-    sum: in_units(left + back, right + front),
-    difference: in_units(left - front, right - back),
-  }
-}
-
-fn in_units(low: Int, high: Int) -> Span {
-  Span { low: low * units_per_cm, high: high * units_per_cm }
-}
-
 pub fn Obstacle.label(self) -> Str {
   match self {
     :door(_, _, _) => "Door"
     :fixture(kind, _, _, _, _) => kind.label
   }
 }
+
+// `at` is a position in the room's list.
+pub fn letter(at: Int) -> Char { Char(u8('A' + at)) }
+
+// As in "door A".
+pub fn Obstacle.name(self, at: Int) -> Text { "{@label().lower_ascii()} {letter(at)}" }

@@ -1,8 +1,16 @@
 // Where a sofa stands in its room. A gap is to its nearest point, with the recliners open.
 import ./obstacle { Distance }
 
-pub type Across = left | centered | right
-pub type Deep = back | front
+pub table Across | label: Str {
+  left           | "Left wall"
+  centered       | "Centered"
+  right          | "Right wall"
+}
+
+pub table Deep | label: Str {
+  back         | "Back wall"
+  front        | "Front wall"
+}
 
 pub data Place {
   across: Across = :centered,
@@ -10,6 +18,11 @@ pub data Place {
   deep: Deep = :back,
   deep_gap: Distance = 0,
 } where across != :centered or side_gap == 0
+
+// The gap stays as it was, unless there's no longer a wall for it to be from.
+pub fn Place.with_across(self, across: Across) -> Place {
+  Place { ..self, across, side_gap: if across == :centered { 0 } else { @side_gap } }
+}
 
 pub fn Place.mirrored(self) -> Place {
   claim (result.across == :left) == (@across == :right)

@@ -1,11 +1,14 @@
 // The room that a sofa is meant for, with its obstacles and the sofa's place.
 import json { Json }
 import ./floor { Patch, Point, units_per_cm }
-import ./obstacle { Obstacle }
+import ./obstacle { Area, Obstacle }
 import ./piece { Piece, extent }
 import ./place { Place }
 
-pub type WallLength = Int where 100 <= it <= 3000, "Enter from 100 to 3000 cm."
+pub const shortest_wall = 100
+pub const longest_wall = 3000
+
+pub type WallLength = Int where shortest_wall <= it <= longest_wall
 
 pub data RoomSize is Json { width: WallLength = 520, depth: WallLength = 400 }
 
@@ -30,6 +33,13 @@ spec fn is_inside(obstacle: Obstacle, size: RoomSize) -> Bool {
 
 // Why there's no such room. The number is an obstacle's position in its list.
 pub type RoomFlaw = too_many_obstacles | outside(Int)
+
+pub fn RoomFlaw.reason(self, size: RoomSize, obstacles: [Obstacle]) -> Text {
+  :outside(at) = self else return "A room can have up to {max_obstacles} obstacles."
+  area = obstacles[at].area(size)
+  needed = if area.right > size.width { "{area.right} cm wide" } else { "{area.front} cm deep" }
+  "That would put {obstacles[at].name(at)} outside the walls, since it would need a room at least {needed}."
+}
 
 pub fn Room.of(size: RoomSize, take obstacles: List<Obstacle>, place: Place) -> Room
     fails RoomFlaw {
@@ -62,6 +72,8 @@ pub fn Room.after_mirror(self) -> Room {
   @with_place(@place.mirrored())
 }
 
+pub fn RoomSize.area(self) -> Area { Area { left: 0, right: @width, back: 0, front: @depth } }
+
 // How much longer the room is than a patch of floor, each way.
 pub fn RoomSize.units_beyond(self, floor: Patch) -> Point {
   Point {
@@ -75,26 +87,4 @@ pub fn RoomSize.units_beyond(self, floor: Patch) -> Point {
 pub fn RoomSize.spare(self, pieces: [Piece]) -> (Int, Int) {
   floor = extent(pieces, :reclined)
   (@width - floor.x.whole_cm(), @depth - floor.y.whole_cm())
-}
-
-// The room's floor, with the sofa in the middle of its back wall.
-pub fn RoomSize.around(self, pieces: [Piece]) -> Patch {
-  floor = extent(pieces, :reclined)
-  corner = Point { x: (floor.x.low + floor.x.high - @width * units_per_cm) / 2, y: floor.y.low }
-  opposite = Point { x: corner.x + @width * units_per_cm, y: corner.y + @depth * units_per_cm }
-  Patch.at(corner).joined(Patch.at(opposite))
-}
-
-// The harm would be to say that a sofa fits, when a recliner would hit a wall.
-pub proof fn a_sofa_that_fits_is_inside_the_walls(room: RoomSize, pieces: [Piece]) {
-  require not pieces.is_empty()
-  claim if room.spare(pieces) returns (across, deep) {
-    if room.around(pieces) returns walls {
-      walls.x.high - walls.x.low == room.width * units_per_cm
-        and walls.y.high - walls.y.low == room.depth * units_per_cm
-        and (across < 0 or deep < 0 or every piece in pieces {
-          walls.x.holds(piece.reach.x) and walls.y.holds(piece.reach.y)
-        })
-    }
-  }
 }

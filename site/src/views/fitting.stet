@@ -1,34 +1,18 @@
 // Trying the sofa in a room.
 import icons { Icon }
-import storage
-import ../rules/room { RoomSize }
+import ../rules/place { Across, Deep, Place }
+import ../rules/room { RoomSize, longest_wall, shortest_wall }
 import ../studio
-
-live saved = storage.slot("room", RoomSize {})
-
-pub live chosen_room = @saved.value
+import ./length_field { LengthField }
+import ./verdict { Verdict }
 
 pub view RoomPanel() {
   <div class="halves">
     <div>
       <h2>"Your room"</h2>
+      <SizeFields size={studio.room.size}/>
+      <PlaceFields place={studio.room.place}/>
       <div class="row">
-        <label>
-          "Width in cm"
-          <input
-            inputmode="numeric"
-            value={@chosen_room.width}
-            on.change={@saved.change(room => room.width = value)}
-          />
-        </label>
-        <label>
-          "Depth in cm"
-          <input
-            inputmode="numeric"
-            value={@chosen_room.depth}
-            on.change={@saved.change(room => room.depth = value)}
-          />
-        </label>
         <button on.click={studio.apply(:turn(-1))}>
           <Icon name={icons.rotate_ccw}/>"Turn left"
         </button>
@@ -36,32 +20,68 @@ pub view RoomPanel() {
           <Icon name={icons.rotate_cw}/>"Turn right"
         </button>
       </div>
-      <p class="hint">
-        "Enter whole numbers, from 100 to 3000 cm. The sofa is measured with its recliners open, and turns 45° at a time."
-      </p>
+      <p class="hint">"The sofa is measured with its recliners open, and turns 45° at a time."</p>
     </div>
     <Verdict/>
   </div>
 }
 
-view Verdict() {
-  (across, deep) = @chosen_room.spare(studio.sofa.pieces)
-
-  <div class="verdict" role="status">
-    if across >= 0 and deep >= 0 {
-      <h2 class="success">"It fits."</h2>
-    } else {
-      <h2 class="danger">"It doesn't fit."</h2>
-    }
-    <p>{describe(across, "across", "wide")}</p>
-    <p>{describe(deep, "from front to back", "deep")}</p>
+view SizeFields(size: RoomSize) {
+  <div class="row">
+    <LengthField
+      label="Width in cm"
+      subject="The room's width"
+      cm={size.width}
+      least={shortest_wall}
+      most={longest_wall}
+      on.enter={studio.resize_room(RoomSize { ..size, width: value })}
+    />
+    <LengthField
+      label="Depth in cm"
+      subject="The room's depth"
+      cm={size.depth}
+      least={shortest_wall}
+      most={longest_wall}
+      on.enter={studio.resize_room(RoomSize { ..size, depth: value })}
+    />
   </div>
 }
 
-fn describe(spare: Int, direction: Str, adjective: Str) -> Text {
-  if spare < 0 {
-    "It's {-spare} cm too {adjective}."
-  } else {
-    "There's {spare} cm to spare {direction}."
-  }
+view PlaceFields(place: Place) {
+  <div class="row">
+    <label>
+      "Side to side"
+      <select value={place.across} on.change={studio.move_sofa(place.with_across(value))}>
+        for across in Across.all { <option value={across.name}>{across.label}</option> }
+      </select>
+    </label>
+    if place.across != :centered {
+      <LengthField
+        label="Gap in cm"
+        aria-label="Gap in cm from the {place.across.name} wall"
+        subject="The gap from the {place.across.name} wall"
+        cm={place.side_gap}
+        least={0}
+        most={longest_wall}
+        on.enter={studio.move_sofa(Place { ..place, side_gap: value })}
+      />
+    }
+  </div>
+  <div class="row">
+    <label>
+      "Back to front"
+      <select value={place.deep} on.change={studio.move_sofa(Place { ..place, deep: value })}>
+        for deep in Deep.all { <option value={deep.name}>{deep.label}</option> }
+      </select>
+    </label>
+    <LengthField
+      label="Gap in cm"
+      aria-label="Gap in cm from the {place.deep.name} wall"
+      subject="The gap from the {place.deep.name} wall"
+      cm={place.deep_gap}
+      least={0}
+      most={longest_wall}
+      on.enter={studio.move_sofa(Place { ..place, deep_gap: value })}
+    />
+  </div>
 }

@@ -1,20 +1,26 @@
-import test_tabs { BrowserTab, css }
-import ./helpers { NoGraphics, measurements, open_with }
+import test_tabs { css, open_tab }
+import ./helpers {
+  NoGraphics, enter, gaps, listed_clashes, measurements, open_the_l, open_with, the_door, the_l,
+}
 import ./turntable { Graphics }
 
 with test_tabs, Graphics = NoGraphics {}
-
-fn enter(tab: BrowserTab, field: Str, text: Str) {
-  tab.type(field, text)
-  tab.press("tab")
-}
 
 test "a sofa that's too wide fits once it's turned" {
   tab = open_with("Classic L")
   tab.click("Room")
   enter(tab, "Width in cm", "270")
-  expect tab.texts(css(".verdict"))
-    == ["It doesn't fit. It's 76 cm too wide. There's 130 cm to spare from front to back."]
+  expect tab.texts(css(".verdict :is(h2, li, p)")) == [
+    "It doesn't fit.",
+    "The left arm meets the left wall.",
+    "Seat 1 meets the left wall.",
+    "Seat 2 meets the left wall.",
+    "Corner 3 meets the left wall.",
+    "Seat 6 meets the right wall.",
+    "The right arm meets the right wall.",
+    "It's 76 cm too wide.",
+    "There's 130 cm to spare from front to back.",
+  ]
   expect tab.attribute(css(".walls.tight"), "width") == "270"
   for _ in 0..2 { tab.click("Turn right") }
   expect measurements(tab) == ["270 cm", "346 cm"] and tab.count(css(".walls.tight")) == 0
@@ -55,4 +61,64 @@ test "when a length is turned down, the page says which lengths it takes" {
   (field, text) = each(("Width in cm", "250.5"), ("Width in cm", "3001"), ("Depth in cm", "99"))
   enter(tab, field, text)
   expect tab.has_text(css("body"), "from 100 to 3000 cm")
+}
+
+test "typed walls and gaps place the sofa, and are saved and undone with it" {
+  tab = open_tab(the_l)
+  tab.click("Room")
+  expect gaps(tab) == "centered, back 0"
+  tab.type("Side to side", "Right wall")
+  enter(tab, "Gap in cm from the right wall", "246")
+  tab.type("Back to front", "Front wall")
+  enter(tab, "Gap in cm from the front wall", "183")
+  expect listed_clashes(tab) == ["Recliner 4 meets the back wall, only when open."]
+  tab.type("Side to side", "Centered")
+  expect gaps(tab) == "centered, front 183"
+  tab.click("Undo")
+  tab.reload()
+  for control in ["Room", "Turn right"] { tab.click(control) }
+  expect gaps(tab) == "right 246, front 183"
+}
+
+test "a footrest meets a table only when open, whether recliners are shown open or shut" {
+  expect open_the_l("-table-110-180-100-60").is_visible("It fits.")
+  tab = open_the_l("-table-110-179-100-60")
+  for _ in 0..2 {
+    expect listed_clashes(tab) == ["Recliner 4 meets table A, only when open."]
+    tab.click("Recliners open")
+  }
+}
+
+test "a piece's clashes are listed together, apart from those that it has only when open" {
+  tab = open_the_l("-pillar-200-0-5-5-pillar-200-50-5-5-table-200-170-5-5-radiator-210-0-5-5")
+  expect listed_clashes(tab) == [
+    "Recliner 4 meets pillar A, table C and radiator D, only when open.",
+    "Recliner 4 meets pillar B.",
+  ]
+}
+
+test "the room can shrink to the door, but not past it" {
+  tab = open_the_l(the_door)
+  for depth in ["280", "279"] { enter(tab, "Depth in cm", depth) }
+  expect tab.has_text(
+    css(".toast"),
+    "That would put door A outside the walls, since it would need a room at least 280 cm deep.",
+  )
+  expect tab.value("Depth in cm") == "280"
+  tab.click("Undo")
+  expect tab.value("Depth in cm") == "350"
+}
+
+test "a bad entry gets its limits, and neither that nor an unchanged one is a step of Undo" {
+  tab = open_tab("/")
+  tab.click("Room")
+  for text in ["abc", " 520"] { enter(tab, "Width in cm", text) }
+  expect tab.has_text(css(".toast"), "The room's width must be a whole number from 100 to 3000 cm.")
+  for text in ["-1", "3001", "9".repeat(30)] { enter(tab, "Gap in cm from the back wall", text) }
+  expect tab.has_text(
+    css(".toast"),
+    "The gap from the back wall must be a whole number from 0 to 3000 cm.",
+  )
+  expect tab.value("Width in cm") == "520" and gaps(tab) == "centered, back 0"
+  expect tab.is_disabled("Undo") and tab.stored(:local, "design") is none
 }

@@ -33,3 +33,31 @@ pub fn ordered_parts(tab: BrowserTab) -> List<Text> {
   tab.click("Close")
   rows
 }
+
+pub fn enter(tab: BrowserTab, field: Str, text: Str) {
+  tab.type(field, text)
+  tab.press("tab")
+}
+
+// It's 274 by 218 cm, and stands in the back left corner of its room.
+pub const the_l = "/?sofa=6-oak-2-nokit-sage-left_arm-seat-corner-seat-recliner-right_arm"
+pub const the_door = "-door-left-200-80"
+
+pub fn open_the_l(obstacles: Str = "") -> BrowserTab {
+  tab = open_tab("{the_l}-room-400-350-left-0-back-0{obstacles}")
+  tab.click("Room")
+  tab
+}
+
+pub fn listed_clashes(tab: BrowserTab) -> List<Text> { tab.texts(css(".verdict li")) }
+
+// The walls and the gaps, as their fields give them.
+pub fn gaps(tab: BrowserTab) -> Text {
+  [tab.value("Side to side"), tab.value("Back to front")]
+    .map(wall => if wall == "centered" {
+      wall
+    } else {
+      "{wall} {tab.value("Gap in cm from the {wall} wall")}"
+    })
+    .join(", ")
+}

@@ -1,5 +1,6 @@
 // The sofa from above, with its joints and its measurements.
 import vectors { vec3 }
+import ../rules/fit { fits, floor_around }
 import ../rules/floor { Edge, Patch }
 import ../rules/piece { Piece, depth, extent, footrest, lean }
 import ../scene/upholstery { bent, on_floor, to_cm, width_of }
@@ -7,7 +8,6 @@ import ../studio
 import ./chain { open_menu_for }
 import ./closed_in { GapMark }
 import ./drawing { PieceDrawing, transform_to }
-import ./fitting
 
 const sheet_width = 500.0
 const sheet_height = 360.0
@@ -30,7 +30,7 @@ fn Framing.around(floor: Patch) -> Framing {
 pub view Plan() {
   live pieces = studio.previewed?.pieces else studio.shown
   live reach = extent(@pieces, :reclined)
-  live walls = if studio.topic == :room { fitting.chosen_room.around(@pieces) } else { none }
+  live walls = if studio.topic == :room { floor_around(studio.room, @pieces) } else { none }
   live framing = Framing.around(@reach.joined(@walls else @reach))
 
   <section class="plan" class.apart={studio.halves is not none} aria-label="From above">
@@ -41,7 +41,7 @@ pub view Plan() {
         style.transform="translate({@framing.x}px, {@framing.y}px) scale({@framing.scale})"
       >
         if @walls is some(walls) {
-          <Walls floor={walls} spare={fitting.chosen_room.spare(@pieces)}/>
+          <Walls floor={walls} is_tight={not fits(studio.room, @pieces)}/>
         }
         for at, piece in @pieces key at {
           <PlacedPiece
@@ -77,10 +77,10 @@ view Caption() {
   }
 }
 
-view Walls(floor: Patch, spare: (Int, Int)) {
+view Walls(floor: Patch, is_tight: Bool) {
   <rect
     class="walls"
-    class.tight={min(spare.0, spare.1) < 0}
+    class.tight={is_tight}
     x={to_cm(floor.x.low)}
     y={to_cm(floor.y.low)}
     width={floor.x.whole_cm()}

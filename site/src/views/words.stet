@@ -1,6 +1,9 @@
-// How prices, sizes and lists of pieces are written.
+// How prices, sizes, lists of pieces and clashes are written.
+import ../rules/fit { Barrier, Clash }
 import ../rules/floor { Patch }
 import ../rules/piece { Piece, extent }
+import ../rules/room { Room }
+import ../rules/sofa { count_seats }
 
 pub fn dollars(amount: Int) -> Text { "${amount.with_commas()}" }
 
@@ -15,3 +18,38 @@ pub fn size_text(pieces: [Piece]) -> Text {
 }
 
 fn width_by_depth(floor: Patch) -> Text { "{floor.x.whole_cm()} × {floor.y.whole_cm()} cm" }
+
+// One for each piece that clashes, and another for what it meets only when it's open.
+pub fn clash_sentences(clashes: [Clash], room: Room, pieces: [Piece]) -> List<Text> {
+  var groups = Map<(Int, Bool), List<Text>>()
+  for clash in clashes {
+    groups.get_or_insert((clash.at, clash.is_only_open), []).push(barrier_name(clash.barrier, room))
+  }
+
+  groups.map((group, names) => {
+    (at, is_only_open) = group
+    ending = if is_only_open { ", only when open." } else { "." }
+    "{piece_name(pieces, at)} meets {listed(names)}{ending}"
+  })
+}
+
+fn piece_name(pieces: [Piece], at: Int) -> Text {
+  kind = pieces[at].module.kind
+  if kind.is_seating() {
+    "{kind.label} {count_seats(pieces[..at + 1])}"
+  } else {
+    "The {kind.label.lower_ascii()}"
+  }
+}
+
+fn barrier_name(barrier: Barrier, room: Room) -> Text {
+  match barrier {
+    :wall(wall) => "the {wall.name} wall"
+    :obstacle(at) => room.obstacles[at].name(at)
+  }
+}
+
+fn listed(names: [Text]) -> Text {
+  last = names.size - 1
+  if last == 0 { names[0] } else { "{names[..last].join(", ")} and {names[last]}" }
+}
