@@ -45,6 +45,7 @@ var considered: Edit? = none
 
 pub live current = @step.design
 pub live is_on_trial = @step.is_trial
+pub live shows_other_room = @step.shows_other_room()
 pub live sofa = @current.sofa
 pub live room = @current.room else Room.empty(@earlier_size.value)
 pub live halves = if @topic == :split { @current.split() } else { none }
@@ -97,7 +98,7 @@ pub action start_from(starter: Starter) {
     if not is_agreed { return }
   }
 
-  commit(starter.design())
+  commit(starter.design().with_room(@current.room))
 }
 
 pub fn choose_legs(legs: Finish) { commit(@current.with_legs(legs)) }

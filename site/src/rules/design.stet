@@ -68,6 +68,11 @@ pub fn Design.with_kit(self, has_kit: Bool) -> Design { Design(@sofa, @legs, @cu
 
 pub fn Design.with_room(self, take room: Room?) -> Design { Design { ..self, room } }
 
+// A design that has no room stands in the other's.
+pub fn Design.visiting(self, other: Design) -> Design {
+  if @room is none { @with_room(other.room) } else { self }
+}
+
 pub fn Design.split(self) -> Split? {
   claim (result is not none) == can_split(@sofa)
 

@@ -16,24 +16,28 @@ pub type Step {
 const starter_codes: List<Text> = Starter.all.map(starter => code.write(starter.design()))
 
 // Whether a saved design is the user's own. It goes by the code, since that leaves out where a sofa
-// stands on the floor.
+// stands on the floor. No starter has a room.
 fn is_own(kept: Design) -> Bool { not starter_codes.has(code.write(kept)) }
 
 pub fn Step.keeping(design: Design) -> Step { Step { design, kept: design, is_trial: false } }
 
 pub fn Step.is_saved(self) -> Bool { not @is_trial and @design == @kept }
 
-// A change would replace the user's own design.
+// A starter would replace the user's own sofa. Their room doesn't count, since it would stay.
 pub fn Step.shows_own(self) -> Bool {
-  claim result == (is_own(@kept) and not @is_trial)
+  claim result == (is_own(@kept) and is_own(@kept.with_room(none)) and not @is_trial)
 
-  @is_saved() and is_own(@design)
+  @is_saved() and is_own(@design) and is_own(@design.with_room(none))
 }
 
-pub fn Step.showing_link(self, design: Design) -> Step {
-  claim result.design == design and result.kept == @kept
-  claim result.is_trial == (is_own(@kept) and design != @kept)
+pub fn Step.shows_other_room(self) -> Bool { @design.room != @kept.room }
 
+pub fn Step.showing_link(self, linked: Design) -> Step {
+  claim result.design.with_room(linked.room) == linked and result.kept == @kept
+  claim result.design.room == if linked.room is none { @kept.room } else { linked.room }
+  claim result.is_trial == (is_own(@kept) and result.design != @kept)
+
+  design = linked.visiting(@kept)
   Step { design, kept: @kept, is_trial: is_own(@kept) and design != @kept }
 }
 
@@ -49,9 +53,13 @@ pub fn Step.changed_to(self, design: Design) -> Step {
 
 // Another tab has saved `theirs`. A trial goes on, and a link's design becomes one if it has to.
 pub fn Step.following(self, theirs: Design) -> Step {
-  claim result.kept == theirs and result.design == if @is_saved() { theirs } else { @design }
+  claim result.kept == theirs
+    and result.design == if @is_saved() { theirs } else { @design.visiting(theirs) }
   claim if @is_trial { result.is_trial }
 
-  if @is_trial { return Step { ..self, kept: theirs } }
+  if @is_trial {
+    return Step { ..self, design: @design.visiting(theirs), kept: theirs }
+  }
+
   Step.keeping(theirs).showing_link(if @is_saved() { theirs } else { @design })
 }

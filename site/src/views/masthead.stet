@@ -58,7 +58,10 @@ pub view Masthead() {
 
 view TrialNotice() {
   <div class="trial">
-    <p role="status">"This is a trial, and it isn't saved. Keeping it replaces your own sofa."</p>
+    <p role="status">
+      "This is a trial, and it isn't saved. Keeping it replaces your own sofa"
+      if studio.shows_other_room { ", and your room too." } else { "." }
+    </p>
     <button on.click={studio.keep_trial()}>"Keep this sofa"</button>
     <button on.click={studio.drop_trial()}>"Back to my sofa"</button>
   </div>
