@@ -111,6 +111,18 @@ pub fn mirror() { commit(@current.mirrored()) }
 
 pub fn resize_room(size: RoomSize) { rebuild_room(size, @room.obstacles) }
 
+pub fn add_obstacle(obstacle: Obstacle) { rebuild_room(@room.size, @room.obstacles + [obstacle]) }
+
+pub fn change_obstacle(at: Int, obstacle: Obstacle) {
+  var obstacles = copy @room.obstacles
+  obstacles[at] = obstacle
+  rebuild_room(@room.size, obstacles)
+}
+
+pub fn remove_obstacle(at: Int) {
+  rebuild_room(@room.size, @room.obstacles[..at].list() + @room.obstacles[at + 1..].list())
+}
+
 pub fn move_sofa(place: Place) { commit_room(@room.with_place(place)) }
 
 fn rebuild_room(size: RoomSize, obstacles: List<Obstacle>) {

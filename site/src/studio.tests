@@ -223,6 +223,10 @@ test "a link without a room is tried in the user's room and place" {
   expect shows_trial(tab) and tab.has_text(css(".trial"), "replaces your own sofa.")
   expect tab.value("Width in cm") == "400" and gaps(tab) == "left 0, back 0"
   expect tab.is_visible("It fits.")
+  tab.click("Remove door A")
+  tab.reload()
+  tab.click("Room")
+  expect tab.count(css(".obstacles li")) == 0 and tab.has_text(css(".trial"), "your room too")
   tab.click("Back to my sofa")
   expect listed_clashes(tab) == ["The left arm meets door A."]
   tab.visit(the_l)

@@ -4,7 +4,12 @@ import ./floor { Patch, Span, units_per_cm }
 import ./room { RoomSize, longest_wall }
 
 // The back wall is at the top of the plan.
-pub type Wall = left | right | back | front
+pub table Wall | label: Str {
+  left         | "Left wall"
+  right        | "Right wall"
+  back         | "Back wall"
+  front        | "Front wall"
+}
 
 pub type Distance = Int where 0 <= it <= longest_wall
 pub type Breadth = Int where 1 <= it <= longest_wall

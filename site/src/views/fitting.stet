@@ -4,15 +4,20 @@ import ../rules/place { Across, Deep, Place }
 import ../rules/room { RoomSize, longest_wall, shortest_wall }
 import ../studio
 import ./length_field { LengthField }
+import ./obstacles { Obstacles }
 import ./verdict { Verdict }
 
 pub view RoomPanel() {
-  <div class="halves">
+  <div class="fitting">
     <div>
       <h2>"Your room"</h2>
       <SizeFields size={studio.room.size}/>
+      <p class="hint">"The back wall is at the top of the plan."</p>
+    </div>
+    <div>
+      <h2>"The sofa's place"</h2>
       <PlaceFields place={studio.room.place}/>
-      <div class="row">
+      <div class="fields">
         <button on.click={studio.apply(:turn(-1))}>
           <Icon name={icons.rotate_ccw}/>"Turn left"
         </button>
@@ -20,14 +25,15 @@ pub view RoomPanel() {
           <Icon name={icons.rotate_cw}/>"Turn right"
         </button>
       </div>
-      <p class="hint">"The sofa is measured with its recliners open, and turns 45° at a time."</p>
+      <p class="hint">"Gaps are measured with recliners open."</p>
     </div>
+    <Obstacles/>
     <Verdict/>
   </div>
 }
 
 view SizeFields(size: RoomSize) {
-  <div class="row">
+  <div class="fields">
     <LengthField
       label="Width in cm"
       subject="The room's width"
@@ -48,7 +54,7 @@ view SizeFields(size: RoomSize) {
 }
 
 view PlaceFields(place: Place) {
-  <div class="row">
+  <div class="fields">
     <label>
       "Side to side"
       <select value={place.across} on.change={studio.move_sofa(place.with_across(value))}>
@@ -67,7 +73,7 @@ view PlaceFields(place: Place) {
       />
     }
   </div>
-  <div class="row">
+  <div class="fields">
     <label>
       "Back to front"
       <select value={place.deep} on.change={studio.move_sofa(Place { ..place, deep: value })}>
