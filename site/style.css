@@ -22,6 +22,7 @@
 }
 
 .pictures { display: grid; grid-template-columns: 3fr 2fr; gap: 0.75rem; }
+.pictures.of-room { grid-template-columns: 2fr 3fr; }
 
 .pictures > section {
   position: relative;
@@ -60,6 +61,8 @@
   .pictures { display: contents; }
   .pictures > section { height: 15rem; }
   .pictures > section:last-child { position: sticky; z-index: 2; top: 0; }
+  .of-room > section:last-child { height: 18rem; }
+  html:where(:has(.of-room)) { scroll-padding-top: 19rem; }
 }
 
 @media (width < 44rem) and (height < 32rem) {

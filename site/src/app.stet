@@ -2,6 +2,7 @@ import widgets/dialog
 import widgets/toasts
 import widgets/tooltips
 import ./keys
+import ./studio
 import ./views/bench { Bench }
 import ./views/chain { Chain }
 import ./views/masthead { Masthead }
@@ -17,7 +18,7 @@ with Graphics = BrowserGraphics {}
 view Page() {
   <main class="studio" on.keydown={keys.press(event)}>
     <Masthead/>
-    <div class="pictures">
+    <div class="pictures" class.of-room={studio.topic == :room}>
       <Turntable/>
       <Plan/>
     </div>

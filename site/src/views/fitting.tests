@@ -21,9 +21,9 @@ test "a sofa that's too wide fits once it's turned" {
     "It's 76 cm too wide.",
     "There's 130 cm to spare from front to back.",
   ]
-  expect tab.attribute(css(".walls.tight"), "width") == "270"
+  expect tab.attribute(css(".walls"), "width") == "270" and tab.count(css(".wall.met")) == 2
   for _ in 0..2 { tab.click("Turn right") }
-  expect measurements(tab) == ["270 cm", "346 cm"] and tab.count(css(".walls.tight")) == 0
+  expect measurements(tab) == ["270 cm", "346 cm"] and tab.count(css(".wall.met")) == 0
   expect tab.texts(css(".verdict"))
     == ["It fits. There's 0 cm to spare across. There's 54 cm to spare from front to back."]
 }

@@ -4,11 +4,14 @@
     var(--card);
 }
 
-svg { position: absolute; inset: 0; width: 100%; height: 100%; }
+.plan svg { position: absolute; inset: 0; width: 100%; height: 100%; }
 text { text-anchor: middle; dominant-baseline: central; }
 
+/* A room's rulers fill the sheet's margins, so the heading and the caption need space of their own. */
+.in-room svg { top: 0.5rem; height: calc(100% - 2.6rem); overflow: visible; }
+
 @media (prefers-reduced-motion: no-preference) {
-  .floor { transition: transform 0.35s ease; }
+  .plan:not(.in-room) .floor { transition: transform 0.35s ease; }
 }
 
 .clearance {
@@ -41,15 +44,7 @@ text { text-anchor: middle; dominant-baseline: central; }
   pointer-events: none;
 }
 
-.walls {
-  fill: color-mix(in oklab, #c9a66b 14%, transparent);
-  stroke: var(--muted-foreground);
-  stroke-width: 3;
-  vector-effect: non-scaling-stroke;
-}
-
-.walls.tight { stroke: var(--destructive); }
-
 @media (width < 44rem) {
   .ruler text { font-size: 17px; }
+  .in-room svg { top: 1.3rem; height: calc(100% - 3.4rem); }
 }

@@ -1,6 +1,6 @@
 // The sofa from above, with its joints and its measurements.
-import vectors { vec3 }
-import ../rules/fit { fits, floor_around }
+import vectors { vec2, vec3 }
+import ../rules/fit { Clash, clashes, floor_around, shift_into }
 import ../rules/floor { Edge, Patch }
 import ../rules/piece { Piece, depth, extent, footrest, lean }
 import ../scene/upholstery { bent, on_floor, to_cm, width_of }
@@ -8,61 +8,78 @@ import ../studio
 import ./chain { open_menu_for }
 import ./closed_in { GapMark }
 import ./drawing { PieceDrawing, transform_to }
-
-const sheet_width = 500.0
-const sheet_height = 360.0
-const margin = 46.0
-
-// How centimeters on the floor become points on the sheet.
-data Framing { scale: F64, x: F64, y: F64 }
-
-fn Framing.around(floor: Patch) -> Framing {
-  across = (sheet_width - 2.0 * margin) / F64(floor.x.whole_cm())
-  down = (sheet_height - 2.0 * margin) / F64(floor.y.whole_cm())
-  scale = min(min(across, down), 1.4)
-  Framing {
-    scale,
-    x: (sheet_width - scale * to_cm(floor.x.low + floor.x.high)) / 2.0,
-    y: (sheet_height - scale * to_cm(floor.y.low + floor.y.high)) / 2.0,
-  }
-}
+import ./framing { Framing, off_walls, sheet_height, sheet_width }
+import ./room_plan { RoomDrawing, frame_room }
 
 pub view Plan() {
   live pieces = studio.previewed?.pieces else studio.shown
-  live reach = extent(@pieces, :reclined)
-  live walls = if studio.topic == :room { floor_around(studio.room, @pieces) } else { none }
-  live framing = Framing.around(@reach.joined(@walls else @reach))
+  live is_in_room = studio.topic == :room
 
-  <section class="plan" class.apart={studio.halves is not none} aria-label="From above">
+  <section
+    class="plan"
+    class.apart={studio.halves is not none}
+    class.in-room={@is_in_room}
+    aria-label="From above"
+  >
     <h2>"From above"</h2>
-    <svg viewBox="0 0 {sheet_width} {sheet_height}" role="img" aria-label="The sofa from above">
-      <g
-        class="floor"
-        style.transform="translate({@framing.x}px, {@framing.y}px) scale({@framing.scale})"
-      >
-        if @walls is some(walls) {
-          <Walls floor={walls} is_tight={not fits(studio.room, @pieces)}/>
-        }
-        for at, piece in @pieces key at {
-          <PlacedPiece
-            piece={piece}
-            on.click={open_menu_for(studio.sofa.pieces.find(piece) else return)}
-          />
-        }
-        <Connectors pieces={@pieces}/>
-        <SeatNumbers pieces={@pieces}/>
-        if studio.halves is none {
-          <Measurements
-            floor={extent(@pieces, studio.posture)}
-            reach={@reach}
-            scale={@framing.scale}
-          />
-          if studio.previewed?.flaw is none { <GapMark pieces={@pieces} scale={@framing.scale}/> }
-        }
-      </g>
-    </svg>
+    if @is_in_room {
+      <RoomSheet pieces={@pieces}/>
+    } else {
+      <svg viewBox="0 0 {sheet_width} {sheet_height}" role="img" aria-label="The sofa from above">
+        <Floor pieces={@pieces} framing={Framing.around(extent(@pieces, :reclined))}/>
+      </svg>
+    }
     <Caption/>
   </section>
+}
+
+view RoomSheet(pieces: List<Piece>) {
+  live room = studio.room
+  live framing = frame_room(studio.room, pieces)
+
+  // While a refused change is shown, only the two pieces that would collide are red.
+  live found = if studio.previewed is none { clashes(@room, pieces) } else { List<Clash>() }
+
+  <svg
+    viewBox="0 0 {sheet_width} {sheet_height}"
+    role="img"
+    aria-label="The sofa in its room, from above"
+  >
+    <RoomDrawing room={@room} pieces={pieces} clashes={@found} framing={@framing}>
+      <Floor
+        pieces={pieces}
+        framing={@framing.shifted(shift_into(@room, pieces))}
+        walls={floor_around(@room, pieces)}
+        found={@found}
+      />
+    </RoomDrawing>
+  </svg>
+}
+
+view Floor(pieces: List<Piece>, framing: Framing, walls: Patch? = none, found: List<Clash> = []) {
+  live reach = extent(pieces, :reclined)
+
+  <g class="floor" style.transform="translate({framing.x}px, {framing.y}px) scale({framing.scale})">
+    for at, piece in pieces key at {
+      <PlacedPiece
+        piece={piece}
+        meets_room={found.any(clash => clash.at == at)}
+        on.click={open_menu_for(studio.sofa.pieces.find(piece) else return)}
+      />
+    }
+    <Connectors pieces={pieces}/>
+    <SeatNumbers pieces={pieces} scale={framing.scale} walls={walls}/>
+    if studio.halves is none {
+      <Measurements
+        floor={extent(pieces, studio.posture)}
+        reach={@reach.joined(walls else @reach)}
+        scale={framing.scale}
+      />
+      if studio.previewed?.flaw is none {
+        <GapMark pieces={pieces} scale={framing.scale} walls={walls}/>
+      }
+    }
+  </g>
 }
 
 view Caption() {
@@ -77,19 +94,8 @@ view Caption() {
   }
 }
 
-view Walls(floor: Patch, is_tight: Bool) {
-  <rect
-    class="walls"
-    class.tight={is_tight}
-    x={to_cm(floor.x.low)}
-    y={to_cm(floor.y.low)}
-    width={floor.x.whole_cm()}
-    height={floor.y.whole_cm()}
-  />
-}
-
 // A click is only a shortcut to the piece's menu in the chain, which a keyboard can reach.
-view PlacedPiece(piece: Piece, on.click) {
+view PlacedPiece(piece: Piece, meets_room: Bool, on.click) {
   live is_proposed = studio.previewed is not none and not studio.sofa.pieces.has(piece)
   live is_clashing = studio.previewed is some(preview) and preview.clashing().has(piece)
 
@@ -97,7 +103,7 @@ view PlacedPiece(piece: Piece, on.click) {
     class="piece"
     role="presentation"
     class.proposed={@is_proposed}
-    class.clashing={@is_clashing}
+    class.clashing={@is_clashing or meets_room}
     on.click={on.click()}
   >
     if piece.module.kind == :recliner { <Clearance piece={piece}/> }
@@ -136,19 +142,24 @@ view BareSide(edge: Edge) {
   </g>
 }
 
-view SeatNumbers(pieces: List<Piece>) {
+view SeatNumbers(pieces: List<Piece>, scale: F64, walls: Patch?) {
+  // A large room makes the sofa small, so there the numbers grow, as far as a seat has space.
+  zoom = if walls is none { 1.0 } else { (0.85 / scale).clamp(1.0, 2.5) }
+  half = 12.0 * zoom + 3.0 / scale
+
   for at, piece in pieces.filter(piece => piece.module.kind.is_seating()) key at {
     kind = piece.module.kind
     along = if kind == :corner { 30.0 } else { width_of(kind) / 2.0 }
-    spot = on_floor(bent(vec3(along, 66.0, 0.0), kind), piece.left)
-    <g class="seat-number" transform="translate({spot.x} {spot.y})">
+    middle = on_floor(bent(vec3(along, 66.0, 0.0), kind), piece.left).xy()
+    spot = off_walls(middle, vec2(half, half), walls)
+    <g class="seat-number" transform="translate({spot.x} {spot.y}) scale({zoom})">
       <circle r="12"/>
       <text>"{at + 1}"</text>
     </g>
   }
 }
 
-// The rulers stand outside `reach`, so that they never cross a recliner's clearance.
+// The rulers stand outside `reach`, so that they never cross a recliner's clearance or a wall.
 view Measurements(floor: Patch, reach: Patch, scale: F64) {
   <g transform="translate({to_cm(floor.x.low)} {to_cm(reach.y.low)}) scale({1.0 / scale})">
     <Ruler cm={floor.x.whole_cm()} scale={scale}/>

@@ -1,0 +1,138 @@
+// A room from above, with its obstacles and its measurements.
+import vectors { vec2 }
+import ../rules/fit { Barrier, Clash, shift_into }
+import ../rules/floor { Patch }
+import ../rules/obstacle { Obstacle, Wall, letter }
+import ../rules/piece { Piece, extent }
+import ../rules/room { Room, RoomSize }
+import ../scene/upholstery { to_cm }
+import ./framing { Framing, off_walls }
+
+// The part of the room's floor that the sofa spans, with its recliners open.
+fn taken_by(pieces: [Piece], room: Room) -> Patch {
+  extent(pieces, :reclined).shifted(shift_into(room, pieces))
+}
+
+// It takes in any part of the sofa that's beyond a wall.
+pub fn frame_room(room: Room, pieces: [Piece]) -> Framing {
+  Framing.around(room.size.area().patch().joined(taken_by(pieces, room)))
+}
+
+// `children` is the sofa. It's drawn beneath the walls and the obstacles, so that it can't hide
+// one.
+pub view RoomDrawing(
+  room: Room,
+  pieces: List<Piece>,
+  clashes: List<Clash>,
+  framing: Framing,
+  children: view(),
+) {
+  transform = "translate({framing.x} {framing.y}) scale({framing.scale})"
+  met = clashes.map(clash => clash.barrier)
+
+  <g transform={transform}>
+    <rect class="walls" width={room.size.width} height={room.size.depth}/>
+    <Dimensions room={room} pieces={pieces} scale={framing.scale}/>
+  </g>
+  children()
+  <g class="barriers" transform={transform}>
+    for at, obstacle in room.obstacles key at {
+      <ObstacleMark
+        at={at}
+        obstacle={obstacle}
+        size={room.size}
+        scale={framing.scale}
+        is_met={met.has(:obstacle(at))}
+      />
+    }
+    for wall in Wall.all {
+      <path
+        class="wall"
+        class.met={met.has(:wall(wall))}
+        data-wall={wall.name}
+        d={line_of(wall, room.size)}
+      />
+    }
+  </g>
+}
+
+fn line_of(wall: Wall, size: RoomSize) -> Text {
+  match wall {
+    :left => "M0 0v{size.depth}"
+    :right => "M{size.width} 0v{size.depth}"
+    :back => "M0 0h{size.width}"
+    :front => "M0 {size.depth}h{size.width}"
+  }
+}
+
+view ObstacleMark(at: Int, obstacle: Obstacle, size: RoomSize, scale: F64, is_met: Bool) {
+  area = obstacle.area(size)
+  middle = vec2(F64(area.left + area.right), F64(area.back + area.front)) / 2.0
+  spot = off_walls(middle, vec2(13.0, 13.0) / scale, size.area().patch())
+
+  <g class="obstacle" class.door={obstacle is :door(_, _, _)} class.met={is_met}>
+    <rect
+      x={area.left}
+      y={area.back}
+      width={area.right - area.left}
+      height={area.front - area.back}
+    />
+    <text transform="translate({spot.x} {spot.y}) scale({1.0 / scale})">"{letter(at)}"</text>
+  </g>
+}
+
+// They stand below the room and to its right, beyond any part of the sofa that sticks out. A guide
+// runs from the sofa's nearest point to the end of each gap.
+view Dimensions(room: Room, pieces: List<Piece>, scale: F64) {
+  (size, place, sofa) = (room.size, room.place, taken_by(pieces, room))
+  whole = size.area().patch().joined(sofa)
+  (right, bottom) = (to_cm(whole.x.high), to_cm(whole.y.high))
+  x = to_cm(if place.across == :right { sofa.x.high } else { sofa.x.low })
+  y = to_cm(if place.deep == :front { sofa.y.high } else { sofa.y.low })
+
+  <path class="guide" d="M{x} {to_cm(sofa.y.low)}V{bottom}M{to_cm(sofa.x.low)} {y}H{right}"/>
+  <g transform="translate(0 {bottom}) scale({1.0 / scale})">
+    <WallRuler
+      cm={size.width}
+      sofa_at={x}
+      is_from_far_end={place.across == :right}
+      gap={side_gap_text(room, pieces)}
+      scale={scale}
+    />
+  </g>
+  <g transform="translate({right} {size.depth}) rotate(-90) scale({1.0 / scale})">
+    <WallRuler
+      cm={size.depth}
+      sofa_at={F64(size.depth) - y}
+      is_from_far_end={place.deep == :back}
+      gap="{place.deep_gap} cm gap"
+      scale={scale}
+    />
+  </g>
+}
+
+fn side_gap_text(room: Room, pieces: [Piece]) -> Text {
+  if room.place.across != :centered { return "{room.place.side_gap} cm gap" }
+  (spare, _) = room.size.spare(pieces)
+  if spare < 0 { "Centered" } else { "{spare / 2} cm gap" }
+}
+
+// A wall's length, and the gap from one of its ends to the sofa. It's drawn in the sheet's units.
+view WallRuler(cm: Int, sofa_at: F64, is_from_far_end: Bool, gap: Text, scale: F64) {
+  length = F64(cm) * scale
+  (start, end) = (if is_from_far_end { length } else { 0.0 }, sofa_at * scale)
+
+  // A short gap's label keeps away from the corner, where it could meet the other gap's.
+  inset = max((end - start).abs() / 2.0, 32.0)
+
+  <g class="wall-gap">
+    <path d="M{start} 5v8m0 -4H{end}m0 -4v8"/>
+    <text x={if is_from_far_end { start - inset } else { inset }} y="22">
+      {gap}
+    </text>
+  </g>
+  <g class="wall-length">
+    <path d="M0 37v10m0 -5H{length}m0 -5v10"/>
+    <text x={length / 2.0} y="42">"{cm} cm"</text>
+  </g>
+}
