@@ -26,6 +26,11 @@ pub fn Framing.shifted(self, shift: Point) -> Framing {
   Framing { ..self, x: @x + @scale * to_cm(shift.x), y: @y + @scale * to_cm(shift.y) }
 }
 
+// The sheet is drawn as large as it can be in a box of this many pixels.
+pub fn Framing.pixels_per_cm(self, width: F64, height: F64) -> F64 {
+  @scale * min(width / sheet_width, height / sheet_height)
+}
+
 // Moves a label's middle just far enough that it covers no wall. `half` is half its size each way,
 // in centimeters.
 pub fn off_walls(middle: Vec2<F64>, half: Vec2<F64>, walls: Patch?) -> Vec2<F64> {

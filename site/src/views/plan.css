@@ -30,6 +30,9 @@ text { text-anchor: middle; dominant-baseline: central; }
 .ruler path { fill: none; stroke: var(--muted-foreground); }
 .ruler text { fill: var(--foreground); stroke: var(--card); stroke-width: 6; paint-order: stroke; font-size: 13px; }
 .piece { cursor: pointer; }
+.in-room .piece { cursor: grab; }
+.in-room .piece:active { cursor: grabbing; }
+.in-room svg { touch-action: none; user-select: none; }
 .piece:hover { filter: brightness(1.1); }
 .proposed { opacity: 0.5; }
 .clashing { opacity: 0.7; }

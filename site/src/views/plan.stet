@@ -7,6 +7,7 @@ import ../scene/upholstery { bent, on_floor, to_cm, width_of }
 import ../studio
 import ./chain { open_menu_for }
 import ./closed_in { GapMark }
+import ./dragging { Grip }
 import ./drawing { PieceDrawing, transform_to }
 import ./framing { Framing, off_walls, sheet_height, sheet_width }
 import ./room_plan { RoomDrawing, frame_room }
@@ -34,7 +35,9 @@ pub view Plan() {
 }
 
 view RoomSheet(pieces: List<Piece>) {
-  live room = studio.room
+  live room = dragging.shown_room
+
+  // It goes by the design's place, so that the room holds still during a drag.
   live framing = frame_room(studio.room, pieces)
 
   // While a refused change is shown, only the two pieces that would collide are red.
@@ -44,6 +47,10 @@ view RoomSheet(pieces: List<Piece>) {
     viewBox="0 0 {sheet_width} {sheet_height}"
     role="img"
     aria-label="The sofa in its room, from above"
+    on.mount={dragging.cancel()}
+    on.pointermove={dragging.follow(event, @framing.pixels_per_cm(event.width, event.height))}
+    on.pointerup={dragging.drop(event)}
+    on.pointercancel={dragging.cancel()}
   >
     <RoomDrawing room={@room} pieces={pieces} clashes={@found} framing={@framing}>
       <Floor
@@ -89,6 +96,8 @@ view Caption() {
     <p class="caption muted">"This is a preview."</p>
   } else if not studio.sofa.is_finished() {
     <p class="caption warning">"A striped side is unfinished, and needs an arm or a panel."</p>
+  } else if studio.topic == :room {
+    <p class="caption muted">"Drag the sofa, or pick a piece to change it."</p>
   } else if studio.halves is none {
     <p class="caption muted">"Pick a piece to change, cover or remove it."</p>
   }
@@ -106,8 +115,10 @@ view PlacedPiece(piece: Piece, meets_room: Bool, on.click) {
     class.clashing={@is_clashing or meets_room}
     on.click={on.click()}
   >
-    if piece.module.kind == :recliner { <Clearance piece={piece}/> }
-    <PieceDrawing piece={piece} posture={studio.posture}/>
+    <Grip>
+      if piece.module.kind == :recliner { <Clearance piece={piece}/> }
+      <PieceDrawing piece={piece} posture={studio.posture}/>
+    </Grip>
   </g>
 }
 
