@@ -1,0 +1,116 @@
+// Finding the nearest free point on a grid of whole centimeters.
+//
+// The largest grid has nine million points. So the search goes a row at a time, and within a row it
+// jumps over each stretch that's blocked.
+import ./floor { Patch, Point, Span, units_per_cm }
+
+// The search starts from a point in these finer steps, which can hold half of any length exactly.
+pub const steps_per_cm = 2 * units_per_cm
+
+pub spec fn blocks(zone: Patch, x: Int, y: Int) -> Bool {
+  zone.x.low < x < zone.x.high
+    and zone.y.low < y < zone.y.high
+    and zone.sum.low < x + y < zone.sum.high
+    and zone.difference.low < x - y < zone.difference.high
+}
+
+pub spec fn is_free(zones: [Patch], last: Point, x: Int, y: Int) -> Bool {
+  0 <= x <= last.x and 0 <= y <= last.y and every zone in zones { not blocks(zone, x, y) }
+}
+
+spec fn squared_distance(start: Point, x: Int, y: Int) -> Int {
+  (across, deep) = (x * steps_per_cm - start.x, y * steps_per_cm - start.y)
+  across * across + deep * deep
+}
+
+// It's nearer to the start than (x, y) is. A tie goes to the smaller y, and then the smaller x.
+pub spec fn is_as_good(found: Point?, start: Point, x: Int, y: Int) -> Bool {
+  point = found else return false
+  lead = squared_distance(start, x, y) - squared_distance(start, point.x, point.y)
+  lead > 0 or (lead == 0 and (point.y < y or (point.y == y and point.x <= x)))
+}
+
+// The grid runs from the origin to `last`.
+pub fn nearest_free(zones: [Patch], last: Point, start: Point) -> Point? {
+  require start.x >= 0
+  claim if result is some(point) { is_free(zones, last, point.x, point.y) }
+  claim every y in 0..=last.y {
+    every x in 0..=last.x {
+      if is_free(zones, last, x, y) { is_as_good(result, start, x, y) }
+    }
+  }
+
+  var best: Point? = none
+  for y in 0..=last.y {
+    if nearest_in_row(zones, last, start, y) is some(point) { best = better_of(best, point, start) }
+  }
+
+  best
+}
+
+fn nearest_in_row(zones: [Patch], last: Point, start: Point, y: Int) -> Point? {
+  require start.x >= 0 and 0 <= y <= last.y
+  claim if result is some(point) { is_free(zones, last, point.x, point.y) }
+  claim every x in 0..=last.x {
+    if is_free(zones, last, x, y) { is_as_good(result, start, x, y) }
+  }
+
+  stretches = blocked_in_row(zones, y)
+  middle = min(start.x / steps_per_cm, last.x)
+  below = next_free(stretches, middle, is_rising: false)
+  above = next_free(stretches, middle + 1, is_rising: true)
+  var best: Point? = none
+  if 0 <= below { best = Point { x: below, y } }
+  if 0 <= above <= last.x { best = better_of(best, Point { x: above, y }, start) }
+  best
+}
+
+spec fn is_blocked(stretches: [Span], x: Int) -> Bool {
+  any stretch in stretches { stretch.low < x < stretch.high }
+}
+
+fn blocked_in_row(zones: [Patch], y: Int) -> List<Span> {
+  claim every x: Int {
+    is_blocked(result, x) == any zone in zones { blocks(zone, x, y) }
+  }
+
+  var stretches = List<Span>()
+  for zone in zones {
+    if zone.y.low < y < zone.y.high {
+      stretches.push(Span {
+        low: max(zone.x.low, max(zone.sum.low - y, zone.difference.low + y)),
+        high: min(zone.x.high, min(zone.sum.high - y, zone.difference.high + y)),
+      })
+    }
+  }
+
+  stretches
+}
+
+fn next_free(stretches: [Span], from: Int, is_rising: Bool) -> Int {
+  claim not is_blocked(stretches, result)
+  claim if is_rising { from <= result } else { result <= from }
+  claim every x: Int {
+    if from <= x < result or result < x <= from { is_blocked(stretches, x) }
+  }
+
+  var next = from
+  while stretches.first_where(it => it.low < next < it.high) is some(stretch) {
+    next = if is_rising { stretch.high } else { stretch.low }
+  }
+
+  next
+}
+
+fn better_of(best: Point?, point: Point, start: Point) -> Point {
+  claim result == point or result == best
+  claim is_as_good(result, start, point.x, point.y)
+  claim if best is some(other) { is_as_good(result, start, other.x, other.y) }
+
+  if best is some(other) and rank(other, start) <= rank(point, start) { other } else { point }
+}
+
+fn rank(point: Point, start: Point) -> (Int, Int, Int) {
+  (across, deep) = (point.x * steps_per_cm - start.x, point.y * steps_per_cm - start.y)
+  (across * across + deep * deep, point.y, point.x)
+}

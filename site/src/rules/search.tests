@@ -1,0 +1,99 @@
+import ./catalog { seating }
+import ./fit { fits }
+import ./floor { Heading }
+import ./helpers { corner_room, room_around, sofa_of, the_door, the_l }
+import ./obstacle { Obstacle }
+import ./room { RoomSize }
+
+fn from_left(side_gap: Int, deep_gap: Int) -> Place { Place { across: :left, side_gap, deep_gap } }
+
+test "the L moves past the door, and out from the radiator" {
+  expect find_place(corner_room([the_door]), the_l().pieces) == from_left(90, 0)
+  expect find_place(corner_room([the_door, :fixture(:radiator, 200, 0, 120, 15)]), the_l().pieces)
+    == from_left(90, 15)
+}
+
+test "the last centimeter decides whether there's a place, before or after a mirror" {
+  (width, place, mirrored_place) = each<(Int, Place?, Place?)>(
+    (364, some(from_left(90, 0)), some(Place { across: :right })),
+    (363, none, some(Place { across: :right })),
+    (273, none, none),
+  )
+  room = corner_room([the_door], width)
+  expect find_place(room, the_l().pieces) == place
+  expect find_place(room.after_mirror(), the_l().mirrored().pieces) == mirrored_place
+}
+
+fn place_for_loveseat(width: Int, obstacles: [Obstacle], place: Place = Place {}) -> Place? {
+  find_place(
+    Room.of(RoomSize { width, depth: 300 }, obstacles.list(), place),
+    sofa_of([:left_arm, :seat, :seat, :right_arm]).pieces,
+  )
+}
+
+test "a centered loveseat steps out from a fireplace, or to the left of a deep one" {
+  expect place_for_loveseat(500, [:fixture(:fireplace, 200, 0, 100, 40)]) == from_left(152, 40)
+  expect place_for_loveseat(500, [:fixture(:fireplace, 200, 0, 100, 250)]) == from_left(4, 0)
+}
+
+test "a tie goes to the smaller back or front gap, and then to the smaller side gap" {
+  corner = Place { across: :right, deep: :front }
+  expect place_for_loveseat(500, [:fixture(:pillar, 470, 270, 30, 30)], corner)
+    == Place { ..corner, side_gap: 30 }
+  expect place_for_loveseat(500, [:fixture(:table, 200, 0, 100, 300)], Place {
+    ..corner,
+    side_gap: 152,
+  }) == Place { ..corner, side_gap: 4 }
+}
+
+test "a move is measured from just where a centered sofa stands" {
+  // From 152.5, it's 2.5 cm to the right, and as far to go 1.5 to the left and 2 forward.
+  pillars: List<Obstacle> = [:fixture(:pillar, 0, 0, 155, 2), :fixture(:pillar, 347, 96, 9, 9)]
+  expect place_for_loveseat(501, pillars) == from_left(155, 0)
+}
+
+// Tries every pair of gaps, in the order that wins a tie.
+fn by_trying_each(room: Room, pieces: [Piece]) -> Place? {
+  (across, deep) = room.size.spare(pieces)
+  wall = if room.place.across == :centered { Across.left } else { room.place.across }
+  start = shift_into(room, pieces)
+
+  // A centered sofa is halfway between where it would be against each side wall.
+  twice_start_x = if room.place.across == :centered {
+    [Across.left, Across.right].sum(
+      side => shift_into(room.with_place(Place { across: side }), pieces).x
+    )
+  } else {
+    2 * start.x
+  }
+
+  var best: Place? = none, shortest = Int.max_value()
+  for deep_gap in 0..=deep + 1 {
+    for side_gap in 0..=across + 1 {
+      moved = room.with_place(Place { ..room.place, across: wall, side_gap, deep_gap })
+      end = shift_into(moved, pieces)
+      squared = (2 * end.x - twice_start_x).pow(2) + (2 * (end.y - start.y)).pow(2)
+      if squared < shortest and fits(moved, pieces) { (best, shortest) = (moved.place, squared) }
+    }
+  }
+
+  best
+}
+
+test "the search finds what trying every pair of gaps finds" (
+  first: u8,
+  second: u8,
+  heading: Heading,
+  seed: u32,
+) {
+  set_time_limit(120s)
+  sofa = sofa_of(
+    [:left_arm, seating[first % seating.size], seating[second % seating.size]],
+    heading,
+  ) catch _ {
+    return
+  }
+
+  room = room_around(sofa, seed, 60)
+  expect find_place(room, sofa.pieces) == by_trying_each(room, sofa.pieces)
+}
