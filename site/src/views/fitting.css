@@ -8,6 +8,7 @@
 }
 
 .fields { display: grid; grid-template-columns: repeat(2, minmax(0, 1fr)); gap: 0.4rem; margin: 0.2rem 0 0.4rem; }
+.judging { display: grid; grid-template-rows: auto minmax(0, 1fr); }
 
 /* Long lists scroll, so that the plan keeps its size and stays in sight. */
 @media (width >= 44rem) {

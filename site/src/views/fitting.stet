@@ -3,6 +3,7 @@ import icons { Icon }
 import ../rules/place { Across, Deep, Place }
 import ../rules/room { RoomSize, longest_wall, shortest_wall }
 import ../studio
+import ./finder { Finder }
 import ./length_field { LengthField }
 import ./obstacles { Obstacles }
 import ./verdict { Verdict }
@@ -28,7 +29,10 @@ pub view RoomPanel() {
       <p class="hint">"Gaps are measured with recliners open."</p>
     </div>
     <Obstacles/>
-    <Verdict/>
+    <div class="judging">
+      <Finder/>
+      <Verdict/>
+    </div>
   </div>
 }
 

@@ -1,7 +1,8 @@
-// How prices, sizes, lists of pieces and clashes are written.
+// How prices, sizes, lists of pieces, places and clashes are written.
 import ../rules/fit { Barrier, Clash }
 import ../rules/floor { Patch }
 import ../rules/piece { Piece, extent }
+import ../rules/place { Place }
 import ../rules/room { Room }
 import ../rules/sofa { count_seats }
 
@@ -18,6 +19,16 @@ pub fn size_text(pieces: [Piece]) -> Text {
 }
 
 fn width_by_depth(floor: Patch) -> Text { "{floor.x.whole_cm()} × {floor.y.whole_cm()} cm" }
+
+pub fn place_text(place: Place) -> Text {
+  across = if place.across == :centered {
+    "centered between the side walls"
+  } else {
+    "{place.side_gap} cm from the {place.across.name} wall"
+  }
+
+  "{across} and {place.deep_gap} cm from the {place.deep.name} wall"
+}
 
 // One for each piece that clashes, and another for what it meets only when it's open.
 pub fn clash_sentences(clashes: [Clash], room: Room, pieces: [Piece]) -> List<Text> {

@@ -1,0 +1,52 @@
+import test_tabs { BrowserTab, css, open_tab }
+import ./helpers { NoGraphics, enter, gaps, listed_clashes, open_the_l, the_door }
+import ./turntable { Graphics }
+
+with test_tabs, Graphics = NoGraphics {}
+
+fn find(tab: BrowserTab) -> Text {
+  tab.click("Find a place")
+  tab.texts(css(".finder p")).join("")
+}
+
+test "the L is moved past the door in one step, and then out from a radiator too" {
+  tab = open_the_l(the_door)
+  expect find(tab) == "It's now 90 cm from the left wall and 0 cm from the back wall."
+  expect gaps(tab) == "left 90, back 0" and tab.is_visible("It fits.")
+  for control in ["Undo", "Add an obstacle", "Radiator"] { tab.click(control) }
+  enter(tab, "Width, radiator B", "120")
+  enter(tab, "From left, radiator B", "200")
+  expect listed_clashes(tab)
+    == ["The left arm meets door A.", "Recliner 4 meets radiator B, only when open."]
+  expect not tab.has_text(css(".finder"), "It's now")
+  tab.click("Find a place")
+  expect gaps(tab) == "left 90, back 15"
+}
+
+test "with no place nothing moves, and the page says whether Mirror would help" {
+  tab = open_the_l(the_door)
+  enter(tab, "Width in cm", "363")
+  expect find(tab) == "There's no place for it, but there would be after Mirror."
+  enter(tab, "Width in cm", "273")
+  expect find(tab) == "There's no place for it, even after Mirror."
+  expect gaps(tab) == "left 0, back 0"
+  tab.click("Undo")
+  expect tab.value("Width in cm") == "363"
+}
+
+test "a sofa that fits is left alone" {
+  tab = open_tab("/")
+  tab.click("Room")
+  expect find(tab) == "It already fits where it is."
+  expect gaps(tab) == "centered, back 0" and tab.is_disabled("Undo")
+}
+
+test "the largest, fullest room is searched to its last row" {
+  screens = List.filled_by(12, at => "-pillar-{230 * (12 - at)}-0-1-2904").join("")
+  sofa = "0-oak-2-nokit-oat-left_arm{"-seat".repeat(20)}-right_arm"
+  tab = open_tab("/?sofa={sofa}-room-3000-3000-left-0-back-0{screens}")
+  tab.click("Room")
+  expect find(tab) == "It's now 0 cm from the left wall and 2904 cm from the back wall."
+  enter(tab, "Depth in cm", "2999")
+  expect find(tab) == "There's no place for it, even after Mirror."
+}
