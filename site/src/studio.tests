@@ -264,6 +264,14 @@ test "a link without a room moves into the room that another tab saves" {
   expect own.value("Width in cm") == "600" and own.has_text(css(".price"), "2 seats")
 }
 
+// How many of Build and the order say that the sofa doesn't fit.
+fn warnings(tab: BrowserTab) -> Int {
+  for control in ["Build", "Review order"] { tab.press_in(control, "enter") }
+  count = tab.count(css(".misfit"))
+  for control in ["Close", "Room"] { tab.click(control) }
+  count
+}
+
 test "a size that was saved before designs had rooms is used by Room alone, until it's changed" {
   old_save = "0-oak-3-nokit-oat-left_arm{"-seat".repeat(7)}-right_arm"
   tab = open_blank_tab()
@@ -273,10 +281,12 @@ test "a size that was saved before designs had rooms is used by Room alone, unti
   tab.click("Room")
   expect tab.value("Width in cm") == "450" and tab.value("Depth in cm") == "380"
   expect gaps(tab) == "centered, back 0" and tab.is_visible("It doesn't fit.")
-  expect copied_link(tab) == "/?sofa={old_save}"
+  expect copied_link(tab) == "/?sofa={old_save}" and warnings(tab) == 0
   enter(tab, "Width in cm", "460")
   expect copied_link(tab) == "/?sofa={old_save}-room-460-380-centered-0-back-0"
+  expect warnings(tab) == 2
   tab.click("Undo")
+  expect warnings(tab) == 0
   expect tab.value("Width in cm") == "450" and tab.stored(:local, "design") == old_save
 }
 

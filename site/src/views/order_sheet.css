@@ -5,6 +5,9 @@ h2 { margin: 0; font: 500 1.7rem var(--font-heading); }
 
 .overview { display: flex; flex-wrap: wrap; align-items: center; gap: 0.5rem 1.5rem; margin: 0.5rem 0; }
 .overview :global(.sketch) { width: 12rem; height: 6.5rem; }
+.in-room { break-inside: avoid; }
+.in-room dl { display: block; flex: 1 1 11rem; margin: 0; }
+.in-room dd { margin-bottom: 0.5rem; }
 .parts { margin-top: 0.75rem; }
 .parts :global(td) { height: auto; padding-block: 0.22rem; }
 

@@ -6,11 +6,15 @@ import icons { Icon }
 import extra/data_table
 import widgets/dialog
 import ../rules/order { Order }
+import ../rules/piece { Piece }
+import ../rules/room { Room }
 import ../studio
 import ./closed_in { ClosedInWarning }
 import ./drawing { Sketch }
+import ./plan { RoomSketch }
 import ./unfinished { Unfinished }
-import ./words { dollars, names_text, size_text }
+import ./verdict { MisfitWarning }
+import ./words { dollars, names_text, place_text, size_text }
 
 pub data Row { part: Text, category: Text, quantity: Int, each: Int, amount: Int }
 pub Row is fields.Fields
@@ -66,6 +70,7 @@ view Completed(order: Order) {
   live pieces = studio.sofa.pieces
 
   <ClosedInWarning pieces={@pieces}/>
+  <MisfitWarning design={studio.current}/>
   <div class="overview">
     <Sketch pieces={@pieces}/>
     <dl class="summary">
@@ -79,6 +84,7 @@ view Completed(order: Order) {
       }
     </dl>
   </div>
+  if studio.current.room is some(room) { <RoomOverview room={room} pieces={@pieces}/> }
   <p class="hint">
     "Left and right are as you face the sofa. Each hook plate drops over the pin plate of the piece to its right."
   </p>
@@ -96,4 +102,22 @@ view Completed(order: Order) {
     <button on.click={Window.print()}><Icon name={icons.printer}/>"Print"</button>
     <p class="total">"Total " <strong>{dollars(order.total())}</strong></p>
   </footer>
+}
+
+view RoomOverview(room: Room, pieces: List<Piece>) {
+  <div class="overview in-room">
+    <RoomSketch room={room} pieces={pieces}/>
+    <dl>
+      <dt>"Room"</dt>
+      <dd>
+        "{room.size.width} cm wide and {room.size.depth} cm deep, with the back wall at the top"
+      </dd>
+      <dt>"Place"</dt>
+      <dd>"With any recliners open, the sofa is {place_text(room.place)}."</dd>
+      if not room.obstacles.is_empty() {
+        <dt>"Obstacles"</dt>
+        <dd>{List.filled_by(room.obstacles.size, at => room.obstacles[at].name(at)).join(", ")}</dd>
+      }
+    </dl>
+  </div>
 }

@@ -1,6 +1,6 @@
 import test_tabs { BrowserTab, css, open_tab, role }
 import ../rules/catalog { Fabric }
-import ./helpers { NoGraphics, open_with, ordered_parts }
+import ./helpers { NoGraphics, open_with, ordered_parts, the_door, the_l }
 import ./turntable { Graphics }
 
 with test_tabs, Graphics = NoGraphics {}
@@ -126,4 +126,26 @@ test "a printed order has its headings, every line and then the total, and no bu
 
   // Whatever had to be scrolled to would be cut off on paper.
   expect total.y + total.height <= sheet.y + sheet.height
+}
+
+test "the order draws a room, with numbered pieces, and gives the gaps, on screen and in print" {
+  tab = open_tab(the_l)
+  parts = ordered_parts(tab)
+  tab.click("Review order")
+  expect tab.count(css(".room-sketch")) == 0
+  tab.visit("{the_l}-room-400-350-right-5-front-12{the_door}-pillar-0-0-30-30")
+  expect ordered_parts(tab) == parts
+  tab.click("Review order")
+  for is_printing in [false, true] {
+    tab.set_printing(is_printing)
+    expect tab.texts(css(".room-sketch text"))
+      == ["5 cm gap", "400 cm", "12 cm gap", "350 cm", "1", "2", "3", "4", "A", "B"]
+    expect tab.texts(css(".order .in-room dd")) == [
+      "400 cm wide and 350 cm deep, with the back wall at the top",
+      "With any recliners open, the sofa is 5 cm from the right wall and 12 cm from the front wall.",
+      "door A, pillar B",
+    ]
+  }
+
+  expect tab.texts(css(".total")) == ["Total $3,500"]
 }

@@ -5,6 +5,7 @@
 }
 
 .plan svg { position: absolute; inset: 0; width: 100%; height: 100%; }
+.room-sketch { width: 28rem; max-width: 100%; margin-bottom: 0.5rem; overflow: visible; }
 text { text-anchor: middle; dominant-baseline: central; }
 
 /* A room's rulers fill the sheet's margins, so the heading and the caption need space of their own. */

@@ -11,6 +11,7 @@ import ./dragging { Grip }
 import ./drawing { PieceDrawing, transform_to }
 import ./framing { Framing, off_walls, sheet_height, sheet_width }
 import ./room_plan { RoomDrawing, frame_room }
+import ../rules/room { Room }
 
 pub view Plan() {
   live pieces = studio.previewed?.pieces else studio.shown
@@ -59,6 +60,30 @@ view RoomSheet(pieces: List<Piece>) {
         walls={floor_around(@room, pieces)}
         found={@found}
       />
+    </RoomDrawing>
+  </svg>
+}
+
+// The room as the order draws it, with the recliners open.
+pub view RoomSketch(room: Room, pieces: List<Piece>) {
+  (framing, found) = (frame_room(room, pieces), clashes(room, pieces))
+  placed = framing.shifted(shift_into(room, pieces))
+
+  <svg
+    class="room-sketch"
+    viewBox="0 0 {sheet_width} {sheet_height}"
+    role="img"
+    aria-label="The sofa in its room, from above"
+  >
+    <RoomDrawing room={room} pieces={pieces} clashes={found} framing={framing}>
+      <g transform="translate({placed.x} {placed.y}) scale({placed.scale})">
+        for at, piece in pieces key at {
+          <g class.clashing={found.any(clash => clash.at == at)}>
+            <PieceDrawing piece={piece} posture={:reclined}/>
+          </g>
+        }
+        <SeatNumbers pieces={pieces} scale={placed.scale} walls={floor_around(room, pieces)}/>
+      </g>
     </RoomDrawing>
   </svg>
 }

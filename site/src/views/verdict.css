@@ -9,3 +9,4 @@
 .verdict p { margin: 0.35rem 0 0; }
 .clashes { margin: 0.2rem 0 0; padding-left: 1.1rem; }
 .clashes li { margin: 0; }
+.misfit { flex: none; margin: 0 0 0.5rem; }

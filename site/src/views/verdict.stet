@@ -1,7 +1,9 @@
 // Says whether the sofa fits its room.
+import icons { Icon }
+import ../rules/design { Design }
 import ../rules/fit { clashes }
 import ../studio
-import ./words { clash_sentences }
+import ./words { barriers_text, clash_sentences }
 
 pub view Verdict() {
   pieces = studio.sofa.pieces
@@ -28,4 +30,17 @@ fn describe(spare: Int, direction: Str, adjective: Str) -> Text {
   } else {
     "There's {spare} cm to spare {direction}."
   }
+}
+
+// Only Room judges a design that has no room of its own.
+pub view MisfitWarning(design: Design) {
+  room = design.room else return
+  found = clashes(room, design.sofa.pieces)
+
+  if found.is_empty() { return }
+
+  <p class="alert warning misfit" role="alert">
+    <Icon name={icons.triangle_alert}/>
+    "This sofa doesn't fit the room. It meets {barriers_text(found, room)}."
+  </p>
 }

@@ -44,6 +44,16 @@ pub fn clash_sentences(clashes: [Clash], room: Room, pieces: [Piece]) -> List<Te
   })
 }
 
+// All that the sofa meets, naming each once.
+pub fn barriers_text(clashes: [Clash], room: Room) -> Text {
+  var names = List<Text>()
+  for barrier in Set.of(clashes.map(clash => clash.barrier)) {
+    names.push(barrier_name(barrier, room))
+  }
+
+  listed(names)
+}
+
 fn piece_name(pieces: [Piece], at: Int) -> Text {
   kind = pieces[at].module.kind
   if kind.is_seating() {
