@@ -123,4 +123,5 @@ def main():
                 lose_and_restore(page, other, when_lost, when_restored)
 
 
-main()
+if __name__ == "__main__":
+    main()

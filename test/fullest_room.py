@@ -1,0 +1,60 @@
+#!/usr/bin/env python3
+"""Times Find a place in the built page, for the longest sofas in the largest, fullest rooms.
+
+A page test's clock is simulated, so it can't tell whether the page would freeze.
+"""
+import http.server
+import signal
+import sys
+import threading
+
+sys.dont_write_bytecode = True
+from lost_context import Site, Tab, chromium
+
+MOST_SECONDS = 1
+
+# Screens from wall to wall put every piece and obstacle in every row of the search, and leave no
+# place, so that the mirrored sofa is searched for too.
+ROOMS = [
+    f"{heading}-oak-2-nokit-oat-left_arm{'-seat' * 20}-right_arm-room-3000-3000-{place}-back-0"
+    + "".join(f"-pillar-{left}-0-1-3000" for left in lefts)
+    for heading in [0, 1]
+    for place in ["left-0", "centered-0"]
+    for lefts in [range(2760, 0, -230), range(1000, 2200, 100)]
+]
+
+
+def seconds_to_search(page, address):
+    """It's the page's own processor time, so a busy machine doesn't lengthen it."""
+
+    def used():
+        metrics = page.call("Performance.getMetrics")["metrics"]
+        return next(metric["value"] for metric in metrics if metric["name"] == "ThreadTime")
+
+    page.call("Page.addScriptToEvaluateOnNewDocument", source="delete WebGL2RenderingContext")
+    page.call("Page.enable")
+    page.call("Page.navigate", url=address)
+    page.wait_for('!!document.querySelector("[role=tab]")', "the page")
+    page.run('document.querySelectorAll("[role=tab]")[2].click()')
+    page.wait_for('!!document.querySelector(".finder")', "Room")
+    page.call("Performance.enable")
+    before = used()
+    page.run('document.querySelector(".finder button").click()')
+    page.wait_for('document.body.innerText.includes("even after Mirror")', "the answer")
+    return used() - before
+
+
+def main():
+    signal.alarm(300)
+    server = http.server.ThreadingHTTPServer(("127.0.0.1", 0), Site)
+    threading.Thread(target=server.serve_forever, daemon=True).start()
+    with chromium() as browser:
+        for room in ROOMS:
+            address = f"http://127.0.0.1:{server.server_port}/?sofa={room}"
+            seconds = seconds_to_search(Tab(browser), address)
+            print(f"{seconds:.2f} s")
+            if seconds > MOST_SECONDS:
+                sys.exit(f"Find a place held the page for {seconds:.1f} s in {room}")
+
+
+main()
