@@ -82,8 +82,26 @@ pub spec fn meets_at(
 }
 
 pub spec fn fits_at(room: Room, pieces: [Piece], place: Place) -> Bool {
-  every piece in pieces {
-    every barrier: Barrier { not meets_at(room, pieces, place, piece.reach, barrier) }
+  floor = extent(pieces, :reclined)
+  right = shift_across(floor.x, room.size.width, place.across, place.side_gap)
+  forward = shift_deep(floor.y, room.size.depth, place.deep, place.deep_gap)
+  every piece in pieces { has_space(piece.reach, right, forward, room) }
+}
+
+spec fn has_space(patch: Patch, right: Int, forward: Int, room: Room) -> Bool {
+  is_inside_walls(patch, right, forward, room) and misses_obstacles(patch, right, forward, room)
+}
+
+pub spec fn is_inside_walls(patch: Patch, right: Int, forward: Int, room: Room) -> Bool {
+  0 <= patch.x.low + right
+    and patch.x.high + right <= room.size.width * units_per_cm
+    and 0 <= patch.y.low + forward
+    and patch.y.high + forward <= room.size.depth * units_per_cm
+}
+
+pub spec fn misses_obstacles(patch: Patch, right: Int, forward: Int, room: Room) -> Bool {
+  every obstacle in room.obstacles {
+    not patch.overlaps_after(right, forward, obstacle.area(room.size).patch())
   }
 }
 
@@ -91,6 +109,8 @@ fn barriers_met(patch: Patch, shift: Point, room: Room) -> List<Barrier> {
   claim every barrier: Barrier {
     result.has(barrier) == meets(patch, shift.x, shift.y, room, barrier)
   }
+
+  claim result.is_empty() == has_space(patch, shift.x, shift.y, room)
 
   placed = patch.shifted(shift)
   var met = List<Barrier>()
@@ -113,9 +133,18 @@ pub fn clashes(room: Room, pieces: [Piece]) -> List<Clash> {
   require not pieces.is_empty()
   claim every clash: Clash { result.has(clash) == is_real(clash, room, pieces) }
 
+  claim result.is_empty() == fits_at(room, pieces, room.place)
+
   shift = shift_into(room, pieces)
   var found = List<Clash>()
   for at, piece in pieces {
+    invariant every clash: Clash {
+      found.has(clash) == (clash.at < at and is_real(clash, room, pieces))
+    }
+
+    invariant found.is_empty()
+      == every done in 0..at { has_space(pieces[done].reach, shift.x, shift.y, room) }
+
     when_shut = barriers_met(piece.footprint, shift, room)
     found += barriers_met(piece.reach, shift, room)
       .map(barrier => Clash { at, barrier, is_only_open: not when_shut.has(barrier) })
@@ -157,4 +186,6 @@ pub proof fn a_sofa_that_fits_meets_nothing(
         and every obstacle in room.obstacles { not obstacle.area(room.size).covers(x, y) }
     }
   }
+
+  prove pieces[at].reach.surrounds(spot)
 }

@@ -14,8 +14,12 @@ pub spec fn blocks(zone: Patch, x: Int, y: Int) -> Bool {
     and zone.difference.low < x - y < zone.difference.high
 }
 
+pub spec fn is_unblocked(zones: [Patch], x: Int, y: Int) -> Bool {
+  every zone in zones { not blocks(zone, x, y) }
+}
+
 pub spec fn is_free(zones: [Patch], last: Point, x: Int, y: Int) -> Bool {
-  0 <= x <= last.x and 0 <= y <= last.y and every zone in zones { not blocks(zone, x, y) }
+  0 <= x <= last.x and 0 <= y <= last.y and is_unblocked(zones, x, y)
 }
 
 spec fn squared_distance(start: Point, x: Int, y: Int) -> Int {
@@ -32,7 +36,6 @@ pub spec fn is_as_good(found: Point?, start: Point, x: Int, y: Int) -> Bool {
 
 // The grid runs from the origin to `last`.
 pub fn nearest_free(zones: [Patch], last: Point, start: Point) -> Point? {
-  require start.x >= 0
   claim if result is some(point) { is_free(zones, last, point.x, point.y) }
   claim every y in 0..=last.y {
     every x in 0..=last.x {
@@ -49,20 +52,43 @@ pub fn nearest_free(zones: [Patch], last: Point, start: Point) -> Point? {
 }
 
 fn nearest_in_row(zones: [Patch], last: Point, start: Point, y: Int) -> Point? {
-  require start.x >= 0 and 0 <= y <= last.y
+  require 0 <= y <= last.y
   claim if result is some(point) { is_free(zones, last, point.x, point.y) }
   claim every x in 0..=last.x {
     if is_free(zones, last, x, y) { is_as_good(result, start, x, y) }
   }
 
   stretches = blocked_in_row(zones, y)
-  middle = min(start.x / steps_per_cm, last.x)
+  middle = min(start.x.floor_div(steps_per_cm), last.x)
   below = next_free(stretches, middle, is_rising: false)
-  above = next_free(stretches, middle + 1, is_rising: true)
+  above = next_free(stretches, max(middle + 1, 0), is_rising: true)
+  prove every x in 0..=last.x {
+    if is_free(zones, last, x, y) {
+      if x <= middle {
+        x <= below and is_as_good(Point { x: below, y }, start, x, y)
+      } else {
+        above <= x and is_as_good(Point { x: above, y }, start, x, y)
+      }
+    }
+  } by {
+    farther_along_is_worse(Point { x: below, y }, start, x)
+    farther_along_is_worse(Point { x: above, y }, start, x)
+  }
+
   var best: Point? = none
   if 0 <= below { best = Point { x: below, y } }
-  if 0 <= above <= last.x { best = better_of(best, Point { x: above, y }, start) }
+  if above <= last.x { best = better_of(best, Point { x: above, y }, start) }
   best
+}
+
+proof fn farther_along_is_worse(point: Point, start: Point, x: Int) {
+  claim if x <= point.x and point.x * steps_per_cm <= start.x {
+    is_as_good(point, start, x, point.y)
+  }
+
+  claim if point.x <= x and start.x <= point.x * steps_per_cm {
+    is_as_good(point, start, x, point.y)
+  }
 }
 
 spec fn is_blocked(stretches: [Span], x: Int) -> Bool {
@@ -96,6 +122,9 @@ fn next_free(stretches: [Span], from: Int, is_rising: Bool) -> Int {
 
   var next = from
   while stretches.first_where(it => it.low < next < it.high) is some(stretch) {
+    // No stretch is jumped twice.
+    decreases stretches.count(it => if is_rising { next < it.high } else { it.low < next })
+
     next = if is_rising { stretch.high } else { stretch.low }
   }
 

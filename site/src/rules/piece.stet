@@ -148,6 +148,12 @@ pub fn extent(pieces: [Piece], posture: Posture) -> Patch {
   require not pieces.is_empty()
   claim every piece in pieces { result.holds(piece.patch(posture)) }
 
+  // Some piece reaches each side, so a gap from a wall is to the sofa's nearest point.
+  claim any piece in pieces { piece.patch(posture).x.low == result.x.low }
+  claim any piece in pieces { piece.patch(posture).x.high == result.x.high }
+  claim any piece in pieces { piece.patch(posture).y.low == result.y.low }
+  claim any piece in pieces { piece.patch(posture).y.high == result.y.high }
+
   var whole = pieces[0].patch(posture)
   for piece in pieces[1..] { whole = whole.joined(piece.patch(posture)) }
   whole

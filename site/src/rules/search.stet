@@ -1,11 +1,13 @@
 // Finding a place where a sofa fits. Each pair of gaps is a point on a grid, with the side gap as
 // x, and each piece and obstacle together rule out a zone of that grid.
-import ./fit { fits_at, shift_into }
+import ./fit { fits_at, is_inside_walls, misses_obstacles, shift_across, shift_deep, shift_into }
 import ./floor { Patch, Point, Span, units_per_cm }
-import ./grid { blocks, nearest_free, steps_per_cm }
+import ./grid { blocks, is_as_good, is_free, is_unblocked, nearest_free, steps_per_cm }
 import ./piece { Piece, extent }
 import ./place { Across, Place }
 import ./room { Room }
+
+part proofs/places
 
 // It's measured from the walls that were chosen, or from the left for a sofa that's centered.
 spec fn keeps_the_walls(place: Place, chosen: Place) -> Bool {
@@ -29,6 +31,7 @@ spec fn move_to(place: Place, room: Room, pieces: [Piece]) -> Int {
 
 pub fn find_place(room: Room, pieces: [Piece]) -> Place? {
   require not pieces.is_empty()
+  claim terminates
   claim if result is some(found) {
     keeps_the_walls(found, room.place) and fits_at(room, pieces, found)
   }
@@ -40,14 +43,23 @@ pub fn find_place(room: Room, pieces: [Piece]) -> Place? {
   }
 
   (across, deep) = room.size.spare(pieces)
-  if across < 0 or deep < 0 { return none }
   corner = Place {
     across: if room.place.across == :right { :right } else { :left },
     deep: room.place.deep,
   }
 
-  zones = zones_from(room.with_place(corner), pieces)
-  gaps = try nearest_free(zones, Point { x: across, y: deep }, present_gaps(room, pieces))
+  shift = shift_into(room.with_place(corner), pieces)
+  zones = zones_from(corner, shift, room, pieces)
+  (last, start) = (Point { x: across, y: deep }, present_gaps(room, pieces))
+  prove every place: Place {
+    if keeps_the_walls(place, room.place) {
+      fits_at(room, pieces, place) == is_free(zones, last, place.side_gap, place.deep_gap)
+    }
+  } by {
+    fitting_from_a_corner(room, pieces, place, corner, shift, last)
+  }
+
+  gaps = try nearest_free(zones, last, start)
   Place { ..corner, side_gap: gaps.x, deep_gap: gaps.y }
 }
 
@@ -69,23 +81,61 @@ fn present_gaps(room: Room, pieces: [Piece]) -> Point {
   }
 }
 
-// `cornered` has the sofa with no gap from either of its walls.
-fn zones_from(cornered: Room, pieces: [Piece]) -> List<Patch> {
-  shift = shift_into(cornered, pieces)
-  var zones = List<Patch>()
-  for piece in pieces {
-    for obstacle in cornered.obstacles {
-      zones.push(
-        zone_of(piece.reach.shifted(shift), obstacle.area(cornered.size).patch(), cornered.place)
+// `shift` puts the sofa in the corner, with no gap from either wall. These are its shifts with
+// gaps.
+spec fn right_with(gap: Int, corner: Place, shift: Point) -> Int {
+  if corner.across == :right { shift.x - gap * units_per_cm } else { shift.x + gap * units_per_cm }
+}
+
+spec fn forward_with(gap: Int, corner: Place, shift: Point) -> Int {
+  if corner.deep == :front { shift.y - gap * units_per_cm } else { shift.y + gap * units_per_cm }
+}
+
+fn zones_from(corner: Place, shift: Point, room: Room, pieces: [Piece]) -> List<Patch> {
+  claim every x: Int {
+    every y: Int {
+      is_unblocked(result, x, y) == every piece in pieces {
+        misses_obstacles(
+          piece.reach,
+          right_with(x, corner, shift),
+          forward_with(y, corner, shift),
+          room,
+        )
+      }
+    }
+  }
+
+  pieces.flat_map(piece => zones_for(piece.reach, corner, shift, room))
+}
+
+fn zones_for(reach: Patch, corner: Place, shift: Point, room: Room) -> List<Patch> {
+  claim every x: Int {
+    every y: Int {
+      is_unblocked(result, x, y) == misses_obstacles(
+        reach,
+        right_with(x, corner, shift),
+        forward_with(y, corner, shift),
+        room,
       )
     }
   }
 
-  zones
+  room.obstacles.map(obstacle => zone_of(reach, obstacle.area(room.size).patch(), corner, shift))
 }
 
-// The gaps at which a piece, which is here when there are none, would overlap the obstacle.
-fn zone_of(piece: Patch, obstacle: Patch, corner: Place) -> Patch {
+// The gaps at which a piece would overlap the obstacle.
+fn zone_of(reach: Patch, obstacle: Patch, corner: Place, shift: Point) -> Patch {
+  claim every x: Int {
+    every y: Int {
+      blocks(result, x, y) == reach.overlaps_after(
+        right_with(x, corner, shift),
+        forward_with(y, corner, shift),
+        obstacle,
+      )
+    }
+  }
+
+  piece = reach.shifted(shift)
   var x = moves_onto(piece.x, obstacle.x), y = moves_onto(piece.y, obstacle.y)
   var sum = moves_onto(piece.sum, obstacle.sum)
   var difference = moves_onto(piece.difference, obstacle.difference)

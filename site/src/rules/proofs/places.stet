@@ -1,0 +1,35 @@
+// The points of the search's grid are just the places that are inside the walls.
+part of search
+
+proof fn fitting_from_a_corner(
+  room: Room,
+  pieces: [Piece],
+  place: Place,
+  corner: Place,
+  shift: Point,
+  last: Point,
+) {
+  require not pieces.is_empty()
+  require place.across == corner.across and place.deep == corner.deep and corner.across != :centered
+
+  spec floor = extent(pieces, :reclined)
+
+  require shift.x == shift_across(floor.x, room.size.width, corner.across, 0)
+  require shift.y == shift_deep(floor.y, room.size.depth, corner.deep, 0)
+  require room.size.spare(pieces) returns _
+  require room.size.spare(pieces) == (last.x, last.y)
+
+  spec right = right_with(place.side_gap, corner, shift)
+  spec forward = forward_with(place.deep_gap, corner, shift)
+  claim fits_at(room, pieces, place)
+    == (place.side_gap <= last.x
+      and place.deep_gap <= last.y
+      and every piece in pieces { misses_obstacles(piece.reach, right, forward, room) })
+
+  prove right == shift_across(floor.x, room.size.width, place.across, place.side_gap)
+  prove forward == shift_deep(floor.y, room.size.depth, place.deep, place.deep_gap)
+  prove is_inside_walls(floor, right, forward, room)
+    == (place.side_gap <= last.x and place.deep_gap <= last.y)
+  prove is_inside_walls(floor, right, forward, room)
+    == every piece in pieces { is_inside_walls(piece.reach, right, forward, room) }
+}
