@@ -25,11 +25,4 @@ proof fn fitting_from_a_corner(
     == (place.side_gap <= last.x
       and place.deep_gap <= last.y
       and every piece in pieces { misses_obstacles(piece.reach, right, forward, room) })
-
-  prove right == shift_across(floor.x, room.size.width, place.across, place.side_gap)
-  prove forward == shift_deep(floor.y, room.size.depth, place.deep, place.deep_gap)
-  prove is_inside_walls(floor, right, forward, room)
-    == (place.side_gap <= last.x and place.deep_gap <= last.y)
-  prove is_inside_walls(floor, right, forward, room)
-    == every piece in pieces { is_inside_walls(piece.reach, right, forward, room) }
 }
