@@ -68,7 +68,18 @@ fn line_of(wall: Wall, size: RoomSize) -> Text {
 view ObstacleMark(at: Int, obstacle: Obstacle, size: RoomSize, scale: F64, is_met: Bool) {
   area = obstacle.area(size)
   middle = vec2(F64(area.left + area.right), F64(area.back + area.front)) / 2.0
-  spot = off_walls(middle, vec2(13.0, 13.0) / scale, size.area().patch())
+
+  // The letter would hide a small obstacle, so it stands beside one, toward the middle of the room.
+  is_small = F64(max(area.right - area.left, area.front - area.back)) * scale < 16.0
+  aside = if not is_small {
+    0.0
+  } else if area.left + area.right < size.width {
+    15.0
+  } else {
+    -15.0
+  }
+
+  spot = off_walls(middle + vec2(aside / scale, 0.0), vec2(13.0, 13.0) / scale, size.area().patch())
 
   <g class="obstacle" class.door={obstacle is :door(_, _, _)} class.met={is_met}>
     <rect

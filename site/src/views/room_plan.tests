@@ -36,6 +36,12 @@ test "the plan marks each piece that clashes, and what it meets" {
   expect tab.attribute(css(".met"), "data-wall") == "right"
 }
 
+test "a letter doesn't hide its small obstacle" {
+  tab = open_the_l("-pillar-{each(20, 370)}-300-10-10")
+  expect not tab.bounding_box(css(".obstacle text"))
+    .overlaps(tab.bounding_box(css(".obstacle rect")))
+}
+
 test "in Room the plan is the larger picture, and no label is over a wall" {
   link = each(
     "{the_l}-room-400-350-left-0-back-0{the_door}-radiator-200-0-120-5-pillar-399-349-1-1",
