@@ -1,5 +1,5 @@
 import test_tabs { css, open_tab }
-import ./views/helpers { NoGraphics }
+import ./views/helpers { NoGraphics, open_the_l, the_door }
 
 // There's no `with` line for the whole file, since `stet eval` would take its pictures without
 // WebGL.
@@ -35,7 +35,26 @@ test "a trial of the longest pit fits a phone, with its warning and its splits"
   expect not tab.overflows_horizontally(css(".order, .parts"))
 }
 
+test "the largest, fullest room fits a phone, with the longest sofa meeting all that's in it"
+    with test_tabs, Graphics = NoGraphics {} {
+  sofa = "1-oak-2-kit-oat-left_arm{"-recliner".repeat(20)}-right_arm"
+  obstacles = "-fireplace-0-0-3000-3000".repeat(12)
+  tab = open_tab("/?sofa={sofa}-room-3000-3000-right-2000-front-2000{obstacles}")
+  tab.resize(360, 740)
+  expect tab.has_text(css(".misfit"), "fireplace L") and not tab.overflows_horizontally(css("html"))
+  for control in ["Room", "Remove fireplace L"] { tab.click(control) }
+  expect not tab.overflows_horizontally(css("html, .obstacles ol"))
+  tab.press_in("Review order", "enter")
+  expect tab.is_visible(css(".room-sketch")) and not tab.overflows_horizontally(css(".order"))
+}
+
 test "random use never breaks the page" with test_tabs, Graphics = NoGraphics {} {
   set_time_limit(120s)
   open_tab("/").run_random_steps(80)
+}
+
+test "random use of a furnished room never breaks the page"
+    with test_tabs, Graphics = NoGraphics {} {
+  set_time_limit(120s)
+  open_the_l("{the_door}-table-110-179-100-60").run_random_steps(60)
 }
