@@ -3,7 +3,7 @@
 Build a modular sofa a piece at a time, see it from above and in a turning 3D view, and get a list of every part to order. It's a web page with no server, written in Stet. Stet's pages are experimental, and this one has only been tried in Chromium. The catalog and its prices are made up.
 
     stet run --watch    # serves it at http://127.0.0.1:8080, and needs Node 22.15 or later
-    stet test           # runs the tests, which need Chromium; --scripts adds one that needs Python 3.10
+    stet test           # runs the tests, which need Chromium; --scripts adds two that need Python 3.10
     stet prove          # proves the claims
     stet release        # writes the site to site/dist
 
@@ -11,19 +11,19 @@ Build a modular sofa a piece at a time, see it from above and in a turning 3D vi
 
 - **Build.** Add a seat, corner, wedge, recliner or lounger at either end, and finish each end with an arm or a low panel. Pointing at a choice previews it in the plan. If it won't fit, the two pieces that would collide turn red.
 - **Change one piece** by picking it in the plan, or in the chain below the pictures. You can swap it, remove it or give it an accent cover.
-- **Covers and legs** has ten fabrics and three finishes. **Room** says whether the sofa fits yours, with its recliners open.
+- **Covers and legs** has ten fabrics and three finishes. **Room** places the sofa among your doors and fixtures, and says whether it fits, with its recliners open.
 - **Mirror** (or M) swaps left and right. **Split** shows the two sofas that it could become, and can add the two extra arms to the order.
-- **Review order** lists each piece, cover, connector and leg, to print or to download as CSV. Nothing is sent anywhere.
+- **Review order** lists each piece, cover, connector and leg, to print or to download as CSV. On screen and in print, it also draws any room and gives the gaps. Nothing is sent anywhere.
 
 Drag the turning view, or use its arrow keys, to look around. Ctrl+Z undoes, and Ctrl+Shift+Z redoes. The design is kept in the browser, and **Copy link** shares it. Your tabs all follow the saved design, apart from one that shows a link or a trial. A browser that crashes may lose its last minute of saves.
 
 ## Your own design, and trials
 
-A design is your own if it's saved and isn't an unchanged starter.
+A design is your own if it's saved, and either has a room or isn't an unchanged starter.
 
 - While you have one, a link to any other design opens as a trial, and the page says that it isn't saved. No change to a trial touches the save, not even **Start from**. The address follows the trial, so a reload shows it as you left it.
 - **Keep this sofa** saves the trial in place of your own, and **Back to my sofa** drops it. Either ends the trial, and can be undone.
-- Outside a trial, **Start from** asks before it replaces your own design.
+- Outside a trial, **Start from** asks before it replaces a sofa of your own. It keeps your room, so it doesn't ask about an unchanged starter that's in one.
 - With no design of your own, **Start from** doesn't ask. A link's design is then saved once you change it, and undoing that change puts the starter back.
 - A trial goes on whatever another tab saves. An unchanged link becomes a trial if another tab saves a design of your own, and an open question from **Start from** is withdrawn.
 - A reload opens the address as a link. So it ends a trial that has become just like your own design, or if you no longer have one.
@@ -51,7 +51,8 @@ The back wall is at the top of the plan, and entries are whole centimeters. Each
 - **The sofa fits** if every piece, with recliners open, is inside the walls and overlaps no obstacle. Touching is fine. Room lists each clash, and the plan marks it. Build and the order warn of a sofa that doesn't fit, but the room never blocks an edit or an order, or changes a part or a price. Split ignores it.
 - **Find a place** moves a sofa that doesn't fit the shortest straight distance to whole-number gaps where it does, without turning it. It keeps the chosen walls, taking left for centered. Ties go to the smaller back or front gap, then the smaller side gap. With no place, it changes nothing, and says whether there would be one after Mirror.
 - **The room belongs to the design,** so it's saved, undone and shared with it. A design has none until a size, an obstacle or the place is changed. Until then only Room judges the fit, with the size that this browser saved before, or 520 × 400, and the sofa centered on the back wall.
-- A saved design with a room is your own, though Start from doesn't ask if its sofa is an unchanged starter. A link without a room opens in your room and place. A link with one shows that, and a trial's notice says when keeping it would replace your room too.
+- A link without a room opens in your room and place. If you have none, it moves into the first that another tab saves. A link with a room shows that. Whenever a trial's room or place differs from yours, its notice says that keeping it replaces your room too.
+- Choosing the opposite wall keeps the gap's number, and leaving Centered starts it at 0. A drag stops at the walls, and rounds its gaps down. A new obstacle starts in the back left corner, and removing one moves the later letters up.
 
 "It fits" has limits:
 
@@ -59,7 +60,7 @@ The back wall is at the top of the plan, and entries are whole centimeters. Each
 - It ignores heights, so a footrest can't pass under a table, or a back lean over a low radiator. It knows nothing of windows, sockets or baseboards.
 - A room is a rectangle, and so is each obstacle, square to the walls. A door takes its 90 cm whichever way it swings, and however wide it is.
 - It doesn't ask whether the pieces can be carried in.
-- A wedge is judged by the floor that's set aside for it, so it can be said to meet an obstacle that's up to 13 cm from its curve.
+- A wedge is judged by the floor that's set aside for it, so it can be said to meet an obstacle that's up to about 13 cm from its curve.
 
 ## Its rules
 
@@ -69,17 +70,20 @@ The back wall is at the top of the plan, and entries are whole centimeters. Each
 | No unfinished side is exposed in a completed order. | There's an order exactly when every side of the sofa's pieces is upholstered or in a joint. The page's only download is of an order. | That the order on the page is for the sofa on the page. |
 | The order lists each piece, connector, leg and cover. | It has a frame and a cover for each piece, that piece's legs in the chosen finish, a hook and a pin for each joint, and the same for the spare arms if they're ordered. It has nothing else. Each part gets one line, with its whole quantity. | The labels, the amounts and the total, and that the table and the CSV show every line. |
 | Pieces never overlap, even when reclined. | No spot is inside the floor that's set aside for two pieces of a sofa, whichever recliners are open. A piece is never refused for touching its neighbor. Two lengths of up to 100 m, at 45° to each other, compare the same whichever is the rounded diagonal. | That this floor matches the pieces' real shapes, and so that two pieces which are refused really would overlap. Tests compare it with a separate model, and with the 3D shapes as a recliner opens. |
-| Mirroring twice gives back exactly the original parts list. | It gives back the same design and the same order. One mirror reflects each piece, swaps the hands of the ends, and keeps the joints matched and the pieces apart. It keeps the way in, the legs, the choice of spare arms and the joint to split at. | That one mirror leaves the price alone. |
+| Mirroring twice gives back exactly the original parts list. | It gives back the same design, with its room and place, and the same order. One mirror reflects each piece, swaps the hands of the ends, and keeps the joints matched and the pieces apart. It keeps the way in, the legs, the choice of spare arms and the joint to split at. It swaps the side wall, and keeps the gaps, the room's size and the obstacles. | That one mirror leaves the price alone. |
 | A split makes two usable sofas. | A sofa splits at a joint exactly when it's finished, and that leaves two seats a side and neither sofa closed in. The seats are shared as asked, and both sofas are finished. They use every piece, in its own cover, and just two more: a left and a right arm in the main fabric. A design that has a usable joint takes the one that's nearest to the one asked for. | That the page offers just the usable joints, the two sofas' sizes, and that they're drawn apart. |
 | A closed-in sofa gets a warning. | The way in is the least of the measured distances between facing pieces. A sofa is found to be closed in exactly when that's under 60 cm. | That the measured distances are the real ones, which tests compare with a separate model, and that a turn doesn't change them. The warnings, and the plan's mark. |
-| Neither a link nor a starter replaces your own design unless you say so. | Any design that's shown in place of your own is a trial. Opening a link or changing a trial leaves alone the design that's to be saved. | Which designs are unchanged starters, that Start from asks, the trial's two buttons, and what's written to the browser and the address. |
+| Neither a link nor a starter replaces your own design unless you say so. | Any design that's shown in place of your own is a trial. Opening a link or changing a trial leaves alone the design that's to be saved. A link is shown in its own room, or else in yours. | Which designs are unchanged starters, that Start from asks and keeps the room, the trial's notice and its two buttons, and what's written to the browser and the address. |
 | Spare arms are ordered only for a sofa that can be split. | No design of under four seats has them. If an order has them, its sofa does split, and its covers are exactly those of the two sofas. | That the checkbox adds and drops them. |
-| An edit changes just what you asked for. | Adding, finishing an end, swapping, removing and covering each give just the chain that was asked for, and turning keeps the chain. A swapped piece, arm or panel keeps its cover, and a new one gets the main fabric. The legs stay as chosen, and so do the spare arms while the sofa splits, or has an open end and four seats. An edit is refused only for the number of seats, connectors that don't match, or what the check takes for an overlap. | That a turn or a new cover is never refused, which part of the sofa stays put, which way it turns, that the split stays with its joint, and the reason that's given for a refusal. |
-| A sofa that's said to fit the room does fit. | If neither spare length is negative, every piece's floor is inside walls of the room's size, with the recliners open. | The spare lengths themselves, and so that a sofa which fits isn't turned down. |
+| An edit changes just what you asked for. | Adding, finishing an end, swapping, removing and covering each give just the chain that was asked for, and turning keeps the chain. A swapped piece, arm or panel keeps its cover, and a new one gets the main fabric. The legs, the room and the gaps stay as chosen, and so do the spare arms while the sofa splits, or has an open end and four seats. An edit is refused only for the number of seats, connectors that don't match, or what the check takes for an overlap. | That a turn or a new cover is never refused, which part of the sofa stays put, which way it turns, that the split stays with its joint, and the reason that's given for a refusal. |
+| A sofa that's said to fit meets no wall or obstacle. | If it fits, no spot inside the floor that's set aside for a piece is beyond a wall or on an obstacle's floor, whichever recliners are open. The clashes are exactly the walls and obstacles that this floor overlaps with recliners open, and each says rightly whether that's only when open. It fits exactly when there are none. | Which floor an obstacle takes, and that the clashes are those of the pieces' real shapes, which tests compare with a separate model. The spare lengths, the sentences, the warnings and the drawings. |
+| Find a place finds one that fits whenever there is one. | What the search finds fits, and is measured from the chosen walls. It finds a place if any whole-number gaps from those walls fit, and none is nearer or wins the tie. It always ends. | That the page leaves alone a sofa that fits, what it says about Mirror, and the time, which is about 0.2 s for the largest, fullest rooms that were tried. |
+| Obstacles are inside the walls. | No room has more than 12, or one that passes a wall, and a room is refused for nothing else. | The limits that each field takes, and the reason that's given for a refusal. |
+| The room changes no order. | Whatever the room, there's an order for the same sofas, with the same number of each part. | The total, and that Split ignores the room. |
 
-The joints and overlaps are checked at run time on every edit, split, link and saved design, and it's proved that a chain which passes keeps the rules. That a good chain passes is only tested. A room's size is checked as it's typed or loaded.
+The joints and overlaps are checked at run time on every edit, split, link and saved design, and it's proved that a chain which passes keeps the rules. That a good chain passes is only tested. A room is checked in the same way, whenever it's changed or loaded.
 
-The proofs stop at rules/, apart from the rule about downloads, which the compiler checks. That each control asks for the right change is only tested, and so are the measurements, storage, reading a link, Undo and all that the page draws. The catalog's own figures, such as a price, are taken as given. Most of the proofs cover only calls that return, so they don't rule out a panic. The ones that `stet prove` remarks on leave out a sofa that stands billions of kilometers from where it began. The order's print styles are tested, but not how it breaks across sheets. A script in test/ checks that the turning view comes back after a lost WebGL context.
+The proofs stop at rules/, apart from the rule about downloads, which the compiler checks. That each control asks for the right change is only tested, and so are the measurements, dragging, storage, reading a link, Undo and all that the page draws. The catalog's own figures, such as a price, are taken as given. Most of the proofs cover only calls that return, so they don't rule out a panic. The ones that `stet prove` remarks on leave out a sofa that stands billions of kilometers from where it began. The order's print styles are tested, but not how it breaks across sheets. One script in test/ checks that the turning view comes back after a lost WebGL context, and the other times Find a place.
 
 ## Where the brief was silent
 
@@ -93,10 +97,10 @@ The proofs stop at rules/, apart from the rule about downloads, which the compil
 
 ## The code
 
-In site/src, rules/ has the rules and their proofs, with no vars or views. Begin with rules/sofa.stet. studio.stet has the state, views/ has the markup, and scene/ makes and draws the 3D shapes. The turning view uses WebGL, with three short GLSL shaders, because Stet's own graphics need WebGPU, which fewer browsers have.
+In site/src, rules/ has the rules and their proofs, with no vars or views. Begin with rules/sofa.stet, and for the room, rules/fit.stet. studio.stet has the state, views/ has the markup, and scene/ makes and draws the 3D shapes. The turning view uses WebGL, with three short GLSL shaders, because Stet's own graphics need WebGPU, which fewer browsers have.
 
-The page uses Stet's look, icons, data table, undo, dialog, menus, tabs, toasts, tooltips and shortcuts. It leaves out three parts that might have fitted:
+The page uses Stet's look, icons, data table, undo, dialog, menus, tabs, toasts, tooltips and shortcuts. The obstacles aren't in a data table, since a door and a fixture have different fields, and their letters fix their order. It leaves out three parts that might have fitted:
 
 - extra/sortable lets any row go anywhere, but a chain is built from its ends, its arms can't move, and many orders would be refused.
-- extra/zoomable isn't needed, since the plan fits itself to the sofa after each change.
+- extra/zoomable isn't needed, since the plan fits itself to the sofa or its room after each change, and a drag there moves the sofa.
 - extra/panes isn't needed, since both pictures scale themselves, and on a phone the plan has to stay in sight while the turning view scrolls away.
