@@ -28,6 +28,14 @@ A design is your own if it's saved, and either has a room or isn't an unchanged 
 - A trial goes on whatever another tab saves. An unchanged link becomes a trial if another tab saves a design of your own, and an open question from **Start from** is withdrawn.
 - A reload opens the address as a link. So it ends a trial that has become just like your own design, or if you no longer have one.
 
+## Recliners on a curve
+
+A recliner can go straight onto each end of a curve of one or two inward wedges, at any angle. A recliner and a lounger can also share a single wedge.
+
+- **A curve of three or more wedges still needs a seat before one of its recliners.** Without it the footrests really would collide, by about 5 cm on three wedges and 11 cm on four, and pieces never overlap. On one wedge they pass about 6 cm apart, and on two about 1 cm. Two recliners can't share a corner either.
+- A recliner needs 80 × 180 cm to open. Its footrest is narrower than its seat, so another piece may cross the two front corners of that floor, up to a diagonal that's 6 cm along each side.
+- The sofa's size, its gaps and its fit in the room count the whole 80 × 180 cm. That's the plan's dashed box, so two of those may cross at a corner.
+
 ## The way in
 
 Two pieces, arms and panels included, face each other if the pieces between them turn inward by 180° or more in all. An outward wedge counts as minus 45°. A sofa's way in is the least distance between two facing pieces, with recliners shut. Under 60 cm, the sofa is closed in. With no facing pieces, it isn't.
@@ -48,8 +56,8 @@ The back wall is at the top of the plan, and entries are whole centimeters. Each
 
 - **Obstacles** are measured from the left and back walls. A room has up to 12, lettered in order. A door has a wall, a distance along it and a width, and takes 90 cm of floor in front of it. A fireplace, radiator, table, cabinet or pillar has a position, a width and a depth. Sizes are at least 1. Obstacles may overlap, but any change that would leave one outside the walls is refused, naming it. A bad number is refused with its limits.
 - **The sofa's place** is a gap from the left or right wall, or centered, and a gap from the back or front wall. Gaps run from 0 to 3000, to the sofa's nearest point with recliners open. Type them, or drag the sofa. A drag is one step of Undo, and chooses the nearer walls, left and back on a tie. Edits, turns and Start from keep the room and the gaps. Mirror swaps the side wall, and moves no obstacle.
-- **The sofa fits** if every piece, with recliners open, is inside the walls and overlaps no obstacle. Touching is fine. Room lists each clash, and the plan marks it. Build and the order warn of a sofa that doesn't fit, but the room never blocks an edit or an order, or changes a part or a price. Split ignores it.
-- **Find a place** moves a sofa that doesn't fit the shortest straight distance to whole-number gaps where it does, without turning it. It keeps the chosen walls, taking left for centered. Ties go to the smaller back or front gap, then the smaller side gap. With no place, it changes nothing, and says whether there would be one after Mirror.
+- **The sofa fits** if every piece, with recliners open, is inside the walls and overlaps no obstacle. Touching is fine. Room lists each clash, and the plan marks it. What it says is to spare is measured wall to wall, whatever stands between. Build and the order warn of a sofa that doesn't fit, but the room never blocks an edit or an order, or changes a part or a price. Split ignores it.
+- **Find a place** moves a sofa that doesn't fit the shortest straight distance to whole-number gaps where it does, without turning it. It keeps the chosen walls, taking left for centered. Ties go to the smaller back or front gap, then the smaller side gap. With no place, it changes nothing, and says whether there would be one after Mirror, and that other angles weren't tried.
 - **The room belongs to the design,** so it's saved, undone and shared with it. A design has none until a size, an obstacle or the place is changed. Until then only Room judges the fit, with the size that this browser saved before, or 520 × 400, and the sofa centered on the back wall.
 - A link without a room opens in your room and place. If you have none, it moves into the first that another tab saves. A link with a room shows that. Whenever a trial's room or place differs from yours, its notice says that keeping it replaces your room too.
 - Choosing the opposite wall keeps the gap's number, and leaving Centered starts it at 0. A drag stops at the walls, and rounds its gaps down. A new obstacle starts in the back left corner, and removing one moves the later letters up.
