@@ -19,13 +19,14 @@ test "a sofa that's too wide fits once it's turned" {
     "Seat 6 meets the right wall.",
     "The right arm meets the right wall.",
     "It's 76 cm too wide.",
-    "There's 130 cm to spare from front to back.",
+    "Wall to wall, there's 130 cm to spare from front to back.",
   ]
   expect tab.attribute(css(".walls"), "width") == "270" and tab.count(css(".wall.met")) == 2
   for _ in 0..2 { tab.click("Turn right") }
   expect measurements(tab) == ["270 cm", "346 cm"] and tab.count(css(".wall.met")) == 0
-  expect tab.texts(css(".verdict"))
-    == ["It fits. There's 0 cm to spare across. There's 54 cm to spare from front to back."]
+  expect tab.texts(css(".verdict")) == [
+    "It fits. Wall to wall, there's 0 cm to spare across. Wall to wall, there's 54 cm to spare from front to back.",
+  ]
 }
 
 test "a closed recliner still needs room to open" {
@@ -41,7 +42,7 @@ test "an entry that isn't a length leaves the room as it was, even after a reloa
   tab = open_with("Loveseat")
   tab.click("Room")
   for text in ["300", "4.5", "", "12"] { enter(tab, "Width in cm", text) }
-  expect tab.is_visible("There's 104 cm to spare across.")
+  expect tab.is_visible("Wall to wall, there's 104 cm to spare across.")
   tab.reload()
   tab.click("Room")
   expect tab.value("Width in cm") == "300"

@@ -28,7 +28,7 @@ fn describe(spare: Int, direction: Str, adjective: Str) -> Text {
   if spare < 0 {
     "It's {-spare} cm too {adjective}."
   } else {
-    "There's {spare} cm to spare {direction}."
+    "Wall to wall, there's {spare} cm to spare {direction}."
   }
 }
 
