@@ -35,8 +35,8 @@ fn move_to_a_place() -> Text {
     studio.move_sofa(place)
     "It's now {place_text(place)}."
   } else if find_place(studio.room.after_mirror(), studio.sofa.mirrored().pieces) is none {
-    "There's no place for it, even after Mirror."
+    "There's no place for it, even after Mirror. Other angles weren't tried."
   } else {
-    "There's no place for it, but there would be after Mirror."
+    "There's no place for it, but there would be after Mirror. Other angles weren't tried."
   }
 }

@@ -1,5 +1,5 @@
 import test_tabs { BrowserTab, css, open_tab }
-import ./helpers { NoGraphics, enter, gaps, listed_clashes, open_the_l, the_door }
+import ./helpers { NoGraphics, enter, gaps, listed_clashes, measurements, open_the_l, the_door }
 import ./turntable { Graphics }
 
 with test_tabs, Graphics = NoGraphics {}
@@ -26,12 +26,23 @@ test "the L is moved past the door in one step, and then out from a radiator too
 test "with no place nothing moves, and the page says whether Mirror would help" {
   tab = open_the_l(the_door)
   enter(tab, "Width in cm", "363")
-  expect find(tab) == "There's no place for it, but there would be after Mirror."
+  expect find(tab)
+    == "There's no place for it, but there would be after Mirror. Other angles weren't tried."
   enter(tab, "Width in cm", "273")
-  expect find(tab) == "There's no place for it, even after Mirror."
+  expect find(tab) == "There's no place for it, even after Mirror. Other angles weren't tried."
   expect gaps(tab) == "left 0, back 0"
   tab.click("Undo")
   expect tab.value("Width in cm") == "363"
+}
+
+test "a sofa that would fit along the other wall isn't turned, and the page says so" {
+  sofa = "0-oak-2-nokit-oat-left_arm-seat-seat-seat-seat-right_arm"
+  tab = open_tab("/?sofa={sofa}-room-300-500-centered-0-back-0")
+  tab.click("Room")
+  expect find(tab) == "There's no place for it, even after Mirror. Other angles weren't tried."
+  expect gaps(tab) == "centered, back 0" and measurements(tab) == ["348 cm", "96 cm"]
+  for _ in 0..2 { tab.click("Turn right") }
+  expect tab.is_visible("It fits.")
 }
 
 test "a sofa that fits is left alone" {
@@ -48,5 +59,5 @@ test "the largest, fullest room is searched to its last row" {
   tab.click("Room")
   expect find(tab) == "It's now 0 cm from the left wall and 2904 cm from the back wall."
   enter(tab, "Depth in cm", "2999")
-  expect find(tab) == "There's no place for it, even after Mirror."
+  expect find(tab) == "There's no place for it, even after Mirror. Other angles weren't tried."
 }
