@@ -32,7 +32,7 @@ A design is your own if it's saved, and either has a room or isn't an unchanged 
 
 A recliner can go straight onto each end of a curve of one or two inward wedges, at any angle. A recliner and a lounger can also share a single wedge.
 
-- **A curve of three or more wedges still needs a seat before one of its recliners.** Without it the footrests really would collide, by about 5 cm on three wedges and 11 cm on four, and pieces never overlap. On one wedge they pass about 6 cm apart, and on two about 1 cm. Two recliners can't share a corner either.
+- **A curve of three or more wedges still can't have a recliner straight onto both ends.** Their footrests really would collide, by about 5 cm on three wedges and 11 cm on four, and pieces never overlap. On one wedge they pass about 6 cm apart, and on two about 1 cm. Two recliners can't share a corner either.
 - A recliner needs 80 × 180 cm to open. Its footrest is narrower than its seat, so another piece may cross the two front corners of that floor, up to a diagonal that's 6 cm along each side.
 - The sofa's size, its gaps and its fit in the room count the whole 80 × 180 cm. That's the plan's dashed box, so two of those may cross at a corner.
 

@@ -32,6 +32,9 @@ fn local_point(kind: Kind, across: F64, forward: F64) -> Vec2<F64> {
   }
 }
 
+// How far forward a recliner keeps other pieces away. Its front corners are cut off by 6 cm.
+fn recliner_front(x: F64) -> F64 { 150.0 + min(6.0, min(x, 80.0 - x)) }
+
 fn Place.holds(self, point: Vec2<F64>) -> Bool {
   local = rotated(point - @at, -@angle)
   if @kind is :wedge | :outward_wedge {
@@ -39,6 +42,7 @@ fn Place.holds(self, point: Vec2<F64>) -> Bool {
     return 0.0 < local.x < up and inner < local.x.hypot(up) < inner + 96.0
   }
 
+  if @kind == :recliner and local.y >= recliner_front(local.x) { return false }
   (low, high) = (local_point(@kind, 0.0, 0.0), local_point(@kind, 1.0, 1.0))
   low.x < local.x < high.x and low.y < local.y < high.y
 }
@@ -68,7 +72,8 @@ fn pokes_into(place: Place, other: Place, margin: F64) -> Bool {
   stretch = if place.kind == :outward_wedge { 1.0 + margin / 96.0 } else { 1.0 }
   for across in samples {
     for forward in samples {
-      point = local_point(place.kind, across, forward * stretch)
+      var point = local_point(place.kind, across, forward * stretch)
+      if place.kind == :recliner { point.y = min(point.y, recliner_front(point.x) - 0.2) }
       if other.holds(place.at + rotated(point, place.angle)) { return true }
     }
   }

@@ -13,6 +13,10 @@ pub const depth = 96
 pub const lean = 24
 pub const footrest = 60
 
+// A footrest is narrower than its seat, and rounded. So it never passes over the two front corners
+// of its floor, up to a diagonal that's this far along each side.
+const bevel = 6
+
 // A shape is symmetrical, so it's described from one side, in centimeters along the chain and
 // toward the front.
 // - Both sides are `half_width` and `pivot` from one point, about which the chain makes its `turn`.
@@ -40,22 +44,27 @@ pub table shape_of(kind: Kind) -> Shape {
 
 pub type Posture = upright | reclined
 
-// A module in its place. `footprint` is the floor that it stands on, and `reach` also takes in all
-// that it passes over as it reclines.
+// A module in its place.
+// - `footprint` is the floor that it stands on.
+// - `sweep` also takes in all that it passes over as it reclines. No other piece may enter that.
+// - `reach` is the sweep with square corners. The sofa's size and its fit in a room go by that.
 pub type Piece {
   pub readonly module: Module,
   pub readonly left: Edge,
   pub readonly right: Edge,
   pub readonly footprint: Patch,
+  pub readonly sweep: Patch,
   pub readonly reach: Patch,
 }
   claim are_sides_of(shape_of(@module.kind), @left, @right)
   claim footprint_of(shape_of(@module.kind), @left, @right) returns _
   claim @footprint == footprint_of(shape_of(@module.kind), @left, @right)
+  claim sweep_of(@module.kind, @left, @right, @footprint) returns _
+  claim @sweep == sweep_of(@module.kind, @left, @right, @footprint)
   claim reach_of(@module.kind, @left, @right, @footprint) returns _
   claim @reach == reach_of(@module.kind, @left, @right, @footprint)
   claim every point: Point {
-    if @footprint.surrounds(point) { @reach.surrounds(point) }
+    if @footprint.surrounds(point) { @sweep.surrounds(point) and @reach.surrounds(point) }
   }
 
 spec fn are_sides_of(shape: Shape, left: Edge, right: Edge) -> Bool {
@@ -70,7 +79,9 @@ pub fn Piece.new(module: Module, left: Edge) -> Piece {
   shape = shape_of(module.kind)
   right = other_side(left, shape, 1)
   footprint = footprint_of(shape, left, right)
-  Piece { module, left, right, footprint, reach: reach_of(module.kind, left, right, footprint) }
+  sweep = sweep_of(module.kind, left, right, footprint)
+  reach = reach_of(module.kind, left, right, footprint)
+  Piece { module, left, right, footprint, sweep, reach }
 }
 
 // Places a module by its right side.
@@ -103,6 +114,14 @@ fn footprint_of(shape: Shape, left: Edge, right: Edge) -> Patch {
     .joined(on_both_sides(left, right, shape.shoulder.0, shape.shoulder.1))
 }
 
+fn sweep_of(kind: Kind, left: Edge, right: Edge, footprint: Patch) -> Patch {
+  if kind != :recliner { return footprint }
+  footprint
+    .joined(on_both_sides(left, right, 0, -lean))
+    .joined(on_both_sides(left, right, 0, depth + footrest - bevel))
+    .joined(on_both_sides(left, right, bevel, depth + footrest))
+}
+
 fn reach_of(kind: Kind, left: Edge, right: Edge, footprint: Patch) -> Patch {
   if kind != :recliner { return footprint }
   footprint
@@ -131,6 +150,7 @@ pub spec fn Piece.is_mirror_image_of(self, other: Piece, axis: Int) -> Bool {
     and @left.is_reflection_of(other.right, axis)
     and @right.is_reflection_of(other.left, axis)
     and @footprint.is_reflection_of(other.footprint, axis)
+    and @sweep.is_reflection_of(other.sweep, axis)
     and @reach.is_reflection_of(other.reach, axis)
 }
 
@@ -141,7 +161,7 @@ pub fn Piece.patch(self, posture: Posture) -> Patch {
   }
 }
 
-pub fn Piece.is_clear_of(self, other: Piece) -> Bool { @reach.is_clear_of(other.reach) }
+pub fn Piece.is_clear_of(self, other: Piece) -> Bool { @sweep.is_clear_of(other.sweep) }
 
 // The floor that a group of pieces spans.
 pub fn extent(pieces: [Piece], posture: Posture) -> Patch {

@@ -164,8 +164,15 @@ pub proof fn no_spot_is_under_two_pieces(sofa: Sofa, first: Int, second: Int, sp
   require 0 <= first < second < sofa.pieces.size
   claim every first_posture: Posture {
     every second_posture: Posture {
-      not (sofa.pieces[first].patch(first_posture).surrounds(spot)
-        and sofa.pieces[second].patch(second_posture).surrounds(spot))
+      not (is_under(spot, sofa.pieces[first], first_posture)
+        and is_under(spot, sofa.pieces[second], second_posture))
     }
+  }
+}
+
+spec fn is_under(spot: Point, piece: Piece, posture: Posture) -> Bool {
+  match posture {
+    :upright => piece.footprint.surrounds(spot)
+    :reclined => piece.sweep.surrounds(spot)
   }
 }

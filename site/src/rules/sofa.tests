@@ -25,8 +25,24 @@ test "a footrest may open beside a seat, but not into a lounger or another footr
   expect sofa_of([:recliner, :corner, :seat], heading).seats() == 3
   expect sofa_of([:recliner, :corner, :recliner], heading) fails Flaw.overlap(0, 2)
   expect sofa_of([:lounger, :corner, :recliner], heading) fails Flaw.overlap(0, 2)
-  expect sofa_of([:recliner, :wedge, :recliner], heading) fails Flaw.overlap(0, 2)
   expect sofa_of([:recliner, :corner, :seat, :recliner], heading).seats() == 4
+}
+
+test "recliners share a curve of one or two wedges, but a longer one takes only one" {
+  (wedges, heading) = (each(1..=4), each(0..8))
+  curve = [Kind.recliner] + List.filled(wedges, Kind.wedge)
+  if wedges <= 2 {
+    expect sofa_of(curve + [Kind.recliner], heading).seats() == wedges + 2
+  } else {
+    expect sofa_of(curve + [Kind.recliner], heading) fails Flaw.overlap(0, _)
+    expect sofa_of(curve + [Kind.seat], heading).seats() == wedges + 2
+  }
+}
+
+test "a recliner and a lounger share one wedge, but not two" {
+  heading = each(0..8)
+  expect sofa_of([:recliner, :wedge, :lounger], heading).seats() == 3
+  expect sofa_of([:recliner, :wedge, :wedge, :lounger], heading) fails Flaw.overlap(0, 3)
 }
 
 test "recliners can't lean back into each other" {

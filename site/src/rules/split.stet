@@ -96,7 +96,7 @@ pub fn Split.pulled_apart(self) -> List<Piece> {
   loop {
     start = Edge { ..start, back: start.point(100, 0) }
     moved = lay_out(start, @second.modules())
-    if moved.all(piece => @first.pieces.all(other => piece.is_clear_of(other))) {
+    if moved.all(piece => @first.pieces.all(other => piece.reach.is_clear_of(other.reach))) {
       return @first.pieces + moved
     }
   }

@@ -45,7 +45,11 @@ test "every sofa of five seats splits at just those joints" {
 
 test "the two sofas are shown clear of each other" (choices: Choices) {
   sofa = grown(choices)
-  pieces = (Split.of(sofa, sofa.seats() / 2) else return).pulled_apart()
+  split = Split.of(sofa, sofa.seats() / 2) else return
+  pieces = split.pulled_apart()
   expect pieces.size == sofa.pieces.size + 2
   for at, piece in pieces { expect pieces[..at].all(other => piece.is_clear_of(other)) }
+  for piece in pieces[split.first.pieces.size..] {
+    expect split.first.pieces.all(other => piece.reach.is_clear_of(other.reach))
+  }
 }

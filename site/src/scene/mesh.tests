@@ -8,7 +8,9 @@ test "no part of a piece leaves its own floor, at any stage of reclining" {
   placed = Piece(Module { kind, fabric: :oat }, Edge.at_origin(0))
   expect Mesh.of(kind, 0.0).vertices.all(vertex => is_over(vertex.position, placed.footprint))
   for openness in [0.2, 0.4, 0.6, 0.8, 1.0] {
-    expect Mesh.of(kind, openness).vertices.all(vertex => is_over(vertex.position, placed.reach))
+    expect Mesh.of(kind, openness).vertices.all(
+      vertex => is_over(vertex.position, placed.sweep) and is_over(vertex.position, placed.reach)
+    )
   }
 }
 

@@ -1,4 +1,4 @@
-import test_tabs { css, role, wait }
+import test_tabs { css, open_tab, role, wait }
 import ./helpers { NoGraphics, drawn, measurements, open_with }
 import ./turntable { Graphics }
 
@@ -24,12 +24,12 @@ test "the last seat can't be removed" {
 }
 
 test "a refused change is shown for a while, and then the plan goes back to the sofa" {
-  tab = open_with("Home cinema")
+  tab = open_tab("/?sofa=0-oak-2-nokit-ink-left_arm-recliner-seat-corner-recliner-right_arm")
   tab.click("2 Seat")
   tab.click("Remove")
-  expect tab.count(css(".clashing")) == 2 and tab.count(css(".seat-number")) == 7
+  expect tab.count(css(".clashing")) == 2 and tab.count(css(".seat-number")) == 3
   wait(5s)
-  expect tab.count(css(".clashing")) == 0 and tab.count(css(".seat-number")) == 8
+  expect tab.count(css(".clashing")) == 0 and tab.count(css(".seat-number")) == 4
 }
 
 test "a piece that's picked in the plan gets an accent, until the whole sofa is covered again" {
