@@ -1,8 +1,8 @@
 import random
 import test_tabs { BrowserTab, css, open_blank_tab, open_tab }
 import ./views/helpers {
-  NoGraphics, drawn, enter, gaps, listed_clashes, open_the_l, open_with, ordered_parts, the_door,
-  the_l,
+  NoGraphics, copied_link, drawn, enter, gaps, listed_clashes, open_the_l, open_with, ordered_parts,
+  the_door, the_l,
 }
 import ./views/turntable { Graphics }
 
@@ -189,12 +189,6 @@ test "the question is withdrawn when another tab saves something newer" {
   open_tab("/").click("Panel at the left end")
   expect not tab.is_visible("Replace your sofa?")
   expect drawn(tab) == "left_panel seat seat seat right_arm"
-}
-
-fn copied_link(tab: BrowserTab) -> Text {
-  tab.click("Copy link")
-  (_, some(query)) = (tab.copied() else "").cut('?') else panic("a link was copied")
-  "/?{query}"
 }
 
 // A link's design is saved once it has been changed.

@@ -13,6 +13,14 @@ test "a design reads back the same, apart from where it stands" (
   expect parse(write(design)) == Design(moved, design.legs, design.cut, design.has_kit)
 }
 
+test "recliners on both ends of a curve are read at every angle, unless they'd collide" {
+  (wedges, heading) = (each(1..=3), each(0..8))
+  cut = if wedges == 1 { 0 } else { 2 }
+  text =
+    "{heading}-oak-{cut}-nokit-ink-left_arm-recliner{"-wedge".repeat(wedges)}-recliner-right_arm"
+  expect parse(text).map(design => write(design)) == if wedges <= 2 { some(text) } else { none }
+}
+
 test "text can't get round the rules" {
   expect parse("0-oak-0-nokit-oat-recliner-corner-seat") is not none
   expect parse(

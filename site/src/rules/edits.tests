@@ -27,6 +27,21 @@ test "a change in the middle is refused if it brings two footrests together" {
   expect edited(sofa_of([:seat]), :remove(0)) fails Flaw.no_seats
 }
 
+test "each kind of edit can put a recliner on both ends of a curve, at every angle" {
+  (curve, heading) = (List.filled(each(1..=2), Kind.wedge), each(0..8))
+  pair = [Kind.recliner] + curve + [Kind.recliner]
+  last = pair.size - 1
+  (kinds, change) = each(
+    (pair[1..].list(), Edit.add(:left, :recliner)),
+    (pair[..last].list(), Edit.add(:right, :recliner)),
+    (pair[..last].list() + [Kind.seat], Edit.swap(last, :recliner)),
+    ([Kind.recliner, :seat] + pair[2..].list(), Edit.swap(1, :wedge)),
+    ([Kind.recliner, :seat] + pair[1..].list(), Edit.remove(1)),
+    (pair, Edit.turn(1)),
+  )
+  expect kinds_of(edited(sofa_of(kinds, heading), change)) == pair
+}
+
 test "a new piece is in the main fabric, and not in its neighbor's accent" {
   sofa = edited(edited(sofa_of([:seat, :seat, :seat]), :cover_all(:ink)), :cover(2, :rust))
   fabrics = edited(sofa, :add(:right, :seat)).modules().map(module => module.fabric)

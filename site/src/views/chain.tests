@@ -15,6 +15,30 @@ test "a piece in the middle is swapped, and then removed" {
     == ["Left arm", "1 Seat", "2 Recliner", "3 Seat", "4 Seat", "5 Seat", "Right arm"]
 }
 
+test "Home cinema takes a recliner on each side of both wedges, and splits at every joint" {
+  tab = open_with("Home cinema")
+  for control in ["2 Seat", "Change to recliner", "7 Seat", "Change to recliner"] {
+    tab.click(control)
+  }
+
+  expect measurements(tab) == ["633 cm", "292 cm"]
+  expect tab.texts(css(".price strong")) == ["$9,624"]
+  tab.click("Split")
+  expect tab.texts(css(".choices button")) == ["2 + 6", "3 + 5", "4 + 4", "5 + 3", "6 + 2"]
+  tab.click("Order the two arms now, for $538")
+  expect tab.texts(css(".price strong")) == ["$10,162"]
+}
+
+test "the seat between a recliner and a wedge is removed, and Undo puts it back" {
+  tab = open_with("Home cinema")
+  for control in ["2 Seat", "Remove"] { tab.click(control) }
+  expect measurements(tab) == ["573 cm", "289 cm"]
+  expect tab.texts(css(".price strong")) == ["$7,846"]
+  tab.click("Undo")
+  expect measurements(tab) == ["627 cm", "289 cm"]
+  expect tab.texts(css(".price strong")) == ["$8,504"]
+}
+
 test "the last seat can't be removed" {
   tab = open_with("A single seat")
   tab.click("1 Seat")

@@ -1,5 +1,7 @@
 import test_tabs { css, open_tab }
-import ./helpers { NoGraphics, drawn, measurements, open_with }
+import ./helpers {
+  NoGraphics, copied_link, drawn, measurements, open_with, ordered_parts, the_pair,
+}
 import ./turntable { Graphics }
 
 with test_tabs, Graphics = NoGraphics {}
@@ -57,6 +59,49 @@ test "a recliner that would hit another is refused, and the plan shows both" {
   expect tab.count(css(".clashing [data-kind=recliner]")) == 2
   tab.hover(css("h1"))
   expect drawn(tab) == "seat recliner corner"
+}
+
+test "a recliner is offered beyond a wedge, and the pair is ordered and saved" {
+  tab = open_tab("/?sofa=0-oak-0-nokit-ink-left_arm-recliner-wedge-right_arm")
+  expect tab.texts("Add recliner at the right end") == ["Recliner $1,206"]
+  tab.hover("Add recliner at the right end")
+  expect tab.count(css(".proposed")) == 2 and tab.count(css(".clashing")) == 0
+  tab.click("Add recliner at the right end")
+  tab.visit("/")
+  tab.reload()
+  expect drawn(tab) == "left_arm recliner wedge recliner right_arm"
+  expect measurements(tab) == ["282 cm", "235 cm"]
+  expect tab.texts(css(".price strong")) == ["$3,812"]
+  parts = ordered_parts(tab)
+  expect parts.has("Recliner Piece 2 $890 $1,780") and parts.has("Wedge Piece 1 $580 $580")
+  expect parts.has("Hook plate Connector 4 $9 $36") and parts.has("Pin plate Connector 4 $5 $20")
+  expect parts.has("Oak leg Leg 17 $8 $136")
+}
+
+test "the pair is built from the left end too, and its link opens in another browser" {
+  tab = open_tab("/?sofa=0-oak-0-nokit-ink-left_arm-wedge-recliner-right_arm")
+  tab.click("Add recliner at the left end")
+  link = copied_link(tab)
+  expect link == the_pair
+  expect drawn(open_tab(link, browser: "phone")) == "left_arm recliner wedge recliner right_arm"
+}
+
+test "the pair is mirrored, and a second mirror gives back its link and its order" {
+  tab = open_tab(the_pair)
+  original = ordered_parts(tab)
+  tab.click("Mirror")
+  expect copied_link(tab) == the_pair.replace("=0-oak", "=7-oak")
+  tab.click("Mirror")
+  expect copied_link(tab) == the_pair and ordered_parts(tab) == original
+}
+
+test "a second recliner is offered after two wedges, but not after three" {
+  tab = open_tab("/?sofa=0-oak-0-nokit-ink-left_arm-recliner-wedge-wedge-right_arm")
+  expect tab.texts("Add recliner at the right end") == ["Recliner $1,206"]
+  tab.click("Add wedge at the right end")
+  expect tab.texts("Add recliner at the right end") == ["Recliner Won't fit"]
+  tab.click("Add recliner at the right end")
+  expect tab.has_text(css(".toast"), "Two recliners would collide when reclined.")
 }
 
 test "a piece is refused if it leaves no room for the arm" {

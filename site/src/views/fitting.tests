@@ -1,6 +1,7 @@
 import test_tabs { css, open_tab }
 import ./helpers {
   NoGraphics, enter, gaps, listed_clashes, measurements, open_the_l, open_with, the_door, the_l,
+  the_pair,
 }
 import ./turntable { Graphics }
 
@@ -87,6 +88,37 @@ test "a footrest meets a table only when open, whether recliners are shown open 
   for _ in 0..2 {
     expect listed_clashes(tab) == ["Recliner 4 meets table A, only when open."]
     tab.click("Recliners open")
+  }
+}
+
+test "the pair is turned all the way round" {
+  tab = open_tab(the_pair)
+  tab.click("Room")
+  for turns in 1..=8 {
+    tab.click("Turn right")
+    expect tab.stored(:local, "design")
+      == "{turns % 8}-oak-0-nokit-ink-left_arm-recliner-wedge-recliner-right_arm"
+    if turns == 1 { expect measurements(tab) == ["235 cm", "282 cm"] }
+  }
+}
+
+test "the pair fits a room of just its size, and no narrower one" {
+  tab = open_tab("{the_pair}-room-282-235-left-0-back-0")
+  tab.click("Room")
+  expect tab.texts(css(".verdict :is(h2, li, p)")) == [
+    "It fits.",
+    "Wall to wall, there's 0 cm to spare across.",
+    "Wall to wall, there's 0 cm to spare from front to back.",
+  ]
+  enter(tab, "Width in cm", "281")
+  expect listed_clashes(tab) == ["Recliner 3 meets the right wall, only when open."]
+  expect tab.is_visible("It's 1 cm too wide.")
+}
+
+test "an obstacle meets even the corner of a recliner's floor, which another piece may cross" {
+  expect open_the_l("-pillar-142-140-30-30").is_visible("It fits.")
+  for pillar in ["-pillar-143-140-30-30", "-pillar-143-179-30-30"] {
+    expect listed_clashes(open_the_l(pillar)) == ["Recliner 4 meets pillar A, only when open."]
   }
 }
 

@@ -34,6 +34,12 @@ pub fn ordered_parts(tab: BrowserTab) -> List<Text> {
   rows
 }
 
+pub fn copied_link(tab: BrowserTab) -> Text {
+  tab.click("Copy link")
+  (_, some(query)) = (tab.copied() else "").cut('?') else panic("a link was copied")
+  "/?{query}"
+}
+
 pub fn enter(tab: BrowserTab, field: Str, text: Str) {
   tab.type(field, text)
   tab.press("tab")
@@ -48,6 +54,9 @@ pub fn open_the_l(obstacles: Str = "") -> BrowserTab {
   tab.click("Room")
   tab
 }
+
+// It's 282 by 235 cm with its recliners open.
+pub const the_pair = "/?sofa=0-oak-0-nokit-ink-left_arm-recliner-wedge-recliner-right_arm"
 
 pub fn listed_clashes(tab: BrowserTab) -> List<Text> { tab.texts(css(".verdict li")) }
 
