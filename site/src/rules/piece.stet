@@ -3,6 +3,7 @@ import ./catalog { Kind, Module }
 import ./floor { Edge, Patch, Point, turned }
 
 part proofs/arms
+part proofs/curves
 part proofs/neighbors
 part proofs/reflection
 

@@ -5,7 +5,7 @@ pub proof fn arm_fits_in(seat: Piece, arm: Piece) {
   require seat.module.kind.is_seating()
   require (arm.module.kind == :right_arm and arm.left == seat.left)
     or (arm.module.kind == :left_arm and arm.right == seat.right)
-  claim seat.reach.holds(arm.reach)
+  claim seat.reach.holds(arm.reach) and seat.sweep.holds(arm.sweep)
 
   footprint_is_least_patch(seat, seat.footprint)
   corners_fit(seat.footprint, seat.module.kind, seat.left, seat.right, arm.left, arm.right)
@@ -13,10 +13,12 @@ pub proof fn arm_fits_in(seat: Piece, arm: Piece) {
 
   // The seat's footprint has the arm's corners, and the arm's is the least patch that has them.
   prove seat.footprint.holds(arm.footprint)
-  reach_holds_footprint(seat)
+  opening_keeps_the_footprint(seat)
 }
 
-proof fn reach_holds_footprint(piece: Piece) { claim piece.reach.holds(piece.footprint) }
+proof fn opening_keeps_the_footprint(piece: Piece) {
+  claim piece.reach.holds(piece.footprint) and piece.sweep.holds(piece.footprint)
+}
 
 spec fn has_point(patch: Patch, edge: Edge, along: Int, forward: Int) -> Bool {
   (x, y) = (edge.x_at(along, forward), edge.y_at(along, forward))

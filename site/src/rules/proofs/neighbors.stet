@@ -8,6 +8,7 @@ pub proof fn neighbors_never_collide(first: Piece, second: Piece) {
 
   stays_between_its_sides(first)
   stays_between_its_sides(second)
+  pieces_out_of_reach_never_collide(first, second)
 }
 
 // Whether the whole patch is at least as far along the heading as the point is.

@@ -32,6 +32,7 @@ proof fn patches_reflect(piece: Piece, image: Piece, axis: Int) {
   require image.left.is_reflection_of(piece.right, axis)
     and image.right.is_reflection_of(piece.left, axis)
   claim image.footprint.is_reflection_of(piece.footprint, axis)
+  claim image.sweep.is_reflection_of(piece.sweep, axis)
   claim image.reach.is_reflection_of(piece.reach, axis)
 
   shape = shape_of(piece.module.kind)
@@ -40,13 +41,16 @@ proof fn patches_reflect(piece: Piece, image: Piece, axis: Int) {
   corners_reflect(piece, image, axis, 0, shape.length)
   corners_reflect(piece, image, axis, shape.shoulder.0, shape.shoulder.1)
 
-  // The reach is built on the footprint, so that comes first.
+  // The sweep and the reach are built on the footprint, so that comes first.
   prove image.footprint.x.low == axis - piece.footprint.x.high
   prove image.footprint.x.high == axis - piece.footprint.x.low
   prove image.footprint.y == piece.footprint.y
   prove image.footprint.is_reflection_of(piece.footprint, axis)
   corners_reflect(piece, image, axis, 0, -lean)
   corners_reflect(piece, image, axis, 0, depth + footrest)
+  prove image.reach.is_reflection_of(piece.reach, axis)
+  corners_reflect(piece, image, axis, 0, depth + footrest - bevel)
+  corners_reflect(piece, image, axis, bevel, depth + footrest)
 }
 
 proof fn corners_reflect(piece: Piece, image: Piece, axis: Int, inward: u8, forward: i16) {
