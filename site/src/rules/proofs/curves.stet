@@ -23,7 +23,6 @@ pub proof fn recliners_share_two_wedges(first: Piece, second: Piece, third: Piec
     bevels_point_at_the_pivot(last)
     stays_between_its_sides(second)
     stays_between_its_sides(third)
-    cases first.right.heading
   }
 }
 
