@@ -35,6 +35,21 @@ test "a trial of the longest pit fits a phone, with its warning and its splits"
   expect not tab.overflows_horizontally(css(".order, .parts"))
 }
 
+test "the longest sofa of recliners on curves is mirrored, split and ordered on a phone"
+    with test_tabs, Graphics = NoGraphics {} {
+  waves = "-recliner-wedge-recliner-outward_wedge".repeat(5)
+  tab = open_tab("/?sofa=0-oak-2-kit-oat-left_arm{waves}-right_arm")
+  tab.resize(360, 740)
+  for control in ["Mirror", "Split"] { tab.click(control) }
+  expect tab.count(css(".choices button")) == 17
+  expect tab.attribute("18 + 2", "aria-pressed") == "true"
+  tab.press_in("Review order", "enter")
+
+  // That's ten recliners at $1,116, five wedges at $794 and five at $754, and four arms for $932.
+  expect tab.texts(css(".total")) == ["Total $19,832"]
+  expect not tab.overflows_horizontally(css(".order, .parts"))
+}
+
 test "the largest, fullest room fits a phone, with the longest sofa meeting all that's in it"
     with test_tabs, Graphics = NoGraphics {} {
   sofa = "1-oak-2-kit-oat-left_arm{"-recliner".repeat(20)}-right_arm"
