@@ -72,25 +72,27 @@ The back wall is at the top of the plan, and entries are whole centimeters. Each
 
 ## Its rules
 
+The proofs about overlaps, the way in and the fit are about the straight-sided patch of floor that's set aside for each piece. Only tests show that a piece's real shape stays inside its patch, and that the distances measured between patches are right. A patch can be larger than its piece, so **the page may refuse a piece, or report a clash, where the real shapes would just miss.**
+
 | Rule | Proved | Only tested |
 |-|-|-|
 | Every joint pairs matching connectors. | In every sofa, each joint is a hook on the left and a pin on the right, with no gap between them. | That the page draws them so. |
 | No unfinished side is exposed in a completed order. | There's an order exactly when every side of the sofa's pieces is upholstered or in a joint. The page's only download is of an order. | That the order on the page is for the sofa on the page. |
 | The order lists each piece, connector, leg and cover. | It has a frame and a cover for each piece, that piece's legs in the chosen finish, a hook and a pin for each joint, and the same for the spare arms if they're ordered. It has nothing else. Each part gets one line, with its whole quantity. | The labels, the amounts and the total, and that the table and the CSV show every line. |
-| Pieces never overlap, even when reclined. | No spot is inside the floor that's set aside for two pieces of a sofa, whichever recliners are open. Here a recliner's floor leaves out its two front corners. A piece is never refused for touching its neighbor. Two lengths of up to 100 m, at 45° to each other, compare the same whichever is the rounded diagonal. | That this floor matches the pieces' real shapes, and so that two pieces which are refused really would overlap. Tests compare it with a separate model, and with the 3D shapes as a recliner opens. |
-| Recliners can share a curve. | Two recliners on the ends of one or two inward wedges are never refused for meeting each other or those wedges, at any angle. Nor is any pair of pieces that would be clear with a recliner's front corners counted, as they were in older links and saves. | That each edit, a link and a save can give such a sofa, its size and price, and that on a longer curve the recliners really would collide. |
-| Mirroring twice gives back exactly the original parts list. | It gives back the same design, with its room and place, and the same order. One mirror reflects each piece, swaps the hands of the ends, and keeps the joints matched and the pieces apart. It keeps the way in, the legs, the choice of spare arms and the joint to split at. It swaps the side wall, and keeps the gaps, the room's size and the obstacles. | That one mirror leaves the price alone. |
-| A split makes two usable sofas. | A sofa splits at a joint exactly when it's finished, and that leaves two seats a side and neither sofa closed in. The seats are shared as asked, and both sofas are finished. They use every piece, in its own cover, and just two more: a left and a right arm in the main fabric. A design that has a usable joint takes the one that's nearest to the one asked for. | That the page offers just the usable joints, the two sofas' sizes, and that they're drawn apart. |
-| A closed-in sofa gets a warning. | The way in is the least of the measured distances between facing pieces. A sofa is found to be closed in exactly when that's under 60 cm. | That the measured distances are the real ones, which tests compare with a separate model, and that a turn doesn't change them. The warnings, and the plan's mark. |
-| Neither a link nor a starter replaces your own design unless you say so. | Any design that's shown in place of your own is a trial. Opening a link or changing a trial leaves alone the design that's to be saved. A link is shown in its own room, or else in yours. | Which designs are unchanged starters, that Start from asks and keeps the room, the trial's notice and its two buttons, and what's written to the browser and the address. |
-| Spare arms are ordered only for a sofa that can be split. | No design of under four seats has them. If an order has them, its sofa does split, and its covers are exactly those of the two sofas. | That the checkbox adds and drops them. |
-| An edit changes just what you asked for. | Adding, finishing an end, swapping, removing and covering each give just the chain that was asked for, and turning keeps the chain. A swapped piece, arm or panel keeps its cover, and a new one gets the main fabric. The legs, the room and the gaps stay as chosen, and so do the spare arms while the sofa splits, or has an open end and four seats. An edit is refused only for the number of seats, connectors that don't match, or what the check takes for an overlap. | That a turn or a new cover is never refused, which part of the sofa stays put, which way it turns, that the split stays with its joint, and the reason that's given for a refusal. |
-| A sofa that's said to fit meets no wall or obstacle. | If it fits, no spot inside the floor that's set aside for a piece is beyond a wall or on an obstacle's floor, whichever recliners are open. Here a recliner's floor has all its corners. The clashes are exactly the walls and obstacles that this floor overlaps with recliners open, and each says rightly whether that's only when open. It fits exactly when there are none. | Which floor an obstacle takes, and that the clashes are those of the pieces' real shapes, which tests compare with a separate model. The spare lengths, the sentences, the warnings and the drawings. |
-| Find a place finds one that fits whenever there is one. | What the search finds fits, and is measured from the chosen walls. It finds a place if any whole-number gaps from those walls fit, and none is nearer or wins the tie. It always ends. | That the page leaves alone a sofa that fits, what it says about Mirror, and the time, which is about 0.2 s for the largest, fullest rooms that were tried. |
+| Pieces never overlap, even when reclined. | No two pieces' patches overlap, whichever recliners are open. Here a recliner's patch leaves out its two front corners. A piece is never refused for touching its neighbor. | That a footrest never passes over those corners as it opens. |
+| Recliners can share a curve. | Two recliners on the ends of one or two inward wedges are never refused for meeting each other or those wedges, at any angle. Leaving out a recliner's front corners refuses no two pieces that were allowed before. | That such a sofa can be built, shared and saved, and its size and price. That on a longer curve the recliners really would collide. |
+| Mirroring twice gives back exactly the original parts list. | Two mirrors give back the same design, room and order. One mirror reflects each piece, swaps left and right arms and panels, and measures from the other side wall. It keeps the way in, the legs, the spare arms, the joint to split at, the gaps and the rest of the room. | That one mirror leaves the price alone. |
+| A split makes two usable sofas. | A finished sofa splits at just those joints that leave at least two seats a side, and neither sofa closed in. The seats are shared as asked, and both sofas are finished. They use every piece, in its own cover, and just two more: a left and a right arm in the main fabric. If the chosen joint isn't usable, the nearest usable one is taken. | That the page offers just the usable joints, the two sofas' sizes, and that they're drawn apart. |
+| A closed-in sofa gets a warning. | The way in is the least distance measured between the patches of two facing pieces. A sofa is found to be closed in exactly when that's under 60 cm. | The warnings, the plan's mark, and that a turn doesn't change the way in. |
+| Neither a link nor a starter replaces your own design unless you say so. | While you have a design of your own, a link to any other opens as a trial. Neither opening a link nor changing a trial changes the design that's to be saved. A link is shown in its own room, or else in yours. | Which designs count as your own. That Start from asks first, and keeps the room. The trial's notice and its two buttons, and what's written to the browser and the address. |
+| Spare arms are ordered only for a sofa that can be split. | No design of under four seats has them. If an order has them, its sofa does split, and it lists exactly the covers that the two sofas need. | That the checkbox adds and drops them. |
+| An edit changes just what you asked for. | Adding, finishing an end, swapping, removing and covering each give just the chain that was asked for, and turning keeps the chain. A swapped piece, arm or panel keeps its cover, and a new one gets the main fabric. These edits keep the legs, the room and the gaps. They drop the spare arms only if that leaves under four seats, or a finished sofa that can't be split. They're refused only for the number of seats, connectors that don't match, or patches that overlap. | That choosing the legs, a joint or the spare arms changes nothing else. That a turn or a new cover is never refused. Which part of the sofa stays put, which way it turns, that the split stays with its joint, and the reason that's given for a refusal. |
+| A sofa that's said to fit meets no wall or obstacle. | If it fits, no piece's patch passes a wall or overlaps an obstacle's floor, whichever recliners are open. Here a recliner's patch has all its corners. The clashes are exactly the walls and obstacles that the patches overlap, and each says rightly whether that's only when open. It fits exactly when there are none. | Which floor an obstacle takes. The spare lengths, the sentences, the warnings and the drawings. |
+| Find a place finds one that fits whenever there is one. | It tries only the sofa's present angle, at whole-number gaps from the chosen walls. If any such place fits, the search finds the nearest that does, with ties settled as above. It always ends. | That the page leaves alone a sofa that fits, what it says about Mirror, and the time, which is about 0.2 s for the largest, fullest rooms that were tried. |
 | Obstacles are inside the walls. | No room has more than 12, or one that passes a wall, and a room is refused for nothing else. | The limits that each field takes, and the reason that's given for a refusal. |
 | The room changes no order. | Whatever the room, there's an order for the same sofas, with the same number of each part. | The total, and that Split ignores the room. |
 
-The joints and overlaps are checked at run time on every edit, split, link and saved design, and it's proved that a chain which passes keeps the rules. That a good chain passes is only tested. A room is checked in the same way, whenever it's changed or loaded.
+The joints and overlaps are checked on every edit, split, link and saved design, and it's proved that a chain which passes keeps the rules. Beyond what the table says of neighbors and curves, it's only tested that a good chain passes. A room is checked in the same way, whenever it's changed or loaded.
 
 The proofs stop at rules/, apart from the rule about downloads, which the compiler checks. That each control asks for the right change is only tested, and so are the measurements, dragging, storage, reading a link, Undo and all that the page draws. The catalog's own figures, such as a price, are taken as given. Most of the proofs cover only calls that return, so they don't rule out a panic. The ones that `stet prove` remarks on leave out a sofa that stands billions of kilometers from where it began. The order's print styles are tested, but not how it breaks across sheets. One script in test/ checks that the turning view comes back after a lost WebGL context, and the other times Find a place.
 
@@ -100,7 +102,7 @@ The proofs stop at rules/, apart from the rule about downloads, which the compil
 - Arms and panels are pieces of their own, and need floor too. A piece is refused if it leaves no room for the arm beyond it.
 - The main fabric is the one on the most seats. Arms and panels don't count, and a tie goes to the first in the catalog. A panel that replaces an arm keeps that arm's cover, and the same the other way round. Other new pieces and the spare arms get the main fabric.
 - A lounger's sides beyond its joints are upholstered, and so is whatever shows above an arm or a panel.
-- A wedge turns 45°, inward or outward. Each piece is given a straight-sided patch of floor, so one can be refused for coming within about 12 cm of a wedge's curve, or 4 cm of a footrest's side.
+- A wedge turns 45°, inward or outward. Each piece is given a straight-sided patch of floor, which reaches about 12 cm past a wedge's curve and 4 cm past a footrest's side. So a piece can be refused for coming that close, or twice that if both pieces have such a margin.
 - Pieces may touch. A closed ring can't be ordered, since its two ends aren't joined.
 - A sofa has from 1 to 20 seats, and every piece but an arm or a panel counts as one. The extra arms for a split leave the order if there are fewer than four. They stay chosen while an end is open, since there's no order then.
 
