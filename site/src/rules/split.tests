@@ -1,5 +1,6 @@
 import ./catalog { Fabric, Kind }
 import ./helpers { Choices, all_chains, fabrics_of, grown, kinds_of, row_in, sofa_of }
+import ./starters { Starter }
 
 test "each half gets an arm of the hand that it lacks" {
   sofa = sofa_of([:left_panel, :lounger, :seat, :corner, :seat, :recliner, :right_panel])
@@ -41,6 +42,11 @@ test "every sofa of five seats splits at just those joints" {
     sofa = sofa_of([Kind.left_panel] + seats + [Kind.right_arm]) catch _ { continue }
     expect_every_usable_joint(sofa)
   }
+}
+
+test "a starter splits at every joint that leaves two seats a side" (starter: Starter) {
+  sofa = starter.design().sofa
+  for cut in 2..=sofa.seats() - 2 { expect Split.of(sofa, cut) is not none }
 }
 
 test "the two sofas are shown clear of each other" (choices: Choices) {

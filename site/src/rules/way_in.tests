@@ -21,8 +21,28 @@ test "an outward wedge undoes an inward one" {
   expect measured([:seat, :corner, :outward_wedge, :corner, :seat]) is none
 }
 
-test "two loungers at right angles don't face each other, however close they are" {
-  expect measured([:left_arm, :lounger, :seat, :corner, :seat, :lounger, :right_arm]) is none
+test "two loungers face each other from 90°, and so do two arms or panels" {
+  expect measured([:lounger, :seat, :corner, :seat, :lounger]) == 11
+  expect measured([:lounger, :wedge, :lounger]) is none
+  (left, right) = (each(Kind.left_arm, Kind.left_panel), each(Kind.right_arm, Kind.right_panel))
+  expect measured([left, :corner, right]) == 0 and measured([left, :wedge, right]) is none
+}
+
+test "one lounger faces any other piece from 135°" {
+  expect measured([:lounger, :seat, :corner, :wedge, :seat]) == 21
+  expect measured([:lounger, :seat, :corner, :seat, :right_arm]) is none
+}
+
+test "an ordinary L, a curve and a row with two loungers aren't closed in" {
+  seats = each<List<Kind>>(
+    [:seat, :corner, :seat],
+    [:lounger, :corner, :seat],
+    [:lounger, :seat, :lounger],
+    [:wedge, :wedge],
+    [:lounger, :seat, :seat, :corner, :seat, :lounger],
+  )
+  expect tight_way_in(sofa_of([Kind.left_arm] + seats + [Kind.right_arm], each(0..8)).pieces)
+    is none
 }
 
 test "60 cm is just wide enough" {

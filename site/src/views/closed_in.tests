@@ -35,9 +35,27 @@ test "a closed-in sofa can be ordered, with a warning on screen and in print"
   }
 }
 
+test "loungers or arms that close round a corner get the warning, before and after Mirror"
+    with test_tabs, Graphics = NoGraphics {} {
+  (sofa, cm) = each(
+    ("6-oak-2-nokit-oat-left_arm-lounger-seat-corner-seat-lounger-right_arm", 11),
+    ("0-oak-0-nokit-oat-left_arm-corner-right_arm", 0),
+    ("0-oak-2-nokit-oat-left_arm-lounger-seat-corner-wedge-seat-right_arm", 21),
+  )
+  sentence = warning.replace("8 cm", "{cm} cm")
+  tab = open_tab("/?sofa={sofa}")
+  for _ in 0..2 {
+    expect tab.texts(css(".bench .closed-in")) == [sentence]
+    expect tab.texts(css(".gap text")) == ["{cm} cm"]
+    tab.click("Review order")
+    expect tab.texts(css(".order .closed-in")) == [sentence] and tab.is_visible("Download")
+    for control in ["Close", "Mirror"] { tab.click(control) }
+  }
+}
+
 test "pieces that are close, but don't face each other, get no warning"
     with test_tabs, Graphics = NoGraphics {} {
-  tab = open_tab("/?sofa=0-oak-2-nokit-oat-left_arm-lounger-seat-corner-seat-lounger-right_arm")
+  tab = open_tab("/?sofa=0-oak-0-nokit-oat-left_arm-lounger-corner-seat-right_arm")
   tab.click("Review order")
   expect tab.is_visible("Lounger") and tab.count(css(".closed-in, .gap")) == 0
 }

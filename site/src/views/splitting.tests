@@ -91,3 +91,19 @@ test "a link that splits off a closed box gets the nearest usable joint, and kee
     expect tab.texts(css(".price strong")) == ["$4,182"]
   }
 }
+
+test "no spare arms are sold for a sofa whose own arms would leave a 38 cm opening" {
+  tab = open_tab("/?sofa=0-oak-2-kit-oat-left_arm-corner-wedge-seat-seat-right_arm")
+  expect tab.texts(css(".price strong")) == ["$3,178"] and tab.count(css(".closed-in")) == 0
+  tab.click("Split")
+  expect tab.has_text(css(".panel"), "one of the sofas would have to be climbed into")
+}
+
+test "two loungers on an L aren't split off together, and the spare arms go to another joint" {
+  seats = "lounger-seat-corner-seat-lounger-seat-seat"
+  tab = open_tab("/?sofa=6-oak-5-kit-oat-left_arm-{seats}-right_arm")
+  tab.click("Split")
+  expect tab.texts(css(".choices button")) == ["2 + 5", "3 + 4", "4 + 3"]
+  expect tab.attribute("4 + 3", "aria-pressed") == "true"
+  expect tab.texts(css(".price strong")) == ["$5,926"] and tab.count(css(".toast")) == 0
+}
