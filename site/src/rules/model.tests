@@ -9,7 +9,7 @@ import ./fit { Barrier, clashes }
 import ./obstacle { Obstacle, Wall }
 import ./room { Room }
 import ./sofa { Flaw, Sofa }
-import ./way_in { way_in }
+import ./way_in { tight_way_in, way_in }
 
 data Place { kind: Kind, at: Vec2<F64>, angle: F64 }
 
@@ -146,13 +146,20 @@ fn corners_to_sides(corners: [Vec2<F64>], outline: [Vec2<F64>]) -> F64 {
   distances.min() else panic("a piece has corners")
 }
 
+fn degrees_to_face(pair: [Kind]) -> F64 {
+  loungers = pair.count(kind => kind == :lounger)
+  ends = pair.count(kind => kind is :left_arm | :right_arm | :left_panel | :right_panel)
+  if loungers == 2 or ends == 2 { 90.0 } else if loungers == 1 { 135.0 } else { 180.0 }
+}
+
 // A wedge's patch stands up to 13 cm proud of its curves. Between other pieces, it has to be exact.
 fn expect_true_way_in(sofa: Sofa) {
   places = walk(kinds_of(sofa))
   var lows = List<F64>(), highs = List<F64>()
   for later, second in places {
     for earlier, first in places[..later] {
-      if second.angle - places[earlier + 1].angle < tau / 2.0 - 0.001 { continue }
+      degrees = (second.angle - places[earlier + 1].angle) * 360.0 / tau
+      if degrees < degrees_to_face([first.kind, second.kind]) - 0.001 { continue }
       (one, other) = (first.outline(), second.outline())
       distance = min(corners_to_sides(one, other), corners_to_sides(other, one)) + 0.000001
       wedges = F64([first, second].count(place => place.kind is :wedge | :outward_wedge))
@@ -177,6 +184,54 @@ test "every sofa of five seats has the model's way in" {
 
 test "a longer sofa has the model's way in" (choices: Choices) {
   expect_true_way_in(grown(choices))
+}
+
+// Half the width of someone who edges in sideways. They move 10 cm at a time, so any gap of 60 cm
+// lets them through.
+const half_a_person = 20.0
+
+fn can_stand(spot: Vec2<F64>, places: [Place]) -> Bool {
+  places.all(
+    place => not place.holds(spot) and corners_to_sides([spot], place.outline()) >= half_a_person
+  )
+}
+
+// No sofa of five seats can wall in 3 m of floor.
+fn can_walk_away(start: Vec2<F64>, places: [Place]) -> Bool {
+  var seen = Set<(Int, Int)>(), ahead: List<(Int, Int)> = [(0, 0)]
+  while ahead.pop() is some((x, y)) {
+    if seen.has((x, y)) or not can_stand(start + vec2(F64(x), F64(y)) * 10.0, places) { continue }
+    if max(x.abs(), y.abs()) > 30 { return true }
+    seen.add((x, y))
+    ahead += [(x, y - 1), (x + 1, y), (x - 1, y), (x, y + 1)]
+  }
+
+  false
+}
+
+fn Place.spot_in_front(self) -> Vec2<F64> {
+  front = local_point(@kind, 0.5, 1.0)
+  outward = front - local_point(@kind, 0.5, 0.0)
+  @at + rotated(front + outward * (half_a_person + 2.0) / outward.length(), @angle)
+}
+
+// This is the harm, so it knows nothing of which pieces face each other.
+test "a short sofa with no warning has a seat to stand at, and walls in no such spot" {
+  set_time_limit(120s)
+  for seats in all_chains(each(1..=5)) {
+    // A shut recliner is just a wider seat.
+    if seats.has(:recliner) { continue }
+    sofa = sofa_of([Kind.left_arm] + seats + [Kind.right_arm]) catch _ { continue }
+    if tight_way_in(sofa.pieces) is not none { continue }
+    places = walk(kinds_of(sofa))
+
+    // A corner has no front of its own.
+    spots = places
+      .filter(place => place.kind.is_seating() and place.kind != :corner)
+      .map(place => place.spot_in_front())
+      .filter(spot => can_stand(spot, places))
+    expect not spots.is_empty() and spots.all(spot => can_walk_away(spot, places))
+  }
 }
 
 // The least and the most that some points reach in a direction.
