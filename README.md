@@ -38,7 +38,13 @@ A recliner can go straight onto each end of a curve of one or two inward wedges,
 
 ## The way in
 
-Two pieces, arms and panels included, face each other if the pieces between them turn inward by 180° or more in all. An outward wedge counts as minus 45°. A sofa's way in is the least distance between two facing pieces, with recliners shut. Under 60 cm, the sofa is closed in. With no facing pieces, it isn't.
+Two pieces, arms and panels included, face each other if the pieces between them turn inward in all by at least:
+
+- 90°, if both are loungers, or each is an arm or a panel
+- 135°, if just one is a lounger
+- 180° otherwise.
+
+An outward wedge counts as minus 45°. A sofa's way in is the least distance between two facing pieces, with recliners shut. Under 60 cm, the sofa is closed in. With no facing pieces, it isn't.
 
 - A closed-in sofa can be built and ordered. Build and the order, on screen and in print, warn that it has to be climbed into, and give the way in, rounded down to whole centimeters. The plan marks the gap.
 - Split doesn't offer a joint that leaves either sofa closed in, with its new arm on. If a finished sofa's chosen joint is such a joint, the nearest usable one is taken, the leftmost on a tie. With no usable joint, Split says why, and the spare arms leave the order. While an end is open, both choices stay.
@@ -46,7 +52,7 @@ Two pieces, arms and panels included, face each other if the pieces between them
 The rule is simple, and has limits:
 
 - It doesn't look for a path. The narrowest place counts even if it's at the far end of a wide opening, or between the backs of a chain that curls past itself.
-- It ignores a narrow gap between pieces that don't face each other, such as two loungers at right angles.
+- It ignores a narrow gap between pieces that don't face each other. So there's no warning for a lounger, a corner and a seat, though the lounger's side covers most of that seat's front, or for a corner that's shut in between a lounger and an arm.
 - It ignores open footrests, the room's walls and other furniture.
 - A wedge is measured by the floor that's set aside for it, so a way in can come out up to 13 cm too small for each wedge that borders it.
 
@@ -83,7 +89,7 @@ The proofs about overlaps, the way in and the fit are about the straight-sided p
 | Recliners can share a curve. | Two recliners on the ends of one or two inward wedges are never refused for meeting each other or those wedges, at any angle. Leaving out a recliner's front corners refuses no two pieces that were allowed before. | That such a sofa can be built, shared and saved, and its size and price. That on a longer curve the recliners really would collide. |
 | Mirroring twice gives back exactly the original parts list. | Two mirrors give back the same design, room and order. One mirror reflects each piece, swaps left and right arms and panels, and measures from the other side wall. It keeps the way in, the legs, the spare arms, the joint to split at, the gaps and the rest of the room. | That one mirror leaves the price alone. |
 | A split makes two usable sofas. | A finished sofa splits at just those joints that leave at least two seats a side, and neither sofa closed in. The seats are shared as asked, and both sofas are finished. They use every piece, in its own cover, and just two more: a left and a right arm in the main fabric. If the chosen joint isn't usable, the nearest usable one is taken. | That the page offers just the usable joints, the two sofas' sizes, and that they're drawn apart. |
-| A closed-in sofa gets a warning. | The way in is the least distance measured between the patches of two facing pieces. A sofa is found to be closed in exactly when that's under 60 cm. | The warnings, the plan's mark, and that a turn doesn't change the way in. |
+| A closed-in sofa gets a warning. | The way in is the least distance measured between the patches of two facing pieces. A sofa is found to be closed in exactly when that's under 60 cm. | The warnings, the plan's mark, and that a turn doesn't change the way in. That someone 40 cm wide can walk in, if there's no warning, which is tried for up to five seats between two arms. |
 | Neither a link nor a starter replaces your own design unless you say so. | While you have a design of your own, a link to any other opens as a trial. Neither opening a link nor changing a trial changes the design that's to be saved. A link is shown in its own room, or else in yours. | Which designs count as your own. That Start from asks first, and keeps the room. The trial's notice and its two buttons, and what's written to the browser and the address. |
 | Spare arms are ordered only for a sofa that can be split. | No design of under four seats has them. If an order has them, its sofa does split, and it lists exactly the covers that the two sofas need. | That the checkbox adds and drops them. |
 | An edit changes just what you asked for. | Adding, finishing an end, swapping, removing and covering each give just the chain that was asked for, and turning keeps the chain. A swapped piece, arm or panel keeps its cover, and a new one gets the main fabric. These edits keep the legs, the room and the gaps. They drop the spare arms only if that leaves under four seats, or a finished sofa that can't be split. They're refused only for the number of seats, connectors that don't match, or patches that overlap. | That choosing the legs, a joint or the spare arms changes nothing else. That a turn or a new cover is never refused. Which part of the sofa stays put, which way it turns, that the split stays with its joint, and the reason that's given for a refusal. |

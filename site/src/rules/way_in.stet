@@ -1,4 +1,5 @@
 // How much room there is to walk into a sofa.
+import ./catalog { Kind }
 import ./piece { Piece, shape_of }
 import ./sofa { Sofa }
 
@@ -10,9 +11,14 @@ pub const least_way_in = 60
 // The space between the pieces at two positions in a chain, with recliners shut.
 pub data Gap { earlier: Int, later: Int, cm: Int }
 
-// The pieces between them turn inward by four eighths of a turn or more.
 pub spec fn are_facing(pieces: [Piece], earlier: Int, later: Int) -> Bool {
-  0 <= earlier < later < pieces.size and pieces[earlier + 1..later].sum(turn_of) >= 4
+  if not (0 <= earlier < later < pieces.size) { return false }
+  (one, other) = (pieces[earlier].module.kind, pieces[later].module.kind)
+  degrees = 45 * pieces[earlier + 1..later].sum(turn_of)
+  degrees >= 180
+    or (degrees >= 135 and (one == :lounger or other == :lounger))
+    or (degrees >= 90 and one == :lounger and other == :lounger)
+    or (degrees >= 90 and not one.is_seating() and not other.is_seating())
 }
 
 pub spec fn cm_between(pieces: [Piece], earlier: Int, later: Int) -> Int {
@@ -29,6 +35,14 @@ pub spec fn is_closed_in(pieces: [Piece]) -> Bool {
 }
 
 fn turn_of(piece: Piece) -> Int { shape_of(piece.module.kind).turn }
+
+// The eighths of an inward turn that make two pieces face each other. A lounger reaches forward,
+// and an arm or a panel shuts an end, so those close in sooner.
+fn turn_to_face(one: Kind, other: Kind) -> Int {
+  if one == :lounger and other == :lounger { return 2 }
+  if not one.is_seating() and not other.is_seating() { return 2 }
+  if one == :lounger or other == :lounger { 3 } else { 4 }
+}
 
 // The narrowest gap between two pieces that face each other, or none if no two do.
 pub fn way_in(pieces: [Piece]) -> Gap? {
@@ -51,7 +65,8 @@ pub fn way_in(pieces: [Piece]) -> Gap? {
 
       invariant every other in 0..earlier { is_as_narrow(narrowest, pieces, other, later) }
 
-      if pieces[earlier + 1..later].sum(turn_of) < 4 { continue }
+      least_turn = turn_to_face(pieces[earlier].module.kind, pieces[later].module.kind)
+      if pieces[earlier + 1..later].sum(turn_of) < least_turn { continue }
       cm = pieces[earlier].footprint.whole_cm_to(pieces[later].footprint)
       if narrowest is some(gap) and gap.cm <= cm { continue }
       narrowest = Gap { earlier, later, cm }

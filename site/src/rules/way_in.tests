@@ -23,7 +23,7 @@ test "an outward wedge undoes an inward one" {
 
 test "two loungers face each other from 90°, and so do two arms or panels" {
   expect measured([:lounger, :seat, :corner, :seat, :lounger]) == 11
-  expect measured([:lounger, :wedge, :lounger]) is none
+  expect measured([:lounger, :seat, :wedge, :lounger]) is none
   (left, right) = (each(Kind.left_arm, Kind.left_panel), each(Kind.right_arm, Kind.right_panel))
   expect measured([left, :corner, right]) == 0 and measured([left, :wedge, right]) is none
 }

@@ -5,7 +5,7 @@ part of way_in
 pub spec fn are_mirror_images(pieces: [Piece], images: [Piece], axis: Int) -> Bool {
   images.size == pieces.size and every at in 0..pieces.size {
     twin = pieces[pieces.size - 1 - at]
-    turn_of(images[at]) == turn_of(twin)
+    images[at].module.kind == twin.module.kind.mirrored()
       and images[at].footprint.is_reflection_of(twin.footprint, axis)
   }
 }
