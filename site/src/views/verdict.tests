@@ -1,5 +1,5 @@
-import test_tabs { css }
-import ./helpers { NoGraphics, gaps, listed_clashes, open_the_l, the_door }
+import test_tabs { BrowserTab, css, open_tab }
+import ./helpers { NoGraphics, enter, gaps, listed_clashes, open_the_l, the_door }
 import ./turntable { Graphics }
 
 with test_tabs, Graphics = NoGraphics {}
@@ -33,4 +33,58 @@ test "Split ignores the room" {
   tab.click("Split")
   expect tab.texts(css(".choices button")) == ["2 + 2"]
   expect tab.count(css(".misfit, .walls, .clashing")) == 0
+}
+
+const cuts = "This sofa cuts the room in two, with under 60 cm to get past."
+const reminder = "Check that you can walk to the seats."
+
+// It's 348 by 96 cm.
+const four_seats = "/?sofa=0-oak-2-nokit-oat-left_arm-seat-seat-seat-seat-right_arm"
+
+fn open_room(link: Str) -> BrowserTab {
+  tab = open_tab(link)
+  tab.click("Room")
+  tab
+}
+
+// The verdict's heading, and the sentence after it.
+fn verdict(tab: BrowserTab) -> List<Text> { tab.texts(css(".verdict :is(h2, h2 + p)")) }
+
+// What Build and the order warn of, and then the printed order.
+fn warnings(tab: BrowserTab) -> List<Text> {
+  for control in ["Build", "Review order"] { tab.press_in(control, "enter") }
+  on_screen = tab.texts(css(".alert"))
+  tab.set_printing(true)
+  in_print = tab.texts(css(".order .alert"))
+  tab.set_printing(false)
+  for control in ["Close", "Room"] { tab.click(control) }
+  on_screen + in_print
+}
+
+test "a place that walls off the door is still taken, with a warning until there's 60 cm" {
+  tab = open_room("{four_seats}-room-348-400-left-0-back-0-door-back-100-80")
+  tab.click("Find a place")
+  expect gaps(tab) == "left 0, back 90"
+  for width in ["348", "407"] {
+    enter(tab, "Width in cm", width)
+    expect verdict(tab) == ["It fits.", cuts] and warnings(tab) == [cuts, cuts, cuts]
+  }
+
+  tab.click("Find a place")
+  expect tab.is_visible("It already fits where it is.")
+  enter(tab, "Width in cm", "408")
+  expect verdict(tab) == ["It fits.", reminder] and warnings(tab).is_empty()
+}
+
+test "a sofa cuts the room only with 60 cm behind it, and is measured with recliners shut" {
+  (link, sentence) = each<(Text, Text)>(
+    ("{four_seats}-room-348-400-left-0-back-59", reminder),
+    ("{four_seats}-room-348-400-left-0-back-60", cuts),
+    (
+      "/?sofa=0-oak-0-nokit-oat-left_arm-seat-recliner-right_arm-room-400-180-left-100-back-0",
+      reminder,
+    ),
+    ("/?sofa=0-oak-0-nokit-oat-left_arm-seat-recliner-right_arm-room-200-216-left-0-back-36", cuts),
+  )
+  expect verdict(open_room(link)) == ["It fits.", sentence]
 }
