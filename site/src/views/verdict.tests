@@ -88,3 +88,18 @@ test "a sofa cuts the room only with 60 cm behind it, and is measured with recli
   )
   expect verdict(open_room(link)) == ["It fits.", sentence]
 }
+
+// Floor on both sides of a sofa is one room only if there's a way round one of its ends.
+test "whichever gaps are too narrow, Room warns just when there's floor that can't be reached" {
+  set_time_limit(120s)
+  tab = open_tab("/")
+  for number in 0..16 {
+    [left, right, back, front] = [1, 2, 4, 8].map(bit => 59 + number / bit % 2) else panic("four")
+    room = "{left + 348 + right}-{back + 96 + front}-left-{left}-back-{back}"
+    tab.visit("{four_seats}-room-{room}")
+    tab.click("Room")
+    is_cut_off = (min(back, front) == 60 and max(left, right) < 60)
+      or (min(left, right) == 60 and max(back, front) < 60)
+    expect verdict(tab) == ["It fits.", if is_cut_off { cuts } else { reminder }]
+  }
+}
