@@ -10,6 +10,7 @@ import ./obstacle { Obstacle, Wall }
 import ./room { Room }
 import ./sofa { Flaw, Sofa }
 import ./way_in { tight_way_in, way_in }
+import ./way_past { cuts_in_two }
 
 data Place { kind: Kind, at: Vec2<F64>, angle: F64 }
 
@@ -323,5 +324,21 @@ test "a room lists just the clashes that the model finds, give or take a wedge's
         expect clash.is_only_open == (depth_of_overlap(place.outline(), corners) < 0.000001)
       }
     }
+  }
+}
+
+test "a sofa cuts its room in two just when the model's gaps say so" (choices: Choices, seed: u16) {
+  sofa = grown(choices)
+
+  // Few rooms are cut, so it tries many.
+  for number in 0..30 {
+    room = room_around(sofa, u32(seed) * 30 + u32(number), 200)
+    points = placed_in(room, sofa).flat_map(place => place.outline())
+    (left, right) = reach_of(points, vec2(1.0, 0.0))
+    (back, front) = reach_of(points, vec2(0.0, 1.0))
+    gaps = [left, F64(room.size.width) - right, back, F64(room.size.depth) - front]
+    is_cut =
+      gaps.map(gap => gap < 59.999999) is [true, true, false, false] | [false, false, true, true]
+    expect cuts_in_two(room, sofa.pieces) == (is_cut and clashes(room, sofa.pieces).is_empty())
   }
 }

@@ -6,7 +6,7 @@ import ./covers { CoverPanel }
 import ./ends { EndPicker }
 import ./fitting { RoomPanel }
 import ./splitting { SplitPanel }
-import ./verdict { MisfitWarning }
+import ./verdict { RoomWarning }
 
 pub view Bench() {
   <section class="bench" aria-label="Choices">
@@ -32,7 +32,7 @@ pub view Bench() {
 
 view BuildPanel() {
   <ClosedInWarning pieces={studio.sofa.pieces}/>
-  <MisfitWarning design={studio.current}/>
+  <RoomWarning design={studio.current}/>
   <div class="halves">
     <EndPicker end={:left}/>
     <EndPicker end={:right}/>

@@ -26,7 +26,7 @@ test "a sofa that's too wide fits once it's turned" {
   for _ in 0..2 { tab.click("Turn right") }
   expect measurements(tab) == ["270 cm", "346 cm"] and tab.count(css(".wall.met")) == 0
   expect tab.texts(css(".verdict")) == [
-    "It fits. Wall to wall, there's 0 cm to spare across. Wall to wall, there's 54 cm to spare from front to back.",
+    "It fits. Check that you can walk to the seats. Wall to wall, there's 0 cm to spare across. Wall to wall, there's 54 cm to spare from front to back.",
   ]
 }
 
@@ -107,6 +107,7 @@ test "the pair fits a room of just its size, and no narrower one" {
   tab.click("Room")
   expect tab.texts(css(".verdict :is(h2, li, p)")) == [
     "It fits.",
+    "Check that you can walk to the seats.",
     "Wall to wall, there's 0 cm to spare across.",
     "Wall to wall, there's 0 cm to spare from front to back.",
   ]

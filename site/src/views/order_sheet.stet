@@ -13,7 +13,7 @@ import ./closed_in { ClosedInWarning }
 import ./drawing { Sketch }
 import ./plan { RoomSketch }
 import ./unfinished { Unfinished }
-import ./verdict { MisfitWarning }
+import ./verdict { RoomWarning }
 import ./words { dollars, names_text, place_text, size_text }
 
 pub data Row { part: Text, category: Text, quantity: Int, each: Int, amount: Int }
@@ -70,7 +70,7 @@ view Completed(order: Order) {
   live pieces = studio.sofa.pieces
 
   <ClosedInWarning pieces={@pieces}/>
-  <MisfitWarning design={studio.current}/>
+  <RoomWarning design={studio.current}/>
   <div class="overview">
     <Sketch pieces={@pieces}/>
     <dl class="summary">

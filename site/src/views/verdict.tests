@@ -103,3 +103,31 @@ test "whichever gaps are too narrow, Room warns just when there's floor that can
     expect verdict(tab) == ["It fits.", if is_cut_off { cuts } else { reminder }]
   }
 }
+
+test "only Room says that a sofa with no room of its own cuts it, and never of one that clashes" {
+  tab = open_tab("/")
+  tab.store(:local, "room", `{"width":316,"depth":180}`)
+  tab.visit("{four_seats}-room-348-400-left-0-back-60-pillar-0-60-1-1")
+  tab.click("Room")
+  expect verdict(tab) == ["It doesn't fit."] and not warnings(tab).has(cuts)
+  tab.visit("/?sofa=2-oak-0-nokit-oat-left_arm-seat-right_arm")
+  tab.click("Room")
+  expect verdict(tab) == ["It fits.", reminder]
+  tab.store(:local, "room", `{"width":316,"depth":179}`)
+  expect verdict(tab) == ["It fits.", cuts] and warnings(tab).is_empty()
+}
+
+test "on a laptop, either sentence shows with no scrolling, even in a trial after Find a place" {
+  tab = open_tab("/")
+  tab.click("Mirror")
+  long_row = "0-oak-2-nokit-oat-left_arm{"-seat".repeat(20)}-right_arm"
+  (width, sentence) = each((1564, cuts), (3000, reminder))
+  tab.visit("/?sofa={long_row}-room-{width}-3000-right-3000-front-3000-radiator-0-0-100-1000")
+  tab.resize(1280, 800)
+  tab.click("Room")
+  tab.scroll_by(css(".verdict"), 0.0, 2000.0)
+  tab.click("Find a place")
+  (line, box) = (tab.bounding_box(css("p", text: sentence)), tab.bounding_box(css(".verdict")))
+  expect box.y <= line.y and line.y + line.height <= min(box.y + box.height, 800.0)
+  expect tab.bounding_box(css(".masthead")).y >= 0.0
+}
