@@ -3,7 +3,7 @@
 Build a modular sofa a piece at a time, see it from above and in a turning 3D view, and get a list of every part to order. It's a web page with no server, written in Stet. Stet's pages are experimental, and this one has only been tried in Chromium. The catalog and its prices are made up.
 
     stet run --watch    # serves it at http://127.0.0.1:8080, and needs Node 22.15 or later
-    stet test           # runs the tests, which need Chromium; --scripts adds two that need Python 3.10
+    stet test           # runs the tests, which need Chromium; --scripts adds three that need Python 3.10
     stet prove          # proves the claims
     stet release        # writes the site to site/dist
 
@@ -61,6 +61,7 @@ The rule is simple, and has limits:
 The back wall is at the top of the plan, and entries are whole centimeters. Each wall is from 100 to 3000 long.
 
 - **Obstacles** are measured from the left and back walls. A room has up to 12, lettered in order. A door has a wall, a distance along it and a width, and takes 90 cm of floor in front of it. A fireplace, radiator, table, cabinet or pillar has a position, a width and a depth. Sizes are at least 1. Obstacles may overlap, but any change that would leave one outside the walls is refused, naming it. A bad number is refused with its limits.
+- **A number is entered** by Enter, by leaving its field, or by pressing on the plan with a mouse or a finger. Unless you're still typing in it, each field shows the number that's being judged. In a field, Ctrl+Z first drops any typing that hasn't been entered, and Ctrl+Shift+Z waits until there's none. With no such typing, they do what Undo and Redo do. The Undo in the browser's own menus does nothing there.
 - **The sofa's place** is a gap from the left or right wall, or centered, and a gap from the back or front wall. Gaps run from 0 to 3000, to the sofa's nearest point with recliners open. Type them, or drag the sofa. A drag is one step of Undo, and chooses the nearer walls, left and back on a tie. Edits, turns and Start from keep the room and the gaps. Mirror swaps the side wall, and moves no obstacle.
 - **The sofa fits** if every piece, with recliners open, is inside the walls and overlaps no obstacle. Touching is fine. Room lists each clash, and the plan marks it. What it says is to spare is measured wall to wall, whatever stands between. Build and the order warn of a sofa that doesn't fit, but the room never blocks an edit or an order, or changes a part or a price. Split ignores it.
 - **A sofa that fits cuts the room in two** if, with recliners shut, it's under 60 cm from each of two opposite walls, and 60 cm or more from both of the others. Room says so after "It fits.", and for a design with a room of its own, so do Build and the order, on screen and in print. Of any other sofa that fits, Room says to check that you can walk to the seats. Find a place ignores this warning.
@@ -103,7 +104,7 @@ The proofs about overlaps, the way in and the fit are about the straight-sided p
 
 The joints and overlaps are checked on every edit, split, link and saved design, and it's proved that a chain which passes keeps the rules. Beyond what the table says of neighbors and curves, it's only tested that a good chain passes. A room is checked in the same way, whenever it's changed or loaded.
 
-The proofs stop at rules/, apart from the rule about downloads, which the compiler checks. That each control asks for the right change is only tested, and so are the measurements, dragging, storage, reading a link, Undo and all that the page draws. The catalog's own figures, such as a price, are taken as given. Most of the proofs cover only calls that return, so they don't rule out a panic. The ones that `stet prove` remarks on leave out a sofa that stands billions of kilometers from where it began. The order's print styles are tested, but not how it breaks across sheets. One script in test/ checks that the turning view comes back after a lost WebGL context, and the other times Find a place.
+The proofs stop at rules/, apart from the rule about downloads, which the compiler checks. That each control asks for the right change is only tested, and so are the measurements, dragging, storage, reading a link, Undo and all that the page draws. The catalog's own figures, such as a price, are taken as given. Most of the proofs cover only calls that return, so they don't rule out a panic. The ones that `stet prove` remarks on leave out a sofa that stands billions of kilometers from where it began. The order's print styles are tested, but not how it breaks across sheets. The scripts in test/ check that the turning view comes back after a lost WebGL context, time Find a place, and try the browser's own Undo in a field.
 
 ## Where the brief was silent
 

@@ -28,7 +28,8 @@ pub fn cuts_in_two(room: Room, pieces: [Piece]) -> Bool {
   spec right = has_lane_along(:right, room, pieces)
   spec back = has_lane_along(:back, room, pieces)
   spec front = has_lane_along(:front, room, pieces)
-  claim result == (fits_at(room, pieces, room.place) and left == right and back == front and left != back)
+  claim result
+    == (fits_at(room, pieces, room.place) and left == right and back == front and left != back)
 
   // The harm would be to say nothing of a sofa with floor on both sides, and no way between them.
   claim if fits_at(room, pieces, room.place) and not result {

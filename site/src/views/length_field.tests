@@ -138,3 +138,13 @@ test "whatever is pressed, each field shows the design's number unless it's bein
     expect tab.stored(:local, "design") == code_for(model.steps[model.at])
   }
 }
+
+test "Ctrl+Z goes on undoing after a number is typed again unchanged, or its field has gone" {
+  tab = open_narrow_room()
+  for control in ["Add an obstacle", "Door"] { tab.click(control) }
+  tab.type("Width, door A", "80")
+  for key in ["enter", "ctrl+z"] { tab.press(key) }
+  expect tab.count(css(".obstacles li")) == 0 and tab.value("Width in cm") == "400"
+  tab.press("ctrl+z")
+  expect tab.value("Width in cm") == "250"
+}

@@ -1,4 +1,5 @@
 // The sofa from above, with its joints and its measurements.
+import browser
 import vectors { vec2, vec3 }
 import ../rules/fit { Clash, clashes, floor_around, shift_into }
 import ../rules/floor { Edge, Patch }
@@ -10,6 +11,7 @@ import ./closed_in { GapMark }
 import ./dragging { Grip }
 import ./drawing { PieceDrawing, transform_to }
 import ./framing { Framing, off_walls, sheet_height, sheet_width }
+import ./length_field { enter_typing_at_a_press }
 import ./room_plan { RoomDrawing, frame_room }
 import ../rules/room { Room }
 
@@ -22,6 +24,7 @@ pub view Plan() {
     class.apart={studio.halves is not none}
     class.in-room={@is_in_room}
     aria-label="From above"
+    on.mount={enter_typing_at_a_press(element)}
   >
     <h2>"From above"</h2>
     if @is_in_room {
