@@ -1,0 +1,88 @@
+// The notice that the spare arms have left the order.
+import test_tabs { BrowserTab, css, open_blank_tab, open_tab, wait }
+import ./helpers { NoGraphics }
+import ./turntable { Graphics }
+
+with test_tabs, Graphics = NoGraphics {}
+
+const notice = "The two spare arms have left the order, since this sofa can't be split."
+const four_seats = "0-oak-2-kit-oat-left_arm-seat-seat-seat-seat-right_arm"
+
+// It was saved when it could still be split.
+const hooked = "0-oak-2-kit-oat-left_arm-corner-wedge-seat-seat-right_arm"
+
+fn price(tab: BrowserTab) -> Text { tab.texts(css(".price strong")).join("") }
+
+// Counts the notices, and lets them go.
+fn notices(tab: BrowserTab) -> Int {
+  count = tab.count(css(".toast"), showing: notice)
+  wait(6s)
+  count
+}
+
+fn open_saved(code: Str, address: Str = "/") -> BrowserTab {
+  tab = open_blank_tab()
+  tab.store(:local, "design", code)
+  tab.visit(address)
+  tab
+}
+
+test "removing the fourth seat says that the arms have gone, and only Undo brings them back" {
+  tab = open_tab("/?sofa={four_seats}")
+  expect price(tab) == "$3,276" and notices(tab) == 0
+  for control in ["4 Seat", "Remove"] { tab.click(control) }
+  expect price(tab) == "$2,224" and notices(tab) == 1
+  tab.click("Undo")
+  expect price(tab) == "$3,276" and notices(tab) == 0
+  for control in ["4 Seat", "Remove"] { tab.click(control) }
+  expect notices(tab) == 1
+  tab.click("Add seat at the right end")
+  expect price(tab) == "$2,810" and notices(tab) == 0
+  tab.click("Undo")
+  expect price(tab) == "$2,224" and notices(tab) == 0
+}
+
+test "a link or a saved design that loses the arms says so once" {
+  (saved, address) =
+    each<(Str, Text)>((four_seats, "/?sofa={hooked}"), (hooked, "/"), (hooked, "/?sofa={hooked}"))
+  tab = open_saved(saved, address)
+  expect price(tab) == "$3,178" and notices(tab) == 1
+  for control in ["Mirror", "Undo"] { tab.click(control) }
+  expect notices(tab) == 0
+}
+
+test "a saved design that's behind a trial says so when it's first shown" {
+  tab = open_saved(hooked, "/?sofa={four_seats}")
+  expect price(tab) == "$3,276" and notices(tab) == 0
+  if each(false, true) {
+    for control in ["Keep this sofa", "Undo"] { tab.click(control) }
+    tab.reload()
+  }
+
+  tab.click("Back to my sofa")
+  expect price(tab) == "$3,178" and notices(tab) == 1
+}
+
+test "a design that an older page saves in another tab says so too" {
+  tab = open_saved(four_seats)
+  tab.store(:local, "design", hooked)
+  expect price(tab) == "$3,178" and notices(tab) == 1
+}
+
+test "finishing an end from the order says so there" {
+  tab = open_tab("/?sofa=0-oak-2-kit-oat-left_arm-corner-wedge-seat-seat")
+  tab.hover("Arm at the right end")
+  expect tab.is_visible("This is a preview.") and notices(tab) == 0
+  for control in ["Review order", "Add a right arm"] { tab.click(control) }
+  expect tab.texts(css(".total")) == ["Total $3,178"] and notices(tab) == 1
+}
+
+test "a refused edit, unticking the arms and Start from say nothing of them" {
+  tab = open_tab("/?sofa=0-oak-2-kit-oat-left_arm-recliner-seat-recliner-seat-right_arm")
+  for control in ["2 Seat", "Change to corner"] { tab.click(control) }
+  expect tab.has_text(css(".toast"), "would collide") and notices(tab) == 0
+  for controls in [["Split", "Order the two arms now, for $466"], ["Start from", "Loveseat"]] {
+    for control in controls[..] + ["Undo", "Redo", "Undo"] { tab.click(control) }
+    expect notices(tab) == 0
+  }
+}
