@@ -86,3 +86,43 @@ test "a refused edit, unticking the arms and Start from say nothing of them" {
     expect notices(tab) == 0
   }
 }
+
+// Each is the controls that make one change.
+fn changes() -> List<List<Text>> {
+  second_seat = css(".chain li:nth-child(3) .link-in-chain")
+  var all: List<List<Text>> = [["Mirror"], [second_seat, "Remove"]]
+  for kind in ["corner", "lounger"] {
+    all += [[second_seat, "Change to {kind}"], ["Add {kind} at the left end"]]
+  }
+
+  for ending in ["Arm", "Panel", "Open"] { all.push(["{ending} at the right end"]) }
+  all
+}
+
+fn has_arms(tab: BrowserTab) -> Bool {
+  (tab.stored(:local, "design") else panic("it's saved")).contains("-kit-")
+}
+
+test "any change, or its Redo, gives the notice just when the arms leave the order" {
+  set_time_limit(240s)
+  start = "0-oak-2-kit-oat-left_arm-" + each(
+    "seat-seat-seat-seat-right_arm",
+    "corner-seat-seat-seat-right_arm",
+    "corner-wedge-seat-seat",
+  )
+  tab = open_saved(start)
+  var losses = 0
+  for controls in changes() {
+    tab.store(:local, "design", start)
+    for control in controls { tab.press_in(control, "enter") }
+    expect notices(tab) == Int(not has_arms(tab))
+    if has_arms(tab) { continue }
+    losses += 1
+    for (control, count) in [("Undo", 0), ("Redo", 1)] {
+      tab.press_in(control, "enter")
+      expect notices(tab) == count and has_arms(tab) == (count == 0)
+    }
+  }
+
+  expect losses > 0
+}
