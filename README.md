@@ -56,6 +56,13 @@ The rule is simple, and has limits:
 - It ignores open footrests, the room's walls and other furniture.
 - A wedge is measured by the floor that's set aside for it, so a way in can come out up to 13 cm too small for each wedge that borders it.
 
+## The spare arms
+
+They leave the order if the sofa has under four seats, or is finished and has no usable joint. They come back only by Undo or the checkbox.
+
+- Whenever an edit, its Redo, or opening a link or a saved design drops them, a notice says so. A preview, a refused edit, unticking them and Start from give none.
+- If a link hides such a saved design, the notice waits until that's shown. Opening a design doesn't rewrite it, so each reload gives the notice again until there's a change.
+
 ## The room
 
 The back wall is at the top of the plan, and entries are whole centimeters. Each wall is from 100 to 3000 long.
@@ -94,7 +101,7 @@ The proofs about overlaps, the way in and the fit are about the straight-sided p
 | A split makes two usable sofas. | A finished sofa splits at just those joints that leave at least two seats a side, and neither sofa closed in. The seats are shared as asked, and both sofas are finished. They use every piece, in its own cover, and just two more: a left and a right arm in the main fabric. If the chosen joint isn't usable, the nearest usable one is taken. | That the page offers just the usable joints, the two sofas' sizes, and that they're drawn apart. |
 | A closed-in sofa gets a warning. | The way in is the least distance measured between the patches of two facing pieces. A sofa is found to be closed in exactly when that's under 60 cm. | The warnings, the plan's mark, and that a turn doesn't change the way in. That someone 40 cm wide can walk in, if there's no warning, which is tried for up to five seats between two arms. |
 | Neither a link nor a starter replaces your own design unless you say so. | While you have a design of your own, a link to any other opens as a trial. Neither opening a link nor changing a trial changes the design that's to be saved. A link is shown in its own room, or else in yours. | Which designs count as your own. That Start from asks first, and keeps the room. The trial's notice and its two buttons, and what's written to the browser and the address. |
-| Spare arms are ordered only for a sofa that can be split. | No design of under four seats has them. If an order has them, its sofa does split, and it lists exactly the covers that the two sofas need. | That the checkbox adds and drops them. |
+| Spare arms are ordered only for a sofa that can be split. | No design of under four seats has them. If an order has them, its sofa does split, and it lists exactly the covers that the two sofas need. | That the checkbox adds and drops them, and the notice that they've left the order. |
 | An edit changes just what you asked for. | Adding, finishing an end, swapping, removing and covering each give just the chain that was asked for, and turning keeps the chain. A swapped piece, arm or panel keeps its cover, and a new one gets the main fabric. These edits keep the legs, the room and the gaps. They drop the spare arms only if that leaves under four seats, or a finished sofa that can't be split. They're refused only for the number of seats, connectors that don't match, or patches that overlap. | That choosing the legs, a joint or the spare arms changes nothing else. That a turn or a new cover is never refused. Which part of the sofa stays put, which way it turns, that the split stays with its joint, and the reason that's given for a refusal. |
 | A sofa that's said to fit meets no wall or obstacle. | If it fits, no piece's patch passes a wall or overlaps an obstacle's floor, whichever recliners are open. Here a recliner's patch has all its corners. The clashes are exactly the walls and obstacles that the patches overlap, and each says rightly whether that's only when open. It fits exactly when there are none. | Which floor an obstacle takes. The spare lengths, the sentences, the warnings and the drawings. |
 | A sofa that cuts the room in two gets a warning. | It's found to do so exactly when it fits, some piece's patch is within 60 cm of each of two opposite walls, and none is of the other two, with recliners shut. | The sentences, where they're shown, and that they need no scrolling at 1280 × 800. |
@@ -114,7 +121,7 @@ The proofs stop at rules/, apart from the rule about downloads, which the compil
 - A lounger's sides beyond its joints are upholstered, and so is whatever shows above an arm or a panel.
 - A wedge turns 45°, inward or outward. Each piece is given a straight-sided patch of floor, which reaches about 12 cm past a wedge's curve and 4 cm past a footrest's side. So a piece can be refused for coming that close, or twice that if both pieces have such a margin.
 - Pieces may touch. A closed ring can't be ordered, since its two ends aren't joined.
-- A sofa has from 1 to 20 seats, and every piece but an arm or a panel counts as one. The extra arms for a split leave the order if there are fewer than four. They stay chosen while an end is open, since there's no order then.
+- A sofa has from 1 to 20 seats, and every piece but an arm or a panel counts as one. With four or more, the spare arms stay chosen while an end is open, since there's no order then.
 
 ## The code
 

@@ -36,6 +36,10 @@ live saved = storage.slot(
 live earlier_size = storage.slot("room", RoomSize {})
 
 var step: Step = Step.keeping(code.parse(@saved.value) else Starter.family.design())
+
+// The save's own code, if opening it drops the spare arms, until the user has been told.
+var untold: Text? = untold_in(@saved.value)
+
 pub var history = History<Step>.new()
 pub var posture = Posture.reclined
 pub var topic = Topic.build
@@ -82,7 +86,7 @@ pub fn apply(change: Edit) {
     return
   }
 
-  commit(next)
+  commit(next, is_edit: true)
 }
 
 pub action start_from(starter: Starter) {
@@ -150,24 +154,47 @@ pub fn go_back() {
 
 pub fn go_forward() {
   before = @step
-  if @history.redo(edit @step) { settle(before) }
+  if @history.redo(edit @step) { settle(before, loses_kit: @step.loses_kit) }
 }
 
-fn commit(next: Design) {
+fn commit(next: Design, is_edit: Bool = false) {
   if next == @current { return consider(none) }
-  advance(@step.changed_to(next))
+  advance(if is_edit { @step.edited_to(next) } else { @step.changed_to(next) })
 }
 
 fn advance(next: Step) {
   before = replace(edit @step, next)
   @history.record(before)
-  settle(before)
+  settle(before, loses_kit: @step.loses_kit)
 }
 
 // A trial writes to the save only to undo Keep.
-fn settle(before: Step) {
+fn settle(before: Step, loses_kit: Bool = false) {
   leave_old_design()
-  if not @is_on_trial or @step.kept != before.kept { @saved.set(code.write(@step.kept)) }
+  tell_of_kit(loses_kit)
+  if not @is_on_trial or @step.kept != before.kept {
+    @saved.set(untold_code_of(@step.kept) else code.write(@step.kept))
+  }
+}
+
+// The notice says "this sofa", so one for the saved design waits until that's on the page.
+fn tell_of_kit(is_lost: Bool) {
+  shows_untold = untold_code_of(@current) is not none
+  if shows_untold { @untold = none }
+  if is_lost or shows_untold {
+    toasts.show(
+      "The two spare arms have left the order, since this sofa can't be split.",
+      kind: :warning,
+    )
+  }
+}
+
+fn untold_in(text: Str) -> Text? {
+  if code.loses_kit(text) { text } else { none }
+}
+
+fn untold_code_of(design: Design) -> Text? {
+  if code.parse(try @untold) == design { @untold } else { none }
 }
 
 // An open menu, or a change that was being considered, may name a piece that has now gone. The
@@ -182,7 +209,9 @@ fn leave_old_design() {
   }
 }
 
-fn checked_code(text: Str) -> Text? { code.write(try code.parse(text)) }
+fn checked_code(text: Str) -> Text? {
+  if code.parse(text) is none { none } else { text }
+}
 
 fn plain_code(text: Text) -> Text { text }
 
@@ -197,6 +226,8 @@ fn follow_other_tab() {
   start_from.stop()
   look_at(before.following(theirs))
   leave_old_design()
+  @untold = untold_in(@saved.value)
+  tell_of_kit(is_lost: false)
 }
 
 // It saves nothing, and Undo goes from there to the saved design.
@@ -207,10 +238,12 @@ task open_link {
     toasts.show("Your saved sofa couldn't be read.", kind: :warning)
   }
 
-  text = router.query("sofa") else return
+  text = router.query("sofa") else return tell_of_kit(is_lost: false)
   if code.parse(text) is some(linked) {
     look_at(@step.showing_link(linked))
   } else {
     toasts.show("That link doesn't describe a sofa.", kind: :warning)
   }
+
+  tell_of_kit(is_lost: code.loses_kit(text))
 }

@@ -32,6 +32,9 @@ pub fn parse(text: Str) -> Design? {
   if room_text is some(rest) { design.with_room(try room_code.parse(rest)) } else { design }
 }
 
+// Whether the text asks for spare arms that `parse` drops, since its sofa can't be split.
+pub fn loses_kit(text: Str) -> Bool { text.contains("-kit-") and parse(text)?.has_kit == false }
+
 fn parse_sofa(text: Str) -> Design? {
   words = text.split('-').list()
   [heading, legs, cut, kit, ..] = words else return none

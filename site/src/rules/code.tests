@@ -48,6 +48,13 @@ test "text can't ask for a cut or a kit that the sofa has no use for" {
   expect parse(text).map(design => write(design)) == kept
 }
 
+test "text loses its kit just when it asks for one that the sofa can't have" (choices: Choices) {
+  design = Design(grown(choices))
+  text = write(design)
+  expect not loses_kit(text)
+  expect loses_kit(text.replace("nokit", "kit")) == not design.with_kit(true).has_kit
+}
+
 test "a room reads back the same" (seed: u32) {
   design = Design(the_l(), room: room_around(the_l(), seed, 200))
   expect parse(write(design)) == design

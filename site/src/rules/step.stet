@@ -4,11 +4,13 @@ import ./design { Design }
 import ./starters { Starter }
 
 // One step of Undo. `design` is on the page, and `kept` is saved. Outside a trial, they differ only
-// for a link's design that hasn't been changed yet.
+// for a link's design that hasn't been changed yet. `loses_kit` says that the step was an edit that
+// dropped the spare arms.
 pub type Step {
   pub readonly design: Design,
   pub readonly kept: Design,
   pub readonly is_trial: Bool,
+  pub readonly loses_kit: Bool = false,
 }
   // Anything that's shown in place of the user's own design is a trial.
   claim if is_own(@kept) and @design != @kept { @is_trial }
@@ -48,7 +50,14 @@ pub fn Step.changed_to(self, design: Design) -> Step {
   // The harm would be to lose the user's own design by changing some other.
   claim if is_own(@kept) and @design != @kept { result.kept == @kept }
 
-  if @is_trial { Step { ..self, design } } else { Step.keeping(design) }
+  if @is_trial { Step { design, kept: @kept, is_trial: true } } else { Step.keeping(design) }
+}
+
+pub fn Step.edited_to(self, design: Design) -> Step {
+  claim result.loses_kit == (@design.has_kit and not design.has_kit)
+  claim Step { ..result, loses_kit: false } == @changed_to(design)
+
+  Step { ..@changed_to(design), loses_kit: @design.has_kit and not design.has_kit }
 }
 
 // Another tab has saved `theirs`. A trial goes on, and a link's design becomes one if it has to.
@@ -58,7 +67,7 @@ pub fn Step.following(self, theirs: Design) -> Step {
   claim if @is_trial { result.is_trial }
 
   if @is_trial {
-    return Step { ..self, design: @design.visiting(theirs), kept: theirs }
+    return Step { design: @design.visiting(theirs), kept: theirs, is_trial: true }
   }
 
   Step.keeping(theirs).showing_link(if @is_saved() { theirs } else { @design })

@@ -54,11 +54,12 @@ test "a link or a saved design that loses the arms says so once" {
 test "a saved design that's behind a trial says so when it's first shown" {
   tab = open_saved(hooked, "/?sofa={four_seats}")
   expect price(tab) == "$3,276" and notices(tab) == 0
-  if each(false, true) {
+  (undoes_keep, reloads) = each((false, false), (true, false), (true, true))
+  if undoes_keep {
     for control in ["Keep this sofa", "Undo"] { tab.click(control) }
-    tab.reload()
   }
 
+  if reloads { tab.reload() }
   tab.click("Back to my sofa")
   expect price(tab) == "$3,178" and notices(tab) == 1
 }
