@@ -45,6 +45,17 @@ test "a sofa that would fit along the other wall isn't turned, and the page says
   expect tab.is_visible("It fits.")
 }
 
+const bent = "7-oak-2-nokit-oat-left_arm-seat-wedge-seat-seat-right_arm"
+
+test "a sofa with no place from its own walls is measured from another, in one step" {
+  tab = open_tab("/?sofa={bent}-room-350-182-left-0-back-0-cabinet-0-143-30-39")
+  tab.click("Room")
+  expect find(tab) == "It's now 0 cm from the right wall and 0 cm from the back wall."
+  expect gaps(tab) == "right 0, back 0" and tab.is_visible("It fits.")
+  tab.click("Undo")
+  expect gaps(tab) == "left 0, back 0" and tab.is_visible("It doesn't fit.")
+}
+
 test "a sofa that fits is left alone" {
   tab = open_tab("/")
   tab.click("Room")
