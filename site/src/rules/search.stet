@@ -42,6 +42,11 @@ pub fn find_place(room: Room, pieces: [Piece]) -> Place? {
     }
   }
 
+  // The harm would be to say that there's no place, when some walls and gaps would fit.
+  claim if result is none {
+    every place: Place { not fits_at(room, pieces, place) }
+  }
+
   (across, deep) = room.size.spare(pieces)
   corner = Place {
     across: if room.place.across == :right { :right } else { :left },

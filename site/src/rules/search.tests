@@ -1,9 +1,12 @@
+import random
 import ./catalog { seating }
 import ./fit { fits }
 import ./floor { Heading }
-import ./helpers { corner_room, room_around, sofa_of, the_door, the_l }
+import ./helpers { Choices, corner_room, grown, room_around, sofa_of, the_door, the_l }
 import ./obstacle { Obstacle }
+import ./place { Deep }
 import ./room { RoomSize }
+import ./sofa { Sofa }
 
 fn from_left(side_gap: Int, deep_gap: Int) -> Place { Place { across: :left, side_gap, deep_gap } }
 
@@ -96,4 +99,54 @@ test "the search finds what trying every pair of gaps finds" (
 
   room = room_around(sofa, seed, 60)
   expect find_place(room, sofa.pieces) == by_trying_each(room, sofa.pieces)
+}
+
+fn some_place(edit chance: random.Rng) -> Place {
+  place = Place { across: :left, side_gap: chance.below(4), deep_gap: chance.below(4) }
+  Place { ..place.with_across(Across.all[chance.below(3)]), deep: Deep.all[chance.below(2)] }
+}
+
+// The sofa fits at some place, with cabinets from the corners as near to it as they can come. So
+// less than a centimeter decides which walls it can be measured from. It stands somewhere else.
+fn snug_room(sofa: Sofa, seed: u32) -> Room {
+  var chance = random.new(seed)
+  floor = extent(sofa.pieces, :reclined)
+  size = RoomSize {
+    width: max(100, floor.x.whole_cm() + 3 + chance.below(3)),
+    depth: max(100, floor.y.whole_cm() + 3 + chance.below(3)),
+  }
+
+  place = some_place(edit chance)
+  var cabinets = List<Obstacle>()
+  for corner in 0..8 {
+    width = 1 + chance.below(size.width / 2)
+    left = if corner % 2 == 0 { 0 } else { size.width - width }
+    sizes = List.filled_by(size.depth / 2, at => {
+      Obstacle.fixture(
+        :cabinet,
+        left,
+        if corner < 4 { 0 } else { size.depth - at - 1 },
+        width,
+        at + 1,
+      )
+    })
+
+    count = sizes.partition_point(cabinet => fits_beside(cabinet, size, place, sofa))
+    if count > 0 { cabinets.push(sizes[count - 1]) }
+  }
+
+  Room.of(size, cabinets, some_place(edit chance))
+}
+
+fn fits_beside(obstacle: Obstacle, size: RoomSize, place: Place, sofa: Sofa) -> Bool {
+  fits(Room.of(size, [obstacle], place) catch _ { panic("it's inside the walls") }, sofa.pieces)
+}
+
+test "a sofa that has a place is given one, however snug its room is" (
+  choices: Choices,
+  seed: u32,
+) {
+  sofa = grown(choices)
+  room = snug_room(sofa, seed)
+  expect find_place(room, sofa.pieces) is some(place) and fits(room.with_place(place), sofa.pieces)
 }
