@@ -72,7 +72,7 @@ The back wall is at the top of the plan, and entries are whole centimeters. Each
 - **The sofa's place** is a gap from the left or right wall, or centered, and a gap from the back or front wall. Gaps run from 0 to 3000, to the sofa's nearest point with recliners open. Type them, or drag the sofa. A drag is one step of Undo, and chooses the nearer walls, left and back on a tie. Edits, turns and Start from keep the room and the gaps. Mirror swaps the side wall, and moves no obstacle.
 - **The sofa fits** if every piece, with recliners open, is inside the walls and overlaps no obstacle. Touching is fine. Room lists each clash, and the plan marks it. What it says is to spare is measured wall to wall, whatever stands between. Build and the order warn of a sofa that doesn't fit, but the room never blocks an edit or an order, or changes a part or a price. Split ignores it.
 - **A sofa that fits cuts the room in two** if, with recliners shut, it's under 60 cm from each of two opposite walls, and 60 cm or more from both of the others. Room says so after "It fits.", and for a design with a room of its own, so do Build and the order, on screen and in print. Of any other sofa that fits, Room says to check that you can walk to the seats. Find a place ignores this warning.
-- **Find a place** moves a sofa that doesn't fit the shortest straight distance to whole-number gaps where it does, without turning it. It keeps the chosen walls, taking left for centered. Ties go to the smaller back or front gap, then the smaller side gap. With no place, it changes nothing, and says whether there would be one after Mirror, and that other angles weren't tried.
+- **Find a place** moves a sofa that doesn't fit the shortest straight distance to whole-number gaps where it does, without turning it. It keeps the chosen walls, taking left for centered. If they give no place, it tries the other choices in order: left, right and Centered, each with the back wall and then the front. In the first that has any, it takes the place nearest to where the sofa stands. Ties go to the smaller back or front gap, then the smaller side gap. With no place from any choice, it changes nothing, and says whether any would have one after Mirror, and that other angles weren't tried.
 - **The room belongs to the design,** so it's saved, undone and shared with it. A design has none until a size, an obstacle or the place is changed. Until then only Room judges the fit, with the size that this browser saved before, or 520 × 400, and the sofa centered on the back wall.
 - A link without a room opens in your room and place. If you have none, it moves into the first that another tab saves. A link with a room shows that. Whenever a trial's room or place differs from yours, its notice says that keeping it replaces your room too.
 - Choosing the opposite wall keeps the gap's number, and leaving Centered starts it at 0. A drag stops at the walls, and rounds its gaps down. A new obstacle starts in the back left corner, and removing one moves the later letters up.
@@ -105,7 +105,7 @@ The proofs about overlaps, the way in and the fit are about the straight-sided p
 | An edit changes just what you asked for. | Adding, finishing an end, swapping, removing and covering each give just the chain that was asked for, and turning keeps the chain. A swapped piece, arm or panel keeps its cover, and a new one gets the main fabric. These edits keep the legs, the room and the gaps. They drop the spare arms only if that leaves under four seats, or a finished sofa that can't be split. They're refused only for the number of seats, connectors that don't match, or patches that overlap. | That choosing the legs, a joint or the spare arms changes nothing else. That a turn or a new cover is never refused. Which part of the sofa stays put, which way it turns, that the split stays with its joint, and the reason that's given for a refusal. |
 | A sofa that's said to fit meets no wall or obstacle. | If it fits, no piece's patch passes a wall or overlaps an obstacle's floor, whichever recliners are open. Here a recliner's patch has all its corners. The clashes are exactly the walls and obstacles that the patches overlap, and each says rightly whether that's only when open. It fits exactly when there are none. | Which floor an obstacle takes. The spare lengths, the sentences, the warnings and the drawings. |
 | A sofa that cuts the room in two gets a warning. | It's found to do so exactly when it fits, some piece's patch is within 60 cm of each of two opposite walls, and none is of the other two, with recliners shut. | The sentences, where they're shown, and that they need no scrolling at 1280 × 800. |
-| Find a place finds one that fits whenever there is one. | It tries only the sofa's present angle, at whole-number gaps from the chosen walls. If any such place fits, the search finds the nearest that does, with ties settled as above. It always ends. | That the page leaves alone a sofa that fits, what it says about Mirror, and the time, which is about 0.2 s for the largest, fullest rooms that were tried. |
+| Find a place finds one that fits whenever there is one. | It tries only the sofa's present angle. It finds no place only if no walls and gaps that could be entered would fit. Otherwise it finds one that fits, from the first choice of walls that has any, and the nearest of those, with ties settled as above. It always ends. | That the page leaves alone a sofa that fits, what it says about Mirror, and the time, which is about 0.2 s for the largest, fullest rooms that were tried. |
 | Obstacles are inside the walls. | No room has more than 12, or one that passes a wall, and a room is refused for nothing else. | The limits that each field takes, and the reason that's given for a refusal. |
 | The room changes no order. | Whatever the room, there's an order for the same sofas, with the same number of each part. | The total, and that Split ignores the room. |
 

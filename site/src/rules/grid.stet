@@ -22,7 +22,7 @@ pub spec fn is_free(zones: [Patch], last: Point, x: Int, y: Int) -> Bool {
   0 <= x <= last.x and 0 <= y <= last.y and is_unblocked(zones, x, y)
 }
 
-spec fn squared_distance(start: Point, x: Int, y: Int) -> Int {
+pub spec fn squared_distance(start: Point, x: Int, y: Int) -> Int {
   (across, deep) = (x * steps_per_cm - start.x, y * steps_per_cm - start.y)
   across * across + deep * deep
 }

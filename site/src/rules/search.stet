@@ -2,70 +2,55 @@
 // x, and each piece and obstacle together rule out a zone of that grid.
 import ./fit { fits_at, is_inside_walls, misses_obstacles, shift_across, shift_deep, shift_into }
 import ./floor { Patch, Point, Span, units_per_cm }
-import ./grid { blocks, is_as_good, is_free, is_unblocked, nearest_free, steps_per_cm }
+import ./grid {
+  blocks, is_as_good, is_free, is_unblocked, nearest_free, squared_distance, steps_per_cm,
+}
 import ./piece { Piece, extent }
 import ./place { Across, Place }
 import ./room { Room }
 
 part proofs/places
 
-// It's measured from the walls that were chosen, or from the left for a sofa that's centered.
-spec fn keeps_the_walls(place: Place, chosen: Place) -> Bool {
-  place.deep == chosen.deep
-    and place.across == if chosen.across == :right { Across.right } else { Across.left }
+spec fn has_walls_of(place: Place, other: Place) -> Bool {
+  place.across == other.across and place.deep == other.deep
+}
+
+// The chosen walls come first, taking left for centered. Then come left, right and centered, each
+// with the back wall and then the front.
+spec fn turn_of(place: Place, chosen: Place) -> Int {
+  side = if chosen.across == :right { Across.right } else { Across.left }
+  if place.across == side and place.deep == chosen.deep { return 0 }
+  Int(place.deep == :front) + match place.across {
+    :left => 1
+    :right => 3
+    :centered => 5
+  }
+}
+
+// Twice the sofa's distance from the left wall, since half of what's spare needn't be whole.
+spec fn twice_from_left(place: Place, spare: Int) -> Int {
+  match place.across {
+    :left => 2 * place.side_gap * units_per_cm
+    :centered => spare
+    :right => 2 * (spare - place.side_gap * units_per_cm)
+  }
+}
+
+spec fn twice_from_back(place: Place, spare: Int) -> Int {
+  match place.deep {
+    :back => 2 * place.deep_gap * units_per_cm
+    :front => 2 * (spare - place.deep_gap * units_per_cm)
+  }
 }
 
 // The square of twice the distance that the sofa would move.
 spec fn move_to(place: Place, room: Room, pieces: [Piece]) -> Int {
-  floor = extent(pieces, :reclined).x
-  twice_the_gap = if room.place.across == :centered {
-    room.size.width * units_per_cm - (floor.high - floor.low)
-  } else {
-    2 * units_per_cm * room.place.side_gap
-  }
-
-  across = 2 * units_per_cm * place.side_gap - twice_the_gap
-  deep = 2 * units_per_cm * (place.deep_gap - room.place.deep_gap)
+  floor = extent(pieces, :reclined)
+  spare_x = room.size.width * units_per_cm - (floor.x.high - floor.x.low)
+  spare_y = room.size.depth * units_per_cm - (floor.y.high - floor.y.low)
+  across = twice_from_left(place, spare_x) - twice_from_left(room.place, spare_x)
+  deep = twice_from_back(place, spare_y) - twice_from_back(room.place, spare_y)
   across * across + deep * deep
-}
-
-pub fn find_place(room: Room, pieces: [Piece]) -> Place? {
-  require not pieces.is_empty()
-  claim terminates
-  claim if result is some(found) {
-    keeps_the_walls(found, room.place) and fits_at(room, pieces, found)
-  }
-
-  claim every other: Place {
-    if keeps_the_walls(other, room.place) and fits_at(room, pieces, other) {
-      result is some(found) and is_preferred(found, other, room, pieces)
-    }
-  }
-
-  // The harm would be to say that there's no place, when some walls and gaps would fit.
-  claim if result is none {
-    every place: Place { not fits_at(room, pieces, place) }
-  }
-
-  (across, deep) = room.size.spare(pieces)
-  corner = Place {
-    across: if room.place.across == :right { :right } else { :left },
-    deep: room.place.deep,
-  }
-
-  shift = shift_into(room.with_place(corner), pieces)
-  zones = zones_from(corner, shift, room, pieces)
-  (last, start) = (Point { x: across, y: deep }, present_gaps(room, pieces))
-  prove every place: Place {
-    if keeps_the_walls(place, room.place) {
-      fits_at(room, pieces, place) == is_free(zones, last, place.side_gap, place.deep_gap)
-    }
-  } by {
-    fitting_from_a_corner(room, pieces, place, corner, shift, last)
-  }
-
-  gaps = try nearest_free(zones, last, start)
-  Place { ..corner, side_gap: gaps.x, deep_gap: gaps.y }
 }
 
 // The move is shorter. A tie goes to the smaller back or front gap, and then the smaller side gap.
@@ -76,13 +61,97 @@ spec fn is_preferred(found: Place, other: Place, room: Room, pieces: [Piece]) ->
   found.side_gap <= other.side_gap
 }
 
-// They're in the grid's steps, since a centered sofa's gap needn't be whole.
-fn present_gaps(room: Room, pieces: [Piece]) -> Point {
-  place = room.place
-  twice_centered = room.size.units_beyond(extent(pieces, :reclined)).x
+// Each choice of walls, with no gaps, in the order that they're tried.
+const corners: List<Place> = [
+  Place { across: :left },
+  Place { across: :left, deep: :front },
+  Place { across: :right },
+  Place { across: :right, deep: :front },
+  Place { across: :centered },
+  Place { across: :centered, deep: :front },
+]
+
+pub fn find_place(room: Room, pieces: [Piece]) -> Place? {
+  require not pieces.is_empty()
+  claim terminates
+  claim if result is some(found) { fits_at(room, pieces, found) }
+  claim every other: Place {
+    if fits_at(room, pieces, other) {
+      result is some(found)
+        and turn_of(found, room.place) <= turn_of(other, room.place)
+        and if has_walls_of(other, found) { is_preferred(found, other, room, pieces) }
+    }
+  }
+
+  // The harm would be to say that there's no place, when some walls and gaps would fit.
+  claim if result is none {
+    every place: Place { not fits_at(room, pieces, place) }
+  }
+
+  chosen = Place {
+    across: if room.place.across == :right { :right } else { :left },
+    deep: room.place.deep,
+  }
+
+  if nearest_from(chosen, room, pieces) is some(found) { return found }
+  for corner in corners {
+    if corner != chosen and nearest_from(corner, room, pieces) is some(found) { return found }
+  }
+
+  none
+}
+
+fn nearest_from(corner: Place, room: Room, pieces: [Piece]) -> Place? {
+  require not pieces.is_empty() and corner.side_gap == 0 and corner.deep_gap == 0
+  claim if result is some(found) { has_walls_of(found, corner) and fits_at(room, pieces, found) }
+  claim every other: Place {
+    if has_walls_of(other, corner) and fits_at(room, pieces, other) {
+      result is some(found) and is_preferred(found, other, room, pieces)
+    }
+  }
+
+  // A centered sofa has no side gap, so its grid is one column.
+  (across, deep) = room.size.spare(pieces)
+  last = Point { x: if corner.across == :centered { min(across, 0) } else { across }, y: deep }
+  shift = shift_into(room.with_place(corner), pieces)
+  zones = zones_from(corner, shift, room, pieces)
+  prove every place: Place {
+    if has_walls_of(place, corner) {
+      fits_at(room, pieces, place) == is_free(zones, last, place.side_gap, place.deep_gap)
+    }
+  } by {
+    fitting_from_a_corner(room, pieces, place, corner, shift, last)
+  }
+
+  gaps = try nearest_free(zones, last, present_gaps(corner, room, pieces))
+  Place { ..corner, side_gap: gaps.x, deep_gap: gaps.y }
+}
+
+// Where the sofa stands, on the corner's grid. It's in that grid's steps, since a gap from any wall
+// but the chosen one needn't be whole.
+fn present_gaps(corner: Place, room: Room, pieces: [Piece]) -> Point {
+  require not pieces.is_empty()
+  claim every other: Place {
+    if has_walls_of(other, corner) {
+      move_to(other, room, pieces) == squared_distance(result, other.side_gap, other.deep_gap)
+    }
+  }
+
+  (place, spare) = (room.place, room.size.units_beyond(extent(pieces, :reclined)))
+  (side, deep) = (place.side_gap * steps_per_cm, place.deep_gap * steps_per_cm)
+  from_left = match place.across {
+    :left => side
+    :centered => spare.x
+    :right => 2 * spare.x - side
+  }
+
   Point {
-    x: if place.across == :centered { twice_centered } else { place.side_gap * steps_per_cm },
-    y: place.deep_gap * steps_per_cm,
+    x: match corner.across {
+      :left => from_left
+      :centered => from_left - spare.x
+      :right => 2 * spare.x - from_left
+    },
+    y: if corner.deep == place.deep { deep } else { 2 * spare.y - deep },
   }
 }
 

@@ -55,32 +55,44 @@ test "a move is measured from just where a centered sofa stands" {
   expect place_for_loveseat(501, pillars) == from_left(155, 0)
 }
 
-// Tries every pair of gaps, in the order that wins a tie.
-fn by_trying_each(room: Room, pieces: [Piece]) -> Place? {
-  (across, deep) = room.size.spare(pieces)
-  wall = if room.place.across == :centered { Across.left } else { room.place.across }
-  start = shift_into(room, pieces)
-
-  // A centered sofa is halfway between where it would be against each side wall.
-  twice_start_x = if room.place.across == :centered {
-    [Across.left, Across.right].sum(
-      side => shift_into(room.with_place(Place { across: side }), pieces).x
-    )
+// Twice how far a place shifts the sofa. A centered one is halfway between where it would be
+// against each side wall.
+fn twice_the_shift(place: Place, room: Room, pieces: [Piece]) -> (Int, Int) {
+  sides: List<Across> = if place.across == :centered {
+    [:left, :right]
   } else {
-    2 * start.x
+    [place.across, place.across]
   }
 
-  var best: Place? = none, shortest = Int.max_value()
-  for deep_gap in 0..=deep + 1 {
-    for side_gap in 0..=across + 1 {
-      moved = room.with_place(Place { ..room.place, across: wall, side_gap, deep_gap })
-      end = shift_into(moved, pieces)
-      squared = (2 * end.x - twice_start_x).pow(2) + (2 * (end.y - start.y)).pow(2)
-      if squared < shortest and fits(moved, pieces) { (best, shortest) = (moved.place, squared) }
+  shifts = sides.map(side => shift_into(room.with_place(place.with_across(side)), pieces))
+  (shifts.sum(shift => shift.x), shifts.sum(shift => shift.y))
+}
+
+// Tries every choice of walls, and every pair of gaps in the order that wins a tie.
+fn by_trying_each(room: Room, pieces: [Piece]) -> Place? {
+  (spare_across, spare_deep) = room.size.spare(pieces)
+  start = twice_the_shift(room.place, room, pieces)
+  var choices: List<(Across, Deep)> = [
+    (if room.place.across == :centered { :left } else { room.place.across }, room.place.deep),
+  ]
+  for across in [Across.left, :right, :centered] { choices += [(across, :back), (across, :front)] }
+  for (across, deep) in choices {
+    var best: Place? = none, shortest = Int.max_value()
+    for deep_gap in 0..=spare_deep + 1 {
+      for side_gap in 0..=if across == :centered { 0 } else { spare_across + 1 } {
+        place = Place { across, side_gap, deep, deep_gap }
+        end = twice_the_shift(place, room, pieces)
+        squared = (end.0 - start.0).pow(2) + (end.1 - start.1).pow(2)
+        if squared < shortest and fits(room.with_place(place), pieces) {
+          (best, shortest) = (place, squared)
+        }
+      }
     }
+
+    if best is not none { return best }
   }
 
-  best
+  none
 }
 
 test "the search finds what trying every pair of gaps finds" (
@@ -149,4 +161,5 @@ test "a sofa that has a place is given one, however snug its room is" (
   sofa = grown(choices)
   room = snug_room(sofa, seed)
   expect find_place(room, sofa.pieces) is some(place) and fits(room.with_place(place), sofa.pieces)
+  expect find_place(room, sofa.pieces) == by_trying_each(room, sofa.pieces)
 }

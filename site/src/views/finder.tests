@@ -56,6 +56,17 @@ test "a sofa with no place from its own walls is measured from another, in one s
   expect gaps(tab) == "left 0, back 0" and tab.is_visible("It doesn't fit.")
 }
 
+test "a place that only Centered gives is found, and counts in what's said about Mirror" {
+  room = "210-225-left-0-back-0-cabinet-0-0-85-39-cabinet-0-155-4-70-cabinet-129-162-81-63"
+  tab = open_tab("/?sofa=5-oak-0-nokit-oat-left_arm-seat-corner-right_arm-room-{room}")
+  tab.click("Room")
+  expect find(tab)
+    == "There's no place for it, but there would be after Mirror. Other angles weren't tried."
+  tab.click("Mirror")
+  expect find(tab) == "It's now centered between the side walls and 0 cm from the back wall."
+  expect gaps(tab) == "centered, back 0" and tab.is_visible("It fits.")
+}
+
 test "a sofa that fits is left alone" {
   tab = open_tab("/")
   tab.click("Room")

@@ -10,14 +10,18 @@ proof fn fitting_from_a_corner(
   last: Point,
 ) {
   require not pieces.is_empty()
-  require place.across == corner.across and place.deep == corner.deep and corner.across != :centered
+  require has_walls_of(place, corner)
 
   spec floor = extent(pieces, :reclined)
 
   require shift.x == shift_across(floor.x, room.size.width, corner.across, 0)
   require shift.y == shift_deep(floor.y, room.size.depth, corner.deep, 0)
   require room.size.spare(pieces) returns _
-  require room.size.spare(pieces) == (last.x, last.y)
+
+  spec spare = room.size.spare(pieces)
+
+  require last.x == if corner.across == :centered { min(spare.0, 0) } else { spare.0 }
+  require last.y == spare.1
 
   spec right = right_with(place.side_gap, corner, shift)
   spec forward = forward_with(place.deep_gap, corner, shift)
