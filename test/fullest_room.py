@@ -14,7 +14,7 @@ from lost_context import Site, Tab, chromium
 MOST_SECONDS = 1
 
 # Screens from wall to wall put every piece and obstacle in every row of the search, and leave no
-# place, so that the mirrored sofa is searched for too.
+# place, so that every choice of walls is searched, for the mirrored sofa too.
 ROOMS = [
     f"{heading}-oak-2-nokit-oat-left_arm{'-seat' * 20}-right_arm-room-3000-3000-{place}-back-0"
     + "".join(f"-pillar-{left}-0-1-3000" for left in lefts)
@@ -22,6 +22,15 @@ ROOMS = [
     for place in ["left-0", "centered-0"]
     for lefts in [range(2760, 0, -230), range(1000, 2200, 100)]
 ]
+
+# A diagonal aisle that's just too narrow stops the search from ruling out any band of rows at once.
+ROOMS.append(
+    f"1-oak-2-nokit-oat-left_arm{'-seat' * 20}-right_arm-room-3000-3000-left-0-back-0"
+    + "".join(
+        f"-cabinet-{at + 67}-0-{2933 - at}-{at}-cabinet-0-{at + 67}-{at}-{2933 - at}"
+        for at in range(400, 2700, 440)
+    )
+)
 
 
 def seconds_to_search(page, address):

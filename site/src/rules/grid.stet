@@ -1,11 +1,14 @@
 // Finding the nearest free point on a grid of whole centimeters.
 //
 // The largest grid has nine million points. So the search goes a row at a time, and within a row it
-// jumps over each stretch that's blocked.
+// jumps over each stretch that's blocked. It first tries to rule out a whole band of rows at once.
 import ./floor { Patch, Point, Span, units_per_cm }
 
 // The search starts from a point in these finer steps, which can hold half of any length exactly.
 pub const steps_per_cm = 2 * units_per_cm
+
+// A taller band saves more when it's ruled out, but is ruled out less often.
+const band_rows = 16
 
 pub spec fn blocks(zone: Patch, x: Int, y: Int) -> Bool {
   zone.x.low < x < zone.x.high
@@ -43,12 +46,29 @@ pub fn nearest_free(zones: [Patch], last: Point, start: Point) -> Point? {
     }
   }
 
-  var best: Point? = none
+  var best: Point? = none, blocked_until = 0
   for y in 0..=last.y {
+    invariant are_blocked(zones, last.x, y, blocked_until)
+
+    if y % band_rows == 0 and rules_out_band(zones, last.x, y) { blocked_until = y + band_rows }
+    if y < blocked_until { continue }
     if nearest_in_row(zones, last, start, y) is some(point) { best = better_of(best, point, start) }
   }
 
   best
+}
+
+spec fn are_blocked(zones: [Patch], last_x: Int, from_y: Int, until_y: Int) -> Bool {
+  every y in from_y..until_y {
+    every x in 0..=last_x { not is_unblocked(zones, x, y) }
+  }
+}
+
+// A zone that blocks a column in the band's first and last rows blocks it in all those between.
+fn rules_out_band(zones: [Patch], last_x: Int, y: Int) -> Bool {
+  claim if result { are_blocked(zones, last_x, y, y + band_rows) }
+
+  next_free(blocked_in_rows(zones, y, y + band_rows - 1), 0, is_rising: true) > last_x
 }
 
 fn nearest_in_row(zones: [Patch], last: Point, start: Point, y: Int) -> Point? {
@@ -58,7 +78,7 @@ fn nearest_in_row(zones: [Patch], last: Point, start: Point, y: Int) -> Point? {
     if is_free(zones, last, x, y) { is_as_good(result, start, x, y) }
   }
 
-  stretches = blocked_in_row(zones, y)
+  stretches = blocked_in_rows(zones, y, y)
   middle = min(start.x.floor_div(steps_per_cm), last.x)
   below = next_free(stretches, middle, is_rising: false)
   above = next_free(stretches, max(middle + 1, 0), is_rising: true)
@@ -95,17 +115,18 @@ spec fn is_blocked(stretches: [Span], x: Int) -> Bool {
   any stretch in stretches { stretch.low < x < stretch.high }
 }
 
-fn blocked_in_row(zones: [Patch], y: Int) -> List<Span> {
+fn blocked_in_rows(zones: [Patch], first: Int, last: Int) -> List<Span> {
+  require first <= last
   claim every x: Int {
-    is_blocked(result, x) == any zone in zones { blocks(zone, x, y) }
+    is_blocked(result, x) == any zone in zones { blocks(zone, x, first) and blocks(zone, x, last) }
   }
 
   var stretches = List<Span>()
   for zone in zones {
-    if zone.y.low < y < zone.y.high {
+    if zone.y.low < first and last < zone.y.high {
       stretches.push(Span {
-        low: max(zone.x.low, max(zone.sum.low - y, zone.difference.low + y)),
-        high: min(zone.x.high, min(zone.sum.high - y, zone.difference.high + y)),
+        low: max(zone.x.low, max(zone.sum.low - first, zone.difference.low + last)),
+        high: min(zone.x.high, min(zone.sum.high - last, zone.difference.high + first)),
       })
     }
   }
