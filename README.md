@@ -99,19 +99,19 @@ The proofs about overlaps, the way in and the fit are about the straight-sided p
 | Recliners can share a curve. | Two recliners on the ends of one or two inward wedges are never refused for meeting each other or those wedges, at any angle. Leaving out a recliner's front corners refuses no two pieces that were allowed before. | That such a sofa can be built, shared and saved, and its size and price. That on a longer curve the recliners really would collide. |
 | Mirroring twice gives back exactly the original parts list. | Two mirrors give back the same design, room and order. One mirror reflects each piece, swaps left and right arms and panels, and measures from the other side wall. It keeps the way in, the legs, the spare arms, the joint to split at, the gaps and the rest of the room. | That one mirror leaves the price alone. |
 | A split makes two usable sofas. | A finished sofa splits at just those joints that leave at least two seats a side, and neither sofa closed in. The seats are shared as asked, and both sofas are finished. They use every piece, in its own cover, and just two more: a left and a right arm in the main fabric. If the chosen joint isn't usable, the nearest usable one is taken. | That the page offers just the usable joints, the two sofas' sizes, and that they're drawn apart. |
-| A closed-in sofa gets a warning. | The way in is the least distance measured between the patches of two facing pieces. A sofa is found to be closed in exactly when that's under 60 cm. | The warnings, the plan's mark, and that a turn doesn't change the way in. That someone 40 cm wide can walk in, if there's no warning, which is tried for up to five seats between two arms. |
+| A closed-in sofa gets a warning. | The way in is the least distance measured between the patches of two facing pieces. A sofa is found to be closed in exactly when that's under 60 cm. | The warnings, the plan's mark, and that a turn doesn't change the way in. That with no warning, someone 40 cm wide can stand at some seat, and walk away from any seat that they can stand at. That's tried for up to five seats between two arms, with no recliner. |
 | Neither a link nor a starter replaces your own design unless you say so. | While you have a design of your own, a link to any other opens as a trial. Neither opening a link nor changing a trial changes the design that's to be saved. A link is shown in its own room, or else in yours. | Which designs count as your own. That Start from asks first, and keeps the room. The trial's notice and its two buttons, and what's written to the browser and the address. |
 | Spare arms are ordered only for a sofa that can be split. | No design of under four seats has them. If an order has them, its sofa does split, and it lists exactly the covers that the two sofas need. | That the checkbox adds and drops them, and the notice that they've left the order. |
 | An edit changes just what you asked for. | Adding, finishing an end, swapping, removing and covering each give just the chain that was asked for, and turning keeps the chain. A swapped piece, arm or panel keeps its cover, and a new one gets the main fabric. These edits keep the legs, the room and the gaps. They drop the spare arms only if that leaves under four seats, or a finished sofa that can't be split. They're refused only for the number of seats, connectors that don't match, or patches that overlap. | That choosing the legs, a joint or the spare arms changes nothing else. That a turn or a new cover is never refused. Which part of the sofa stays put, which way it turns, that the split stays with its joint, and the reason that's given for a refusal. |
 | A sofa that's said to fit meets no wall or obstacle. | If it fits, no piece's patch passes a wall or overlaps an obstacle's floor, whichever recliners are open. Here a recliner's patch has all its corners. The clashes are exactly the walls and obstacles that the patches overlap, and each says rightly whether that's only when open. It fits exactly when there are none. | Which floor an obstacle takes. The spare lengths, the sentences, the warnings and the drawings. |
-| A sofa that cuts the room in two gets a warning. | It's found to do so exactly when it fits, some piece's patch is within 60 cm of each of two opposite walls, and none is of the other two, with recliners shut. | The sentences, where they're shown, and that they need no scrolling at 1280 × 800. |
+| A sofa that cuts the room in two gets a warning. | It's found to do so exactly when it fits, and with recliners shut, its patches come under 60 cm from each of two opposite walls, and from neither of the others. | The sentences, where they're shown, and that they need no scrolling at 1280 × 800. |
 | Find a place finds one that fits whenever there is one. | It tries only the sofa's present angle. It finds no place only if no walls and gaps that could be entered would fit. Otherwise it finds one that fits, from the first choice of walls that has any, and the nearest of those, with ties settled as above. It always ends. | That the page leaves alone a sofa that fits, what it says about Mirror, and the time, which is about 0.2 s for the largest, fullest rooms that were tried. |
 | Obstacles are inside the walls. | No room has more than 12, or one that passes a wall, and a room is refused for nothing else. | The limits that each field takes, and the reason that's given for a refusal. |
 | The room changes no order. | Whatever the room, there's an order for the same sofas, with the same number of each part. | The total, and that Split ignores the room. |
 
 The joints and overlaps are checked on every edit, split, link and saved design, and it's proved that a chain which passes keeps the rules. Beyond what the table says of neighbors and curves, it's only tested that a good chain passes. A room is checked in the same way, whenever it's changed or loaded.
 
-The proofs stop at rules/, apart from the rule about downloads, which the compiler checks. That each control asks for the right change is only tested, and so are the measurements, dragging, storage, reading a link, Undo and all that the page draws. The catalog's own figures, such as a price, are taken as given. Most of the proofs cover only calls that return, so they don't rule out a panic. The ones that `stet prove` remarks on leave out a sofa that stands billions of kilometers from where it began. The order's print styles are tested, but not how it breaks across sheets. The scripts in test/ check that the turning view comes back after a lost WebGL context, time Find a place, and try the browser's own Undo in a field.
+The proofs stop at rules/, apart from the rule about downloads, which the compiler checks. That each control asks for the right change is only tested, and so are the measurements, the fields, dragging, storage, reading a link, Undo and all that the page draws. The catalog's own figures, such as a price, are taken as given. Most of the proofs cover only calls that return, so they don't rule out a panic. The ones that `stet prove` remarks on leave out a sofa that stands billions of kilometers from where it began. The order's print styles are tested, but not how it breaks across sheets. The scripts in test/ check that the turning view comes back after a lost WebGL context, time Find a place, and try the browser's own Undo in a field.
 
 ## Where the brief was silent
 
