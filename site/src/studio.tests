@@ -1,8 +1,8 @@
 import random
-import test_tabs { BrowserTab, css, open_blank_tab, open_tab }
+import test_tabs { BrowserTab, css, open_tab }
 import ./views/helpers {
-  NoGraphics, copied_link, drawn, enter, gaps, listed_clashes, open_the_l, open_with, ordered_parts,
-  the_door, the_l,
+  NoGraphics, copied_link, drawn, enter, gaps, listed_clashes, open_saved, open_the_l, open_with,
+  ordered_parts, saved_code, the_door, the_l, warnings,
 }
 import ./views/turntable { Graphics }
 
@@ -53,9 +53,7 @@ test "mirroring a symmetrical loveseat from a link changes nothing, so the saved
 }
 
 test "a damaged link or a damaged save is reported" {
-  tab = open_blank_tab()
-  tab.store(:local, "design", "nonsense")
-  tab.visit("/?sofa=0-oak-0-nokit-oat-recliner-corner-recliner")
+  tab = open_saved("nonsense", "/?sofa=0-oak-0-nokit-oat-recliner-corner-recliner")
   expect tab.has_text(css(".toast"), "That link doesn't describe a sofa.")
   expect tab.has_text(css(".toast"), "Your saved sofa couldn't be read.")
   expect drawn(tab) == "left_arm lounger wedge seat recliner corner seat right_arm"
@@ -119,8 +117,10 @@ test "turning a link's sofa, and reloading, doesn't lose the user's own" {
   expect drawn(tab) == "lounger" and tab.address() == "/?sofa=1-oak-0-nokit-oat-lounger"
 }
 
-const pit = "/?sofa=0-oak-3-kit-oat-left_arm-seat-corner-corner-seat-seat-right_arm"
-const mirrored_pit = "left_arm seat seat corner corner seat right_arm"
+// Its joint can't be used, so the page would write this code differently.
+const hairpin_code = "0-oak-3-kit-oat-left_arm-seat-corner-corner-seat-seat-right_arm"
+const hairpin = "/?sofa={hairpin_code}"
+const mirrored_hairpin = "left_arm seat seat corner corner seat right_arm"
 
 fn shows_trial(tab: BrowserTab) -> Bool {
   tab.has_text(css(".masthead"), "This is a trial, and it isn't saved.")
@@ -128,23 +128,23 @@ fn shows_trial(tab: BrowserTab) -> Bool {
 
 test "a trial outlasts a reload, and can be dropped or kept, and either undone" {
   tab = open_three_seats()
-  tab.visit(pit)
+  tab.visit(hairpin)
   tab.click("Mirror")
   tab.reload()
-  expect drawn(tab) == mirrored_pit and shows_trial(tab) and drawn(open_tab("/")) == three_seats
+  expect drawn(tab) == mirrored_hairpin and shows_trial(tab) and drawn(open_tab("/")) == three_seats
   tab.click("Back to my sofa")
   expect drawn(tab) == three_seats and not shows_trial(tab) and tab.address() == "/"
   tab.press("ctrl+z")
-  expect drawn(tab) == mirrored_pit and shows_trial(tab)
+  expect drawn(tab) == mirrored_hairpin and shows_trial(tab)
   tab.click("Keep this sofa")
-  expect drawn(open_tab("/")) == mirrored_pit and not shows_trial(tab) and tab.address() == "/"
+  expect drawn(open_tab("/")) == mirrored_hairpin and not shows_trial(tab) and tab.address() == "/"
   tab.click("Undo")
-  expect drawn(tab) == mirrored_pit and shows_trial(tab) and drawn(open_tab("/")) == three_seats
+  expect drawn(tab) == mirrored_hairpin and shows_trial(tab) and drawn(open_tab("/")) == three_seats
 }
 
 test "a trial goes on through Start from, and through a design that's just like the user's own" {
   tab = open_three_seats()
-  tab.visit(pit)
+  tab.visit(hairpin)
   for control in ["Start from", "Loveseat"] { tab.click(control) }
   for _ in 0..2 { tab.press_in("Add seat at the right end", "enter") }
   expect drawn(tab) == "left_arm seat seat seat seat right_arm" and shows_trial(tab)
@@ -152,19 +152,16 @@ test "a trial goes on through Start from, and through a design that's just like 
 }
 
 test "a change to a trial doesn't even rewrite an old save" {
-  (_, some(old_save)) = pit.cut('=') else panic("it has a query")
-  tab = open_blank_tab()
-  tab.store(:local, "design", old_save)
-  tab.visit("/?sofa=0-oak-0-nokit-oat-lounger-seat")
+  tab = open_saved(hairpin_code, "/?sofa=0-oak-0-nokit-oat-lounger-seat")
   for control in ["Mirror", "Undo", "Redo"] { tab.click(control) }
-  expect tab.stored(:local, "design") == old_save
+  expect saved_code(tab) == hairpin_code
 }
 
 test "a link to the user's own design isn't a trial, and nor is any link if they have none" {
   tab = open_three_seats()
-  tab.visit("/?sofa={tab.stored(:local, "design") else panic("it's saved")}")
+  tab.visit("/?sofa={saved_code(tab) else panic("it's saved")}")
   expect drawn(tab) == three_seats and not shows_trial(tab)
-  expect not shows_trial(open_tab(pit, browser: "phone"))
+  expect not shows_trial(open_tab(hairpin, browser: "phone"))
 }
 
 test "Start from asks before it replaces the user's own design, but not a starter" {
@@ -258,30 +255,22 @@ test "a link without a room moves into the room that another tab saves" {
   expect own.value("Width in cm") == "600" and own.has_text(css(".price"), "2 seats")
 }
 
-// How many of Build and the order say that the sofa doesn't fit.
-fn warnings(tab: BrowserTab) -> Int {
-  for control in ["Build", "Review order"] { tab.press_in(control, "enter") }
-  count = tab.count(css(".misfit"))
-  for control in ["Close", "Room"] { tab.click(control) }
-  count
-}
-
 test "a size that was saved before designs had rooms is used by Room alone, until it's changed" {
   old_save = "0-oak-3-nokit-oat-left_arm{"-seat".repeat(7)}-right_arm"
-  tab = open_blank_tab()
-  tab.store(:local, "design", old_save)
+  tab = open_saved(old_save)
   tab.store(:local, "room", `{"width":450,"depth":380}`)
-  tab.visit("/")
+  tab.reload()
   tab.click("Room")
   expect tab.value("Width in cm") == "450" and tab.value("Depth in cm") == "380"
   expect gaps(tab) == "centered, back 0" and tab.is_visible("It doesn't fit.")
-  expect copied_link(tab) == "/?sofa={old_save}" and warnings(tab) == 0
+  expect copied_link(tab) == "/?sofa={old_save}" and warnings(tab).is_empty()
   enter(tab, "Width in cm", "460")
   expect copied_link(tab) == "/?sofa={old_save}-room-460-380-centered-0-back-0"
-  expect warnings(tab) == 2
+  misfit = "This sofa doesn't fit the room. It meets the left wall and the right wall."
+  expect warnings(tab) == [misfit, misfit, misfit]
   tab.click("Undo")
-  expect warnings(tab) == 0
-  expect tab.value("Width in cm") == "450" and tab.stored(:local, "design") == old_save
+  expect warnings(tab).is_empty()
+  expect tab.value("Width in cm") == "450" and saved_code(tab) == old_save
 }
 
 type Act =
@@ -374,16 +363,14 @@ fn Model.perform(edit self, act: Act, tab: BrowserTab) {
 
 // Each run takes a browser some seconds, so it has a dozen seeds in place of a generated parameter.
 fn expect_to_follow_the_model(kept: Str) {
-  tab = open_blank_tab()
-  tab.store(:local, "design", code_for(kept))
-  tab.visit("/?sofa={code_for(in_link)}")
+  tab = open_saved(code_for(kept), "/?sofa={code_for(in_link)}")
   var model = Model.opened(in_link, kept), chance = random.new(each(0..12))
   for _ in 0..12 {
     model.perform(Act.all[chance.below(Act.all.size)], tab)
     now = model.steps[model.at]
     expect drawn(tab) == now.seen.replace("-", " ")
     expect shows_trial(tab) == now.is_trial
-    expect tab.stored(:local, "design") == code_for(now.kept)
+    expect saved_code(tab) == code_for(now.kept)
   }
 }
 

@@ -1,5 +1,5 @@
 import test_tabs { css, open_tab, role, wait }
-import ./helpers { NoGraphics, drawn, measurements, open_with }
+import ./helpers { NoGraphics, drawn, measurements, open_with, price }
 import ./turntable { Graphics }
 
 with test_tabs, Graphics = NoGraphics {}
@@ -22,21 +22,21 @@ test "Home cinema takes a recliner on each side of both wedges, and splits at ev
   }
 
   expect measurements(tab) == ["633 cm", "292 cm"]
-  expect tab.texts(css(".price strong")) == ["$9,624"]
+  expect price(tab) == "$9,624"
   tab.click("Split")
   expect tab.texts(css(".choices button")) == ["2 + 6", "3 + 5", "4 + 4", "5 + 3", "6 + 2"]
   tab.click("Order the two arms now, for $538")
-  expect tab.texts(css(".price strong")) == ["$10,162"]
+  expect price(tab) == "$10,162"
 }
 
 test "the seat between a recliner and a wedge is removed, and Undo puts it back" {
   tab = open_with("Home cinema")
   for control in ["2 Seat", "Remove"] { tab.click(control) }
   expect measurements(tab) == ["573 cm", "289 cm"]
-  expect tab.texts(css(".price strong")) == ["$7,846"]
+  expect price(tab) == "$7,846"
   tab.click("Undo")
   expect measurements(tab) == ["627 cm", "289 cm"]
-  expect tab.texts(css(".price strong")) == ["$8,504"]
+  expect price(tab) == "$8,504"
 }
 
 test "the last seat can't be removed" {

@@ -1,5 +1,5 @@
-import test_tabs { BrowserTab, css, open_tab }
-import ./helpers { NoGraphics, gaps, open_the_l, the_door, the_l }
+import test_tabs { BrowserTab, css }
+import ./helpers { NoGraphics, gaps, open_room, open_the_l, saved_code, the_door, the_l }
 import ./turntable { Graphics }
 
 with test_tabs, Graphics = NoGraphics {}
@@ -28,7 +28,7 @@ test "a drag is shown as it goes, and is one step of Undo once it's dropped" {
   point_at_cm(tab, 170, 80)
   expect tab.texts(css(".wall-gap")) == ["40 cm gap", "20 cm gap"] and tab.count(css(".met")) == 1
   point_at_cm(tab, 230, 160)
-  expect tab.count(css(".met")) == 0 and tab.stored(:local, "design") is none
+  expect tab.count(css(".met")) == 0 and saved_code(tab) is none
   tab.pointer_up()
   expect gaps(tab) == "right 26, front 32" and tab.is_visible("It fits.")
   expect not tab.is_visible("Change to lounger")
@@ -39,10 +39,9 @@ test "a drag is shown as it goes, and is one step of Undo once it's dropped" {
 }
 
 test "a click on a piece still opens its menu, and gives the design no room" {
-  tab = open_tab(the_l)
-  tab.click("Room")
+  tab = open_room(the_l)
   tab.click(css(".plan [data-kind=recliner]"))
-  expect tab.is_visible("Change to lounger") and tab.stored(:local, "design") is none
+  expect tab.is_visible("Change to lounger") and saved_code(tab) is none
 }
 
 test "a finger drags the sofa without scrolling the page, and a second finger is ignored" {

@@ -1,6 +1,6 @@
 import test_tabs { css, open_tab }
 import ./helpers {
-  NoGraphics, copied_link, drawn, measurements, open_with, ordered_parts, the_pair,
+  NoGraphics, copied_link, drawn, measurements, open_with, ordered_parts, price, the_pair,
 }
 import ./turntable { Graphics }
 
@@ -34,9 +34,9 @@ test "each kind of piece has its own price" {
 test "a tile's price is what the total goes up by, even beside an accent" {
   tab = open_tab("/?sofa=0-oak-0-nokit-ink-left_arm-oat-seat-seat")
   expect tab.texts("Add seat at the left end") == ["Seat $586"]
-  expect tab.texts(css(".price strong")) == ["$1,437"]
+  expect price(tab) == "$1,437"
   tab.click("Add seat at the left end")
-  expect tab.texts(css(".price strong")) == ["$2,023"]
+  expect price(tab) == "$2,023"
 }
 
 test "pointing at a piece previews it, and changes nothing" {
@@ -71,7 +71,7 @@ test "a recliner is offered beyond a wedge, and the pair is ordered and saved" {
   tab.reload()
   expect drawn(tab) == "left_arm recliner wedge recliner right_arm"
   expect measurements(tab) == ["282 cm", "235 cm"]
-  expect tab.texts(css(".price strong")) == ["$3,812"]
+  expect price(tab) == "$3,812"
   parts = ordered_parts(tab)
   expect parts.has("Recliner Piece 2 $890 $1,780") and parts.has("Wedge Piece 1 $580 $580")
   expect parts.has("Hook plate Connector 4 $9 $36") and parts.has("Pin plate Connector 4 $5 $20")

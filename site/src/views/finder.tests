@@ -1,5 +1,8 @@
-import test_tabs { BrowserTab, css, open_tab }
-import ./helpers { NoGraphics, enter, gaps, listed_clashes, measurements, open_the_l, the_door }
+import test_tabs { BrowserTab, css }
+import ./helpers {
+  NoGraphics, enter, four_seats, gaps, listed_clashes, measurements, open_room, open_the_l,
+  the_door,
+}
 import ./turntable { Graphics }
 
 with test_tabs, Graphics = NoGraphics {}
@@ -36,9 +39,7 @@ test "with no place nothing moves, and the page says whether Mirror would help" 
 }
 
 test "a sofa that would fit along the other wall isn't turned, and the page says so" {
-  sofa = "0-oak-2-nokit-oat-left_arm-seat-seat-seat-seat-right_arm"
-  tab = open_tab("/?sofa={sofa}-room-300-500-centered-0-back-0")
-  tab.click("Room")
+  tab = open_room("{four_seats}-room-300-500-centered-0-back-0")
   expect find(tab) == "There's no place for it, even after Mirror. Other angles weren't tried."
   expect gaps(tab) == "centered, back 0" and measurements(tab) == ["348 cm", "96 cm"]
   for _ in 0..2 { tab.click("Turn right") }
@@ -48,8 +49,7 @@ test "a sofa that would fit along the other wall isn't turned, and the page says
 const bent = "7-oak-2-nokit-oat-left_arm-seat-wedge-seat-seat-right_arm"
 
 test "a sofa with no place from its own walls is measured from another, in one step" {
-  tab = open_tab("/?sofa={bent}-room-350-182-left-0-back-0-cabinet-0-143-30-39")
-  tab.click("Room")
+  tab = open_room("/?sofa={bent}-room-350-182-left-0-back-0-cabinet-0-143-30-39")
   expect find(tab) == "It's now 0 cm from the right wall and 0 cm from the back wall."
   expect gaps(tab) == "right 0, back 0" and tab.is_visible("It fits.")
   tab.click("Undo")
@@ -58,8 +58,7 @@ test "a sofa with no place from its own walls is measured from another, in one s
 
 test "a place that only Centered gives is found, and counts in what's said about Mirror" {
   room = "210-225-left-0-back-0-cabinet-0-0-85-39-cabinet-0-155-4-70-cabinet-129-162-81-63"
-  tab = open_tab("/?sofa=5-oak-0-nokit-oat-left_arm-seat-corner-right_arm-room-{room}")
-  tab.click("Room")
+  tab = open_room("/?sofa=5-oak-0-nokit-oat-left_arm-seat-corner-right_arm-room-{room}")
   expect find(tab)
     == "There's no place for it, but there would be after Mirror. Other angles weren't tried."
   tab.click("Mirror")
@@ -68,8 +67,7 @@ test "a place that only Centered gives is found, and counts in what's said about
 }
 
 test "a sofa that fits is left alone" {
-  tab = open_tab("/")
-  tab.click("Room")
+  tab = open_room("/")
   expect find(tab) == "It already fits where it is."
   expect gaps(tab) == "centered, back 0" and tab.is_disabled("Undo")
 }
@@ -77,8 +75,7 @@ test "a sofa that fits is left alone" {
 test "the largest, fullest room is searched to its last row" {
   screens = List.filled_by(12, at => "-pillar-{230 * (12 - at)}-0-1-2904").join("")
   sofa = "0-oak-2-nokit-oat-left_arm{"-seat".repeat(20)}-right_arm"
-  tab = open_tab("/?sofa={sofa}-room-3000-3000-left-0-back-0{screens}")
-  tab.click("Room")
+  tab = open_room("/?sofa={sofa}-room-3000-3000-left-0-back-0{screens}")
   expect find(tab) == "It's now 0 cm from the left wall and 2904 cm from the back wall."
   enter(tab, "Depth in cm", "2999")
   expect find(tab) == "There's no place for it, even after Mirror. Other angles weren't tried."

@@ -1,7 +1,7 @@
-import test_tabs { css, open_tab }
+import test_tabs { css }
 import ./helpers {
-  NoGraphics, enter, gaps, listed_clashes, measurements, open_the_l, open_with, the_door, the_l,
-  the_pair,
+  NoGraphics, enter, gaps, listed_clashes, measurements, open_room, open_the_l, open_with,
+  saved_code, the_door, the_l, the_pair,
 }
 import ./turntable { Graphics }
 
@@ -66,8 +66,7 @@ test "when a length is turned down, the page says which lengths it takes" {
 }
 
 test "typed walls and gaps place the sofa, and are saved and undone with it" {
-  tab = open_tab(the_l)
-  tab.click("Room")
+  tab = open_room(the_l)
   expect gaps(tab) == "centered, back 0"
   tab.type("Side to side", "Right wall")
   enter(tab, "Gap in cm from the right wall", "246")
@@ -92,19 +91,17 @@ test "a footrest meets a table only when open, whether recliners are shown open 
 }
 
 test "the pair is turned all the way round" {
-  tab = open_tab(the_pair)
-  tab.click("Room")
+  tab = open_room(the_pair)
   for turns in 1..=8 {
     tab.click("Turn right")
-    expect tab.stored(:local, "design")
+    expect saved_code(tab)
       == "{turns % 8}-oak-0-nokit-ink-left_arm-recliner-wedge-recliner-right_arm"
     if turns == 1 { expect measurements(tab) == ["235 cm", "282 cm"] }
   }
 }
 
 test "the pair fits a room of just its size, and no narrower one" {
-  tab = open_tab("{the_pair}-room-282-235-left-0-back-0")
-  tab.click("Room")
+  tab = open_room("{the_pair}-room-282-235-left-0-back-0")
   expect tab.texts(css(".verdict :is(h2, li, p)")) == [
     "It fits.",
     "Check that you can walk to the seats.",
@@ -144,8 +141,7 @@ test "the room can shrink to the door, but not past it" {
 }
 
 test "a bad entry gets its limits, and neither that nor an unchanged one is a step of Undo" {
-  tab = open_tab("/")
-  tab.click("Room")
+  tab = open_room("/")
   for text in ["abc", " 520"] { enter(tab, "Width in cm", text) }
   expect tab.has_text(css(".toast"), "The room's width must be a whole number from 100 to 3000 cm.")
   for text in ["-1", "3001", "9".repeat(30)] { enter(tab, "Gap in cm from the back wall", text) }
@@ -154,5 +150,5 @@ test "a bad entry gets its limits, and neither that nor an unchanged one is a st
     "The gap from the back wall must be a whole number from 0 to 3000 cm.",
   )
   expect tab.value("Width in cm") == "520" and gaps(tab) == "centered, back 0"
-  expect tab.is_disabled("Undo") and tab.stored(:local, "design") is none
+  expect tab.is_disabled("Undo") and saved_code(tab) is none
 }

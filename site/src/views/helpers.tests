@@ -1,4 +1,5 @@
-import test_tabs { BrowserTab, css, open_tab }
+// What the page's tests share. A constant for a sofa is a link, unless its name ends in `_code`.
+import test_tabs { BrowserTab, css, open_blank_tab, open_tab }
 import ./turntable { Graphics }
 
 pub data NoGraphics {}
@@ -12,6 +13,35 @@ pub fn open_with(starter: Str) -> BrowserTab {
   tab.click("Start from")
   tab.click(starter)
   tab
+}
+
+// Opens the address in a browser that has this code saved.
+pub fn open_saved(code: Str, address: Str = "/") -> BrowserTab {
+  tab = open_blank_tab()
+  tab.store(:local, "design", code)
+  tab.visit(address)
+  tab
+}
+
+pub fn open_room(address: Str) -> BrowserTab {
+  tab = open_tab(address)
+  tab.click("Room")
+  tab
+}
+
+pub fn saved_code(tab: BrowserTab) -> Text? { tab.stored(:local, "design") }
+
+pub fn price(tab: BrowserTab) -> Text { tab.texts(css(".price strong")).join("") }
+
+// What Build and the order warn of, and then the printed order. It leaves the page in Room.
+pub fn warnings(tab: BrowserTab) -> List<Text> {
+  for control in ["Build", "Review order"] { tab.press_in(control, "enter") }
+  on_screen = tab.texts(css(".alert"))
+  tab.set_printing(true)
+  in_print = tab.texts(css(".order .alert"))
+  tab.set_printing(false)
+  for control in ["Close", "Room"] { tab.click(control) }
+  on_screen + in_print
 }
 
 // The width and then the depth, as the plan gives them.
@@ -50,10 +80,11 @@ pub const the_l = "/?sofa=6-oak-2-nokit-sage-left_arm-seat-corner-seat-recliner-
 pub const the_door = "-door-left-200-80"
 
 pub fn open_the_l(obstacles: Str = "") -> BrowserTab {
-  tab = open_tab("{the_l}-room-400-350-left-0-back-0{obstacles}")
-  tab.click("Room")
-  tab
+  open_room("{the_l}-room-400-350-left-0-back-0{obstacles}")
 }
+
+// It's 348 by 96 cm.
+pub const four_seats = "/?sofa=0-oak-2-nokit-oat-left_arm-seat-seat-seat-seat-right_arm"
 
 // It's 282 by 235 cm with its recliners open.
 pub const the_pair = "/?sofa=0-oak-0-nokit-ink-left_arm-recliner-wedge-recliner-right_arm"

@@ -1,13 +1,12 @@
 import random
-import test_tabs { BrowserTab, css, open_blank_tab, open_tab }
-import ./helpers { NoGraphics, gaps, the_l }
+import test_tabs { BrowserTab, css }
+import ./helpers { NoGraphics, gaps, open_room, open_saved, saved_code, the_l }
 import ./turntable { Graphics }
 
 with test_tabs, Graphics = NoGraphics {}
 
 fn open_narrow_room() -> BrowserTab {
-  tab = open_tab("{the_l}-room-250-350-left-0-back-0")
-  tab.click("Room")
+  tab = open_room("{the_l}-room-250-350-left-0-back-0")
   tab.type("Width in cm", "400")
   tab.press("enter")
   tab
@@ -124,9 +123,7 @@ fn Model.perform(edit self, act: Act, field: Int, number: Int, tab: BrowserTab) 
 test "whatever is pressed, each field shows the design's number unless it's being typed in" {
   set_time_limit(240s)
   var model = Model { steps: [[700, 800, 1, 1, 1, 1, 1, 1, 1, 1]] }, chance = random.new(each(0..6))
-  tab = open_blank_tab()
-  tab.store(:local, "design", code_for(model.steps[0]))
-  tab.visit("/")
+  tab = open_saved(code_for(model.steps[0]))
   tab.click("Room")
   tab.focus(fields[0])
   for number in 2..20 {
@@ -135,7 +132,7 @@ test "whatever is pressed, each field shows the design's number unless it's bein
     var shown = model.steps[model.at].map(cm => "{cm}")
     if model.typed is some(text) { shown[model.field] = text }
     expect fields.map(field => tab.value(field)) == shown
-    expect tab.stored(:local, "design") == code_for(model.steps[model.at])
+    expect saved_code(tab) == code_for(model.steps[model.at])
   }
 }
 

@@ -1,11 +1,11 @@
 import test_tabs { BrowserTab, css }
-import ./helpers { NoGraphics, enter, listed_clashes, open_the_l, the_door }
+import ./helpers { NoGraphics, enter, listed_clashes, open_the_l, saved_code, the_door }
 import ./turntable { Graphics }
 
 with test_tabs, Graphics = NoGraphics {}
 
 fn saved_obstacles(tab: BrowserTab) -> Text {
-  saved = tab.stored(:local, "design") else panic("a design is saved")
+  saved = saved_code(tab) else panic("a design is saved")
   saved.cut_text("-room-400-350-left-0-back-0").1 else panic("it has the room")
 }
 
@@ -56,7 +56,7 @@ test "a bad number names its obstacle and its limits, and changes nothing" {
       css(".toast"),
       "For {name} to be inside the walls, its {noun} must be a whole number from {limits} cm.",
     )
-    expect tab.value(field) == before and tab.stored(:local, "design") is none
+    expect tab.value(field) == before and saved_code(tab) is none
   }
 }
 

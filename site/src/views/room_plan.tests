@@ -1,5 +1,5 @@
-import test_tabs { BrowserTab, css, open_tab }
-import ./helpers { NoGraphics, enter, open_the_l, the_door, the_l }
+import test_tabs { BrowserTab, css }
+import ./helpers { NoGraphics, enter, open_room, open_the_l, the_door, the_l }
 import ./turntable { Graphics }
 
 with test_tabs, Graphics = NoGraphics {}
@@ -49,8 +49,7 @@ test "in Room the plan is the larger picture, and no label is over a wall" {
     "{the_l}-room-100-3000-right-3000-front-0-pillar-50-0-1-1",
     "/?sofa=0-oak-2-nokit-oat-left_arm-lounger-corner-seat-corner-seat-right_arm-room-100-150-left-20-back-0",
   )
-  tab = open_tab(link)
-  tab.click("Room")
+  tab = open_room(link)
   for (width, height) in [(1280, 800), (360, 740)] {
     tab.resize(width, height)
     (plan, other) = (tab.bounding_box(css(".plan")), tab.bounding_box(css(".turntable")))

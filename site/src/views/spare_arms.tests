@@ -1,17 +1,15 @@
 // The notice that the spare arms have left the order.
-import test_tabs { BrowserTab, css, open_blank_tab, open_tab, wait }
-import ./helpers { NoGraphics }
+import test_tabs { BrowserTab, css, open_tab, wait }
+import ./helpers { NoGraphics, open_saved, price, saved_code }
 import ./turntable { Graphics }
 
 with test_tabs, Graphics = NoGraphics {}
 
 const notice = "The two spare arms have left the order, since this sofa can't be split."
-const four_seats = "0-oak-2-kit-oat-left_arm-seat-seat-seat-seat-right_arm"
+const splittable_code = "0-oak-2-kit-oat-left_arm-seat-seat-seat-seat-right_arm"
 
 // It was saved when it could still be split.
-const hooked = "0-oak-2-kit-oat-left_arm-corner-wedge-seat-seat-right_arm"
-
-fn price(tab: BrowserTab) -> Text { tab.texts(css(".price strong")).join("") }
+const hooked_code = "0-oak-2-kit-oat-left_arm-corner-wedge-seat-seat-right_arm"
 
 // Counts the notices, and lets them go.
 fn notices(tab: BrowserTab) -> Int {
@@ -20,15 +18,8 @@ fn notices(tab: BrowserTab) -> Int {
   count
 }
 
-fn open_saved(code: Str, address: Str = "/") -> BrowserTab {
-  tab = open_blank_tab()
-  tab.store(:local, "design", code)
-  tab.visit(address)
-  tab
-}
-
 test "removing the fourth seat says that the arms have gone, and only Undo brings them back" {
-  tab = open_tab("/?sofa={four_seats}")
+  tab = open_tab("/?sofa={splittable_code}")
   expect price(tab) == "$3,276" and notices(tab) == 0
   for control in ["4 Seat", "Remove"] { tab.click(control) }
   expect price(tab) == "$2,224" and notices(tab) == 1
@@ -43,8 +34,11 @@ test "removing the fourth seat says that the arms have gone, and only Undo bring
 }
 
 test "a link or a saved design that loses the arms says so once" {
-  (saved, address) =
-    each<(Str, Text)>((four_seats, "/?sofa={hooked}"), (hooked, "/"), (hooked, "/?sofa={hooked}"))
+  (saved, address) = each<(Str, Text)>(
+    (splittable_code, "/?sofa={hooked_code}"),
+    (hooked_code, "/"),
+    (hooked_code, "/?sofa={hooked_code}"),
+  )
   tab = open_saved(saved, address)
   expect price(tab) == "$3,178" and notices(tab) == 1
   for control in ["Mirror", "Undo"] { tab.click(control) }
@@ -52,7 +46,7 @@ test "a link or a saved design that loses the arms says so once" {
 }
 
 test "a saved design that's behind a trial says so when it's first shown" {
-  tab = open_saved(hooked, "/?sofa={four_seats}")
+  tab = open_saved(hooked_code, "/?sofa={splittable_code}")
   expect price(tab) == "$3,276" and notices(tab) == 0
   (undoes_keep, reloads) = each((false, false), (true, false), (true, true))
   if undoes_keep {
@@ -65,8 +59,8 @@ test "a saved design that's behind a trial says so when it's first shown" {
 }
 
 test "a design that an older page saves in another tab says so too" {
-  tab = open_saved(four_seats)
-  tab.store(:local, "design", hooked)
+  tab = open_saved(splittable_code)
+  tab.store(:local, "design", hooked_code)
   expect price(tab) == "$3,178" and notices(tab) == 1
 }
 
@@ -101,7 +95,7 @@ fn changes() -> List<List<Text>> {
 }
 
 fn has_arms(tab: BrowserTab) -> Bool {
-  (tab.stored(:local, "design") else panic("it's saved")).contains("-kit-")
+  (saved_code(tab) else panic("it's saved")).contains("-kit-")
 }
 
 test "any change, or its Redo, gives the notice just when the arms leave the order" {

@@ -1,5 +1,5 @@
 import test_tabs { css, open_tab }
-import ./helpers { NoGraphics, drawn, open_with, ordered_parts }
+import ./helpers { NoGraphics, drawn, open_with, ordered_parts, price }
 import ./turntable { Graphics }
 
 with test_tabs, Graphics = NoGraphics {}
@@ -21,12 +21,12 @@ test "the split shows two finished sofas, and leaves the design in one piece" {
 
 test "the two arms join the order, with their covers, connectors and legs" {
   tab = open_with("Classic L")
-  expect tab.texts(css(".price strong")) == ["$4,226"]
+  expect price(tab) == "$4,226"
   tab.click("Split")
 
   // Each is $150, with a $60 cover and two $11 legs. One has a $9 hook, and the other a $5 pin.
   tab.click("Order the two arms now, for $478")
-  expect tab.texts(css(".price strong")) == ["$4,704"]
+  expect price(tab) == "$4,704"
   parts = ordered_parts(tab)
   expect parts.has("Left arm Piece 2 $150 $300") and parts.has("Right arm Piece 2 $150 $300")
   expect parts.has("Hook plate Connector 8 $9 $72") and parts.has("Walnut leg Leg 32 $11 $352")
@@ -88,13 +88,13 @@ test "a link that splits off a closed box gets the nearest usable joint, and kee
     tab.click(control)
     expect tab.texts(css(".choices button")) == [choice]
     expect tab.attribute(choice, "aria-pressed") == "true"
-    expect tab.texts(css(".price strong")) == ["$4,182"]
+    expect price(tab) == "$4,182"
   }
 }
 
 test "no spare arms are sold for a sofa whose own arms would leave a 38 cm opening" {
   tab = open_tab("/?sofa=0-oak-2-kit-oat-left_arm-corner-wedge-seat-seat-right_arm")
-  expect tab.texts(css(".price strong")) == ["$3,178"] and tab.count(css(".closed-in")) == 0
+  expect price(tab) == "$3,178" and tab.count(css(".closed-in")) == 0
   tab.click("Split")
   expect tab.has_text(css(".panel"), "one of the sofas would have to be climbed into")
 }
@@ -105,5 +105,5 @@ test "two loungers on an L aren't split off together, and the spare arms go to a
   tab.click("Split")
   expect tab.texts(css(".choices button")) == ["2 + 5", "3 + 4", "4 + 3"]
   expect tab.attribute("4 + 3", "aria-pressed") == "true"
-  expect tab.texts(css(".price strong")) == ["$5,926"] and tab.count(css(".toast")) == 0
+  expect price(tab) == "$5,926" and tab.count(css(".toast")) == 0
 }

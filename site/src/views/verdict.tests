@@ -1,10 +1,12 @@
 import test_tabs { BrowserTab, css, open_tab }
-import ./helpers { NoGraphics, enter, gaps, listed_clashes, open_the_l, the_door }
+import ./helpers {
+  NoGraphics, enter, four_seats, gaps, listed_clashes, open_room, open_the_l, the_door, warnings,
+}
 import ./turntable { Graphics }
 
 with test_tabs, Graphics = NoGraphics {}
 
-const warning = "This sofa doesn't fit the room. It meets the left wall."
+const misfit = "This sofa doesn't fit the room. It meets the left wall."
 
 test "a mirrored L grows from the right wall to the left one, and is ordered with a warning" {
   tab = open_the_l(the_door)
@@ -12,19 +14,19 @@ test "a mirrored L grows from the right wall to the left one, and is ordered wit
   for _ in 0..2 {
     expect gaps(tab) == "right 0, back 0" and tab.is_visible("It fits.")
     tab.click("Build")
-    expect not tab.is_visible(warning)
+    expect not tab.is_visible(misfit)
     for control in ["Add seat at the left end", "Room"] { tab.click(control) }
   }
 
   expect tab.value("Wall of door A") == "left"
   expect listed_clashes(tab) == ["The left arm meets the left wall.", "Seat 1 meets the left wall."]
   tab.click("Build")
-  expect tab.texts(css(".bench .misfit")) == [warning]
+  expect tab.texts(css(".bench .misfit")) == [misfit]
   for control in ["Review order", "Download"] { tab.click(control) }
   expect tab.texts(css(".total")) == ["Total $4,672"] and tab.downloads().size == 1
   for is_printing in [false, true] {
     tab.set_printing(is_printing)
-    expect tab.is_visible(css(".order .misfit", text: warning))
+    expect tab.is_visible(css(".order .misfit", text: misfit))
   }
 }
 
@@ -38,28 +40,8 @@ test "Split ignores the room" {
 const cuts = "This sofa cuts the room in two, with under 60 cm to get past."
 const reminder = "Check that you can walk to the seats."
 
-// It's 348 by 96 cm.
-const four_seats = "/?sofa=0-oak-2-nokit-oat-left_arm-seat-seat-seat-seat-right_arm"
-
-fn open_room(link: Str) -> BrowserTab {
-  tab = open_tab(link)
-  tab.click("Room")
-  tab
-}
-
 // The verdict's heading, and the sentence after it.
 fn verdict(tab: BrowserTab) -> List<Text> { tab.texts(css(".verdict :is(h2, h2 + p)")) }
-
-// What Build and the order warn of, and then the printed order.
-fn warnings(tab: BrowserTab) -> List<Text> {
-  for control in ["Build", "Review order"] { tab.press_in(control, "enter") }
-  on_screen = tab.texts(css(".alert"))
-  tab.set_printing(true)
-  in_print = tab.texts(css(".order .alert"))
-  tab.set_printing(false)
-  for control in ["Close", "Room"] { tab.click(control) }
-  on_screen + in_print
-}
 
 test "a place that walls off the door is still taken, with a warning until there's 60 cm" {
   tab = open_room("{four_seats}-room-348-400-left-0-back-0-door-back-100-80")
