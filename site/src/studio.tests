@@ -1,9 +1,6 @@
 import random
 import test_tabs { BrowserTab, css, open_tab }
-import ./views/helpers {
-  NoGraphics, copied_link, drawn, enter, gaps, listed_clashes, open_saved, open_the_l, open_with,
-  ordered_parts, saved_code, the_door, the_l, warnings,
-}
+import ./views/helpers { NoGraphics, copied_link, drawn, enter, gaps, listed_clashes, open_saved, open_the_l, open_with, ordered_parts, saved_code, shows_trial, the_door, the_l, warnings }
 import ./views/turntable { Graphics }
 
 with test_tabs, Graphics = NoGraphics {}
@@ -121,10 +118,6 @@ test "turning a link's sofa, and reloading, doesn't lose the user's own" {
 const hairpin_code = "0-oak-3-kit-oat-left_arm-seat-corner-corner-seat-seat-right_arm"
 const hairpin = "/?sofa={hairpin_code}"
 const mirrored_hairpin = "left_arm seat seat corner corner seat right_arm"
-
-fn shows_trial(tab: BrowserTab) -> Bool {
-  tab.has_text(css(".masthead"), "This is a trial, and it isn't saved.")
-}
 
 test "a trial outlasts a reload, and can be dropped or kept, and either undone" {
   tab = open_three_seats()

@@ -46,6 +46,16 @@ test "a sofa that would fit along the other wall isn't turned, and the page says
   expect tab.is_visible("It fits.")
 }
 
+test "a centered sofa that's halfway between two gaps gets the smaller, and Undo centers it again" {
+  loveseat = "/?sofa=0-oak-0-nokit-oat-left_arm-seat-seat-right_arm"
+  tab = open_room("{loveseat}-room-401-300-centered-0-front-0-door-front-150-80")
+  expect tab.texts(css(".wall-gap")) == ["102 cm gap", "0 cm gap"]
+  expect listed_clashes(tab) == ["Seat 1 meets door A.", "Seat 2 meets door A."]
+  expect find(tab) == "It's now 102 cm from the left wall and 90 cm from the front wall."
+  tab.click("Undo")
+  expect gaps(tab) == "centered, front 0"
+}
+
 const bent = "7-oak-2-nokit-oat-left_arm-seat-wedge-seat-seat-right_arm"
 
 test "a sofa with no place from its own walls is measured from another, in one step" {
@@ -54,6 +64,13 @@ test "a sofa with no place from its own walls is measured from another, in one s
   expect gaps(tab) == "right 0, back 0" and tab.is_visible("It fits.")
   tab.click("Undo")
   expect gaps(tab) == "left 0, back 0" and tab.is_visible("It doesn't fit.")
+}
+
+test "both walls are changed if that's what it takes" {
+  sofa = "0-oak-2-nokit-oat-left_arm-seat-seat-wedge-seat-right_arm"
+  tab = open_room("/?sofa={sofa}-room-350-182-right-5-front-7-cabinet-320-143-30-39")
+  expect find(tab) == "It's now 0 cm from the left wall and 0 cm from the back wall."
+  expect gaps(tab) == "left 0, back 0" and tab.is_visible("It fits.")
 }
 
 test "a place that only Centered gives is found, and counts in what's said about Mirror" {

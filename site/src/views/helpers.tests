@@ -33,6 +33,10 @@ pub fn saved_code(tab: BrowserTab) -> Text? { tab.stored(:local, "design") }
 
 pub fn price(tab: BrowserTab) -> Text { tab.texts(css(".price strong")).join("") }
 
+pub fn shows_trial(tab: BrowserTab) -> Bool {
+  tab.has_text(css(".masthead"), "This is a trial, and it isn't saved.")
+}
+
 // What Build and the order warn of, and then the printed order. It leaves the page in Room.
 pub fn warnings(tab: BrowserTab) -> List<Text> {
   for control in ["Build", "Review order"] { tab.press_in(control, "enter") }

@@ -25,6 +25,21 @@ test "Ctrl+Z in a field drops what's typed, and with nothing typed it undoes the
   expect tab.is_visible("Wall to wall, there's 126 cm to spare across.")
 }
 
+test "a field shows the number that was entered, and Ctrl+Shift+Z waits for new typing to go" {
+  tab = open_room("{the_l}-room-250-350-left-0-back-0")
+  tab.type("Width in cm", "0400")
+  tab.press("enter")
+  expect tab.value("Width in cm") == "400"
+  tab.press("ctrl+z")
+  tab.type("Width in cm", "260")
+  tab.press("ctrl+shift+z")
+  expect tab.value("Width in cm") == "260" and tab.is_visible("It's 24 cm too wide.")
+  tab.press("ctrl+z")
+  expect tab.value("Width in cm") == "250"
+  tab.press("ctrl+shift+z")
+  expect tab.value("Width in cm") == "400" and tab.is_visible("It fits.")
+}
+
 // Returns where the finger is, in pixels from the plan's corner.
 fn press_the_corner(tab: BrowserTab) -> (F64, F64) {
   (piece, plan) =

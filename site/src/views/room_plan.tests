@@ -1,5 +1,7 @@
 import test_tabs { BrowserTab, css }
-import ./helpers { NoGraphics, enter, open_room, open_the_l, the_door, the_l }
+import ./helpers {
+  NoGraphics, enter, listed_clashes, measurements, open_room, open_the_l, the_door, the_l,
+}
 import ./turntable { Graphics }
 
 with test_tabs, Graphics = NoGraphics {}
@@ -34,6 +36,21 @@ test "the plan marks each piece that clashes, and what it meets" {
   enter(tab, "Gap in cm from the left wall", "127")
   expect tab.attribute(css(".clashing .drawing"), "data-kind") == "right_arm"
   expect tab.attribute(css(".met"), "data-wall") == "right"
+}
+
+test "with recliners shut, the plan still marks one that clashes, and the order draws it open" {
+  sofa = "0-oak-0-nokit-oat-left_arm-seat-recliner-right_arm"
+  tab = open_room("/?sofa={sofa}-room-400-350-left-0-back-0-table-100-179-100-60")
+  footrest = "[data-kind=recliner] .leg + .cushion"
+  when_open = tab.attribute(css(".plan {footrest}"), "points") else panic("it has an outline")
+  tab.click("Recliners open")
+  expect measurements(tab) == ["200 cm", "96 cm"]
+  expect tab.attribute(css(".plan {footrest}"), "points") != when_open
+  expect tab.attribute(css(".plan .clashing .drawing"), "data-kind") == "recliner"
+  expect listed_clashes(tab) == ["Recliner 2 meets table A, only when open."]
+  tab.click("Review order")
+  expect tab.attribute(css(".room-sketch {footrest}"), "points") == when_open
+  expect tab.attribute(css(".room-sketch .clashing .drawing"), "data-kind") == "recliner"
 }
 
 test "a letter doesn't hide its small obstacle" {

@@ -1,6 +1,6 @@
 // The notice that the spare arms have left the order.
 import test_tabs { BrowserTab, css, open_tab, wait }
-import ./helpers { NoGraphics, open_saved, price, saved_code }
+import ./helpers { NoGraphics, open_saved, price, saved_code, shows_trial }
 import ./turntable { Graphics }
 
 with test_tabs, Graphics = NoGraphics {}
@@ -43,6 +43,43 @@ test "a link or a saved design that loses the arms says so once" {
   expect price(tab) == "$3,178" and notices(tab) == 1
   for control in ["Mirror", "Undo"] { tab.click(control) }
   expect notices(tab) == 0
+}
+
+test "a saved design says so at each opening, even beside a damaged link, until it's changed" {
+  tab = open_saved(hooked_code)
+  expect price(tab) == "$3,178" and notices(tab) == 1
+  tab.reload()
+  expect notices(tab) == 1
+  tab.visit("/?sofa=nonsense")
+  expect tab.has_text(css(".toast"), "That link doesn't describe a sofa.") and notices(tab) == 1
+  for control in ["Covers and legs", "Brass"] { tab.click(control) }
+  expect price(tab) == "$3,325"
+  tab.reload()
+  expect price(tab) == "$3,325" and notices(tab) == 0
+}
+
+test "in a trial, the edit and its Redo say so, and keeping the sofa doesn't" {
+  lounger_code = "0-oak-0-nokit-oat-left_arm-lounger-right_arm"
+  tab = open_saved(lounger_code, "/?sofa={splittable_code}")
+  for control in ["4 Seat", "Remove"] { tab.click(control) }
+  expect shows_trial(tab) and price(tab) == "$2,224" and notices(tab) == 1
+  for control in ["Keep this sofa", "Undo", "Undo"] {
+    tab.click(control)
+    expect notices(tab) == 0
+  }
+
+  expect shows_trial(tab) and price(tab) == "$3,276" and saved_code(tab) == lounger_code
+  tab.click("Redo")
+  expect notices(tab) == 1
+  tab.click("Redo")
+  expect not shows_trial(tab) and price(tab) == "$2,224" and notices(tab) == 0
+}
+
+test "a link says so as it opens, and not again at its Redo" {
+  tab = open_saved(splittable_code, "/?sofa={hooked_code}")
+  expect notices(tab) == 1
+  for control in ["Undo", "Redo"] { tab.click(control) }
+  expect price(tab) == "$3,178" and notices(tab) == 0
 }
 
 test "a saved design that's behind a trial says so when it's first shown" {

@@ -71,6 +71,24 @@ test "a sofa cuts the room only with 60 cm behind it, and is measured with recli
   expect verdict(open_room(link)) == ["It fits.", sentence]
 }
 
+test "a narrow way in is warned of before the room is, and only the plan marks it" {
+  sofa = "6-oak-2-nokit-oat-left_arm-lounger-seat-corner-seat-lounger-right_arm"
+  closed_in =
+    "This sofa has to be climbed into. Its way in is 11 cm, and it takes 60 cm to walk in."
+  tab = open_room("/?sofa={sofa}-room-282-402-left-0-back-60")
+  expect warnings(tab) == [closed_in, cuts, closed_in, cuts, closed_in, cuts]
+  tab.click("Review order")
+  expect tab.texts(css(".plan .gap text")) == ["11 cm"]
+  expect tab.is_visible(css(".room-sketch")) and tab.count(css(".room-sketch .gap")) == 0
+  tab.click("Close")
+  enter(tab, "Depth in cm", "401")
+  expect warnings(tab) == [closed_in, closed_in, closed_in]
+  enter(tab, "Width in cm", "281")
+  tab.click("Build")
+  expect tab.texts(css(".alert"))
+    == [closed_in, "This sofa doesn't fit the room. It meets the right wall."]
+}
+
 // Floor on both sides of a sofa is one room only if there's a way round one of its ends.
 test "whichever gaps are too narrow, Room warns just when there's floor that can't be reached" {
   set_time_limit(120s)
