@@ -109,7 +109,7 @@ pub fn choose_legs(legs: Finish) { commit(@current.with_legs(legs)) }
 
 pub fn choose_cut(cut: Int) { commit(@current.with_cut(cut)) }
 
-pub fn order_kit(has_kit: Bool) { commit(@current.with_kit(has_kit)) }
+pub fn order_spare_arms(has_spare_arms: Bool) { commit(@current.with_spare_arms(has_spare_arms)) }
 
 pub fn mirror() { commit(@current.mirrored()) }
 
@@ -154,7 +154,7 @@ pub fn go_back() {
 
 pub fn go_forward() {
   before = @step
-  if @history.redo(edit @step) { settle(before, loses_kit: @step.loses_kit) }
+  if @history.redo(edit @step) { settle(before, drops_spare_arms: @step.drops_spare_arms) }
 }
 
 fn commit(next: Design, is_edit: Bool = false) {
@@ -165,20 +165,20 @@ fn commit(next: Design, is_edit: Bool = false) {
 fn advance(next: Step) {
   before = replace(edit @step, next)
   @history.record(before)
-  settle(before, loses_kit: @step.loses_kit)
+  settle(before, drops_spare_arms: @step.drops_spare_arms)
 }
 
 // A trial writes to the save only to undo Keep.
-fn settle(before: Step, loses_kit: Bool = false) {
+fn settle(before: Step, drops_spare_arms: Bool = false) {
   leave_old_design()
-  tell_of_kit(loses_kit)
+  tell_of_spare_arms(drops_spare_arms)
   if not @is_on_trial or @step.kept != before.kept {
     @saved.set(untold_code_of(@step.kept) else code.write(@step.kept))
   }
 }
 
 // The notice says "this sofa", so one for the saved design waits until that's on the page.
-fn tell_of_kit(is_lost: Bool) {
+fn tell_of_spare_arms(is_lost: Bool) {
   shows_untold = untold_code_of(@current) is not none
   if shows_untold { @untold = none }
   if is_lost or shows_untold {
@@ -190,7 +190,7 @@ fn tell_of_kit(is_lost: Bool) {
 }
 
 fn untold_in(text: Str) -> Text? {
-  if code.loses_kit(text) { text } else { none }
+  if code.drops_spare_arms(text) { text } else { none }
 }
 
 fn untold_code_of(design: Design) -> Text? {
@@ -227,7 +227,7 @@ fn follow_other_tab() {
   look_at(before.following(theirs))
   leave_old_design()
   @untold = untold_in(@saved.value)
-  tell_of_kit(is_lost: false)
+  tell_of_spare_arms(is_lost: false)
 }
 
 // It saves nothing, and Undo goes from there to the saved design.
@@ -238,12 +238,12 @@ task open_link {
     toasts.show("Your saved sofa couldn't be read.", kind: :warning)
   }
 
-  text = router.query("sofa") else return tell_of_kit(is_lost: false)
+  text = router.query("sofa") else return tell_of_spare_arms(is_lost: false)
   if code.parse(text) is some(linked) {
     look_at(@step.showing_link(linked))
   } else {
     toasts.show("That link doesn't describe a sofa.", kind: :warning)
   }
 
-  tell_of_kit(is_lost: code.loses_kit(text))
+  tell_of_spare_arms(is_lost: code.drops_spare_arms(text))
 }

@@ -1,6 +1,9 @@
 import random
 import test_tabs { BrowserTab, css, open_tab }
-import ./views/helpers { NoGraphics, copied_link, drawn, enter, gaps, listed_clashes, open_saved, open_the_l, open_with, ordered_parts, saved_code, shows_trial, the_door, the_l, warnings }
+import ./views/helpers {
+  NoGraphics, copied_link, drawn, enter, gaps, listed_clashes, open_saved, open_the_l, open_with,
+  ordered_parts, saved_code, shows_trial, the_door, the_l, warnings,
+}
 import ./views/turntable { Graphics }
 
 with test_tabs, Graphics = NoGraphics {}

@@ -1,8 +1,8 @@
 // A design as a line of text, for a link or for the browser's storage.
 //
 // In "0-oak-2-kit-rust-left_arm-seat-ink-seat", the words are the heading, the legs, the cut, "kit"
-// or "nokit", and then the pieces from left to right. A fabric applies until the next one. If
-// the design has a room, "-room-" comes next, and then the room's own code.
+// for the spare arms or else "nokit", and then the pieces from left to right. A fabric applies
+// until the next one. If the design has a room, "-room-" comes next, and then the room's own code.
 import ./catalog { Fabric, Finish, Kind, Module }
 import ./design { Design }
 import ./floor { Edge, Heading }
@@ -13,8 +13,8 @@ const room_mark = "-room-"
 
 pub fn write(design: Design) -> Text {
   heading = design.sofa.piece_at(:left).left.heading
-  kit = if design.has_kit { "kit" } else { "nokit" }
-  var text = "{heading}-{design.legs.name}-{design.cut}-{kit}", fabric: Fabric? = none
+  spare_arms = if design.has_spare_arms { "kit" } else { "nokit" }
+  var text = "{heading}-{design.legs.name}-{design.cut}-{spare_arms}", fabric: Fabric? = none
   for module in design.sofa.modules() {
     if fabric != module.fabric { text.add("-{module.fabric.name}") }
     fabric = module.fabric
@@ -33,15 +33,22 @@ pub fn parse(text: Str) -> Design? {
 }
 
 // Whether the text asks for spare arms that `parse` drops, since its sofa can't be split.
-pub fn loses_kit(text: Str) -> Bool { text.contains("-kit-") and parse(text)?.has_kit == false }
+pub fn drops_spare_arms(text: Str) -> Bool {
+  text.contains("-kit-") and parse(text)?.has_spare_arms == false
+}
 
 fn parse_sofa(text: Str) -> Design? {
   words = text.split('-').list()
-  [heading, legs, cut, kit, ..] = words else return none
-  if kit is not "kit" | "nokit" { return none }
+  [heading, legs, cut, spare_arms, ..] = words else return none
+  if spare_arms is not "kit" | "nokit" { return none }
   start = Edge.at_origin(try Heading.of(try heading.to_int()))
   sofa = Sofa.of(lay_out(start, try parse_modules(words[4..]))) catch _ { return none }
-  Design(sofa, legs: try Finish.from_name(legs), cut: try cut.to_int(), has_kit: kit == "kit")
+  Design(
+    sofa,
+    legs: try Finish.from_name(legs),
+    cut: try cut.to_int(),
+    has_spare_arms: spare_arms == "kit",
+  )
 }
 
 fn parse_modules(words: [Str]) -> List<Module>? {

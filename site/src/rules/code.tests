@@ -4,13 +4,13 @@ test "a design reads back the same, apart from where it stands" (
   choices: Choices,
   legs: Finish,
   cut: u8,
-  has_kit: Bool,
+  has_spare_arms: Bool,
   accent: Fabric,
 ) {
   sofa = grown(choices)
-  design = Design(sofa, legs, cut, has_kit).edited(:cover(sofa.pieces.size / 2, accent))
+  design = Design(sofa, legs, cut, has_spare_arms).edited(:cover(sofa.pieces.size / 2, accent))
   moved = Sofa.of(lay_out(Edge.at_origin(sofa.pieces[0].left.heading), design.sofa.modules()))
-  expect parse(write(design)) == Design(moved, design.legs, design.cut, design.has_kit)
+  expect parse(write(design)) == Design(moved, design.legs, design.cut, design.has_spare_arms)
 }
 
 test "recliners on both ends of a curve are read at every angle, unless they'd collide" {
@@ -36,7 +36,7 @@ test "text can't get round the rules" {
   ) is none
 }
 
-test "text can't ask for a cut or a kit that the sofa has no use for" {
+test "text can't ask for a cut or spare arms that the sofa has no use for" {
   (text, kept) = each(
     ("0-oak-2-kit-oat-seat-seat-seat", "0-oak-0-nokit-oat-seat-seat-seat"),
     ("0-oak-0-kit-oat-seat-seat-seat-seat-seat", "0-oak-2-kit-oat-seat-seat-seat-seat-seat"),
@@ -48,11 +48,14 @@ test "text can't ask for a cut or a kit that the sofa has no use for" {
   expect parse(text).map(design => write(design)) == kept
 }
 
-test "text loses its kit just when it asks for one that the sofa can't have" (choices: Choices) {
+test "text drops the spare arms just when it asks for them and the sofa can't have them" (
+  choices: Choices,
+) {
   design = Design(grown(choices))
   text = write(design)
-  expect not loses_kit(text)
-  expect loses_kit(text.replace("nokit", "kit")) == not design.with_kit(true).has_kit
+  expect not drops_spare_arms(text)
+  expect drops_spare_arms(text.replace("nokit", "kit"))
+    == not design.with_spare_arms(true).has_spare_arms
 }
 
 test "a room reads back the same" (seed: u32) {

@@ -3,7 +3,7 @@ import ./catalog { Finish, Kind, Module }
 import ./design { Design }
 import ./room { Room }
 import ./sofa { Sofa, chain_of, mirroring_twice_gives_the_same_sofa }
-import ./split { kit_for }
+import ./split { spare_arms_for }
 
 part proofs/boxes
 
@@ -73,25 +73,29 @@ pub fn price_of(modules: [Module], legs: Finish) -> Int {
 
 spec fn modules_needed(design: Design) -> [Module] {
   chain = chain_of(design.sofa.pieces)
-  if design.has_kit { chain + kit_for(design.sofa) } else { chain }
+  if design.has_spare_arms { chain + spare_arms_for(design.sofa) } else { chain }
 }
 
 pub fn modules_to_buy(design: Design) -> List<Module> {
-  if design.has_kit { design.sofa.modules() + kit_for(design.sofa) } else { design.sofa.modules() }
+  if design.has_spare_arms {
+    design.sofa.modules() + spare_arms_for(design.sofa)
+  } else {
+    design.sofa.modules()
+  }
 }
 
 // How many of each part to send, in the order that they're first met from left to right.
 pub type Order { pub readonly quantities: Map<Part, Int> }
   claim every _, quantity in @quantities { quantity >= 1 }
 
-// How many of a part it takes to build the sofa, and then to split it if it has a kit. A split
-// opens one joint and makes two.
+// How many of a part it takes to build the sofa, and then to split it if it has spare arms. A
+// split opens one joint and makes two.
 pub spec fn number_needed(part: Part, design: Design) -> Int {
   modules = modules_needed(design)
   match part {
     :frame(kind) => modules.count(module => module.kind == kind)
     :cover(covered) => modules.count(module => module == covered)
-    :hook | :pin => design.sofa.pieces.size - 1 + Int(design.has_kit)
+    :hook | :pin => design.sofa.pieces.size - 1 + Int(design.has_spare_arms)
     :leg(finish) => if finish == design.legs {
       modules.sum(module => Int(module.kind.legs))
     } else {
@@ -151,8 +155,8 @@ pub fn Order.lines(self) -> List<Line> {
 pub fn Order.total(self) -> Int { @lines().sum(line => line.amount()) }
 
 // The harm would be to pay for two arms that can't be used, or to be short of a piece on the day.
-pub proof fn an_order_with_a_kit_is_just_two_sofas(design: Design, module: Module) {
-  require design.has_kit
+pub proof fn an_order_with_spare_arms_is_just_two_sofas(design: Design, module: Module) {
+  require design.has_spare_arms
   claim if Order.of(design) returns some(order) {
     if design.split() returns halves {
       halves is some(split)
@@ -165,7 +169,7 @@ pub proof fn an_order_with_a_kit_is_just_two_sofas(design: Design, module: Modul
 
   if design.split() returns some(two) {
     (first, second) = (chain_of(two.first.pieces), chain_of(two.second.pieces))
-    halves_add_up(module, chain_of(design.sofa.pieces), kit_for(design.sofa), first, second)
+    halves_add_up(module, chain_of(design.sofa.pieces), spare_arms_for(design.sofa), first, second)
     prove (first + second).count(other => other == module) == number_needed(:cover(module), design)
   }
 }

@@ -1,8 +1,12 @@
 import ./catalog { Fabric }
 import ./helpers { Choices, grown, row_in, sofa_of }
 
-fn finished(choices: Choices, has_kit: Bool) -> Design {
-  Design(grown(Choices { ..choices, left: :arm, right: :panel }), cut: 2, has_kit: has_kit)
+fn finished(choices: Choices, has_spare_arms: Bool) -> Design {
+  Design(
+    grown(Choices { ..choices, left: :arm, right: :panel }),
+    cut: 2,
+    has_spare_arms: has_spare_arms,
+  )
 }
 
 fn order_for(design: Design) -> Order { Order.of(design) else panic("both ends are finished") }
@@ -20,8 +24,9 @@ test "an order lists each piece, cover, connector and leg" {
   expect order.total() == 2542
 }
 
-test "a kit adds two arms in the main fabric, with their connectors and legs" {
-  design = Design(row_in([:ink, :sage, :sage, :rust, :sage, :ink]), legs: :brass, has_kit: true)
+test "the spare arms are two more in the main fabric, with their connectors and legs" {
+  design =
+    Design(row_in([:ink, :sage, :sage, :rust, :sage, :ink]), legs: :brass, has_spare_arms: true)
   expect order_for(design).lines().map(line => "{line.quantity} {line.part.label()}") == [
     "2 Left arm", "4 Seat", "2 Right arm",
     "1 Left arm cover, Ink velvet", "3 Seat cover, Sage linen", "1 Seat cover, Rust velvet",
@@ -50,18 +55,18 @@ test "there's no order while either end is open" {
   expect Order.of(Design(sofa_of([:seat, :right_arm]))) is none
 }
 
-test "there's one hook and one pin for each joint" (choices: Choices, has_kit: Bool) {
-  design = finished(choices, has_kit)
-  joints = design.sofa.pieces.size - 1 + Int(design.has_kit)
+test "there's one hook and one pin for each joint" (choices: Choices, has_spare_arms: Bool) {
+  design = finished(choices, has_spare_arms)
+  joints = design.sofa.pieces.size - 1 + Int(design.has_spare_arms)
   quantities = order_for(design).quantities
   expect quantities.get(:hook) == joints and quantities.get(:pin) == joints
 }
 
 test "the running price is the order's total, and a mirror doesn't change it" (
   choices: Choices,
-  has_kit: Bool,
+  has_spare_arms: Bool,
 ) {
-  design = finished(choices, has_kit)
+  design = finished(choices, has_spare_arms)
   expect order_for(design).total() == price_of(modules_to_buy(design), design.legs)
   expect order_for(design.mirrored()).total() == order_for(design).total()
   expect order_for(design.mirrored().mirrored()).lines() == order_for(design).lines()

@@ -18,7 +18,7 @@ pub type Split { pub readonly first: Sofa, pub readonly second: Sofa }
   claim not is_closed_in(@first.pieces) and not is_closed_in(@second.pieces)
 
 // The arms that cover the two sides of an opened joint. The first sofa gets the right arm.
-pub fn kit_for(sofa: Sofa) -> List<Module> {
+pub fn spare_arms_for(sofa: Sofa) -> List<Module> {
   claim result.size == 2 and result[0].kind == :right_arm and result[1].kind == :left_arm
   claim every arm in result { is_main_fabric(arm.fabric, sofa) }
 
@@ -35,11 +35,11 @@ pub spec fn splits_at(sofa: Sofa, seats: Int) -> Bool {
 }
 
 spec fn first_half(sofa: Sofa, joint: Int) -> [Piece] {
-  sofa.pieces[..joint] + [Piece(kit_for(sofa)[0], sofa.pieces[joint].left)]
+  sofa.pieces[..joint] + [Piece(spare_arms_for(sofa)[0], sofa.pieces[joint].left)]
 }
 
 spec fn second_half(sofa: Sofa, joint: Int) -> [Piece] {
-  [Piece.ending_at(kit_for(sofa)[1], sofa.pieces[joint].left)] + sofa.pieces[joint..]
+  [Piece.ending_at(spare_arms_for(sofa)[1], sofa.pieces[joint].left)] + sofa.pieces[joint..]
 }
 
 // Opens the joint that has `seats` seats to its left. It's none if that wouldn't make two sofas.
@@ -50,17 +50,17 @@ pub fn Split.of(sofa: Sofa, seats: Int) -> Split? {
     split.first.seats() == seats and split.second.seats() == sofa.seats() - seats
   }
 
-  // Every piece is used again, in its own cover, and only the kit has to be bought.
+  // Every piece is used again, in its own cover, and only the spare arms have to be bought.
   claim if result is some(split) {
     spec joint = split.first.pieces.size - 1
-    split.first.modules() == sofa.modules()[..joint] + [kit_for(sofa)[0]]
-      and split.second.modules() == [kit_for(sofa)[1]] + sofa.modules()[joint..]
+    split.first.modules() == sofa.modules()[..joint] + [spare_arms_for(sofa)[0]]
+      and split.second.modules() == [spare_arms_for(sofa)[1]] + sofa.modules()[joint..]
   }
 
   joint = if sofa.is_finished_at(:left) { seats + 1 } else { seats }
   if not (0 < joint < sofa.pieces.size) { return none }
-  (kit, edge) = (kit_for(sofa), sofa.pieces[joint].left)
-  (right_arm, left_arm) = (Piece(kit[0], edge), Piece.ending_at(kit[1], edge))
+  (arms, edge) = (spare_arms_for(sofa), sofa.pieces[joint].left)
+  (right_arm, left_arm) = (Piece(arms[0], edge), Piece.ending_at(arms[1], edge))
   first = sofa.pieces[..joint].list() + [right_arm]
   second = [left_arm] + sofa.pieces[joint..].list()
   proof seats_on_each_side(sofa, joint)

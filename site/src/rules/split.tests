@@ -13,7 +13,7 @@ test "the spare arms are in the main fabric, wherever the accent is" {
   var fabrics = List.filled(6, Fabric.sage)
   fabrics[each(0..6)] = each(Fabric.oat, Fabric.ink)
   sofa = row_in(fabrics)
-  expect kit_for(sofa).map(arm => arm.fabric) == [:sage, :sage]
+  expect spare_arms_for(sofa).map(arm => arm.fabric) == [:sage, :sage]
   split = Split.of(sofa, 2) else panic("four seats make two sofas")
   expect fabrics_of(split.first) == fabrics[..3].list() + [Fabric.sage]
   expect fabrics_of(split.second) == [Fabric.sage] + fabrics[3..].list()

@@ -4,13 +4,13 @@ import ./design { Design }
 import ./starters { Starter }
 
 // One step of Undo. `design` is on the page, and `kept` is saved. Outside a trial, they differ only
-// for a link's design that hasn't been changed yet. `loses_kit` says that the step was an edit that
-// dropped the spare arms.
+// for a link's design that hasn't been changed yet. `drops_spare_arms` says that the step was an
+// edit that dropped the spare arms.
 pub type Step {
   pub readonly design: Design,
   pub readonly kept: Design,
   pub readonly is_trial: Bool,
-  pub readonly loses_kit: Bool = false,
+  pub readonly drops_spare_arms: Bool = false,
 }
   // Anything that's shown in place of the user's own design is a trial.
   claim if is_own(@kept) and @design != @kept { @is_trial }
@@ -54,10 +54,13 @@ pub fn Step.changed_to(self, design: Design) -> Step {
 }
 
 pub fn Step.edited_to(self, design: Design) -> Step {
-  claim result.loses_kit == (@design.has_kit and not design.has_kit)
-  claim Step { ..result, loses_kit: false } == @changed_to(design)
+  claim result.drops_spare_arms == (@design.has_spare_arms and not design.has_spare_arms)
+  claim Step { ..result, drops_spare_arms: false } == @changed_to(design)
 
-  Step { ..@changed_to(design), loses_kit: @design.has_kit and not design.has_kit }
+  Step {
+    ..@changed_to(design),
+    drops_spare_arms: @design.has_spare_arms and not design.has_spare_arms,
+  }
 }
 
 // Another tab has saved `theirs`. A trial goes on, and a link's design becomes one if it has to.

@@ -78,7 +78,7 @@ view Completed(order: Order) {
       <dd>{names_text(@pieces)}</dd>
       <dt>"Size"</dt>
       <dd>{size_text(@pieces)}</dd>
-      if studio.current.has_kit {
+      if studio.current.has_spare_arms {
         <dt>"For later"</dt>
         <dd>"One more left arm and one more right arm, to split it into two sofas"</dd>
       }

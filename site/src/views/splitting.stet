@@ -1,7 +1,7 @@
 // Planning how the sofa would become two in a later home.
 import ../rules/order { price_of }
 import ../rules/sofa { Sofa }
-import ../rules/split { Split, kit_for, least_seats, squared_up, usable_cuts }
+import ../rules/split { Split, spare_arms_for, least_seats, squared_up, usable_cuts }
 import ../rules/way_in { least_way_in }
 import ../studio
 import ./drawing { Sketch }
@@ -35,7 +35,7 @@ pub view SplitPanel() {
 
 view Choices(split: Split) {
   live seats = studio.sofa.seats()
-  live kit_price = price_of(kit_for(studio.sofa), studio.current.legs)
+  live arms_price = price_of(spare_arms_for(studio.sofa), studio.current.legs)
 
   <div class="choices">
     <div>
@@ -54,10 +54,10 @@ view Choices(split: Split) {
     <label>
       <input
         type="checkbox"
-        checked={studio.current.has_kit}
-        on.change={studio.order_kit(checked)}
+        checked={studio.current.has_spare_arms}
+        on.change={studio.order_spare_arms(checked)}
       />
-      "Order the two arms now, for {dollars(@kit_price)}"
+      "Order the two arms now, for {dollars(@arms_price)}"
     </label>
   </div>
 }

@@ -28,13 +28,13 @@ proof fn each_joint_has_a_hook_and_a_pin(sofa: Sofa, legs: Finish) {
 proof fn halves_add_up(
   module: Module,
   chain: [Module],
-  kit: [Module],
+  spare_arms: [Module],
   first: [Module],
   second: [Module],
 ) {
-  require kit.size == 2 and 1 <= first.size <= chain.size
-  require first == chain[..first.size - 1] + [kit[0]]
-    and second == [kit[1]] + chain[first.size - 1..]
+  require spare_arms.size == 2 and 1 <= first.size <= chain.size
+  require first == chain[..first.size - 1] + [spare_arms[0]]
+    and second == [spare_arms[1]] + chain[first.size - 1..]
   claim (first + second).count(other => other == module)
-    == (chain + kit).count(other => other == module)
+    == (chain + spare_arms).count(other => other == module)
 }

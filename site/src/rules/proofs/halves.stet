@@ -36,9 +36,9 @@ proof fn second_half_is_a_sofa(sofa: Sofa, joint: Int, arm: Piece, half: [Piece]
 pub spec fn arms_have_places(sofa: Sofa, seats: Int) -> Bool {
   if not (sofa.hides_every_connector() and 2 <= seats <= sofa.seats() - 2) { return true }
   edge = sofa.pieces[seats + 1].left
-  kit_for(sofa) returns _
-    and Piece(kit_for(sofa)[0], edge) returns _
-    and Piece.ending_at(kit_for(sofa)[1], edge) returns _
+  spare_arms_for(sofa) returns _
+    and Piece(spare_arms_for(sofa)[0], edge) returns _
+    and Piece.ending_at(spare_arms_for(sofa)[1], edge) returns _
 }
 
 // A mirror image splits at the same joints, counted from the other end.
@@ -68,15 +68,15 @@ proof fn split_reflects(sofa: Sofa, image: Sofa, cut: Int) {
     sofa,
     image,
     joint,
-    Piece(kit_for(sofa)[0], sofa.pieces[joint].left),
-    Piece.ending_at(kit_for(image)[1], image.pieces[twin].left),
+    Piece(spare_arms_for(sofa)[0], sofa.pieces[joint].left),
+    Piece.ending_at(spare_arms_for(image)[1], image.pieces[twin].left),
   )
   halves_reflect(
     image,
     sofa,
     twin,
-    Piece(kit_for(image)[0], image.pieces[twin].left),
-    Piece.ending_at(kit_for(sofa)[1], sofa.pieces[joint].left),
+    Piece(spare_arms_for(image)[0], image.pieces[twin].left),
+    Piece.ending_at(spare_arms_for(sofa)[1], sofa.pieces[joint].left),
   )
 }
 
