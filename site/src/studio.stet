@@ -1,5 +1,4 @@
 // The design that's on the page, and the ways to change it.
-import router
 import storage
 import extra/undo { History }
 import widgets/dialog
@@ -9,13 +8,11 @@ import ./rules/catalog { Finish }
 import ./rules/code
 import ./rules/design { Design }
 import ./rules/edits { Edit }
-import ./rules/obstacle { Obstacle }
 import ./rules/piece { Posture }
-import ./rules/place { Place }
-import ./rules/preview { Preview }
-import ./rules/room as rooms { Room, RoomSize }
 import ./rules/starters { Starter }
 import ./rules/step as steps { Step }
+import ./studio/address
+import ./studio/previewing
 
 pub table Topic | label: Str {
   build         | "Build"
@@ -32,9 +29,6 @@ live saved = storage.slot(
   on.outside_change: follow_other_tab(),
 )
 
-// The page saved this before a design had a room of its own, and now only reads it.
-live earlier_size = storage.slot("room", RoomSize {})
-
 var step: Step = Step.keeping(code.parse(@saved.value) else Starter.family.design())
 
 // The save's own code, if opening it drops the spare arms, until the user has been told.
@@ -44,17 +38,12 @@ pub var history = History<Step>.new()
 pub var posture = Posture.reclined
 pub var topic = Topic.build
 
-// The change whose button has the pointer or the focus, or that has just been refused.
-var considered: Edit? = none
-
 pub live current = @step.design
 pub live is_on_trial = @step.is_trial
 pub live shows_other_room = @step.shows_other_room()
 pub live sofa = @current.sofa
-pub live room = @current.room else Room.empty(@earlier_size.value)
 pub live halves = if @topic == :split { @current.split() } else { none }
 pub live shown = @halves?.pulled_apart() else @sofa.pieces
-pub live previewed = @considered.map(change => Preview.of(@sofa, change))
 
 pub fn set_reclined(is_reclined: Bool) {
   @posture = if is_reclined { :reclined } else { :upright }
@@ -62,32 +51,17 @@ pub fn set_reclined(is_reclined: Bool) {
 
 pub fn turn_to(next: Topic) {
   @topic = next
-  consider(none)
-}
-
-pub fn consider(change: Edit?) {
-  show_clash.stop()
-  @considered = change
-}
-
-action show_clash(change: Edit) {
-  restart if running
-
-  @considered = change
-  await sleep(4s)
-  @considered = none
+  previewing.consider(none)
 }
 
 // Makes the change, or shows what's in the way.
 pub fn apply(change: Edit) {
-  next = @current.edited(change) catch flaw {
-    if Preview.of(@sofa, change).refusal() is some(reason) { toasts.show(reason, kind: :warning) }
-    if flaw is :overlap(_, _) { show_clash(change) }
-    return
-  }
-
-  commit(next, is_edit: true)
+  next = @current.edited(change) catch _ { return previewing.explain_refusal(change) }
+  commit(@step.edited_to(next))
 }
+
+// For any change that isn't an Edit.
+pub fn change_to(next: Design) { commit(@step.changed_to(next)) }
 
 pub action start_from(starter: Starter) {
   skip if running
@@ -102,46 +76,18 @@ pub action start_from(starter: Starter) {
     if not is_agreed { return }
   }
 
-  commit(starter.design().with_room(@current.room))
+  change_to(starter.design().with_room(@current.room))
 }
 
-pub fn choose_legs(legs: Finish) { commit(@current.with_legs(legs)) }
+pub fn choose_legs(legs: Finish) { change_to(@current.with_legs(legs)) }
 
-pub fn choose_cut(cut: Int) { commit(@current.with_cut(cut)) }
+pub fn choose_cut(cut: Int) { change_to(@current.with_cut(cut)) }
 
-pub fn order_spare_arms(has_spare_arms: Bool) { commit(@current.with_spare_arms(has_spare_arms)) }
-
-pub fn mirror() { commit(@current.mirrored()) }
-
-pub fn resize_room(size: RoomSize) { rebuild_room(size, @room.obstacles) }
-
-pub fn add_obstacle(obstacle: Obstacle) { rebuild_room(@room.size, @room.obstacles + [obstacle]) }
-
-pub fn change_obstacle(at: Int, obstacle: Obstacle) {
-  var obstacles = copy @room.obstacles
-  obstacles[at] = obstacle
-  rebuild_room(@room.size, obstacles)
+pub fn order_spare_arms(has_spare_arms: Bool) {
+  change_to(@current.with_spare_arms(has_spare_arms))
 }
 
-pub fn remove_obstacle(at: Int) {
-  rebuild_room(@room.size, @room.obstacles[..at].list() + @room.obstacles[at + 1..].list())
-}
-
-pub fn move_sofa(place: Place) { commit_room(@room.with_place(place)) }
-
-fn rebuild_room(size: RoomSize, obstacles: List<Obstacle>) {
-  next = Room.of(size, obstacles, @room.place) catch flaw {
-    toasts.show(flaw.reason(size, obstacles), kind: :warning)
-    return
-  }
-
-  commit_room(next)
-}
-
-// An entry that changes nothing doesn't give the design a room.
-fn commit_room(next: Room) {
-  if next != @room { commit(@current.with_room(next)) }
-}
+pub fn mirror() { change_to(@current.mirrored()) }
 
 pub fn keep_trial() { advance(Step.keeping(@current)) }
 
@@ -157,9 +103,9 @@ pub fn go_forward() {
   if @history.redo(edit @step) { settle(before, drops_spare_arms: @step.drops_spare_arms) }
 }
 
-fn commit(next: Design, is_edit: Bool = false) {
-  if next == @current { return consider(none) }
-  advance(if is_edit { @step.edited_to(next) } else { @step.changed_to(next) })
+// A change that leaves the design as it was isn't a step of Undo.
+fn commit(next: Step) {
+  if next.design == @current { previewing.consider(none) } else { advance(next) }
 }
 
 fn advance(next: Step) {
@@ -197,16 +143,11 @@ fn untold_code_of(design: Design) -> Text? {
   if code.parse(try @untold) == design { @untold } else { none }
 }
 
-// An open menu, or a change that was being considered, may name a piece that has now gone. The
-// address has a link only while a reload needs it to show the same design.
+// An open menu, or a change that was being considered, may name a piece that has now gone.
 fn leave_old_design() {
   menus.close_menu()
-  consider(none)
-  if not @step.is_saved() {
-    router.replace("/?sofa={code.write(@step.design)}")
-  } else if router.query("sofa") is not none {
-    router.replace("/")
-  }
+  previewing.consider(none)
+  address.keep_up_with(@step)
 }
 
 fn checked_code(text: Str) -> Text? {
@@ -238,7 +179,7 @@ task open_link {
     toasts.show("Your saved sofa couldn't be read.", kind: :warning)
   }
 
-  text = router.query("sofa") else return tell_of_spare_arms(is_lost: false)
+  text = address.linked_code() else return tell_of_spare_arms(is_lost: false)
   if code.parse(text) is some(linked) {
     look_at(@step.showing_link(linked))
   } else {

@@ -4,6 +4,7 @@ import ../rules/design { Design }
 import ../rules/drag as rule
 import ../rules/place { Place }
 import ../studio
+import ../studio/furnishing
 
 // A press that wanders fewer pixels than this is a click.
 const least_drag = 4.0
@@ -17,7 +18,7 @@ var has_moved = false
 // It's over if the design changes meanwhile, since the piece that was held may have gone.
 live drag = if @begun?.design == studio.current { @begun } else { none }
 
-pub live shown_room = studio.room.with_place(@drag?.place else studio.room.place)
+pub live shown_room = furnishing.room.with_place(@drag?.place else furnishing.room.place)
 
 // Lets the sofa be dragged by what's inside, while it's in its room.
 pub view Grip(children: view()) {
@@ -52,7 +53,7 @@ pub fn follow(event: PointerEvent, pixels_per_cm: F64) {
   pixels = vec2(event.client_x, event.client_y) - held.start
   if held.pointer != event.id or (not @has_moved and pixels.length() < least_drag) { return }
   (right, forward) = (whole(pixels.x / pixels_per_cm), whole(pixels.y / pixels_per_cm))
-  @begun = Drag { ..held, place: rule.dragged(studio.room, studio.sofa.pieces, right, forward) }
+  @begun = Drag { ..held, place: rule.dragged(furnishing.room, studio.sofa.pieces, right, forward) }
   @has_moved = true
 }
 
@@ -62,7 +63,7 @@ fn whole(cm: F64) -> Int {
 
 pub fn drop(event: PointerEvent) {
   if @begun?.pointer != event.id { return }
-  if @drag?.place is some(place) { studio.move_sofa(place) }
+  if @drag?.place is some(place) { furnishing.move_sofa(place) }
   cancel()
 }
 

@@ -6,6 +6,7 @@ import ../rules/order { price_of }
 import ../rules/preview { Preview }
 import ../rules/sofa { End }
 import ../studio
+import ../studio/previewing
 import ./drawing { Thumbnail }
 import ./words { dollars }
 
@@ -66,10 +67,10 @@ view EditButton(change: Edit, children: view(), ...button) {
   <button
     type="button"
     on.click={studio.apply(change)}
-    on.pointerenter={studio.consider(change)}
-    on.pointerleave={studio.consider(none)}
-    on.focus={studio.consider(change)}
-    on.blur={studio.consider(none)}
+    on.pointerenter={previewing.consider(change)}
+    on.pointerleave={previewing.consider(none)}
+    on.focus={previewing.consider(change)}
+    on.blur={previewing.consider(none)}
     ...
   >
     children()

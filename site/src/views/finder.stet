@@ -5,6 +5,7 @@ import ../rules/room { Room }
 import ../rules/search { find_place }
 import ../rules/sofa { Sofa }
 import ../studio
+import ../studio/furnishing
 import ./words { place_text }
 
 // It's shown only while the sofa and the room are the ones that it's about.
@@ -15,13 +16,13 @@ pub view Finder() {
 
   fn ask() {
     text = move_to_a_place()
-    @answer = Answer { sofa: studio.sofa, room: studio.room, text }
+    @answer = Answer { sofa: studio.sofa, room: furnishing.room, text }
   }
 
   <div class="finder">
     <button on.click={ask()}><Icon name={icons.locate_fixed}/>"Find a place"</button>
     <p role="status">
-      if @answer is some(given) and given.sofa == studio.sofa and given.room == studio.room {
+      if @answer is some(given) and given.sofa == studio.sofa and given.room == furnishing.room {
         {given.text}
       }
     </p>
@@ -30,11 +31,11 @@ pub view Finder() {
 
 // Returns what to tell the user.
 fn move_to_a_place() -> Text {
-  if fits(studio.room, studio.sofa.pieces) { return "It already fits where it is." }
-  if find_place(studio.room, studio.sofa.pieces) is some(place) {
-    studio.move_sofa(place)
+  if fits(furnishing.room, studio.sofa.pieces) { return "It already fits where it is." }
+  if find_place(furnishing.room, studio.sofa.pieces) is some(place) {
+    furnishing.move_sofa(place)
     "It's now {place_text(place)}."
-  } else if find_place(studio.room.after_mirror(), studio.sofa.mirrored().pieces) is none {
+  } else if find_place(furnishing.room.after_mirror(), studio.sofa.mirrored().pieces) is none {
     "There's no place for it, even after Mirror. Other angles weren't tried."
   } else {
     "There's no place for it, but there would be after Mirror. Other angles weren't tried."

@@ -3,6 +3,7 @@ import icons { Icon }
 import ../rules/place { Across, Deep, Place }
 import ../rules/room { RoomSize, longest_wall, shortest_wall }
 import ../studio
+import ../studio/furnishing
 import ./finder { Finder }
 import ./length_field { LengthField }
 import ./obstacles { Obstacles }
@@ -12,12 +13,12 @@ pub view RoomPanel() {
   <div class="fitting">
     <div>
       <h2>"Your room"</h2>
-      <SizeFields size={studio.room.size}/>
+      <SizeFields size={furnishing.room.size}/>
       <p class="hint">"The back wall is at the top of the plan."</p>
     </div>
     <div>
       <h2>"The sofa's place"</h2>
-      <PlaceFields place={studio.room.place}/>
+      <PlaceFields place={furnishing.room.place}/>
       <div class="fields">
         <button on.click={studio.apply(:turn(-1))}>
           <Icon name={icons.rotate_ccw}/>"Turn left"
@@ -44,7 +45,7 @@ view SizeFields(size: RoomSize) {
       cm={size.width}
       least={shortest_wall}
       most={longest_wall}
-      on.enter={studio.resize_room(RoomSize { ..size, width: value })}
+      on.enter={furnishing.resize_room(RoomSize { ..size, width: value })}
     />
     <LengthField
       label="Depth in cm"
@@ -52,7 +53,7 @@ view SizeFields(size: RoomSize) {
       cm={size.depth}
       least={shortest_wall}
       most={longest_wall}
-      on.enter={studio.resize_room(RoomSize { ..size, depth: value })}
+      on.enter={furnishing.resize_room(RoomSize { ..size, depth: value })}
     />
   </div>
 }
@@ -61,7 +62,7 @@ view PlaceFields(place: Place) {
   <div class="fields">
     <label>
       "Side to side"
-      <select value={place.across} on.change={studio.move_sofa(place.with_across(value))}>
+      <select value={place.across} on.change={furnishing.move_sofa(place.with_across(value))}>
         for across in Across.all { <option value={across.name}>{across.label}</option> }
       </select>
     </label>
@@ -73,14 +74,14 @@ view PlaceFields(place: Place) {
         cm={place.side_gap}
         least={0}
         most={longest_wall}
-        on.enter={studio.move_sofa(Place { ..place, side_gap: value })}
+        on.enter={furnishing.move_sofa(Place { ..place, side_gap: value })}
       />
     }
   </div>
   <div class="fields">
     <label>
       "Back to front"
-      <select value={place.deep} on.change={studio.move_sofa(Place { ..place, deep: value })}>
+      <select value={place.deep} on.change={furnishing.move_sofa(Place { ..place, deep: value })}>
         for deep in Deep.all { <option value={deep.name}>{deep.label}</option> }
       </select>
     </label>
@@ -91,7 +92,7 @@ view PlaceFields(place: Place) {
       cm={place.deep_gap}
       least={0}
       most={longest_wall}
-      on.enter={studio.move_sofa(Place { ..place, deep_gap: value })}
+      on.enter={furnishing.move_sofa(Place { ..place, deep_gap: value })}
     />
   </div>
 }

@@ -5,7 +5,7 @@
 import icons { Icon }
 import widgets/menus
 import ../rules/obstacle { Fixture, Obstacle, Wall, door_depth, letter }
-import ../studio
+import ../studio/furnishing
 import ./length_field { LengthField }
 
 pub view Obstacles() {
@@ -23,7 +23,7 @@ pub view Obstacles() {
       </menus.Menu>
     </header>
     <ol>
-      for at, obstacle in studio.room.obstacles key at {
+      for at, obstacle in furnishing.room.obstacles key at {
         <ObstacleRow at={at} obstacle={obstacle}/>
       }
     </ol>
@@ -32,19 +32,19 @@ pub view Obstacles() {
 }
 
 fn add(obstacle: Obstacle) {
-  studio.add_obstacle(obstacle)
-  Window.scroll_into_view("obstacle-{studio.room.obstacles.size - 1}")
+  furnishing.add_obstacle(obstacle)
+  Window.scroll_into_view("obstacle-{furnishing.room.obstacles.size - 1}")
 }
 
 view ObstacleRow(at: Int, obstacle: Obstacle) {
   <li id="obstacle-{at}">
     <strong class="letter">"{letter(at)}"</strong>
-    <DoorFields at={at} obstacle={obstacle} on.alter={studio.change_obstacle(at, value)}/>
-    <FixtureFields at={at} obstacle={obstacle} on.alter={studio.change_obstacle(at, value)}/>
+    <DoorFields at={at} obstacle={obstacle} on.alter={furnishing.change_obstacle(at, value)}/>
+    <FixtureFields at={at} obstacle={obstacle} on.alter={furnishing.change_obstacle(at, value)}/>
     <button
       class="ghost icon small"
       aria-label="Remove {obstacle.name(at)}"
-      on.click={studio.remove_obstacle(at)}
+      on.click={furnishing.remove_obstacle(at)}
     >
       <Icon name={icons.x}/>
     </button>
@@ -53,7 +53,7 @@ view ObstacleRow(at: Int, obstacle: Obstacle) {
 
 view DoorFields(at: Int, obstacle: Obstacle, on.alter: Obstacle) {
   :door(wall, along, width) = obstacle else return
-  (name, size) = (obstacle.name(at), studio.room.size)
+  (name, size) = (obstacle.name(at), furnishing.room.size)
   (measure, length) = if wall is :left | :right {
     (Measure.from_back, size.depth)
   } else {
@@ -88,7 +88,7 @@ view DoorFields(at: Int, obstacle: Obstacle, on.alter: Obstacle) {
 
 view FixtureFields(at: Int, obstacle: Obstacle, on.alter: Obstacle) {
   :fixture(kind, left, back, width, depth) = obstacle else return
-  (name, size) = (obstacle.name(at), studio.room.size)
+  (name, size) = (obstacle.name(at), furnishing.room.size)
 
   <label>
     "Fixture"

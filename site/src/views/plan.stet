@@ -6,6 +6,8 @@ import ../rules/floor { Edge, Patch }
 import ../rules/piece { Piece, depth, extent, footrest, lean }
 import ../scene/upholstery { bent, on_floor, to_cm, width_of }
 import ../studio
+import ../studio/furnishing
+import ../studio/previewing
 import ./chain { open_menu_for }
 import ./closed_in { GapMark }
 import ./dragging { Grip }
@@ -16,7 +18,7 @@ import ./room_plan { RoomDrawing, frame_room }
 import ../rules/room { Room }
 
 pub view Plan() {
-  live pieces = studio.previewed?.pieces else studio.shown
+  live pieces = previewing.preview?.pieces else studio.shown
   live is_in_room = studio.topic == :room
 
   <section
@@ -42,10 +44,10 @@ view RoomSheet(pieces: List<Piece>) {
   live room = dragging.shown_room
 
   // It goes by the design's place, so that the room holds still during a drag.
-  live framing = frame_room(studio.room, pieces)
+  live framing = frame_room(furnishing.room, pieces)
 
   // While a refused change is shown, only the two pieces that would collide are red.
-  live found = if studio.previewed is none { clashes(@room, pieces) } else { List<Clash>() }
+  live found = if previewing.preview is none { clashes(@room, pieces) } else { List<Clash>() }
 
   <svg
     viewBox="0 0 {sheet_width} {sheet_height}"
@@ -110,7 +112,7 @@ view Floor(pieces: List<Piece>, framing: Framing, walls: Patch? = none, found: L
         reach={@reach.joined(walls else @reach)}
         scale={framing.scale}
       />
-      if studio.previewed?.flaw is none {
+      if previewing.preview?.flaw is none {
         <GapMark pieces={pieces} scale={framing.scale} walls={walls}/>
       }
     }
@@ -118,9 +120,9 @@ view Floor(pieces: List<Piece>, framing: Framing, walls: Patch? = none, found: L
 }
 
 view Caption() {
-  if studio.previewed?.refusal() is some(reason) {
+  if previewing.preview?.refusal() is some(reason) {
     <p class="caption danger">{reason}</p>
-  } else if studio.previewed is not none {
+  } else if previewing.preview is not none {
     <p class="caption muted">"This is a preview."</p>
   } else if not studio.sofa.is_finished() {
     <p class="caption warning">"A striped side is unfinished, and needs an arm or a panel."</p>
@@ -133,8 +135,8 @@ view Caption() {
 
 // A click is only a shortcut to the piece's menu in the chain, which a keyboard can reach.
 view PlacedPiece(piece: Piece, meets_room: Bool, on.click) {
-  live is_proposed = studio.previewed is not none and not studio.sofa.pieces.has(piece)
-  live is_clashing = studio.previewed is some(preview) and preview.clashing().has(piece)
+  live is_proposed = previewing.preview is not none and not studio.sofa.pieces.has(piece)
+  live is_clashing = previewing.preview is some(preview) and preview.clashing().has(piece)
 
   <g
     class="piece"

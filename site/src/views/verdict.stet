@@ -4,19 +4,20 @@ import ../rules/design { Design }
 import ../rules/fit { clashes }
 import ../rules/way_past { cuts_in_two, least_way_past }
 import ../studio
+import ../studio/furnishing
 import ./words { barriers_text, clash_sentences }
 
 const cutting = "This sofa cuts the room in two, with under {least_way_past} cm to get past."
 
 pub view Verdict() {
   pieces = studio.sofa.pieces
-  found = clashes(studio.room, pieces)
-  (across, deep) = studio.room.size.spare(pieces)
+  found = clashes(furnishing.room, pieces)
+  (across, deep) = furnishing.room.size.spare(pieces)
 
   <div class="verdict" role="status">
     if found.is_empty() {
       <h2 class="success">"It fits."</h2>
-      if cuts_in_two(studio.room, pieces) {
+      if cuts_in_two(furnishing.room, pieces) {
         <p class="warning">{cutting}</p>
       } else {
         <p>"Check that you can walk to the seats."</p>
@@ -24,7 +25,7 @@ pub view Verdict() {
     } else {
       <h2 class="danger">"It doesn't fit."</h2>
       <ul class="clashes">
-        for sentence in clash_sentences(found, studio.room, pieces) { <li>{sentence}</li> }
+        for sentence in clash_sentences(found, furnishing.room, pieces) { <li>{sentence}</li> }
       </ul>
     }
     <p>{describe(across, "across", "wide")}</p>
