@@ -1,11 +1,9 @@
-// The design that's on the page, and the ways to change it.
-import storage
+// The design that's on the page, the ways to change it, and Undo. Every change ends in `settle`.
+// A design that comes from a link or from the save is brought in by studio/loading.stet.
 import extra/undo { History }
 import widgets/dialog
 import widgets/menus
-import widgets/toasts
 import ./rules/catalog { Finish }
-import ./rules/code
 import ./rules/design { Design }
 import ./rules/edits { Edit }
 import ./rules/piece { Posture }
@@ -13,6 +11,8 @@ import ./rules/starters { Starter }
 import ./rules/step as steps { Step }
 import ./studio/address
 import ./studio/previewing
+import ./studio/saving
+import ./studio/spare_arms_notice { Occasion }
 
 pub table Topic | label: Str {
   build         | "Build"
@@ -21,18 +21,7 @@ pub table Topic | label: Str {
   split         | "Split"
 }
 
-live saved = storage.slot(
-  "design",
-  "",
-  from_text: checked_code,
-  to_text: plain_code,
-  on.outside_change: follow_other_tab(),
-)
-
-var step: Step = Step.keeping(code.parse(@saved.value) else Starter.family.design())
-
-// The save's own code, if opening it drops the spare arms, until the user has been told.
-var untold: Text? = untold_in(@saved.value)
+pub var step: Step = Step.keeping(saving.saved?.design else Starter.family.design())
 
 pub var history = History<Step>.new()
 pub var posture = Posture.reclined
@@ -95,12 +84,12 @@ pub fn drop_trial() { advance(Step.keeping(@step.kept)) }
 
 pub fn go_back() {
   before = @step
-  if @history.undo(edit @step) { settle(before) }
+  if @history.undo(edit @step) { settle(before, :undo) }
 }
 
 pub fn go_forward() {
   before = @step
-  if @history.redo(edit @step) { settle(before, drops_spare_arms: @step.drops_spare_arms) }
+  if @history.redo(edit @step) { settle(before, :redo) }
 }
 
 // A change that leaves the design as it was isn't a step of Undo.
@@ -111,55 +100,27 @@ fn commit(next: Step) {
 fn advance(next: Step) {
   before = replace(edit @step, next)
   @history.record(before)
-  settle(before, drops_spare_arms: @step.drops_spare_arms)
+  settle(before, :change)
 }
 
-// A trial writes to the save only to undo Keep.
-fn settle(before: Step, drops_spare_arms: Bool = false) {
+// The notice comes before the save, since what's written depends on whether one is still owed.
+fn settle(before: Step, occasion: Occasion) {
   leave_old_design()
-  tell_of_spare_arms(drops_spare_arms)
-  if not @is_on_trial or @step.kept != before.kept {
-    @saved.set(untold_code_of(@step.kept) else code.write(@step.kept))
-  }
+  spare_arms_notice.give_if_due(@step, occasion)
+  saving.save_if_due(@step, before)
 }
 
-// The notice says "this sofa", so one for the saved design waits until that's on the page.
-fn tell_of_spare_arms(is_lost: Bool) {
-  shows_untold = untold_code_of(@current) is not none
-  if shows_untold { @untold = none }
-  if is_lost or shows_untold {
-    toasts.show(
-      "The two spare arms have left the order, since this sofa can't be split.",
-      kind: :warning,
-    )
-  }
-}
-
-fn untold_in(text: Str) -> Text? {
-  if code.drops_spare_arms(text) { text } else { none }
-}
-
-fn untold_code_of(design: Design) -> Text? {
-  if code.parse(try @untold) == design { @untold } else { none }
-}
-
-// An open menu, or a change that was being considered, may name a piece that has now gone.
+// An open menu, or an edit that was being considered, may name a piece that has now gone.
 fn leave_old_design() {
   menus.close_menu()
   previewing.consider(none)
   address.keep_up_with(@step)
 }
 
-fn checked_code(text: Str) -> Text? {
-  if code.parse(text) is none { none } else { text }
-}
+pub fn show_link(linked: Design) { look_at(@step.showing_link(linked)) }
 
-fn plain_code(text: Text) -> Text { text }
-
-// Undo is cleared, or it would erase the other tab's work. If the save has been erased or damaged,
-// the page has the only copy of the design, and holds on to it.
-fn follow_other_tab() {
-  theirs = code.parse(@saved.value) else return
+// Another tab has saved `theirs`. Undo is cleared, or it would erase that tab's work.
+pub fn follow(theirs: Design) {
   before = replace(edit @step, Step.keeping(theirs))
   @history.clear()
 
@@ -167,24 +128,7 @@ fn follow_other_tab() {
   start_from.stop()
   look_at(before.following(theirs))
   leave_old_design()
-  @untold = untold_in(@saved.value)
-  tell_of_spare_arms(is_lost: false)
 }
 
 // It saves nothing, and Undo goes from there to the saved design.
 fn look_at(next: Step) { @history.change(edit @step, it => it = next) }
-
-task open_link {
-  if @saved.is_unreadable {
-    toasts.show("Your saved sofa couldn't be read.", kind: :warning)
-  }
-
-  text = address.linked_code() else return tell_of_spare_arms(is_lost: false)
-  if code.parse(text) is some(linked) {
-    look_at(@step.showing_link(linked))
-  } else {
-    toasts.show("That link doesn't describe a sofa.", kind: :warning)
-  }
-
-  tell_of_spare_arms(is_lost: code.drops_spare_arms(text))
-}

@@ -25,30 +25,22 @@ pub fn write(design: Design) -> Text {
   text
 }
 
+// A code, and the design that it gives. `drops_spare_arms` says that the code asks for them, and
+// its sofa can't have them.
+pub data Parsed { text: Text, design: Design, drops_spare_arms: Bool }
+
 // It's none if the text is damaged, or describes something that isn't a sofa.
-pub fn parse(text: Str) -> Design? {
+pub fn parse(text: Str) -> Parsed? {
   (sofa_text, room_text) = text.cut_text(room_mark)
-  design = try parse_sofa(sofa_text)
-  if room_text is some(rest) { design.with_room(try room_code.parse(rest)) } else { design }
-}
-
-// Whether the text asks for spare arms that `parse` drops, since its sofa can't be split.
-pub fn drops_spare_arms(text: Str) -> Bool {
-  text.contains("-kit-") and parse(text)?.has_spare_arms == false
-}
-
-fn parse_sofa(text: Str) -> Design? {
-  words = text.split('-').list()
+  words = sofa_text.split('-').list()
   [heading, legs, cut, spare_arms, ..] = words else return none
   if spare_arms is not "kit" | "nokit" { return none }
+  wants_arms = spare_arms == "kit"
   start = Edge.at_origin(try Heading.of(try heading.to_int()))
   sofa = Sofa.of(lay_out(start, try parse_modules(words[4..]))) catch _ { return none }
-  Design(
-    sofa,
-    legs: try Finish.from_name(legs),
-    cut: try cut.to_int(),
-    has_spare_arms: spare_arms == "kit",
-  )
+  room = if room_text is some(rest) { some(try room_code.parse(rest)) } else { none }
+  design = Design(sofa, try Finish.from_name(legs), try cut.to_int(), wants_arms, room)
+  Parsed { text, design, drops_spare_arms: wants_arms and not design.has_spare_arms }
 }
 
 fn parse_modules(words: [Str]) -> List<Module>? {

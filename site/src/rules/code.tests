@@ -10,7 +10,8 @@ test "a design reads back the same, apart from where it stands" (
   sofa = grown(choices)
   design = Design(sofa, legs, cut, has_spare_arms).edited(:cover(sofa.pieces.size / 2, accent))
   moved = Sofa.of(lay_out(Edge.at_origin(sofa.pieces[0].left.heading), design.sofa.modules()))
-  expect parse(write(design)) == Design(moved, design.legs, design.cut, design.has_spare_arms)
+  expect parse(write(design))?.design
+    == Design(moved, design.legs, design.cut, design.has_spare_arms)
 }
 
 test "recliners on both ends of a curve are read at every angle, unless they'd collide" {
@@ -18,7 +19,8 @@ test "recliners on both ends of a curve are read at every angle, unless they'd c
   cut = if wedges == 1 { 0 } else { 2 }
   text =
     "{heading}-oak-{cut}-nokit-ink-left_arm-recliner{"-wedge".repeat(wedges)}-recliner-right_arm"
-  expect parse(text).map(design => write(design)) == if wedges <= 2 { some(text) } else { none }
+  expect parse(text).map(parsed => write(parsed.design))
+    == if wedges <= 2 { some(text) } else { none }
 }
 
 test "text can't get round the rules" {
@@ -45,7 +47,7 @@ test "text can't ask for a cut or spare arms that the sofa has no use for" {
       "0-oak-3-kit-oat-seat-seat-seat-seat-seat",
     ),
   )
-  expect parse(text).map(design => write(design)) == kept
+  expect parse(text).map(parsed => write(parsed.design)) == kept
 }
 
 test "text drops the spare arms just when it asks for them and the sofa can't have them" (
@@ -53,14 +55,14 @@ test "text drops the spare arms just when it asks for them and the sofa can't ha
 ) {
   design = Design(grown(choices))
   text = write(design)
-  expect not drops_spare_arms(text)
-  expect drops_spare_arms(text.replace("nokit", "kit"))
+  expect parse(text)?.drops_spare_arms == false
+  expect parse(text.replace("nokit", "kit"))?.drops_spare_arms
     == not design.with_spare_arms(true).has_spare_arms
 }
 
 test "a room reads back the same" (seed: u32) {
   design = Design(the_l(), room: room_around(the_l(), seed, 200))
-  expect parse(write(design)) == design
+  expect parse(write(design))?.design == design
 }
 
 test "a room follows the sofa's own code" {

@@ -5,7 +5,7 @@ import ./starters { Starter }
 
 // One step of Undo. `design` is on the page, and `kept` is saved. Outside a trial, they differ only
 // for a link's design that hasn't been changed yet. `drops_spare_arms` says that the step was an
-// edit that dropped the spare arms.
+// edit that left the sofa unable to have them.
 pub type Step {
   pub readonly design: Design,
   pub readonly kept: Design,

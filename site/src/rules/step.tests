@@ -1,7 +1,7 @@
 test "a starter isn't the user's own, even after a reload, until anything in it changes" (
   starter: Starter,
 ) {
-  design = code.parse(code.write(starter.design())) else panic("a starter reads back")
+  design = code.parse(code.write(starter.design()))?.design else panic("a starter reads back")
   expect not is_own(design)
   expect is_own(design.with_legs(:brass)) and is_own(design.edited(:turn(1)))
   expect is_own(design.edited(:cover(0, :slate)))

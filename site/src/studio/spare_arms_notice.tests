@@ -1,7 +1,6 @@
-// The notice that the spare arms have left the order.
 import test_tabs { BrowserTab, css, open_tab, wait }
-import ./helpers { NoGraphics, open_saved, price, saved_code, shows_trial }
-import ./turntable { Graphics }
+import ../views/helpers { NoGraphics, open_saved, price, saved_code, shows_trial }
+import ../views/turntable { Graphics }
 
 with test_tabs, Graphics = NoGraphics {}
 
