@@ -15,6 +15,13 @@ pub fn open_with(starter: Str) -> BrowserTab {
   tab
 }
 
+// It's a design of the user's own.
+pub fn open_three_seats() -> BrowserTab {
+  tab = open_with("Loveseat")
+  tab.press_in("Add seat at the right end", "enter")
+  tab
+}
+
 // Opens the address in a browser that has this code saved.
 pub fn open_saved(code: Str, address: Str = "/") -> BrowserTab {
   tab = open_blank_tab()
