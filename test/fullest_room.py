@@ -3,13 +3,10 @@
 
 A page test's clock is simulated, so it can't tell whether the page would freeze.
 """
-import http.server
-import signal
 import sys
-import threading
 
 sys.dont_write_bytecode = True
-from lost_context import Site, Tab, chromium
+from browser import Tab, open_browser
 
 MOST_SECONDS = 1
 
@@ -42,10 +39,7 @@ def seconds_to_search(page, address):
 
     page.call("Page.addScriptToEvaluateOnNewDocument", source="delete WebGL2RenderingContext")
     page.call("Page.enable")
-    page.call("Page.navigate", url=address)
-    page.wait_for('!!document.querySelector("[role=tab]")', "the page")
-    page.run('document.querySelectorAll("[role=tab]")[2].click()')
-    page.wait_for('!!document.querySelector(".finder")', "Room")
+    page.open_room(address)
     page.call("Performance.enable")
     before = used()
     page.run('document.querySelector(".finder button").click()')
@@ -54,13 +48,9 @@ def seconds_to_search(page, address):
 
 
 def main():
-    signal.alarm(300)
-    server = http.server.ThreadingHTTPServer(("127.0.0.1", 0), Site)
-    threading.Thread(target=server.serve_forever, daemon=True).start()
-    with chromium() as browser:
+    with open_browser() as (browser, site):
         for room in ROOMS:
-            address = f"http://127.0.0.1:{server.server_port}/?sofa={room}"
-            seconds = seconds_to_search(Tab(browser), address)
+            seconds = seconds_to_search(Tab(browser), f"{site}?sofa={room}")
             print(f"{seconds:.2f} s")
             if seconds > MOST_SECONDS:
                 sys.exit(f"Find a place held the page for {seconds:.1f} s in {room}")
