@@ -2,7 +2,7 @@ import ./fit { fits }
 import ./helpers { Choices, corner_room, grown, room_around, the_l }
 
 test "a drag chooses the nearer walls, and the left and the back on a tie" {
-  // There's 126 cm to spare across, and 132 from front to back.
+  // There's 126 cm of slack across, and 132 from front to back.
   (room, pieces) = (corner_room([]), the_l().pieces)
   expect dragged(room, pieces, 63, 66) == Place { across: :left, side_gap: 63, deep_gap: 66 }
   expect dragged(room, pieces, 64, 67)
@@ -26,7 +26,7 @@ test "a drag never takes a sofa through a wall, if there's space for it" (
   sofa = grown(choices)
   furnished = room_around(sofa, seed, 120)
   place = dragged(furnished, sofa.pieces, right, forward)
-  (across, deep) = furnished.size.spare(sofa.pieces)
+  slack = furnished.size.slack(sofa.pieces)
   expect fits(Room.empty(furnished.size).with_place(place), sofa.pieces)
-    == (across >= 0 and deep >= 0)
+    == (slack.cm_across() >= 0 and slack.cm_deep() >= 0)
 }

@@ -6,7 +6,7 @@ import ./floor { Patch, Point, Span, units_per_cm }
 import ./obstacle { Wall }
 import ./piece { Piece, Posture, extent }
 import ./place { Across, Deep, Place }
-import ./room { Room, WallLength }
+import ./room { Room }
 
 // How far a sofa that spans `floor` is shifted, to stand `gap` centimeters from its wall.
 pub spec fn shift_across(floor: Span, width: Int, across: Across, gap: Int) -> Int {
@@ -32,19 +32,24 @@ pub fn shift_into(room: Room, pieces: [Piece]) -> Point {
   claim result.y == shift_deep(whole.y, room.size.depth, room.place.deep, room.place.deep_gap)
 
   (floor, place) = (extent(pieces, :reclined), room.place)
-  spare = room.size.units_beyond(floor)
+  slack = room.size.slack_around(floor)
   from_left = match place.across {
     :left => place.side_gap * units_per_cm
-    :centered => spare.x / 2
-    :right => spare.x - place.side_gap * units_per_cm
+    :centered => slack.across / 2
+    :right => slack.across - place.side_gap * units_per_cm
   }
 
   from_back = match place.deep {
     :back => place.deep_gap * units_per_cm
-    :front => spare.y - place.deep_gap * units_per_cm
+    :front => slack.deep - place.deep_gap * units_per_cm
   }
 
   Point { x: from_left - floor.x.low, y: from_back - floor.y.low }
+}
+
+// The part of the room's floor that the sofa spans.
+pub fn extent_in(room: Room, pieces: [Piece], posture: Posture) -> Patch {
+  extent(pieces, posture).shifted(shift_into(room, pieces))
 }
 
 // The room's floor, shifted the other way, to lie round the pieces where they are.

@@ -5,7 +5,7 @@ import ./floor { Edge, Heading }
 import ./obstacle { Obstacle, Wall }
 import ./place { Across, Deep, Place }
 import ./piece { extent }
-import ./room { Room, RoomSize, WallLength, max_obstacles }
+import ./room { Room, RoomSize, WallLength }
 import ./sofa { End, Sofa, lay_out }
 
 pub fn sofa_of(kinds: [Kind], heading: Heading = 0) -> Sofa {
@@ -66,7 +66,7 @@ pub fn corner_room(obstacles: [Obstacle], width: WallLength = 400) -> Room {
   Room.of(RoomSize { width, depth: 350 }, obstacles.list(), Place { across: :left })
 }
 
-// A room with up to `slack` centimeters to spare each way, so that whether the sofa fits is close.
+// A room with up to `slack` centimeters left each way, so that whether the sofa fits is close.
 pub fn room_around(sofa: Sofa, seed: u32, slack: Int) -> Room {
   var chance = random.new(seed)
   floor = extent(sofa.pieces, :reclined)

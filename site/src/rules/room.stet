@@ -1,6 +1,6 @@
 // The room that a sofa is meant for, with its obstacles and the sofa's place.
 import json { Json }
-import ./floor { Patch, Point, units_per_cm }
+import ./floor { Patch, units_per_cm }
 import ./obstacle { Area, Obstacle }
 import ./piece { Piece, extent }
 import ./place { Place }
@@ -74,17 +74,21 @@ pub fn Room.after_mirror(self) -> Room {
 
 pub fn RoomSize.area(self) -> Area { Area { left: 0, right: @width, back: 0, front: @depth } }
 
-// How much longer the room is than a patch of floor, each way.
-pub fn RoomSize.units_beyond(self, floor: Patch) -> Point {
-  Point {
-    x: @width * units_per_cm - (floor.x.high - floor.x.low),
-    y: @depth * units_per_cm - (floor.y.high - floor.y.low),
+// How much longer a room is than its sofa, each way, in the floor's units. It's negative if the
+// sofa is the longer.
+pub data Slack { across: Int, deep: Int }
+
+// These round down, so that the page never promises more than there is.
+pub fn Slack.cm_across(self) -> Int { @across.floor_div(units_per_cm) }
+
+pub fn Slack.cm_deep(self) -> Int { @deep.floor_div(units_per_cm) }
+
+pub fn RoomSize.slack_around(self, floor: Patch) -> Slack {
+  Slack {
+    across: @width * units_per_cm - (floor.x.high - floor.x.low),
+    deep: @depth * units_per_cm - (floor.y.high - floor.y.low),
   }
 }
 
-// The centimeters that are left across the room and from front to back, with every recliner open.
-// One is negative if the sofa doesn't fit.
-pub fn RoomSize.spare(self, pieces: [Piece]) -> (Int, Int) {
-  floor = extent(pieces, :reclined)
-  (@width - floor.x.whole_cm(), @depth - floor.y.whole_cm())
-}
+// It's measured with every recliner open.
+pub fn RoomSize.slack(self, pieces: [Piece]) -> Slack { @slack_around(extent(pieces, :reclined)) }

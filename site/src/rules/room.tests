@@ -4,7 +4,8 @@ import ./obstacle { Area, Wall }
 test "part of a centimeter counts against the room" {
   // On the diagonal, a seat of 76 by 96 cm takes 121.6 cm each way.
   pieces = sofa_of([:seat], 1).pieces
-  expect RoomSize { width: 121, depth: 122 }.spare(pieces) == (-1, 0)
+  slack = RoomSize { width: 121, depth: 122 }.slack(pieces)
+  expect slack.cm_across() == -1 and slack.cm_deep() == 0
 }
 
 const size = RoomSize { width: 400, depth: 350 }

@@ -27,29 +27,29 @@ spec fn turn_of(place: Place, chosen: Place) -> Int {
   }
 }
 
-// Twice the sofa's distance from the left wall, since half of what's spare needn't be whole.
-spec fn twice_from_left(place: Place, spare: Int) -> Int {
+// Twice the sofa's distance from the left wall, since half of the slack needn't be whole.
+spec fn twice_from_left(place: Place, slack: Int) -> Int {
   match place.across {
     :left => 2 * place.side_gap * units_per_cm
-    :centered => spare
-    :right => 2 * (spare - place.side_gap * units_per_cm)
+    :centered => slack
+    :right => 2 * (slack - place.side_gap * units_per_cm)
   }
 }
 
-spec fn twice_from_back(place: Place, spare: Int) -> Int {
+spec fn twice_from_back(place: Place, slack: Int) -> Int {
   match place.deep {
     :back => 2 * place.deep_gap * units_per_cm
-    :front => 2 * (spare - place.deep_gap * units_per_cm)
+    :front => 2 * (slack - place.deep_gap * units_per_cm)
   }
 }
 
 // The square of twice the distance that the sofa would move.
 spec fn move_to(place: Place, room: Room, pieces: [Piece]) -> Int {
   floor = extent(pieces, :reclined)
-  spare_x = room.size.width * units_per_cm - (floor.x.high - floor.x.low)
-  spare_y = room.size.depth * units_per_cm - (floor.y.high - floor.y.low)
-  across = twice_from_left(place, spare_x) - twice_from_left(room.place, spare_x)
-  deep = twice_from_back(place, spare_y) - twice_from_back(room.place, spare_y)
+  slack_x = room.size.width * units_per_cm - (floor.x.high - floor.x.low)
+  slack_y = room.size.depth * units_per_cm - (floor.y.high - floor.y.low)
+  across = twice_from_left(place, slack_x) - twice_from_left(room.place, slack_x)
+  deep = twice_from_back(place, slack_y) - twice_from_back(room.place, slack_y)
   across * across + deep * deep
 }
 
@@ -111,7 +111,8 @@ fn nearest_from(corner: Place, room: Room, pieces: [Piece]) -> Place? {
   }
 
   // A centered sofa has no side gap, so its grid is one column.
-  (across, deep) = room.size.spare(pieces)
+  slack = room.size.slack(pieces)
+  (across, deep) = (slack.cm_across(), slack.cm_deep())
   last = Point { x: if corner.across == :centered { min(across, 0) } else { across }, y: deep }
   shift = shift_into(room.with_place(corner), pieces)
   zones = zones_from(corner, shift, room, pieces)
@@ -137,21 +138,21 @@ fn present_gaps(corner: Place, room: Room, pieces: [Piece]) -> Point {
     }
   }
 
-  (place, spare) = (room.place, room.size.units_beyond(extent(pieces, :reclined)))
+  (place, slack) = (room.place, room.size.slack(pieces))
   (side, deep) = (place.side_gap * steps_per_cm, place.deep_gap * steps_per_cm)
   from_left = match place.across {
     :left => side
-    :centered => spare.x
-    :right => 2 * spare.x - side
+    :centered => slack.across
+    :right => 2 * slack.across - side
   }
 
   Point {
     x: match corner.across {
       :left => from_left
-      :centered => from_left - spare.x
-      :right => 2 * spare.x - from_left
+      :centered => from_left - slack.across
+      :right => 2 * slack.across - from_left
     },
-    y: if corner.deep == place.deep { deep } else { 2 * spare.y - deep },
+    y: if corner.deep == place.deep { deep } else { 2 * slack.deep - deep },
   }
 }
 

@@ -70,7 +70,7 @@ fn twice_the_shift(place: Place, room: Room, pieces: [Piece]) -> (Int, Int) {
 
 // Tries every choice of walls, and every pair of gaps in the order that wins a tie.
 fn by_trying_each(room: Room, pieces: [Piece]) -> Place? {
-  (spare_across, spare_deep) = room.size.spare(pieces)
+  slack = room.size.slack(pieces)
   start = twice_the_shift(room.place, room, pieces)
   var choices: List<(Across, Deep)> = [
     (if room.place.across == :centered { :left } else { room.place.across }, room.place.deep),
@@ -78,8 +78,8 @@ fn by_trying_each(room: Room, pieces: [Piece]) -> Place? {
   for across in [Across.left, :right, :centered] { choices += [(across, :back), (across, :front)] }
   for (across, deep) in choices {
     var best: Place? = none, shortest = Int.max_value()
-    for deep_gap in 0..=spare_deep + 1 {
-      for side_gap in 0..=if across == :centered { 0 } else { spare_across + 1 } {
+    for deep_gap in 0..=slack.cm_deep() + 1 {
+      for side_gap in 0..=if across == :centered { 0 } else { slack.cm_across() + 1 } {
         place = Place { across, side_gap, deep, deep_gap }
         end = twice_the_shift(place, room, pieces)
         squared = (end.0 - start.0).pow(2) + (end.1 - start.1).pow(2)

@@ -1,8 +1,8 @@
 // Whether a sofa leaves a way past it, from one side of its room to the other.
-import ./fit { fits, fits_at, shift_into }
-import ./floor { Patch, Point, Span, units_per_cm }
+import ./fit { extent_in, fits, fits_at, shift_into }
+import ./floor { Span, units_per_cm }
 import ./obstacle { Wall }
-import ./piece { Piece, extent }
+import ./piece { Piece }
 import ./room { Room }
 
 pub const least_way_past = 60
@@ -36,7 +36,7 @@ pub fn cuts_in_two(room: Room, pieces: [Piece]) -> Bool {
     (if back and front { left or right }) and (if left and right { back or front })
   }
 
-  floor = extent(pieces, :upright).shifted(shift_into(room, pieces))
+  floor = extent_in(room, pieces, :upright)
   across = tight_ends(floor.x, room.size.width)
   deep = tight_ends(floor.y, room.size.depth)
   (across, deep) is (2, 0) | (0, 2) and fits(room, pieces)

@@ -1,21 +1,15 @@
 // A room from above, with its obstacles and its measurements.
 import vectors { vec2 }
-import ../rules/fit { Barrier, Clash, shift_into }
-import ../rules/floor { Patch }
+import ../rules/fit { Clash, extent_in }
 import ../rules/obstacle { Obstacle, Wall, letter }
-import ../rules/piece { Piece, extent }
+import ../rules/piece { Piece }
 import ../rules/room { Room, RoomSize }
 import ../scene/upholstery { to_cm }
 import ./framing { Framing, off_walls }
 
-// The part of the room's floor that the sofa spans, with its recliners open.
-fn taken_by(pieces: [Piece], room: Room) -> Patch {
-  extent(pieces, :reclined).shifted(shift_into(room, pieces))
-}
-
 // It takes in any part of the sofa that's beyond a wall.
 pub fn frame_room(room: Room, pieces: [Piece]) -> Framing {
-  Framing.around(room.size.area().patch().joined(taken_by(pieces, room)))
+  Framing.around(room.size.area().patch().joined(extent_in(room, pieces, :reclined)))
 }
 
 // `children` is the sofa. It's drawn beneath the walls and the obstacles, so that it can't hide
@@ -95,7 +89,7 @@ view ObstacleMark(at: Int, obstacle: Obstacle, size: RoomSize, scale: F64, is_me
 // They stand below the room and to its right, beyond any part of the sofa that sticks out. A guide
 // runs from the sofa's nearest point to the end of each gap.
 view Dimensions(room: Room, pieces: List<Piece>, scale: F64) {
-  (size, place, sofa) = (room.size, room.place, taken_by(pieces, room))
+  (size, place, sofa) = (room.size, room.place, extent_in(room, pieces, :reclined))
   whole = size.area().patch().joined(sofa)
   (right, bottom) = (to_cm(whole.x.high), to_cm(whole.y.high))
   x = to_cm(if place.across == :right { sofa.x.high } else { sofa.x.low })
@@ -124,8 +118,8 @@ view Dimensions(room: Room, pieces: List<Piece>, scale: F64) {
 
 fn side_gap_text(room: Room, pieces: [Piece]) -> Text {
   if room.place.across != :centered { return "{room.place.side_gap} cm gap" }
-  (spare, _) = room.size.spare(pieces)
-  if spare < 0 { "Centered" } else { "{spare / 2} cm gap" }
+  slack = room.size.slack(pieces).cm_across()
+  if slack < 0 { "Centered" } else { "{slack / 2} cm gap" }
 }
 
 // A wall's length, and the gap from one of its ends to the sofa. It's drawn in the sheet's units.

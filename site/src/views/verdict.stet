@@ -12,7 +12,7 @@ const cutting = "This sofa cuts the room in two, with under {least_way_past} cm 
 pub view Verdict() {
   pieces = studio.sofa.pieces
   found = clashes(furnishing.room, pieces)
-  (across, deep) = furnishing.room.size.spare(pieces)
+  slack = furnishing.room.size.slack(pieces)
 
   <div class="verdict" role="status">
     if found.is_empty() {
@@ -28,16 +28,16 @@ pub view Verdict() {
         for sentence in clash_sentences(found, furnishing.room, pieces) { <li>{sentence}</li> }
       </ul>
     }
-    <p>{describe(across, "across", "wide")}</p>
-    <p>{describe(deep, "from front to back", "deep")}</p>
+    <p>{describe(slack.cm_across(), "across", "wide")}</p>
+    <p>{describe(slack.cm_deep(), "from front to back", "deep")}</p>
   </div>
 }
 
-fn describe(spare: Int, direction: Str, adjective: Str) -> Text {
-  if spare < 0 {
-    "It's {-spare} cm too {adjective}."
+fn describe(slack: Int, direction: Str, adjective: Str) -> Text {
+  if slack < 0 {
+    "It's {-slack} cm too {adjective}."
   } else {
-    "Wall to wall, there's {spare} cm to spare {direction}."
+    "Wall to wall, there's {slack} cm to spare {direction}."
   }
 }
 

@@ -16,12 +16,13 @@ proof fn fitting_from_a_corner(
 
   require shift.x == shift_across(floor.x, room.size.width, corner.across, 0)
   require shift.y == shift_deep(floor.y, room.size.depth, corner.deep, 0)
-  require room.size.spare(pieces) returns _
+  require room.size.slack(pieces) returns _
 
-  spec spare = room.size.spare(pieces)
+  spec slack = room.size.slack(pieces)
 
-  require last.x == if corner.across == :centered { min(spare.0, 0) } else { spare.0 }
-  require last.y == spare.1
+  require last.x
+    == if corner.across == :centered { min(slack.cm_across(), 0) } else { slack.cm_across() }
+  require last.y == slack.cm_deep()
 
   spec right = right_with(place.side_gap, corner, shift)
   spec forward = forward_with(place.deep_gap, corner, shift)
