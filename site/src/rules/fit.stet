@@ -2,11 +2,11 @@
 //
 // The room's floor has the back left corner at its origin. A sofa's pieces keep the positions that
 // they were laid out in, and are shifted onto that floor to be judged.
-import ./floor { Patch, Point, Span, units_per_cm }
+import ./floor { Offset, Patch, Point, Span, halves_per_cm, units_per_cm }
 import ./obstacle { Wall }
 import ./piece { Piece, Posture, extent }
 import ./place { Across, Deep, Place }
-import ./room { Room }
+import ./room { Room, Slack }
 
 // How far a sofa that spans `floor` is shifted, to stand `gap` centimeters from its wall.
 pub spec fn shift_across(floor: Span, width: Int, across: Across, gap: Int) -> Int {
@@ -24,6 +24,22 @@ pub spec fn shift_deep(floor: Span, depth: Int, deep: Deep, gap: Int) -> Int {
   }
 }
 
+// How far a sofa in this place is from the left wall and from the back wall.
+pub fn offset_of(place: Place, slack: Slack) -> Offset {
+  (side_gap, deep_gap) = (place.side_gap * halves_per_cm, place.deep_gap * halves_per_cm)
+  Offset {
+    x: match place.across {
+      :left => side_gap
+      :centered => slack.across
+      :right => 2 * slack.across - side_gap
+    },
+    y: match place.deep {
+      :back => deep_gap
+      :front => 2 * slack.deep - deep_gap
+    },
+  }
+}
+
 pub fn shift_into(room: Room, pieces: [Piece]) -> Point {
   require not pieces.is_empty()
 
@@ -31,20 +47,9 @@ pub fn shift_into(room: Room, pieces: [Piece]) -> Point {
   claim result.x == shift_across(whole.x, room.size.width, room.place.across, room.place.side_gap)
   claim result.y == shift_deep(whole.y, room.size.depth, room.place.deep, room.place.deep_gap)
 
-  (floor, place) = (extent(pieces, :reclined), room.place)
-  slack = room.size.slack_around(floor)
-  from_left = match place.across {
-    :left => place.side_gap * units_per_cm
-    :centered => slack.across / 2
-    :right => slack.across - place.side_gap * units_per_cm
-  }
-
-  from_back = match place.deep {
-    :back => place.deep_gap * units_per_cm
-    :front => slack.deep - place.deep_gap * units_per_cm
-  }
-
-  Point { x: from_left - floor.x.low, y: from_back - floor.y.low }
+  floor = extent(pieces, :reclined)
+  offset = offset_of(room.place, room.size.slack_around(floor))
+  Point { x: offset.x / 2 - floor.x.low, y: offset.y / 2 - floor.y.low }
 }
 
 // The part of the room's floor that the sofa spans.

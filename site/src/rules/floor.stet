@@ -16,6 +16,12 @@ pub fn turned(heading: Heading, eighths: i8) -> Heading { (heading + eighths).fl
 
 pub data Point { x: Int, y: Int }
 
+pub const halves_per_cm = 2 * units_per_cm
+
+// How far one spot is from another, in halves of a unit. Those can give just where a centered sofa
+// stands, so that a tie between two moves from there is really a tie.
+pub data Offset { x: Int, y: Int }
+
 table one_cm(heading: Heading) -> Point {
   0 => Point { x: units_per_cm, y: 0 }
   1 => Point { x: diagonal, y: diagonal }

@@ -1,15 +1,37 @@
 // Finding a place where a sofa fits. Each pair of gaps is a point on a grid, with the side gap as
 // x, and each piece and obstacle together rule out a zone of that grid.
-import ./fit { fits_at, is_inside_walls, misses_obstacles, shift_across, shift_deep, shift_into }
-import ./floor { Patch, Point, Span, units_per_cm }
+import ./fit { fits_at, misses_obstacles, offset_of, shift_across, shift_deep, shift_into }
+import ./floor { Offset, Patch, Point, Span, units_per_cm }
 import ./grid {
-  blocks, is_as_good, is_free, is_unblocked, nearest_free, squared_distance, steps_per_cm,
+  GridPoint, Stretch, Zone, blocks, is_free, is_unblocked, nearest_free, squared_distance,
 }
+import ./obstacle { Distance }
 import ./piece { Piece, extent }
-import ./place { Across, Place }
+import ./place { Across, Deep, Place }
 import ./room { Room }
 
 part proofs/places
+
+// What a place's gaps are measured from.
+data WallChoice { across: Across, deep: Deep }
+
+fn WallChoice.with_gaps(self, side_gap: Distance, deep_gap: Distance) -> Place {
+  Place { across: @across, side_gap, deep: @deep, deep_gap }
+}
+
+// In the order that they're tried.
+const wall_choices: List<WallChoice> = [
+  WallChoice { across: :left, deep: :back },
+  WallChoice { across: :left, deep: :front },
+  WallChoice { across: :right, deep: :back },
+  WallChoice { across: :right, deep: :front },
+  WallChoice { across: :centered, deep: :back },
+  WallChoice { across: :centered, deep: :front },
+]
+
+spec fn is_measured_from(place: Place, walls: WallChoice) -> Bool {
+  place.across == walls.across and place.deep == walls.deep
+}
 
 spec fn has_walls_of(place: Place, other: Place) -> Bool {
   place.across == other.across and place.deep == other.deep
@@ -17,7 +39,7 @@ spec fn has_walls_of(place: Place, other: Place) -> Bool {
 
 // The chosen walls come first, taking left for centered. Then come left, right and centered, each
 // with the back wall and then the front.
-spec fn turn_of(place: Place, chosen: Place) -> Int {
+spec fn precedence_of(place: Place, chosen: Place) -> Int {
   side = if chosen.across == :right { Across.right } else { Across.left }
   if place.across == side and place.deep == chosen.deep { return 0 }
   Int(place.deep == :front) + match place.across {
@@ -61,16 +83,6 @@ spec fn is_preferred(found: Place, other: Place, room: Room, pieces: [Piece]) ->
   found.side_gap <= other.side_gap
 }
 
-// Each choice of walls, with no gaps, in the order that they're tried.
-const corners: List<Place> = [
-  Place { across: :left },
-  Place { across: :left, deep: :front },
-  Place { across: :right },
-  Place { across: :right, deep: :front },
-  Place { across: :centered },
-  Place { across: :centered, deep: :front },
-]
-
 pub fn find_place(room: Room, pieces: [Piece]) -> Place? {
   require not pieces.is_empty()
   claim terminates
@@ -78,7 +90,7 @@ pub fn find_place(room: Room, pieces: [Piece]) -> Place? {
   claim every other: Place {
     if fits_at(room, pieces, other) {
       result is some(found)
-        and turn_of(found, room.place) <= turn_of(other, room.place)
+        and precedence_of(found, room.place) <= precedence_of(other, room.place)
         and if has_walls_of(other, found) { is_preferred(found, other, room, pieces) }
     }
   }
@@ -88,123 +100,113 @@ pub fn find_place(room: Room, pieces: [Piece]) -> Place? {
     every place: Place { not fits_at(room, pieces, place) }
   }
 
-  chosen = Place {
+  chosen = WallChoice {
     across: if room.place.across == :right { :right } else { :left },
     deep: room.place.deep,
   }
 
   if nearest_from(chosen, room, pieces) is some(found) { return found }
-  for corner in corners {
-    if corner != chosen and nearest_from(corner, room, pieces) is some(found) { return found }
+  for walls in wall_choices {
+    if walls != chosen and nearest_from(walls, room, pieces) is some(found) { return found }
   }
 
   none
 }
 
-fn nearest_from(corner: Place, room: Room, pieces: [Piece]) -> Place? {
-  require not pieces.is_empty() and corner.side_gap == 0 and corner.deep_gap == 0
-  claim if result is some(found) { has_walls_of(found, corner) and fits_at(room, pieces, found) }
+fn nearest_from(walls: WallChoice, room: Room, pieces: [Piece]) -> Place? {
+  require not pieces.is_empty()
+  claim if result is some(found) {
+    is_measured_from(found, walls) and fits_at(room, pieces, found)
+  }
+
   claim every other: Place {
-    if has_walls_of(other, corner) and fits_at(room, pieces, other) {
+    if is_measured_from(other, walls) and fits_at(room, pieces, other) {
       result is some(found) and is_preferred(found, other, room, pieces)
     }
   }
 
   // A centered sofa has no side gap, so its grid is one column.
   slack = room.size.slack(pieces)
-  (across, deep) = (slack.cm_across(), slack.cm_deep())
-  last = Point { x: if corner.across == :centered { min(across, 0) } else { across }, y: deep }
-  shift = shift_into(room.with_place(corner), pieces)
-  zones = zones_from(corner, shift, room, pieces)
+  last = GridPoint {
+    x: if walls.across == :centered { min(slack.cm_across(), 0) } else { slack.cm_across() },
+    y: slack.cm_deep(),
+  }
+
+  shift = shift_into(room.with_place(walls.with_gaps(0, 0)), pieces)
+  zones = zones_from(walls, shift, room, pieces)
   prove every place: Place {
-    if has_walls_of(place, corner) {
+    if is_measured_from(place, walls) {
       fits_at(room, pieces, place) == is_free(zones, last, place.side_gap, place.deep_gap)
     }
   } by {
-    fitting_from_a_corner(room, pieces, place, corner, shift, last)
+    fitting_on_the_grid(room, pieces, place, walls, shift, last)
   }
 
-  gaps = try nearest_free(zones, last, present_gaps(corner, room, pieces))
-  Place { ..corner, side_gap: gaps.x, deep_gap: gaps.y }
+  gaps = try nearest_free(zones, last, present_offset(walls, room, pieces))
+  walls.with_gaps(gaps.x, gaps.y)
 }
 
-// Where the sofa stands, on the corner's grid. It's in that grid's steps, since a gap from any wall
-// but the chosen one needn't be whole.
-fn present_gaps(corner: Place, room: Room, pieces: [Piece]) -> Point {
+// Where the sofa stands now, on the grid of gaps from these walls.
+fn present_offset(walls: WallChoice, room: Room, pieces: [Piece]) -> Offset {
   require not pieces.is_empty()
   claim every other: Place {
-    if has_walls_of(other, corner) {
+    if is_measured_from(other, walls) {
       move_to(other, room, pieces) == squared_distance(result, other.side_gap, other.deep_gap)
     }
   }
 
-  (place, slack) = (room.place, room.size.slack(pieces))
-  (side, deep) = (place.side_gap * steps_per_cm, place.deep_gap * steps_per_cm)
-  from_left = match place.across {
-    :left => side
-    :centered => slack.across
-    :right => 2 * slack.across - side
-  }
-
-  Point {
-    x: match corner.across {
-      :left => from_left
-      :centered => from_left - slack.across
-      :right => 2 * slack.across - from_left
-    },
-    y: if corner.deep == place.deep { deep } else { 2 * slack.deep - deep },
+  slack = room.size.slack(pieces)
+  (now, origin) = (offset_of(room.place, slack), offset_of(walls.with_gaps(0, 0), slack))
+  Offset {
+    x: if walls.across == :right { origin.x - now.x } else { now.x - origin.x },
+    y: if walls.deep == :front { origin.y - now.y } else { now.y - origin.y },
   }
 }
 
-// `shift` puts the sofa in the corner, with no gap from either wall. These are its shifts with
-// gaps.
-spec fn right_with(gap: Int, corner: Place, shift: Point) -> Int {
-  if corner.across == :right { shift.x - gap * units_per_cm } else { shift.x + gap * units_per_cm }
+// `shift` puts the sofa at the walls, with no gap from either. These are its shifts with gaps.
+spec fn right_with(gap: Int, walls: WallChoice, shift: Point) -> Int {
+  if walls.across == :right { shift.x - gap * units_per_cm } else { shift.x + gap * units_per_cm }
 }
 
-spec fn forward_with(gap: Int, corner: Place, shift: Point) -> Int {
-  if corner.deep == :front { shift.y - gap * units_per_cm } else { shift.y + gap * units_per_cm }
+spec fn forward_with(gap: Int, walls: WallChoice, shift: Point) -> Int {
+  if walls.deep == :front { shift.y - gap * units_per_cm } else { shift.y + gap * units_per_cm }
 }
 
-fn zones_from(corner: Place, shift: Point, room: Room, pieces: [Piece]) -> List<Patch> {
+fn zones_from(walls: WallChoice, shift: Point, room: Room, pieces: [Piece]) -> List<Zone> {
   claim every x: Int {
     every y: Int {
       is_unblocked(result, x, y) == every piece in pieces {
         misses_obstacles(
           piece.reach,
-          right_with(x, corner, shift),
-          forward_with(y, corner, shift),
+          right_with(x, walls, shift),
+          forward_with(y, walls, shift),
           room,
         )
       }
     }
   }
 
-  pieces.flat_map(piece => zones_for(piece.reach, corner, shift, room))
+  pieces.flat_map(piece => zones_for(piece.reach, walls, shift, room))
 }
 
-fn zones_for(reach: Patch, corner: Place, shift: Point, room: Room) -> List<Patch> {
+fn zones_for(reach: Patch, walls: WallChoice, shift: Point, room: Room) -> List<Zone> {
   claim every x: Int {
     every y: Int {
-      is_unblocked(result, x, y) == misses_obstacles(
-        reach,
-        right_with(x, corner, shift),
-        forward_with(y, corner, shift),
-        room,
-      )
+      is_unblocked(result, x, y)
+        == misses_obstacles(reach, right_with(x, walls, shift), forward_with(y, walls, shift), room)
     }
   }
 
-  room.obstacles.map(obstacle => zone_of(reach, obstacle.area(room.size).patch(), corner, shift))
+  room.obstacles.map(obstacle => zone_of(reach, obstacle.area(room.size).patch(), walls, shift))
 }
 
 // The gaps at which a piece would overlap the obstacle.
-fn zone_of(reach: Patch, obstacle: Patch, corner: Place, shift: Point) -> Patch {
+fn zone_of(reach: Patch, obstacle: Patch, walls: WallChoice, shift: Point) -> Zone {
   claim every x: Int {
     every y: Int {
       blocks(result, x, y) == reach.overlaps_after(
-        right_with(x, corner, shift),
-        forward_with(y, corner, shift),
+        right_with(x, walls, shift),
+        forward_with(y, walls, shift),
         obstacle,
       )
     }
@@ -216,20 +218,20 @@ fn zone_of(reach: Patch, obstacle: Patch, corner: Place, shift: Point) -> Patch 
   var difference = moves_onto(piece.difference, obstacle.difference)
 
   // A gap from the right or the front wall moves the sofa the other way.
-  if corner.across == :right {
+  if walls.across == :right {
     (x, sum, difference) = (negated(x), negated(difference), negated(sum))
   }
 
-  if corner.deep == :front { (y, sum, difference) = (negated(y), difference, sum) }
-  Patch { x, y, sum, difference }
+  if walls.deep == :front { (y, sum, difference) = (negated(y), difference, sum) }
+  Zone { x, y, sum, difference }
 }
 
-// The spans overlap after a move of any whole number of centimeters that's strictly inside this.
-fn moves_onto(moving: Span, fixed: Span) -> Span {
-  Span {
+// The moves, in whole centimeters, after which the spans overlap.
+fn moves_onto(moving: Span, fixed: Span) -> Stretch {
+  Stretch {
     low: (fixed.low - moving.high).floor_div(units_per_cm),
     high: (fixed.high - moving.low).ceil_div(units_per_cm),
   }
 }
 
-fn negated(span: Span) -> Span { Span { low: -span.high, high: -span.low } }
+fn negated(moves: Stretch) -> Stretch { Stretch { low: -moves.high, high: -moves.low } }

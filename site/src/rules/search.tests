@@ -4,7 +4,6 @@ import ./fit { fits }
 import ./floor { Heading }
 import ./helpers { Choices, corner_room, grown, room_around, sofa_of, the_door, the_l }
 import ./obstacle { Obstacle }
-import ./place { Deep }
 import ./room { RoomSize }
 import ./sofa { Sofa }
 
@@ -40,13 +39,13 @@ test "a centered loveseat steps out from a fireplace, or to the left of a deep o
 }
 
 test "a tie goes to the smaller back or front gap, and then to the smaller side gap" {
-  corner = Place { across: :right, deep: :front }
-  expect place_for_loveseat(500, [:fixture(:pillar, 470, 270, 30, 30)], corner)
-    == Place { ..corner, side_gap: 30 }
+  front_right = Place { across: :right, deep: :front }
+  expect place_for_loveseat(500, [:fixture(:pillar, 470, 270, 30, 30)], front_right)
+    == Place { ..front_right, side_gap: 30 }
   expect place_for_loveseat(500, [:fixture(:table, 200, 0, 100, 300)], Place {
-    ..corner,
+    ..front_right,
     side_gap: 152,
-  }) == Place { ..corner, side_gap: 4 }
+  }) == Place { ..front_right, side_gap: 4 }
 }
 
 test "a move is measured from just where a centered sofa stands" {
@@ -130,14 +129,14 @@ fn snug_room(sofa: Sofa, seed: u32) -> Room {
 
   place = some_place(edit chance)
   var cabinets = List<Obstacle>()
-  for corner in 0..8 {
+  for number in 0..8 {
     width = 1 + chance.below(size.width / 2)
-    left = if corner % 2 == 0 { 0 } else { size.width - width }
+    left = if number % 2 == 0 { 0 } else { size.width - width }
     sizes = List.filled_by(size.depth / 2, at => {
       Obstacle.fixture(
         :cabinet,
         left,
-        if corner < 4 { 0 } else { size.depth - at - 1 },
+        if number < 4 { 0 } else { size.depth - at - 1 },
         width,
         at + 1,
       )

@@ -1,31 +1,31 @@
 // The points of the search's grid are just the places that are inside the walls.
 part of search
 
-proof fn fitting_from_a_corner(
+proof fn fitting_on_the_grid(
   room: Room,
   pieces: [Piece],
   place: Place,
-  corner: Place,
+  walls: WallChoice,
   shift: Point,
-  last: Point,
+  last: GridPoint,
 ) {
   require not pieces.is_empty()
-  require has_walls_of(place, corner)
+  require is_measured_from(place, walls)
 
   spec floor = extent(pieces, :reclined)
 
-  require shift.x == shift_across(floor.x, room.size.width, corner.across, 0)
-  require shift.y == shift_deep(floor.y, room.size.depth, corner.deep, 0)
+  require shift.x == shift_across(floor.x, room.size.width, walls.across, 0)
+  require shift.y == shift_deep(floor.y, room.size.depth, walls.deep, 0)
   require room.size.slack(pieces) returns _
 
   spec slack = room.size.slack(pieces)
 
   require last.x
-    == if corner.across == :centered { min(slack.cm_across(), 0) } else { slack.cm_across() }
+    == if walls.across == :centered { min(slack.cm_across(), 0) } else { slack.cm_across() }
   require last.y == slack.cm_deep()
 
-  spec right = right_with(place.side_gap, corner, shift)
-  spec forward = forward_with(place.deep_gap, corner, shift)
+  spec right = right_with(place.side_gap, walls, shift)
+  spec forward = forward_with(place.deep_gap, walls, shift)
   claim fits_at(room, pieces, place)
     == (place.side_gap <= last.x
       and place.deep_gap <= last.y
