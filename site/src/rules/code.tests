@@ -14,7 +14,7 @@ test "a design reads back the same, apart from where it stands" (
     == Design(moved, design.legs, design.cut, design.has_spare_arms)
 }
 
-test "recliners on both ends of a curve are read at every angle, unless they'd collide" {
+test "recliners on both ends of a curve are read at every angle, unless they'd overlap" {
   (wedges, heading) = (each(1..=3), each(0..8))
   cut = if wedges == 1 { 0 } else { 2 }
   text =

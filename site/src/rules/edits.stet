@@ -92,7 +92,7 @@ spec fn new_cap(end: End, ending: Ending, outermost: Module, main: Fabric) -> [M
 pub fn propose(sofa: Sofa, change: Edit) -> List<Piece> {
   claim chain_of(result) == chain_after(sofa, change)
 
-  // So an edit is never refused for a gap that it left itself.
+  // So an edit is never refused for a joint that it left open itself.
   claim joints_are_closed(result)
 
   var modules = sofa.modules(), start = sofa.piece_at(:left).left

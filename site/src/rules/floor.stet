@@ -33,10 +33,10 @@ table one_cm(heading: Heading) -> Point {
   7 => Point { x: diagonal, y: -diagonal }
 }
 
-// Every gap is some centimeters of one heading, less some of a heading that's 45° from it, and no
-// sofa has 100 m of either. Its sign is the same whichever of the two lies along an axis. A
-// diagonal is rounded up one way and down the other, so that's also its true sign.
-pub proof fn rounding_never_decides_a_gap(ahead: Int, aslant: Int) {
+// The space between two pieces is some centimeters of one heading, less some of a heading that's
+// 45° from it, and no sofa has 100 m of either. Its sign is the same whichever of the two lies
+// along an axis. A diagonal is rounded up one way and down the other, so that's also its true sign.
+pub proof fn rounding_never_decides_an_overlap(ahead: Int, aslant: Int) {
   require 0 <= ahead <= 10_000 and 0 <= aslant <= 10_000
 
   spec along_x = ahead * one_cm(0).x - aslant * one_cm(1).x
@@ -96,7 +96,7 @@ fn Span.shifted(self, step: Int) -> Span { Span { low: @low + step, high: @high 
 
 fn Span.is_clear_of(self, other: Span) -> Bool { @high <= other.low or other.high <= @low }
 
-fn Span.gap_to(self, other: Span) -> Int { max(0, max(other.low - @high, @low - other.high)) }
+fn Span.distance_to(self, other: Span) -> Int { max(0, max(other.low - @high, @low - other.high)) }
 
 pub spec fn Span.holds(self, other: Span) -> Bool { @low <= other.low and other.high <= @high }
 
@@ -214,8 +214,8 @@ pub fn Patch.whole_cm_to(self, other: Patch) -> Int {
   claim every cm in 0..=10_000 { (result < cm) == @is_within(cm, other) }
 
   whole_cm_across(
-    straight: max(@x.gap_to(other.x), @y.gap_to(other.y)),
-    aslant: max(@sum.gap_to(other.sum), @difference.gap_to(other.difference)),
+    straight: max(@x.distance_to(other.x), @y.distance_to(other.y)),
+    aslant: max(@sum.distance_to(other.sum), @difference.distance_to(other.difference)),
   )
 }
 

@@ -23,7 +23,7 @@ pub fn row_in(fabrics: [Fabric]) -> Sofa {
   Sofa.of(lay_out(Edge.at_origin(0), modules))
 }
 
-// Every way to put this many seats in a row, whether or not they'd fit.
+// Every way to put this many seats in a row, whether or not they'd overlap.
 pub fn all_chains(seats: Int) -> List<List<Kind>> {
   List.filled_by(seating.size.pow(seats), number => {
     List.filled_by(seats, digit => seating[number / seating.size.pow(digit) % seating.size])

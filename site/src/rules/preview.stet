@@ -11,8 +11,10 @@ pub fn Preview.of(sofa: Sofa, change: Edit) -> Preview {
   Preview { pieces, flaw: none }
 }
 
+pub fn Preview.is_allowed(self) -> Bool { @flaw is none }
+
 // The two pieces that would overlap, if any would.
-pub fn Preview.clashing(self) -> List<Piece> {
+pub fn Preview.overlapping(self) -> List<Piece> {
   if @flaw is some(:overlap(first, second)) { [@pieces[first], @pieces[second]] } else { [] }
 }
 

@@ -8,7 +8,7 @@ test "an arm is refused at the wrong end, and in the middle" {
   expect sofa_of([:seat, :right_panel, :seat]) fails Flaw.bad_joint(2)
 }
 
-test "pieces with a gap between them aren't joined" {
+test "pieces that stand apart aren't joined" {
   pieces = sofa_of([:seat, :seat, :seat]).pieces
   expect Sofa.of([pieces[0], pieces[2]]) fails Flaw.bad_joint(1)
 }

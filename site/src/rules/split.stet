@@ -2,7 +2,7 @@
 import ./catalog { Module }
 import ./edits { is_main_fabric, main_fabric }
 import ./floor { Edge }
-import ./piece { Piece, arm_fits_in, extent, footprints_reflect }
+import ./piece { Piece, arm_stays_within, extent, footprints_reflect }
 import ./sofa { Sofa, count_seats, joints_are_closed, joints_match, lay_out, nothing_overlaps }
 import ./way_in { are_mirror_images, closing_in_reflects, is_closed_in, tight_way_in }
 

@@ -3,13 +3,13 @@ import ./catalog { Kind }
 import ./piece { Piece, shape_of }
 import ./sofa { Sofa }
 
-part proofs/gaps
+part proofs/mirrored_way_in
 
 // With a narrower way in, a sofa is closed in.
 pub const least_way_in = 60
 
 // The space between the pieces at two positions in a chain, with recliners shut.
-pub data Gap { earlier: Int, later: Int, cm: Int }
+pub data WayIn { earlier: Int, later: Int, cm: Int }
 
 pub spec fn are_facing(pieces: [Piece], earlier: Int, later: Int) -> Bool {
   if not (0 <= earlier < later < pieces.size) { return false }
@@ -44,19 +44,19 @@ fn turn_to_face(one: Kind, other: Kind) -> Int {
   if one == :lounger or other == :lounger { 3 } else { 4 }
 }
 
-// The narrowest gap between two pieces that face each other, or none if no two do.
-pub fn way_in(pieces: [Piece]) -> Gap? {
-  claim if result is some(gap) {
-    are_facing(pieces, gap.earlier, gap.later)
-      and pieces[gap.earlier].footprint.whole_cm_to(pieces[gap.later].footprint) returns _
-      and gap.cm == cm_between(pieces, gap.earlier, gap.later)
+// The narrowest space between two pieces that face each other, or none if no two do.
+pub fn way_in(pieces: [Piece]) -> WayIn? {
+  claim if result is some(way) {
+    are_facing(pieces, way.earlier, way.later)
+      and pieces[way.earlier].footprint.whole_cm_to(pieces[way.later].footprint) returns _
+      and way.cm == cm_between(pieces, way.earlier, way.later)
   }
 
   claim every later in 0..pieces.size {
     every earlier in 0..later { is_as_narrow(result, pieces, earlier, later) }
   }
 
-  var narrowest: Gap? = none
+  var narrowest: WayIn? = none
   for later in 0..pieces.size {
     for earlier in 0..later {
       invariant every done in 0..later {
@@ -68,32 +68,32 @@ pub fn way_in(pieces: [Piece]) -> Gap? {
       least_turn = turn_to_face(pieces[earlier].module.kind, pieces[later].module.kind)
       if pieces[earlier + 1..later].sum(turn_of) < least_turn { continue }
       cm = pieces[earlier].footprint.whole_cm_to(pieces[later].footprint)
-      if narrowest is some(gap) and gap.cm <= cm { continue }
-      narrowest = Gap { earlier, later, cm }
+      if narrowest is some(way) and way.cm <= cm { continue }
+      narrowest = WayIn { earlier, later, cm }
     }
   }
 
   narrowest
 }
 
-spec fn is_as_narrow(found: Gap?, pieces: [Piece], earlier: Int, later: Int) -> Bool {
+spec fn is_as_narrow(found: WayIn?, pieces: [Piece], earlier: Int, later: Int) -> Bool {
   not are_facing(pieces, earlier, later)
-    or (found is some(gap) and gap.cm <= cm_between(pieces, earlier, later))
+    or (found is some(way) and way.cm <= cm_between(pieces, earlier, later))
 }
 
 // The way in, if it's too narrow to walk through.
-pub fn tight_way_in(pieces: [Piece]) -> Gap? {
+pub fn tight_way_in(pieces: [Piece]) -> WayIn? {
   claim (result is not none) == is_closed_in(pieces)
   claim result is none or result == way_in(pieces)
 
-  gap = try way_in(pieces)
-  if gap.cm < least_way_in { gap } else { none }
+  way = try way_in(pieces)
+  if way.cm < least_way_in { way } else { none }
 }
 
 pub proof fn mirroring_keeps_the_way_in(sofa: Sofa) {
   claim way_in(sofa.mirrored().pieces)?.cm == way_in(sofa.pieces)?.cm
 
   axis = sofa.piece_at(:left).left.back.x + sofa.piece_at(:right).right.back.x
-  gaps_reflect(sofa.pieces, sofa.mirrored().pieces, axis)
-  gaps_reflect(sofa.mirrored().pieces, sofa.pieces, axis)
+  way_in_reflects(sofa.pieces, sofa.mirrored().pieces, axis)
+  way_in_reflects(sofa.mirrored().pieces, sofa.pieces, axis)
 }

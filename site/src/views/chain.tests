@@ -51,9 +51,9 @@ test "a refused change is shown for a while, and then the plan goes back to the 
   tab = open_tab("/?sofa=0-oak-2-nokit-ink-left_arm-recliner-seat-corner-recliner-right_arm")
   tab.click("2 Seat")
   tab.click("Remove")
-  expect tab.count(css(".clashing")) == 2 and tab.count(css(".seat-number")) == 3
+  expect tab.count(css(".overlapping")) == 2 and tab.count(css(".seat-number")) == 3
   wait(5s)
-  expect tab.count(css(".clashing")) == 0 and tab.count(css(".seat-number")) == 4
+  expect tab.count(css(".overlapping, .clashing")) == 0 and tab.count(css(".seat-number")) == 4
 }
 
 test "a piece that's picked in the plan gets an accent, until the whole sofa is covered again" {

@@ -1,10 +1,10 @@
 .closed-in { flex: none; margin: 0 0 0.5rem; }
 
-.gap { pointer-events: none; }
-.gap path { stroke: #c4161c; stroke-width: 3; vector-effect: non-scaling-stroke; }
-.gap circle { fill: #c4161c; stroke: #fffdf8; vector-effect: non-scaling-stroke; }
+.way-in { pointer-events: none; }
+.way-in path { stroke: #c4161c; stroke-width: 3; vector-effect: non-scaling-stroke; }
+.way-in circle { fill: #c4161c; stroke: #fffdf8; vector-effect: non-scaling-stroke; }
 
-.gap text {
+.way-in text {
   fill: #c4161c;
   stroke: #fffdf8;
   stroke-width: 5;
@@ -16,5 +16,5 @@
 }
 
 @media (width < 44rem) {
-  .gap text { font-size: 18px; }
+  .way-in text { font-size: 18px; }
 }

@@ -8,25 +8,25 @@ import ../scene/upholstery { to_cm }
 import ./framing { off_walls }
 
 pub view ClosedInWarning(pieces: List<Piece>) {
-  gap = tight_way_in(pieces) else return
+  way = tight_way_in(pieces) else return
 
   <p class="alert warning closed-in" role="alert">
     <Icon name={icons.triangle_alert}/>
-    "This sofa has to be climbed into. Its way in is {gap.cm} cm, and it takes {least_way_in} cm to walk in."
+    "This sofa has to be climbed into. Its way in is {way.cm} cm, and it takes {least_way_in} cm to walk in."
   </p>
 }
 
 // It's drawn on the plan's floor. `scale` keeps the dots and the text the same size for any sofa.
-pub view GapMark(pieces: List<Piece>, scale: F64, walls: Patch?) {
-  gap = tight_way_in(pieces) else return
-  line = Line.between(pieces[gap.earlier].footprint, pieces[gap.later].footprint)
+pub view WayInMark(pieces: List<Piece>, scale: F64, walls: Patch?) {
+  way = tight_way_in(pieces) else return
+  line = Line.between(pieces[way.earlier].footprint, pieces[way.later].footprint)
   (middle, top) = ((line.from.x + line.to.x) / 2.0, min(line.from.y, line.to.y))
   spot = off_walls(vec2(middle, top - 15.0 / scale), vec2(32.0, 15.0) / scale, walls)
 
-  <g class="gap">
+  <g class="way-in">
     <path d="M{line.from.x.to_fixed(1)} {line.from.y.to_fixed(1)}L{line.to.x.to_fixed(1)} {line.to.y.to_fixed(1)}"/>
     for at, tip in [line.from, line.to] key at { <circle cx={tip.x} cy={tip.y} r={4.0 / scale}/> }
-    <text transform="translate({spot.x} {spot.y}) scale({1.0 / scale})" y="5">"{gap.cm} cm"</text>
+    <text transform="translate({spot.x} {spot.y}) scale({1.0 / scale})" y="5">"{way.cm} cm"</text>
   </g>
 }
 

@@ -14,13 +14,13 @@ test "Build warns of a narrow way in, and the plan marks it, until it's widened"
   expect tab.texts(css(".bench .closed-in")) == [warning]
 
   // The lounger's foot is 164 cm out, and the seat that's across from it runs from 34 to 110.
-  expect tab.attribute(css(".gap path"), "d") == "M72.0 164.0L72.0 172.0"
-  expect tab.texts(css(".gap text")) == ["8 cm"]
+  expect tab.attribute(css(".way-in path"), "d") == "M72.0 164.0L72.0 172.0"
+  expect tab.texts(css(".way-in text")) == ["8 cm"]
   tab.click("1 Lounger")
   tab.click("Change to recliner")
   for _ in 0..2 {
     tab.click("Recliners open")
-    expect tab.count(css(".closed-in, .gap")) == 0
+    expect tab.count(css(".closed-in, .way-in")) == 0
   }
 }
 
@@ -46,7 +46,7 @@ test "loungers or arms that close round a corner get the warning, before and aft
   tab = open_tab("/?sofa={sofa}")
   for _ in 0..2 {
     expect tab.texts(css(".bench .closed-in")) == [sentence]
-    expect tab.texts(css(".gap text")) == ["{cm} cm"]
+    expect tab.texts(css(".way-in text")) == ["{cm} cm"]
     tab.click("Review order")
     expect tab.texts(css(".order .closed-in")) == [sentence] and tab.is_visible("Download")
     for control in ["Close", "Mirror"] { tab.click(control) }
@@ -57,19 +57,17 @@ test "pieces that are close, but don't face each other, get no warning"
     with test_tabs, Graphics = NoGraphics {} {
   tab = open_tab("/?sofa=0-oak-0-nokit-oat-left_arm-lounger-corner-seat-right_arm")
   tab.click("Review order")
-  expect tab.is_visible("Lounger") and tab.count(css(".closed-in, .gap")) == 0
+  expect tab.is_visible("Lounger") and tab.count(css(".closed-in, .way-in")) == 0
 }
 
-test "a preview marks the gap that the change would leave"
+test "a preview marks the way in that the change would leave"
     with test_tabs, Graphics = NoGraphics {} {
   tab = open_tab("/?sofa=0-oak-0-nokit-oat-left_arm-seat-corner-right_arm")
   tab.hover("Add corner at the right end")
-  expect tab.texts(css(".gap text")) == ["0 cm"] and tab.count(css(".closed-in")) == 0
+  expect tab.texts(css(".way-in text")) == ["0 cm"] and tab.count(css(".closed-in")) == 0
 }
 
-test "the line between any two pieces is as long as the rules say that their gap is" (
-  choices: Choices,
-) {
+test "the line between any two pieces is as long as the rules say that it is" (choices: Choices) {
   patches = grown(choices).pieces.map(piece => piece.footprint)
   for at, second in patches {
     for first in patches[..at] {

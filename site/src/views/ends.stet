@@ -45,8 +45,12 @@ pub view EndPicker(end: End) {
 
 view Tile(end: End, kind: Kind) {
   live module = Module { kind, fabric: main_fabric(studio.sofa) }
-  live fits = Preview.of(studio.sofa, :add(end, kind)).flaw is none
-  live note = if @fits { dollars(price_of([@module], studio.current.legs)) } else { "Won't fit" }
+  live is_allowed = Preview.of(studio.sofa, :add(end, kind)).is_allowed()
+  live note = if @is_allowed {
+    dollars(price_of([@module], studio.current.legs))
+  } else {
+    "Won't fit"
+  }
 
   <EditButton
     change={:add(end, kind)}
@@ -54,9 +58,9 @@ view Tile(end: End, kind: Kind) {
     aria-description={@note}
     aria-label="Add {kind.label.lower_ascii()} at the {end.name} end"
   >
-    <span class="picture" class.faded={not @fits}><Thumbnail module={@module}/></span>
+    <span class="picture" class.faded={not @is_allowed}><Thumbnail module={@module}/></span>
     <span>{kind.label}</span>
-    <small class={if @fits { "muted" } else { "danger" }}>
+    <small class={if @is_allowed { "muted" } else { "danger" }}>
       {@note}
     </small>
   </EditButton>

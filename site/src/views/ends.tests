@@ -56,7 +56,7 @@ test "a recliner that would hit another is refused, and the plan shows both" {
     == ["Wedge Won't fit", "Recliner Won't fit", "Lounger Won't fit"]
   tab.click("Add recliner at the right end")
   expect tab.has_text(css(".toast"), "Two recliners would collide when reclined.")
-  expect tab.count(css(".clashing [data-kind=recliner]")) == 2
+  expect tab.count(css(".overlapping [data-kind=recliner]")) == 2
   tab.hover(css("h1"))
   expect drawn(tab) == "seat recliner corner"
 }
@@ -65,7 +65,7 @@ test "a recliner is offered beyond a wedge, and the pair is ordered and saved" {
   tab = open_tab("/?sofa=0-oak-0-nokit-ink-left_arm-recliner-wedge-right_arm")
   expect tab.texts("Add recliner at the right end") == ["Recliner $1,206"]
   tab.hover("Add recliner at the right end")
-  expect tab.count(css(".proposed")) == 2 and tab.count(css(".clashing")) == 0
+  expect tab.count(css(".proposed")) == 2 and tab.count(css(".overlapping, .clashing")) == 0
   tab.click("Add recliner at the right end")
   tab.visit("/")
   tab.reload()

@@ -36,8 +36,8 @@ text { text-anchor: middle; dominant-baseline: central; }
 .in-room svg { touch-action: none; user-select: none; }
 .piece:hover { filter: brightness(1.1); }
 .proposed { opacity: 0.5; }
-.clashing { opacity: 0.7; }
-.clashing :global(polygon) { fill: #ff8a80; stroke: #c4161c; stroke-width: 1.5; }
+.overlapping, .clashing { opacity: 0.7; }
+.overlapping :global(polygon), .clashing :global(polygon) { fill: #ff8a80; stroke: #c4161c; stroke-width: 1.5; }
 
 .caption {
   position: absolute;

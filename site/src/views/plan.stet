@@ -9,7 +9,7 @@ import ../studio
 import ../studio/furnishing
 import ../studio/previewing
 import ./chain { open_menu_for }
-import ./closed_in { GapMark }
+import ./closed_in { WayInMark }
 import ./dragging { Grip }
 import ./drawing { PieceDrawing, transform_to }
 import ./framing { Framing, off_walls, sheet_height, sheet_width }
@@ -46,7 +46,7 @@ view RoomSheet(pieces: List<Piece>) {
   // It goes by the design's place, so that the room holds still during a drag.
   live framing = frame_room(furnishing.room, pieces)
 
-  // While a refused change is shown, only the two pieces that would collide are red.
+  // While a refused change is shown, only the two pieces that would overlap are red.
   live found = if previewing.preview is none { clashes(@room, pieces) } else { List<Clash>() }
 
   <svg
@@ -100,7 +100,7 @@ view Floor(pieces: List<Piece>, framing: Framing, walls: Patch? = none, found: L
     for at, piece in pieces key at {
       <PlacedPiece
         piece={piece}
-        meets_room={found.any(clash => clash.at == at)}
+        is_clashing={found.any(clash => clash.at == at)}
         on.click={open_menu_for(studio.sofa.pieces.find(piece) else return)}
       />
     }
@@ -113,7 +113,7 @@ view Floor(pieces: List<Piece>, framing: Framing, walls: Patch? = none, found: L
         scale={framing.scale}
       />
       if previewing.preview?.flaw is none {
-        <GapMark pieces={pieces} scale={framing.scale} walls={walls}/>
+        <WayInMark pieces={pieces} scale={framing.scale} walls={walls}/>
       }
     }
   </g>
@@ -134,15 +134,16 @@ view Caption() {
 }
 
 // A click is only a shortcut to the piece's menu in the chain, which a keyboard can reach.
-view PlacedPiece(piece: Piece, meets_room: Bool, on.click) {
+view PlacedPiece(piece: Piece, is_clashing: Bool, on.click) {
   live is_proposed = previewing.preview is not none and not studio.sofa.pieces.has(piece)
-  live is_clashing = previewing.preview is some(preview) and preview.clashing().has(piece)
+  live is_overlapping = previewing.preview is some(preview) and preview.overlapping().has(piece)
 
   <g
     class="piece"
     role="presentation"
     class.proposed={@is_proposed}
-    class.clashing={@is_clashing or meets_room}
+    class.overlapping={@is_overlapping}
+    class.clashing={is_clashing}
     on.click={on.click()}
   >
     <Grip>

@@ -99,7 +99,7 @@ action animate(canvas: HTMLCanvasElement, gl: Context, is_calm: Bool) {
   var renderer = Renderer(gl), stage = copy @goal, drawn: Frame? = none
   var last_time = await Window.next_frame()
   while not gl.is_context_lost() {
-    fit_to_screen(canvas)
+    size_to_screen(canvas)
     frame = Frame {
       stage,
       viewpoint: @viewpoint,
@@ -122,7 +122,7 @@ action animate(canvas: HTMLCanvasElement, gl: Context, is_calm: Bool) {
 }
 
 // Setting a canvas's size wipes it, even if the size is the same.
-fn fit_to_screen(canvas: HTMLCanvasElement) {
+fn size_to_screen(canvas: HTMLCanvasElement) {
   ratio = min(window.device_pixel_ratio, 2.0)
   width = (F64(canvas.client_width) * ratio).to_int_clamped(1, 4096)
   height = (F64(canvas.client_height) * ratio).to_int_clamped(1, 4096)

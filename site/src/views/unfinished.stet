@@ -11,18 +11,18 @@ pub view Unfinished() {
 }
 
 view BareEnd(end: End) {
-  live fitting = [Ending.arm, Ending.panel].filter(
-    ending => Preview.of(studio.sofa, :finish(end, ending)).flaw is none
+  live allowed = [Ending.arm, Ending.panel].filter(
+    ending => Preview.of(studio.sofa, :finish(end, ending)).is_allowed()
   )
 
   <div class="row bare-end">
     <span class="status warning">"The {end.name} end is unfinished."</span>
-    for ending in @fitting {
+    for ending in @allowed {
       <button on.click={studio.apply(:finish(end, ending))}>
         "Add a {end.name} {ending.name}"
       </button>
     }
-    if @fitting.is_empty() {
+    if @allowed.is_empty() {
       <span>"There's no room to cover it, so remove a piece first."</span>
     }
   </div>

@@ -34,7 +34,7 @@ test "Split ignores the room" {
   tab = open_the_l("-table-0-0-400-350")
   tab.click("Split")
   expect tab.texts(css(".choices button")) == ["2 + 2"]
-  expect tab.count(css(".misfit, .walls, .clashing")) == 0
+  expect tab.count(css(".misfit, .walls, .overlapping, .clashing")) == 0
 }
 
 const cuts = "This sofa cuts the room in two, with under 60 cm to get past."
@@ -78,8 +78,8 @@ test "a narrow way in is warned of before the room is, and only the plan marks i
   tab = open_room("/?sofa={sofa}-room-282-402-left-0-back-60")
   expect warnings(tab) == [closed_in, cuts, closed_in, cuts, closed_in, cuts]
   tab.click("Review order")
-  expect tab.texts(css(".plan .gap text")) == ["11 cm"]
-  expect tab.is_visible(css(".room-sketch")) and tab.count(css(".room-sketch .gap")) == 0
+  expect tab.texts(css(".plan .way-in text")) == ["11 cm"]
+  expect tab.is_visible(css(".room-sketch")) and tab.count(css(".room-sketch .way-in")) == 0
   tab.click("Close")
   enter(tab, "Depth in cm", "401")
   expect warnings(tab) == [closed_in, closed_in, closed_in]

@@ -5,8 +5,8 @@ import ../helpers { all_chains, kinds_of, sofa_of }
 import ../way_in { tight_way_in }
 import ./helpers as model { Body, corners_to_sides, local_point, rotated, walk }
 
-// Half the width of someone who edges in sideways. They move 10 cm at a time, so any gap of 60 cm
-// lets them through.
+// Half the width of someone who edges in sideways. They move 10 cm at a time, so any opening of
+// 60 cm lets them through.
 const half_a_person = 20.0
 
 fn can_stand(spot: Vec2<F64>, bodies: [Body]) -> Bool {

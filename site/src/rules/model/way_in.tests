@@ -28,8 +28,8 @@ fn expect_true_way_in(sofa: Sofa) {
     }
   }
 
-  if way_in(sofa.pieces) is some(gap) {
-    expect lows.any(low => low <= F64(gap.cm)) and highs.all(high => F64(gap.cm) <= high)
+  if way_in(sofa.pieces) is some(way) {
+    expect lows.any(low => low <= F64(way.cm)) and highs.all(high => F64(way.cm) <= high)
   } else {
     expect highs.is_empty()
   }

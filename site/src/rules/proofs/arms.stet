@@ -1,14 +1,14 @@
 // An arm that's put in a seat's place needs no floor that the seat didn't have.
 part of piece
 
-pub proof fn arm_fits_in(seat: Piece, arm: Piece) {
+pub proof fn arm_stays_within(seat: Piece, arm: Piece) {
   require seat.module.kind.is_seating()
   require (arm.module.kind == :right_arm and arm.left == seat.left)
     or (arm.module.kind == :left_arm and arm.right == seat.right)
   claim seat.reach.holds(arm.reach) and seat.sweep.holds(arm.sweep)
 
   footprint_is_least_patch(seat, seat.footprint)
-  corners_fit(seat.footprint, seat.module.kind, seat.left, seat.right, arm.left, arm.right)
+  corners_stay_within(seat.footprint, seat.module.kind, seat.left, seat.right, arm.left, arm.right)
   footprint_is_least_patch(arm, seat.footprint)
 
   // The seat's footprint has the arm's corners, and the arm's is the least patch that has them.
@@ -43,7 +43,7 @@ proof fn footprint_is_least_patch(piece: Piece, patch: Patch) {
     == has_corners(patch, shape_of(piece.module.kind), piece.left, piece.right)
 }
 
-proof fn corners_fit(
+proof fn corners_stay_within(
   patch: Patch,
   kind: Kind,
   left: Edge,

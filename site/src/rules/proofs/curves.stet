@@ -1,7 +1,7 @@
 // What a recliner's beveled corners allow, and that they take nothing away.
 part of piece
 
-// The neighbors are covered by `neighbors_never_collide`.
+// The neighbors are covered by `neighbors_never_overlap`.
 pub proof fn recliners_share_a_wedge(first: Piece, wedge: Piece, last: Piece) {
   require first.module.kind == :recliner and last.module.kind == :recliner
   require wedge.module.kind == :wedge
@@ -38,7 +38,7 @@ proof fn bevels_point_at_the_pivot(piece: Piece) {
 }
 
 // Links and saves were once checked by the whole reach, and none of them may now be refused.
-pub proof fn pieces_out_of_reach_never_collide(first: Piece, second: Piece) {
+pub proof fn pieces_out_of_reach_never_overlap(first: Piece, second: Piece) {
   require first.reach.is_clear_of(second.reach)
   claim first.is_clear_of(second)
 

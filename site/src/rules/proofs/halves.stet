@@ -16,7 +16,7 @@ proof fn first_half_is_a_sofa(sofa: Sofa, joint: Int, arm: Piece, half: [Piece])
   claim count_seats(half) == count_seats(sofa.pieces[..joint])
   claim joints_match(half) and joints_are_closed(half)
   claim if sofa.pieces[joint].module.kind.is_seating() { nothing_overlaps(half) } by {
-    arm_fits_in(sofa.pieces[joint], arm)
+    arm_stays_within(sofa.pieces[joint], arm)
     prove every at in 0..joint { sofa.pieces[at].is_clear_of(arm) }
   }
 }
@@ -27,7 +27,7 @@ proof fn second_half_is_a_sofa(sofa: Sofa, joint: Int, arm: Piece, half: [Piece]
   claim count_seats(half) == count_seats(sofa.pieces[joint..])
   claim joints_match(half) and joints_are_closed(half)
   claim if sofa.pieces[joint - 1].module.kind.is_seating() { nothing_overlaps(half) } by {
-    arm_fits_in(sofa.pieces[joint - 1], arm)
+    arm_stays_within(sofa.pieces[joint - 1], arm)
     prove every at in joint..sofa.pieces.size { arm.is_clear_of(sofa.pieces[at]) }
   }
 }

@@ -2,13 +2,13 @@
 part of piece
 
 // The other claims about overlaps would also be true of a check that refused every sofa.
-pub proof fn neighbors_never_collide(first: Piece, second: Piece) {
+pub proof fn neighbors_never_overlap(first: Piece, second: Piece) {
   require first.right == second.left
   claim first.is_clear_of(second)
 
   stays_between_its_sides(first)
   stays_between_its_sides(second)
-  pieces_out_of_reach_never_collide(first, second)
+  pieces_out_of_reach_never_overlap(first, second)
 }
 
 // Whether the whole patch is at least as far along the heading as the point is.

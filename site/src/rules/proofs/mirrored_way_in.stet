@@ -1,4 +1,4 @@
-// A chain's mirror image has the same gaps, counted from the other end.
+// A chain's mirror image has the same way in, counted from the other end.
 part of way_in
 
 // Only the shapes matter here, and not the covers.
@@ -17,7 +17,7 @@ proof fn turns_reflect(pieces: [Piece], images: [Piece], axis: Int, from: Int, t
   if from < to { turns_reflect(pieces, images, axis, from, to - 1) }
 }
 
-proof fn gap_reflects(pieces: [Piece], images: [Piece], axis: Int, earlier: Int, later: Int) {
+proof fn pair_reflects(pieces: [Piece], images: [Piece], axis: Int, earlier: Int, later: Int) {
   require are_mirror_images(pieces, images, axis) and 0 <= earlier < later < pieces.size
 
   spec last = pieces.size - 1
@@ -27,12 +27,12 @@ proof fn gap_reflects(pieces: [Piece], images: [Piece], axis: Int, earlier: Int,
   turns_reflect(pieces, images, axis, earlier + 1, later)
 }
 
-proof fn gaps_reflect(pieces: [Piece], images: [Piece], axis: Int) {
+proof fn way_in_reflects(pieces: [Piece], images: [Piece], axis: Int) {
   require are_mirror_images(pieces, images, axis)
-  claim if way_in(images) is some(image) { way_in(pieces) is some(gap) and gap.cm <= image.cm }
+  claim if way_in(images) is some(image) { way_in(pieces) is some(way) and way.cm <= image.cm }
 
   if way_in(images) is some(image) {
-    gap_reflects(pieces, images, axis, image.earlier, image.later)
+    pair_reflects(pieces, images, axis, image.earlier, image.later)
   }
 }
 
