@@ -5,6 +5,9 @@
 
 pub const units_per_cm = 19_601
 
+// For drawing. No rule is judged in floats.
+pub fn to_cm(units: Int) -> F64 { F64(units) / F64(units_per_cm) }
+
 // How far a centimeter along a diagonal goes in x and in y. No smaller pair of numbers has a ratio
 // that's as close to √2 as these two have.
 const diagonal = 13_860

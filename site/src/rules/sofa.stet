@@ -63,6 +63,9 @@ fn is_joined(first: Piece, second: Piece) -> Bool {
 
 pub fn count_seats(pieces: [Piece]) -> Int { pieces.count(piece => piece.module.kind.is_seating()) }
 
+// Seats are numbered from 1, from the left end. `at` is the seat's position in the chain.
+pub fn seat_number(pieces: [Piece], at: Int) -> Int { count_seats(pieces[..at + 1]) }
+
 // What the pieces are, apart from where they stand.
 pub spec fn chain_of(pieces: [Piece]) -> [Module] { pieces.map(piece => piece.module) }
 

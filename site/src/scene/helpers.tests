@@ -1,5 +1,5 @@
-import ../rules/floor { Patch, Span }
-import ./upholstery { Vector, to_cm }
+import ../rules/floor { Patch, Span, to_cm }
+import ./upholstery { Vector }
 
 // The drawings are in floats, so this allows a tenth of a millimeter.
 fn is_within(length: F64, span: Span) -> Bool {

@@ -1,8 +1,9 @@
 // What the turning view shows at one moment, and how it eases toward the design.
 import vectors { vec3 }
 import extra/space { Mat4 }
+import ../rules/floor { to_cm }
 import ../rules/piece { Piece, Posture, extent }
-import ./upholstery { Vector, blocks_of, on_floor, spun, to_cm }
+import ./upholstery { Vector, blocks_of, on_floor, spun }
 
 // The round rug that the sofa stands on, which is what the camera keeps in view.
 pub data Rug { center: Vector, radius: F64 }

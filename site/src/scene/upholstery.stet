@@ -5,7 +5,7 @@
 import math { tau }
 import vectors { vec2, vec3 }
 import ../rules/catalog { Kind }
-import ../rules/floor { Edge, units_per_cm }
+import ../rules/floor { Edge, to_cm }
 import ../rules/piece { shape_of }
 
 pub type Vector = vectors.Vec3<F64>
@@ -165,8 +165,6 @@ pub fn bent(point: Vector, kind: Kind) -> Vector {
   pivot = F64(shape_of(kind).pivot)
   vec3(0.0, pivot, 0.0) + spun(vec3(0.0, point.y - pivot, point.z), point.x / (pivot - depth / 2.0))
 }
-
-pub fn to_cm(units: Int) -> F64 { F64(units) / F64(units_per_cm) }
 
 pub fn angle_of(edge: Edge) -> F64 { F64(edge.heading) * tau / 8.0 }
 

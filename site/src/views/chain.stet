@@ -4,7 +4,7 @@ import widgets/menus
 import ../rules/catalog { Fabric, Module, Side, seating }
 import ../rules/edits { Edit }
 import ../rules/preview { Preview }
-import ../rules/sofa { count_seats }
+import ../rules/sofa { seat_number }
 import ../studio
 
 pub view Chain() {
@@ -15,7 +15,7 @@ pub view Chain() {
       kind = piece.module.kind
       <li>
         <Connector side={kind.left} is_bare={at == 0}/>
-        <PieceMenu at={at} module={piece.module} number={count_seats(@pieces[..at + 1])}/>
+        <PieceMenu at={at} module={piece.module} number={seat_number(@pieces, at)}/>
         <Connector side={kind.right} is_bare={at == @pieces.size - 1}/>
       </li>
     }

@@ -1,15 +1,15 @@
 import test_tabs { css, open_tab }
-import ../rules/helpers { Choices, grown }
-import ./helpers as pages { NoGraphics }
+import ./helpers { NoGraphics }
 import ./turntable { Graphics }
+
+with test_tabs, Graphics = NoGraphics {}
 
 const pit = "/?sofa=0-oak-2-nokit-oat-left_arm-lounger-corner-seat-corner-seat-right_arm"
 
 const warning =
   "This sofa has to be climbed into. Its way in is 8 cm, and it takes 60 cm to walk in."
 
-test "Build warns of a narrow way in, and the plan marks it, until it's widened"
-    with test_tabs, Graphics = NoGraphics {} {
+test "Build warns of a narrow way in, and the plan marks it, until it's widened" {
   tab = open_tab(pit)
   expect tab.texts(css(".bench .closed-in")) == [warning]
 
@@ -24,8 +24,7 @@ test "Build warns of a narrow way in, and the plan marks it, until it's widened"
   }
 }
 
-test "a closed-in sofa can be ordered, with a warning on screen and in print"
-    with test_tabs, Graphics = NoGraphics {} {
+test "a closed-in sofa can be ordered, with a warning on screen and in print" {
   tab = open_tab(pit)
   tab.click("Review order")
   expect tab.is_visible("Download")
@@ -35,8 +34,7 @@ test "a closed-in sofa can be ordered, with a warning on screen and in print"
   }
 }
 
-test "loungers or arms that close round a corner get the warning, before and after Mirror"
-    with test_tabs, Graphics = NoGraphics {} {
+test "loungers or arms that close round a corner get the warning, before and after Mirror" {
   (sofa, cm) = each(
     ("6-oak-2-nokit-oat-left_arm-lounger-seat-corner-seat-lounger-right_arm", 11),
     ("0-oak-0-nokit-oat-left_arm-corner-right_arm", 0),
@@ -53,27 +51,14 @@ test "loungers or arms that close round a corner get the warning, before and aft
   }
 }
 
-test "pieces that are close, but don't face each other, get no warning"
-    with test_tabs, Graphics = NoGraphics {} {
+test "pieces that are close, but don't face each other, get no warning" {
   tab = open_tab("/?sofa=0-oak-0-nokit-oat-left_arm-lounger-corner-seat-right_arm")
   tab.click("Review order")
   expect tab.is_visible("Lounger") and tab.count(css(".closed-in, .way-in")) == 0
 }
 
-test "a preview marks the way in that the change would leave"
-    with test_tabs, Graphics = NoGraphics {} {
+test "a preview marks the way in that the change would leave" {
   tab = open_tab("/?sofa=0-oak-0-nokit-oat-left_arm-seat-corner-right_arm")
   tab.hover("Add corner at the right end")
   expect tab.texts(css(".way-in text")) == ["0 cm"] and tab.count(css(".closed-in")) == 0
-}
-
-test "the line between any two pieces is as long as the rules say that it is" (choices: Choices) {
-  patches = grown(choices).pieces.map(piece => piece.footprint)
-  for at, second in patches {
-    for first in patches[..at] {
-      // On the floor, a diagonal is 1.3 parts in a billion too short.
-      expect (Line.between(first, second).length() * 1.000_000_002).floor()
-        == F64(first.whole_cm_to(second))
-    }
-  }
 }

@@ -1,8 +1,8 @@
 // A piece as it's seen from above, in centimeters.
 import ../rules/catalog { Module }
-import ../rules/floor { Edge }
+import ../rules/floor { Edge, to_cm }
 import ../rules/piece { Piece, Posture, extent }
-import ../scene/upholstery { Vector, blocks_of, to_cm }
+import ../scene/upholstery { Vector, blocks_of }
 
 pub view PieceDrawing(piece: Piece, posture: Posture) {
   live kind = piece.module.kind

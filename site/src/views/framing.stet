@@ -1,7 +1,6 @@
 // Laying a floor out on the plan's sheet.
 import vectors { Vec2, vec2 }
-import ../rules/floor { Patch, Point, Span }
-import ../scene/upholstery { to_cm }
+import ../rules/floor { Patch, Point, Span, to_cm }
 
 pub const sheet_width = 500.0
 pub const sheet_height = 360.0

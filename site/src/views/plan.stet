@@ -2,9 +2,10 @@
 import browser
 import vectors { vec2, vec3 }
 import ../rules/fit { Clash, clashes, floor_around, shift_into }
-import ../rules/floor { Edge, Patch }
+import ../rules/floor { Edge, Patch, to_cm }
 import ../rules/piece { Piece, depth, extent, footrest, lean }
-import ../scene/upholstery { bent, on_floor, to_cm, width_of }
+import ../rules/sofa { seat_number }
+import ../scene/upholstery { bent, on_floor, width_of }
 import ../studio
 import ../studio/furnishing
 import ../studio/previewing
@@ -189,14 +190,14 @@ view SeatNumbers(pieces: List<Piece>, scale: F64, walls: Patch?) {
   zoom = if walls is none { 1.0 } else { (0.85 / scale).clamp(1.0, 2.5) }
   half = 12.0 * zoom + 3.0 / scale
 
-  for at, piece in pieces.filter(piece => piece.module.kind.is_seating()) key at {
+  for at, piece in pieces if piece.module.kind.is_seating() key at {
     kind = piece.module.kind
     along = if kind == :corner { 30.0 } else { width_of(kind) / 2.0 }
     middle = on_floor(bent(vec3(along, 66.0, 0.0), kind), piece.left).xy()
     spot = off_walls(middle, vec2(half, half), walls)
     <g class="seat-number" transform="translate({spot.x} {spot.y}) scale({zoom})">
       <circle r="12"/>
-      <text>"{at + 1}"</text>
+      <text>"{seat_number(pieces, at)}"</text>
     </g>
   }
 }

@@ -1,10 +1,10 @@
 // A room from above, with its obstacles and its measurements.
 import vectors { vec2 }
 import ../rules/fit { Clash, extent_in }
+import ../rules/floor { to_cm }
 import ../rules/obstacle { Obstacle, Wall, letter }
 import ../rules/piece { Piece }
 import ../rules/room { Room, RoomSize }
-import ../scene/upholstery { to_cm }
 import ./framing { Framing, off_walls }
 
 // It takes in any part of the sofa that's beyond a wall.

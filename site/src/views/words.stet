@@ -4,7 +4,7 @@ import ../rules/floor { Patch }
 import ../rules/piece { Piece, extent }
 import ../rules/place { Place }
 import ../rules/room { Room }
-import ../rules/sofa { count_seats }
+import ../rules/sofa { seat_number }
 
 pub fn dollars(amount: Int) -> Text { "${amount.with_commas()}" }
 
@@ -57,7 +57,7 @@ pub fn barriers_text(clashes: [Clash], room: Room) -> Text {
 fn piece_name(pieces: [Piece], at: Int) -> Text {
   kind = pieces[at].module.kind
   if kind.is_seating() {
-    "{kind.label} {count_seats(pieces[..at + 1])}"
+    "{kind.label} {seat_number(pieces, at)}"
   } else {
     "The {kind.label.lower_ascii()}"
   }
