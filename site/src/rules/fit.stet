@@ -57,12 +57,6 @@ pub fn extent_in(room: Room, pieces: [Piece], posture: Posture) -> Patch {
   extent(pieces, posture).shifted(shift_into(room, pieces))
 }
 
-// The room's floor, shifted the other way, to lie round the pieces where they are.
-pub fn floor_around(room: Room, pieces: [Piece]) -> Patch {
-  shift = shift_into(room, pieces)
-  room.size.area().patch().shifted(Point { x: -shift.x, y: -shift.y })
-}
-
 // The number is an obstacle's position in the room's list.
 pub type Barrier = wall(Wall) | obstacle(Int)
 

@@ -11,7 +11,7 @@ import ../rules/room { Room }
 import ../studio
 import ./closed_in { ClosedInWarning }
 import ./drawing { Sketch }
-import ./plan { RoomSketch }
+import ./room_plan { RoomSketch }
 import ./unfinished { Unfinished }
 import ./verdict { RoomWarning }
 import ./words { dollars, names_text, place_text, size_text }

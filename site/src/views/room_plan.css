@@ -13,6 +13,7 @@ text {
   dominant-baseline: central;
 }
 
+.room-sketch { width: 28rem; max-width: 100%; margin-bottom: 0.5rem; overflow: visible; }
 .walls { fill: color-mix(in oklab, #c9a66b 14%, transparent); }
 .barriers { pointer-events: none; }
 .wall { stroke-width: 3; stroke-linecap: square; }

@@ -1,53 +1,99 @@
-// A room from above, with its obstacles and its measurements.
+// A room from above, with its sofa, its obstacles and its measurements.
 import vectors { vec2 }
-import ../rules/fit { Clash, extent_in }
+import ../rules/fit { Clash, clashes, extent_in, shift_into }
 import ../rules/floor { to_cm }
 import ../rules/obstacle { Obstacle, Wall, letter }
 import ../rules/piece { Piece }
 import ../rules/room { Room, RoomSize }
-import ./framing { Framing, off_walls }
+import ../studio/furnishing
+import ../studio/previewing
+import ./dragging
+import ./framing { Framing, sheet_height, sheet_width }
+import ./sofa_plan { Purpose, SofaPlan }
 
-// It takes in any part of the sofa that's beyond a wall.
-pub fn frame_room(room: Room, pieces: [Piece]) -> Framing {
-  Framing.around(room.size.area().patch().joined(extent_in(room, pieces, :reclined)))
+// The room as Room shows it, where the sofa can be dragged.
+pub view RoomSheet(pieces: List<Piece>) {
+  // It goes by the design's place, so that the room holds still during a drag.
+  live framing = frame_room(furnishing.room, pieces)
+
+  // While a refused edit is shown, only the two pieces that would overlap are red.
+  <RoomPlan
+    room={dragging.shown_room}
+    pieces={pieces}
+    framing={@framing}
+    purpose={:editing}
+    marks_clashes={previewing.preview is none}
+    on.mount={dragging.cancel()}
+    on.pointermove={dragging.follow(event, @framing.pixels_per_cm(event.width, event.height))}
+    on.pointerup={dragging.drop(event)}
+    on.pointercancel={dragging.cancel()}
+  />
 }
 
-// `children` is the sofa. It's drawn beneath the walls and the obstacles, so that it can't hide
-// one.
-pub view RoomDrawing(
+// The room as the order draws it.
+pub view RoomSketch(room: Room, pieces: List<Piece>) {
+  <RoomPlan
+    class="room-sketch"
+    room={room}
+    pieces={pieces}
+    framing={frame_room(room, pieces)}
+    purpose={:order}
+  />
+}
+
+fn frame_room(room: Room, pieces: [Piece]) -> Framing {
+  Framing.around_room(room.size.area().patch(), extent_in(room, pieces, :reclined))
+}
+
+// The sofa is drawn beneath the walls and the obstacles, so that it can't hide one.
+view RoomPlan(
   room: Room,
   pieces: List<Piece>,
-  clashes: List<Clash>,
   framing: Framing,
-  children: view(),
+  purpose: Purpose,
+  marks_clashes: Bool = true,
+  ...svg,
 ) {
-  transform = "translate({framing.x} {framing.y}) scale({framing.scale})"
-  met = clashes.map(clash => clash.barrier)
+  live found = if marks_clashes { clashes(room, pieces) } else { List<Clash>() }
+  live met = @found.map(clash => clash.barrier)
+  live transform = "translate({framing.x} {framing.y}) scale({framing.scale})"
 
-  <g transform={transform}>
-    <rect class="walls" width={room.size.width} height={room.size.depth}/>
-    <Dimensions room={room} pieces={pieces} scale={framing.scale}/>
-  </g>
-  children()
-  <g class="barriers" transform={transform}>
-    for at, obstacle in room.obstacles key at {
-      <ObstacleMark
-        at={at}
-        obstacle={obstacle}
-        size={room.size}
-        scale={framing.scale}
-        is_met={met.has(:obstacle(at))}
-      />
-    }
-    for wall in Wall.all {
-      <path
-        class="wall"
-        class.met={met.has(:wall(wall))}
-        data-wall={wall.name}
-        d={line_of(wall, room.size)}
-      />
-    }
-  </g>
+  <svg
+    viewBox="0 0 {sheet_width} {sheet_height}"
+    role="img"
+    aria-label="The sofa in its room, from above"
+    ...
+  >
+    <g transform={@transform}>
+      <rect class="walls" width={room.size.width} height={room.size.depth}/>
+      <Dimensions room={room} pieces={pieces} scale={framing.scale}/>
+    </g>
+    <SofaPlan
+      pieces={pieces}
+      framing={framing.shifted(shift_into(room, pieces))}
+      purpose={purpose}
+      clashes={@found}
+    />
+    <g class="barriers" transform={@transform}>
+      for at, obstacle in room.obstacles key at {
+        <ObstacleMark
+          at={at}
+          obstacle={obstacle}
+          size={room.size}
+          framing={framing}
+          is_met={@met.has(:obstacle(at))}
+        />
+      }
+      for wall in Wall.all {
+        <path
+          class="wall"
+          class.met={@met.has(:wall(wall))}
+          data-wall={wall.name}
+          d={line_of(wall, room.size)}
+        />
+      }
+    </g>
+  </svg>
 }
 
 fn line_of(wall: Wall, size: RoomSize) -> Text {
@@ -59,8 +105,8 @@ fn line_of(wall: Wall, size: RoomSize) -> Text {
   }
 }
 
-view ObstacleMark(at: Int, obstacle: Obstacle, size: RoomSize, scale: F64, is_met: Bool) {
-  area = obstacle.area(size)
+view ObstacleMark(at: Int, obstacle: Obstacle, size: RoomSize, framing: Framing, is_met: Bool) {
+  (area, scale) = (obstacle.area(size), framing.scale)
   middle = vec2(F64(area.left + area.right), F64(area.back + area.front)) / 2.0
 
   // The letter would hide a small obstacle, so it stands beside one, toward the middle of the room.
@@ -73,7 +119,7 @@ view ObstacleMark(at: Int, obstacle: Obstacle, size: RoomSize, scale: F64, is_me
     -15.0
   }
 
-  spot = off_walls(middle + vec2(aside / scale, 0.0), vec2(13.0, 13.0) / scale, size.area().patch())
+  spot = framing.off_walls(middle + vec2(aside / scale, 0.0), vec2(13.0, 13.0) / scale)
 
   <g class="obstacle" class.door={obstacle is :door(_, _, _)} class.met={is_met}>
     <rect
