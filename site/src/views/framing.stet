@@ -44,6 +44,8 @@ pub fn Framing.shifted(self, shift: Point) -> Framing {
   }
 }
 
+pub fn Framing.transform(self) -> Text { "translate({@x} {@y}) scale({@scale})" }
+
 // The sheet is drawn as large as it can be in a box of this many pixels.
 pub fn Framing.pixels_per_cm(self, width: F64, height: F64) -> F64 {
   @scale * min(width / sheet_width, height / sheet_height)

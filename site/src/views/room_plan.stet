@@ -1,6 +1,6 @@
 // A room from above, with its sofa, its obstacles and its measurements.
 import vectors { vec2 }
-import ../rules/fit { Clash, clashes, extent_in, shift_into }
+import ../rules/fit { Barrier, Clash, clashes, extent_in, shift_into }
 import ../rules/floor { to_cm }
 import ../rules/obstacle { Obstacle, Wall, letter }
 import ../rules/piece { Piece }
@@ -56,7 +56,6 @@ view RoomPlan(
 ) {
   live found = if marks_clashes { clashes(room, pieces) } else { List<Clash>() }
   live met = @found.map(clash => clash.barrier)
-  live transform = "translate({framing.x} {framing.y}) scale({framing.scale})"
 
   <svg
     viewBox="0 0 {sheet_width} {sheet_height}"
@@ -64,7 +63,7 @@ view RoomPlan(
     aria-label="The sofa in its room, from above"
     ...
   >
-    <g transform={@transform}>
+    <g transform={framing.transform()}>
       <rect class="walls" width={room.size.width} height={room.size.depth}/>
       <Dimensions room={room} pieces={pieces} scale={framing.scale}/>
     </g>
@@ -74,26 +73,30 @@ view RoomPlan(
       purpose={purpose}
       clashes={@found}
     />
-    <g class="barriers" transform={@transform}>
-      for at, obstacle in room.obstacles key at {
-        <ObstacleMark
-          at={at}
-          obstacle={obstacle}
-          size={room.size}
-          framing={framing}
-          is_met={@met.has(:obstacle(at))}
-        />
-      }
-      for wall in Wall.all {
-        <path
-          class="wall"
-          class.met={@met.has(:wall(wall))}
-          data-wall={wall.name}
-          d={line_of(wall, room.size)}
-        />
-      }
-    </g>
+    <Barriers size={room.size} obstacles={room.obstacles} met={@met} framing={framing}/>
   </svg>
+}
+
+view Barriers(size: RoomSize, obstacles: List<Obstacle>, met: List<Barrier>, framing: Framing) {
+  <g class="barriers" transform={framing.transform()}>
+    for at, obstacle in obstacles key at {
+      <ObstacleMark
+        at={at}
+        obstacle={obstacle}
+        size={size}
+        framing={framing}
+        is_met={met.has(:obstacle(at))}
+      />
+    }
+    for wall in Wall.all {
+      <path
+        class="wall"
+        class.met={met.has(:wall(wall))}
+        data-wall={wall.name}
+        d={line_of(wall, size)}
+      />
+    }
+  </g>
 }
 
 fn line_of(wall: Wall, size: RoomSize) -> Text {

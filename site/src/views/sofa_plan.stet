@@ -1,5 +1,5 @@
 // The sofa from above, with its seats' numbers, its joints and its measurements.
-import vectors { vec2, vec3 }
+import vectors { Vec2, vec2, vec3 }
 import ../rules/fit { Clash }
 import ../rules/floor { Edge, to_cm }
 import ../rules/piece { Piece, depth, extent, footrest, lean }
@@ -94,30 +94,47 @@ view BareSide(edge: Edge) {
 }
 
 view SeatNumbers(pieces: List<Piece>, framing: Framing) {
+  live seats = seats_of(pieces)
+
   half = 12.0 * framing.number_zoom + 3.0 / framing.scale
 
-  for at, piece in pieces if piece.module.kind.is_seating() key at {
-    kind = piece.module.kind
-    along = if kind == :corner { 30.0 } else { width_of(kind) / 2.0 }
-    middle = on_floor(bent(vec3(along, 66.0, 0.0), kind), piece.left).xy()
-    spot = framing.off_walls(middle, vec2(half, half))
+  for seat in @seats {
+    spot = framing.off_walls(seat.middle, vec2(half, half))
     <g class="seat-number" transform="translate({spot.x} {spot.y}) scale({framing.number_zoom})">
       <circle r="12"/>
-      <text>"{seat_number(pieces, at)}"</text>
+      <text>"{seat.number}"</text>
     </g>
   }
 }
 
-// The rulers stand outside `reach`, so that they never cross a recliner's clearance or a wall.
-view Measurements(pieces: List<Piece>, framing: Framing) {
-  (floor, scale) = (extent(pieces, studio.posture), framing.scale)
-  reach = framing.out_to_walls(extent(pieces, :reclined))
+data Seat { key number: Int, middle: Vec2<F64> }
 
-  <g transform="translate({to_cm(floor.x.low)} {to_cm(reach.y.low)}) scale({1.0 / scale})">
-    <Ruler cm={floor.x.whole_cm()} scale={scale}/>
+fn seats_of(pieces: [Piece]) -> List<Seat> {
+  var seats = List<Seat>()
+  for at, piece in pieces {
+    kind = piece.module.kind
+    if not kind.is_seating() { continue }
+    along = if kind == :corner { 30.0 } else { width_of(kind) / 2.0 }
+    middle = on_floor(bent(vec3(along, 66.0, 0.0), kind), piece.left).xy()
+    seats.push(Seat { number: seat_number(pieces, at), middle })
+  }
+
+  seats
+}
+
+// The rulers stand far enough out that they never cross a recliner's clearance or a wall.
+view Measurements(pieces: List<Piece>, framing: Framing) {
+  // These are live, so that a drag doesn't work them out again.
+  live floor = extent(pieces, studio.posture)
+  live reach = extent(pieces, :reclined)
+
+  (outer, scale) = (framing.out_to_walls(@reach), framing.scale)
+
+  <g transform="translate({to_cm(@floor.x.low)} {to_cm(outer.y.low)}) scale({1.0 / scale})">
+    <Ruler cm={@floor.x.whole_cm()} scale={scale}/>
   </g>
-  <g transform="translate({to_cm(reach.x.low)} {to_cm(floor.y.high)}) rotate(-90) scale({1.0 / scale})">
-    <Ruler cm={floor.y.whole_cm()} scale={scale}/>
+  <g transform="translate({to_cm(outer.x.low)} {to_cm(@floor.y.high)}) rotate(-90) scale({1.0 / scale})">
+    <Ruler cm={@floor.y.whole_cm()} scale={scale}/>
   </g>
 }
 
