@@ -1,8 +1,28 @@
 import test_tabs { css, open_tab }
-import ./views/helpers { NoGraphics, open_the_l, the_door }
+import ./views/helpers { NoGraphics, enter, listed_clashes, open_the_l, open_with, the_door }
 
 // There's no `with` line for the whole file, since `stet eval` would take its pictures without
 // WebGL.
+
+test "the example in README.md runs as it's shown" with test_tabs, Graphics = NoGraphics {} {
+  tab = open_with("A single seat")
+  for choice in ["Add recliner", "Arm"] { tab.click("{choice} at the left end") }
+  for choice in ["Add corner", "Add seat", "Arm"] { tab.click("{choice} at the right end") }
+  tab.click("Room")
+  enter(tab, "Width in cm", "400")
+  enter(tab, "Depth in cm", "350")
+  for control in ["Add an obstacle", "Door"] { tab.click(control) }
+  expect tab.is_visible("It doesn't fit.")
+  expect listed_clashes(tab) == ["The left arm meets door A.", "Recliner 1 meets door A."]
+  tab.click("Find a place")
+  expect tab.is_visible("It's now 90 cm from the left wall and 0 cm from the back wall.")
+  expect tab.is_visible("It fits.")
+  tab.click("Review order")
+  expect tab.is_visible("274 × 194 cm, or 274 × 218 cm reclined")
+
+  // That's $2,570 of pieces, $700 of covers, $70 of plates and $220 of legs.
+  expect tab.texts(css(".total")) == ["Total $3,560"]
+}
 
 test "every tab and the order fit a phone, even for the longest sofa"
     with test_tabs, Graphics = NoGraphics {} {
